@@ -1,0 +1,43 @@
+// Turns text into the letters that patterns are made of, and back.
+//
+// A letter is a code point in NFC, so "ä" is one letter however it was typed. It isn't a grapheme,
+// because Arabic, Hebrew and the Indic scripts write a vowel as a mark on a consonant, and the
+// vowel has to be able to change while the consonant stays.
+import unicode
+
+pub type Letters = List<Char>
+
+pub fn letters_of(text: Str) -> Letters {
+  var letters = Letters()
+  for letter in unicode.nfc(text).chars {
+    if is_hangul_syllable(letter) {
+      // Korean endings often begin in the middle of a syllable.
+      letters.append(unicode.nfd("{letter}").char_list())
+    } else {
+      letters.push(letter)
+    }
+  }
+
+  letters
+}
+
+fn is_hangul_syllable(letter: Char) -> Bool { letter is '\u{ac00}'..='\u{d7a3}' }
+
+// The text is in NFC.
+pub fn text_of(letters: [Char]) -> Text {
+  var text = ""
+  for letter in letters { text.push_char(letter) }
+  unicode.nfc(text)
+}
+
+// Counts the letters that both words end with.
+pub fn shared_ending(a: [Char], b: [Char]) -> Size {
+  var size = 0
+  while size < min(a.size, b.size) and a[a.size - 1 - size] == b[b.size - 1 - size] { size += 1 }
+  size
+}
+
+// Whether `part` is in `word`, starting at `at`.
+pub fn occurs_at(word: [Char], part: [Char], at: Int) -> Bool {
+  0 <= at <= word.size - part.size and word[at..at + part.size] == part
+}
