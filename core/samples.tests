@@ -13,3 +13,15 @@ pub fn row(forms: Str) -> List<Text> {
 }
 
 pub fn letter_row(forms: Str) -> List<Letters> { row(forms).map(form => letters_of(form)) }
+
+// Every way to pick pieces out of a word.
+pub fn every_stem(word: [Char]) -> List<List<Letters>> {
+  var stems: List<List<Letters>> = [[]]
+  for start in 0..word.size {
+    for end in start + 1..=word.size {
+      for rest in every_stem(word[end..]) { stems.push([copy word[start..end]] + rest) }
+    }
+  }
+
+  stems
+}

@@ -1,6 +1,6 @@
 import random
 import ./letters { letters_of, text_of }
-import ./samples { Word, letter_row, spelled }
+import ./samples { Word, every_stem, letter_row, spelled }
 
 fn stem_of(forms: Str) -> Text {
   find_stem(letter_row(forms)).map(piece => text_of(piece)).join("+")
@@ -24,18 +24,6 @@ fn holds(form: [Char], pieces: [Letters]) -> Bool {
   }
 
   false
-}
-
-// Every way to pick pieces out of a word.
-fn every_stem(word: [Char]) -> List<Stem> {
-  var stems: List<Stem> = [[]]
-  for start in 0..word.size {
-    for end in start + 1..=word.size {
-      for rest in every_stem(word[end..]) { stems.push([copy word[start..end]] + rest) }
-    }
-  }
-
-  stems
 }
 
 fn merit(stem: Stem) -> (Int, Int) { (stem.sum(piece => piece.size), -stem.size) }
