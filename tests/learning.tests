@@ -1,0 +1,47 @@
+import analogy
+import ./tables { learned }
+
+fn patterns_of(lines: [Text]) -> List<Text> {
+  learned(lines).patterns().map(each => "{each.templates.join(" ")}: {each.words.join(" ")}")
+}
+
+test "words that change in the same way share a pattern" {
+  found = patterns_of([
+    "base past participle",
+    "go went gone",
+    "sing sang sung",
+    "walk walked walked",
+    "swim swam swum",
+    "jump jumped jumped",
+    "begin began begun",
+  ])
+
+  expect found == [
+    `{1}i{2} {1}a{2} {1}u{2}: sing swim begin`,
+    `{1} {1}ed {1}ed: walk jump`,
+    "go went gone: go",
+  ]
+}
+
+test "a word that lacks a form is named by its next one" {
+  expect patterns_of(["one many", "- scissors", "- pants"]) == [` {1}: scissors pants`]
+}
+
+test "there's nothing to learn from no examples" { expect patterns_of(["one many"]).is_empty() }
+
+test "tables that can't be understood are refused" {
+  expect analogy.learn([], []) fails :no_slots
+  expect learned(["one many one"]) fails :repeated_slot("one")
+  expect learned(["one many", "cat cats", "dog"]) fails :wrong_form_count(1)
+  expect learned(["one many", "cat cats cats"]) fails :wrong_form_count(0)
+  expect learned(["one many", "cat cats", "- -"]) fails :no_forms(1)
+}
+
+test "a refusal says what's wrong" {
+  expect "{analogy.LearnError.no_slots}" == "there are no slots"
+  expect "{analogy.LearnError.repeated_slot("one")}" == `the slot "one" is listed twice`
+  expect "{analogy.LearnError.no_forms(3)}" == "the example at index 3 has only empty forms"
+  expect "{analogy.LearnError.wrong_form_count(3)}".ends_with(
+    "3 doesn't have one form for each slot"
+  )
+}
