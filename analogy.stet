@@ -5,14 +5,20 @@
 
 pub module
 
+import ./core/fit { KnownForm }
 import ./core/grouping { Group, group_tables }
-import ./core/letters { letters_of }
+import ./core/guess { agrees, guess, longest_ending }
+import ./core/letters { letters_of, text_of }
+import ./core/pattern { Table }
+import ./core/ranking { rank }
 
 // What was learned from a set of example tables.
 pub type Model {
   pub readonly slots: List<Text>,
   pub readonly examples: List<List<Text>>,
+  tables: List<Table>,  // The examples, as letters.
   groups: List<Group>,
+  group_of: List<Size>,  // For each example, the position of its group.
 }
 
 // An `example` is a position in the list of examples, from 0.
@@ -48,7 +54,98 @@ pub fn learn(slots: [Text], examples: [List<Text>]) -> Model fails LearnError {
   }
 
   tables = examples.map(forms => forms.map(form => letters_of(form)))
-  Model { slots, examples, groups: group_tables(tables) }
+  groups = group_tables(tables)
+  var group_of = List.filled(examples.size, Size(0))
+  for at, group in groups {
+    for member in group.members { group_of[member.example] = at }
+  }
+
+  Model { slots, examples, tables, groups, group_of }
+}
+
+pub type Proposal = ranking.Proposal
+
+pub data Inflection {
+  // The best is first, and no table is listed twice. It's empty if no pattern fits.
+  proposals: List<Proposal>,
+}
+
+pub type InflectError = no_known_form | unknown_slot(Text) | conflicting_forms(slot: Text)
+
+pub InflectError is Shown {
+  fn text(self) -> Text {
+    match self {
+      :no_known_form => "at least one form that isn't empty has to be known"
+      :unknown_slot(slot) => "there's no slot named \"{slot}\""
+      :conflicting_forms(slot) => "the slot \"{slot}\" was given two different forms"
+    }
+  }
+}
+
+// Proposes tables for a word, given some of its forms as `(slot, form)` pairs.
+pub fn Model.inflect(self, known: [(Text, Text)]) -> Inflection fails InflectError {
+  forms = @read_known(known)
+  var candidates = @matching_examples(forms)
+  candidates.append(@guesses(forms, candidates))
+
+  // Letters ignore how an accent was encoded, but callers get back exactly what they passed.
+  for edit candidate in candidates {
+    for at, form in forms { candidate.forms[form.slot] = known[at].1 }
+  }
+
+  Inflection { proposals: rank(candidates) }
+}
+
+fn Model.read_known(self, known: [(Text, Text)]) -> List<KnownForm> fails InflectError {
+  var forms = List<KnownForm>()
+  for (name, form) in known {
+    slot = @slots.find(name) else fail :unknown_slot(name)
+    if known.any(other => other.0 == name and other.1 != form) { fail :conflicting_forms(name) }
+    forms.push(KnownForm { slot, letters: letters_of(form) })
+  }
+
+  if forms.all(form => form.letters.is_empty()) { fail :no_known_form }
+  forms
+}
+
+// Proposes each example that has the known forms, just as it was given.
+fn Model.matching_examples(self, known: [KnownForm]) -> List<Proposal> {
+  var matches = List<Proposal>()
+  for at, table in @tables {
+    if not agrees(table, known) { continue }
+    matches.push(Proposal {
+      forms: @examples[at],
+      model_word: headword(@examples[at]),
+      model_index: at,
+      is_example: true,
+      shared_ending: longest_ending(table, known),
+      example_count: @groups[@group_of[at]].members.size,
+    })
+  }
+
+  matches
+}
+
+// Proposes a table for each pattern that fits, unless one of `matches` already speaks for it.
+fn Model.guesses(self, known: [KnownForm], matches: [Proposal]) -> List<Proposal> {
+  matched_groups = Set.of(matches.map(each => @group_of[each.model_index]))
+  matched_tables = Set.of(matches.map(each => @tables[each.model_index]))
+  var guesses = List<Proposal>()
+  for at, group in @groups {
+    if matched_groups.has(at) { continue }
+    found = guess(group, @tables, known) else continue
+    if matched_tables.has(found.table) { continue }
+    guesses.push(Proposal {
+      forms: found.table.map(form => text_of(form)),
+      model_word: headword(@examples[found.model]),
+      model_index: found.model,
+      is_example: false,
+      shared_ending: found.shared_ending,
+      example_count: group.members.size,
+    })
+  }
+
+  guesses
 }
 
 // A way of inflecting, and the example words that follow it.

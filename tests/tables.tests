@@ -6,3 +6,16 @@ import ../core/samples { row }
 pub fn learned(lines: [Text]) -> Model {
   analogy.learn(row(lines[0]), lines[1..].map(line => row(line)))
 }
+
+// Reads forms such as "base=sing past=sang".
+pub fn known(forms: Str) -> List<(Text, Text)> {
+  forms.words().map(pair => {
+    (slot, form) = pair.cut('=')
+    ("{slot}", "{form else ""}")
+  })
+}
+
+// Each proposal as its forms and its model word, as in "ring rang like sing".
+pub fn proposed(model: Model, forms: Str) -> List<Text> {
+  model.inflect(known(forms)).proposals.map(each => "{each.forms.join(" ")} like {each.model_word}")
+}

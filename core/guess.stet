@@ -1,0 +1,45 @@
+// Inflects a new word by analogy with one group of examples.
+import ./fit { KnownForm, fit }
+import ./grouping { Group, Member }
+import ./letters { Letters, shared_ending }
+import ./pattern { Table }
+
+// `model` is the position of the example that the word is most like.
+pub data Guess { table: Table, model: Size, shared_ending: Size }
+
+// Returns none if the group's pattern doesn't fit the known forms.
+pub fn guess(group: Group, tables: [Table], known: [KnownForm]) -> Guess? {
+  found = try fit(group.pattern, known)
+  model = group.members.max_by(member => longest_ending(tables[member.example], known))
+    else panic("a group has a member")
+
+  table = group.pattern.spell(found.stem_near(cuts_like(model, found.stem_size)))
+  if not agrees(table, known) { panic("a stem that fits spells the known forms") }
+  Guess { table, model: model.example, shared_ending: longest_ending(tables[model.example], known) }
+}
+
+pub fn agrees(table: [Letters], known: [KnownForm]) -> Bool {
+  known.all(form => table[form.slot] == form.letters)
+}
+
+// The longest ending that a known form shares with the table's form for the same slot.
+pub fn longest_ending(table: [Letters], known: [KnownForm]) -> Size {
+  var longest: Size = 0
+  for form in known {
+    longest = max(longest, shared_ending(table[form.slot], form.letters))
+  }
+
+  longest
+}
+
+// Where each piece of a new stem should start, to be as far from the end as the model's is. So
+// Anfang follows Hang in changing its last "a".
+fn cuts_like(model: Member, stem_size: Int) -> List<Int> {
+  var cuts = List<Int>(), start = stem_size - model.stem.sum(piece => piece.size)
+  for piece in model.stem {
+    cuts.push(start)
+    start += piece.size
+  }
+
+  cuts
+}

@@ -1,0 +1,30 @@
+// Puts proposed tables in order.
+
+// A table that a word might have, with the evidence for it.
+pub data Proposal {
+  forms: List<Text>,    // One for each slot.
+  model_word: Text,     // The example that this table is modeled on.
+  model_index: Size,    // That example's position in the list of examples.
+  is_example: Bool,     // Whether that example has all the known forms, so that this isn't a guess.
+  shared_ending: Size,  // The most final letters that a known form shares with the model word's.
+  example_count: Size,  // How many examples follow this table's pattern.
+}
+
+// Sorts the candidates, best first. Where several have the same table, only the best is kept.
+pub fn rank(take candidates: List<Proposal>) -> List<Proposal> {
+  candidates.sort_with(ranks_above)
+  var ranked = List<Proposal>(), seen = Set<List<Text>>()
+  for candidate in take candidates {
+    if seen.add(candidate.forms) { ranked.push(candidate) }
+  }
+
+  ranked
+}
+
+// An example shares its whole self with the known forms, but so does any longer word that ends in
+// it. It has to win that tie, or "ring" could be inflected like "bring".
+fn ranks_above(a: Proposal, b: Proposal) -> Bool {
+  if a.shared_ending != b.shared_ending { return a.shared_ending > b.shared_ending }
+  if a.is_example != b.is_example { return a.is_example }
+  a.example_count > b.example_count
+}
