@@ -10,6 +10,7 @@ import ./core/grouping { Group, group_tables }
 import ./core/guess { agrees, guess, longest_ending }
 import ./core/letters { letters_of, text_of }
 import ./core/pattern { Table }
+import ./core/question { best_question }
 import ./core/ranking { rank }
 
 // What was learned from a set of example tables.
@@ -68,6 +69,9 @@ pub type Proposal = ranking.Proposal
 pub data Inflection {
   // The best is first, and no table is listed twice. It's empty if no pattern fits.
   proposals: List<Proposal>,
+
+  // The slot whose form would best tell the proposals apart. It's none unless there are several.
+  question: Text?,
 }
 
 pub type InflectError = no_known_form | unknown_slot(Text) | conflicting_forms(slot: Text)
@@ -93,7 +97,9 @@ pub fn Model.inflect(self, known: [(Text, Text)]) -> Inflection fails InflectErr
     for at, form in forms { candidate.forms[form.slot] = known[at].1 }
   }
 
-  Inflection { proposals: rank(candidates) }
+  proposals = rank(candidates)
+  question = best_question(proposals, @slots.size).map(slot => @slots[slot])
+  Inflection { proposals, question }
 }
 
 fn Model.read_known(self, known: [(Text, Text)]) -> List<KnownForm> fails InflectError {

@@ -1,0 +1,27 @@
+// Chooses the form that's most worth asking about.
+import ./ranking { Proposal }
+
+// Returns the slot whose form best tells the proposals apart, or none if they agree on every form.
+// A tie goes to the earlier slot.
+pub fn best_question(proposals: [Proposal], slot_count: Size) -> Size? {
+  var disputed = List<Size>()
+  for slot in 0..slot_count {
+    if proposals.any(each => each.forms[slot] != proposals[0].forms[slot]) { disputed.push(slot) }
+  }
+
+  try disputed.min_by(slot => doubt_left(proposals, slot))
+}
+
+// How much of the field is expected to survive the answer. Each proposal is taken to be half as
+// likely as the one above it, so that a crowd of poor ones can't outweigh the few that matter.
+fn doubt_left(proposals: [Proposal], slot: Size) -> F64 {
+  var chance_by_form = Map<Text, F64>(), chance = 1.0
+  for proposal in proposals {
+    chance /= 2.0
+    chance_by_form.get_or_insert(proposal.forms[slot], 0.0) += chance
+  }
+
+  var doubt = 0.0
+  for _, total in chance_by_form { doubt += total * total }
+  doubt
+}
