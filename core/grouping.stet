@@ -1,19 +1,76 @@
 // Merges the words that behave alike.
+//
+// A table can often be separated in several ways. Sulat and sumulat differ by "um" after "s", or by
+// "mu" after "su", and only other words can show which. So each table suggests a pattern, and then
+// follows whichever suggestion spells it along with the most other tables.
+import ./fit { KnownForm, fit }
+import ./letters { Letters }
 import ./pattern { Pattern, Table, separate }
-import ./stem { Stem }
+import ./stem { Stem, cuts_like }
 
 // `example` is the word's position among the tables.
 pub data Member { example: Size, stem: Stem }
 pub data Group { pattern: Pattern, members: List<Member> }
 
+// A pattern, with the stem of the first table that suggested it, and how many tables it spells.
+data Suggestion { pattern: Pattern, stem: Stem, coverage: Int = 0 }
+
 // Puts each table in one group. Groups and members are in the order of the tables.
 pub fn group_tables(tables: [Table]) -> List<Group> {
+  require tables.all(table => table.any(form => not form.is_empty()))
+
+  var suggestions = Map<Signature, List<Suggestion>>(), own = List<(Pattern, Stem)>()
+  for table in tables {
+    (pattern, stem) = separate(table)
+    edit rivals = suggestions.get_or_insert(signature(table), [])
+    if not rivals.any(rival => rival.pattern == pattern) {
+      rivals.push(Suggestion { pattern, stem })
+    }
+
+    own.push((pattern, stem))
+  }
+
+  for table in tables {
+    forms = all_forms(table)
+    for edit rival in suggestions[signature(table)] {
+      if fit(rival.pattern, forms) is not none { rival.coverage += 1 }
+    }
+  }
+
   var members_by_pattern = Map<Pattern, List<Member>>()
   for example, table in tables {
-    (pattern, stem) = separate(table)
-    if pattern.spell(stem) != table { panic("a pattern spells the table that it came from") }
+    (pattern, stem) = widest_fit(table, suggestions[signature(table)], own[example])
+    if pattern.spell(stem) != table { panic("a table's pattern and stem spell it") }
     members_by_pattern.get_or_insert(pattern, []).push(Member { example, stem })
   }
 
   members_by_pattern.map((pattern, members) => Group { pattern, members })
 }
+
+fn widest_fit(table: [Letters], rivals: [Suggestion], own: (Pattern, Stem)) -> (Pattern, Stem) {
+  forms = all_forms(table)
+  for rival in rivals.sorted_by(rival => -rival.coverage) {
+    if rival.pattern == own.0 { break }
+    found = fit(rival.pattern, forms) else continue
+    return (rival.pattern, found.stem_near(cuts_like(rival.stem, found.stem_size)))
+  }
+
+  own
+}
+
+fn all_forms(table: [Letters]) -> List<KnownForm> {
+  List.filled_by(table.size, slot => KnownForm { slot, letters: table[slot] })
+}
+
+// For each form that a word has, the sum of its code points less that of the word's first form. The
+// stem cancels out, so tables can only share a pattern if their signatures are equal. That saves
+// trying every pattern on every table.
+type Signature = List<Int?>
+
+fn signature(table: [Letters]) -> Signature {
+  first = table.first_where(form => not form.is_empty()) else panic("a table has a form")
+  base = code_sum(first)
+  table.map(form => if form.is_empty() { none } else { some(code_sum(form) - base) })
+}
+
+fn code_sum(form: [Char]) -> Int { form.sum(letter => Int(letter)) }

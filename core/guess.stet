@@ -1,8 +1,9 @@
 // Inflects a new word by analogy with one group of examples.
 import ./fit { KnownForm, fit }
-import ./grouping { Group, Member }
+import ./grouping { Group }
 import ./letters { Letters, shared_ending }
 import ./pattern { Table }
+import ./stem { cuts_like }
 
 // `model` is the position of the example that the word is most like.
 pub data Guess { table: Table, model: Size, shared_ending: Size }
@@ -13,7 +14,7 @@ pub fn guess(group: Group, tables: [Table], known: [KnownForm]) -> Guess? {
   model = group.members.max_by(member => longest_ending(tables[member.example], known))
     else panic("a group has a member")
 
-  table = group.pattern.spell(found.stem_near(cuts_like(model, found.stem_size)))
+  table = group.pattern.spell(found.stem_near(cuts_like(model.stem, found.stem_size)))
   if not agrees(table, known) { panic("a stem that fits spells the known forms") }
   Guess { table, model: model.example, shared_ending: longest_ending(tables[model.example], known) }
 }
@@ -30,16 +31,4 @@ pub fn longest_ending(table: [Letters], known: [KnownForm]) -> Size {
   }
 
   longest
-}
-
-// Where each piece of a new stem should start, to be as far from the end as the model's is. So
-// Anfang follows Hang in changing its last "a".
-fn cuts_like(model: Member, stem_size: Int) -> List<Int> {
-  var cuts = List<Int>(), start = stem_size - model.stem.sum(piece => piece.size)
-  for piece in model.stem {
-    cuts.push(start)
-    start += piece.size
-  }
-
-  cuts
 }

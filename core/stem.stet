@@ -102,3 +102,15 @@ pub fn find_from(form: [Char], piece: [Char], from: Int) -> Int? {
 
   none
 }
+
+// Where each piece of a new stem should start, to be as far from the end as the model's is. So
+// Nachklang follows Hang in changing its last "a".
+pub fn cuts_like(model: [Letters], stem_size: Int) -> List<Int> {
+  var cuts = List<Int>(), start = stem_size - model.sum(piece => piece.size)
+  for piece in model {
+    cuts.push(start)
+    start += piece.size
+  }
+
+  cuts
+}

@@ -23,6 +23,13 @@ test "words that change in the same way share a pattern" {
   ]
 }
 
+test "a word that can be separated in several ways joins the words that it behaves like" {
+  header = "infinitive past participle"
+  expect patterns_of([header, "gießen goss gegossen"]) == [`{1}ießen {1}oss {1}egossen: gießen`]
+  expect patterns_of([header, "gießen goss gegossen", "fließen floss geflossen"])
+    == [`{1}ießen {1}oss ge{1}ossen: gießen fließen`]
+}
+
 test "a word that lacks a form is named by its next one" {
   expect patterns_of(["one many", "- scissors", "- pants"]) == [` {1}: scissors pants`]
 }
