@@ -6,11 +6,17 @@
 import ./fit { KnownForm, fit }
 import ./letters { Letters }
 import ./pattern { Pattern, Table, separate }
-import ./stem { Stem, cuts_like }
+import ./stem { Stem, cuts_like, size_of }
 
 // `example` is the word's position among the tables.
 pub data Member { example: Size, stem: Stem }
-pub data Group { pattern: Pattern, members: List<Member> }
+
+pub data Group {
+  pattern: Pattern,
+  members: List<Member>,
+  // For each piece, its offset in the stem if that's the same in any word.
+  fixed_starts: List<Int?>,
+}
 
 // A pattern, with the stem of the first table that suggested it, and how many tables it spells.
 data Suggestion { pattern: Pattern, stem: Stem, coverage: Int = 0 }
@@ -44,7 +50,25 @@ pub fn group_tables(tables: [Table]) -> List<Group> {
     members_by_pattern.get_or_insert(pattern, []).push(Member { example, stem })
   }
 
-  members_by_pattern.map((pattern, members) => Group { pattern, members })
+  members_by_pattern.map((pattern, members) => Group {
+    pattern,
+    members,
+    fixed_starts: List.filled_by(
+      pattern.piece_count,
+      piece => fixed_start(pattern, members, piece),
+    ),
+  })
+}
+
+// A change is normally placed by counting from the end of the word. But an infix, like "um" in
+// sumulat and bumili, is counted from the start if that's what the examples have in common.
+fn fixed_start(pattern: Pattern, members: [Member], piece: Size) -> Int? {
+  is_infix = pattern.templates.any(each => each is some(form) and form.affixes[piece].is_empty())
+  start = size_of(members[0].stem[..piece])
+  rest = size_of(members[0].stem[piece..])
+  starts_agree = members.all(member => size_of(member.stem[..piece]) == start)
+  ends_agree = members.all(member => size_of(member.stem[piece..]) == rest)
+  if is_infix and starts_agree and not ends_agree { start } else { none }
 }
 
 fn widest_fit(table: [Letters], rivals: [Suggestion], own: (Pattern, Stem)) -> (Pattern, Stem) {

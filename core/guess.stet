@@ -14,7 +14,12 @@ pub fn guess(group: Group, tables: [Table], known: [KnownForm]) -> Guess? {
   model = group.members.max_by(member => longest_ending(tables[member.example], known))
     else panic("a group has a member")
 
-  table = group.pattern.spell(found.stem_near(cuts_like(model.stem, found.stem_size)))
+  var cuts = cuts_like(model.stem, found.stem_size)
+  for piece, fixed in group.fixed_starts {
+    if fixed is some(start) { cuts[piece] = start }
+  }
+
+  table = group.pattern.spell(found.stem_near(cuts))
   if not agrees(table, known) { panic("a stem that fits spells the known forms") }
   Guess { table, model: model.example, shared_ending: longest_ending(tables[model.example], known) }
 }

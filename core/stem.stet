@@ -106,7 +106,7 @@ pub fn find_from(form: [Char], piece: [Char], from: Int) -> Int? {
 // Where each piece of a new stem should start, to be as far from the end as the model's is. So
 // Nachklang follows Hang in changing its last "a".
 pub fn cuts_like(model: [Letters], stem_size: Int) -> List<Int> {
-  var cuts = List<Int>(), start = stem_size - model.sum(piece => piece.size)
+  var cuts = List<Int>(), start = stem_size - size_of(model)
   for piece in model {
     cuts.push(start)
     start += piece.size
@@ -114,3 +114,5 @@ pub fn cuts_like(model: [Letters], stem_size: Int) -> List<Int> {
 
   cuts
 }
+
+pub fn size_of(pieces: [Letters]) -> Int { pieces.sum(piece => piece.size) }
