@@ -159,6 +159,7 @@ pub data Pattern {
   // One for each slot, with numbers for the letters that stay constant, as in "ge{1}u{2}en".
   templates: List<Text>,
   words: List<Text>,
+  indexes: List<Size>,  // Each word's position in the list of examples.
 }
 
 // Lists the patterns that were learned, those with the most examples first.
@@ -166,6 +167,7 @@ pub fn Model.patterns(self) -> List<Pattern> {
   var patterns = @groups.map(group => Pattern {
     templates: group.pattern.template_texts(),
     words: group.members.map(member => headword(@examples[member.example])),
+    indexes: group.members.map(member => member.example),
   })
 
   patterns.sort_by(pattern => -pattern.words.size)
