@@ -1,8 +1,9 @@
 // Merges the words that behave alike.
 //
 // A table can often be separated in several ways. Sulat and sumulat differ by "um" after "s", or by
-// "mu" after "su", and only other words can show which. So each table suggests a pattern, and then
-// follows whichever suggestion spells it along with the most other tables.
+// "mu" after "su", and only other words can show which. So a table that no earlier pattern spells
+// suggests its own, and then each table follows the suggestion that spells it along with the most
+// other tables.
 import ./fit { KnownForm, fit }
 import ./letters { Letters }
 import ./pattern { Pattern, Table, separate }
@@ -18,34 +19,19 @@ pub data Group {
   fixed_starts: List<Int?>,
 }
 
-// A pattern, with the stem of the first table that suggested it, and how many tables it spells.
+// A pattern, with the stem of the table that suggested it, and how many tables it spells.
 data Suggestion { pattern: Pattern, stem: Stem, coverage: Int = 0 }
 
 // Puts each table in one group. Groups and members are in the order of the tables.
 pub fn group_tables(tables: [Table]) -> List<Group> {
   require tables.all(table => table.any(form => not form.is_empty()))
 
-  var suggestions = Map<Signature, List<Suggestion>>(), own = List<(Pattern, Stem)>()
-  for table in tables {
-    (pattern, stem) = separate(table)
-    edit rivals = suggestions.get_or_insert(signature(table), [])
-    if not rivals.any(rival => rival.pattern == pattern) {
-      rivals.push(Suggestion { pattern, stem })
-    }
-
-    own.push((pattern, stem))
-  }
-
-  for table in tables {
-    forms = all_forms(table)
-    for edit rival in suggestions[signature(table)] {
-      if fit(rival.pattern, forms) is not none { rival.coverage += 1 }
-    }
-  }
-
+  suggestions = suggest_patterns(tables)
   var members_by_pattern = Map<Pattern, List<Member>>()
   for example, table in tables {
-    (pattern, stem) = widest_fit(table, suggestions[signature(table)], own[example])
+    (pattern, stem) = first_fit(table, suggestions[signature(table)])
+      else panic("a table fits the pattern that it suggested")
+
     if pattern.spell(stem) != table { panic("a table's pattern and stem spell it") }
     members_by_pattern.get_or_insert(pattern, []).push(Member { example, stem })
   }
@@ -71,15 +57,36 @@ fn fixed_start(pattern: Pattern, members: [Member], piece: Size) -> Int? {
   if is_infix and starts_agree and not ends_agree { start } else { none }
 }
 
-fn widest_fit(table: [Letters], rivals: [Suggestion], own: (Pattern, Stem)) -> (Pattern, Stem) {
+// Each list begins with the pattern that spells the most tables.
+fn suggest_patterns(tables: [Table]) -> Map<Signature, List<Suggestion>> {
+  var suggestions = Map<Signature, List<Suggestion>>()
+  for table in tables {
+    // Searching for a stem is by far the slowest step, and most tables can do without it.
+    edit rivals = suggestions.get_or_insert(signature(table), [])
+    if first_fit(table, rivals) is not none { continue }
+    (pattern, stem) = separate(table)
+    rivals.push(Suggestion { pattern, stem })
+  }
+
+  for table in tables {
+    forms = all_forms(table)
+    for edit rival in suggestions[signature(table)] {
+      if fit(rival.pattern, forms) is not none { rival.coverage += 1 }
+    }
+  }
+
+  for _, edit rivals in suggestions { rivals.sort_by(rival => -rival.coverage) }
+  suggestions
+}
+
+fn first_fit(table: [Letters], rivals: [Suggestion]) -> (Pattern, Stem)? {
   forms = all_forms(table)
-  for rival in rivals.sorted_by(rival => -rival.coverage) {
-    if rival.pattern == own.0 { break }
+  for rival in rivals {
     found = fit(rival.pattern, forms) else continue
     return (rival.pattern, found.stem_near(cuts_like(rival.stem, found.stem_size)))
   }
 
-  own
+  none
 }
 
 fn all_forms(table: [Letters]) -> List<KnownForm> {
