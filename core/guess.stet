@@ -10,6 +10,15 @@ pub data Guess { table: Table, model: Size, shared_ending: Size }
 
 // Returns none if the group's pattern doesn't fit the known forms.
 pub fn guess(group: Group, tables: [Table], known: [KnownForm]) -> Guess? {
+  // No example in the group shares a longer ending than the model does.
+  claim if result is some(best) {
+    best.shared_ending == longest_ending(tables[best.model], known)
+      and group.members.any(member => member.example == best.model)
+      and every member in group.members {
+        longest_ending(tables[member.example], known) <= best.shared_ending
+      }
+  }
+
   found = try fit(group.pattern, known)
   model = group.members.max_by(member => longest_ending(tables[member.example], known))
     else panic("a group has a member")
@@ -30,6 +39,9 @@ pub fn agrees(table: [Letters], known: [KnownForm]) -> Bool {
 
 // The longest ending that a known form shares with the table's form for the same slot.
 pub fn longest_ending(table: [Letters], known: [KnownForm]) -> Size {
+  claim every form in known { shared_ending(table[form.slot], form.letters) <= result }
+  claim result == 0 or any form in known { shared_ending(table[form.slot], form.letters) == result }
+
   var longest: Size = 0
   for form in known {
     longest = max(longest, shared_ending(table[form.slot], form.letters))

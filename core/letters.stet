@@ -32,6 +32,9 @@ pub fn text_of(letters: [Char]) -> Text {
 
 // Counts the letters that both words end with.
 pub fn shared_ending(a: [Char], b: [Char]) -> Size {
+  claim result <= a.size and result <= b.size and a[a.size - result..] == b[b.size - result..]
+  claim result == a.size or result == b.size or a[a.size - result - 1] != b[b.size - result - 1]
+
   var size = 0
   while size < min(a.size, b.size) and a[a.size - 1 - size] == b[b.size - 1 - size] { size += 1 }
   size

@@ -4,6 +4,11 @@ import ./ranking { Proposal }
 // Returns the slot whose form best tells the proposals apart, or none if they agree on every form.
 // A tie goes to the earlier slot.
 pub fn best_question(proposals: [Proposal], slot_count: Size) -> Size? {
+  claim if result is some(slot) { slot < slot_count and is_disputed(proposals, slot) }
+  claim if result is none {
+    every slot in 0..slot_count { not is_disputed(proposals, slot) }
+  }
+
   var disputed = List<Size>()
   for slot in 0..slot_count {
     if proposals.any(each => each.forms[slot] != proposals[0].forms[slot]) { disputed.push(slot) }
@@ -24,4 +29,8 @@ fn doubt_left(proposals: [Proposal], slot: Size) -> F64 {
   var doubt = 0.0
   for _, total in chance_by_form { doubt += total * total }
   doubt
+}
+
+pub spec fn is_disputed(proposals: [Proposal], slot: Int) -> Bool {
+  any other in proposals { other.forms.get(slot) != proposals[0].forms.get(slot) }
 }

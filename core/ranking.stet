@@ -12,6 +12,14 @@ pub data Proposal {
 
 // Sorts the candidates, best first. Where several have the same table, only the best is kept.
 pub fn rank(take candidates: List<Proposal>) -> List<Proposal> {
+  claim is_ranked(result) and has_no_repeats(result)
+  claim every kept in result { (old candidates).has(kept) }
+  claim every candidate in old candidates {
+    any kept in result {
+      kept.forms == candidate.forms and may_precede(kept, candidate)
+    }
+  }
+
   candidates.sort_with(ranks_above)
   var ranked = List<Proposal>(), seen = Set<List<Text>>()
   for candidate in take candidates {
@@ -27,4 +35,22 @@ fn ranks_above(a: Proposal, b: Proposal) -> Bool {
   if a.shared_ending != b.shared_ending { return a.shared_ending > b.shared_ending }
   if a.is_example != b.is_example { return a.is_example }
   a.example_count > b.example_count
+}
+
+// The order that the spec asks for.
+pub spec fn may_precede(a: Proposal, b: Proposal) -> Bool {
+  (a.shared_ending, a.is_example, a.example_count)
+    >= (b.shared_ending, b.is_example, b.example_count)
+}
+
+pub spec fn is_ranked(proposals: [Proposal]) -> Bool {
+  every j in 0..proposals.size {
+    every i in 0..j { may_precede(proposals[i], proposals[j]) }
+  }
+}
+
+pub spec fn has_no_repeats(proposals: [Proposal]) -> Bool {
+  every j in 0..proposals.size {
+    every i in 0..j { proposals[i].forms != proposals[j].forms }
+  }
 }
