@@ -7,11 +7,11 @@ pub module
 
 import ./core/fit { KnownForm }
 import ./core/grouping { Group, group_tables }
-import ./core/guess { agrees, guess, longest_ending }
-import ./core/letters { letters_of, text_of }
+import ./core/guess { agrees, guess, has_letters, longest_ending }
+import ./core/letters { Letters, letters_of, text_of }
 import ./core/pattern { Table }
-import ./core/question { best_question }
-import ./core/ranking { rank }
+import ./core/question { best_question, is_disputed }
+import ./core/ranking { has_no_repeats, is_ranked, rank }
 
 // What was learned from a set of example tables.
 pub type Model {
@@ -21,6 +21,9 @@ pub type Model {
   groups: List<Group>,
   group_of: List<Size>,  // For each example, the position of its group.
 }
+  claim are_distinct(@slots)
+  claim @tables.size == @examples.size
+  claim every at, forms in @examples { forms.size == @slots.size and spells(@tables[at], forms) }
 
 // An `example` is a position in the list of examples, from 0.
 pub type LearnError =
@@ -43,6 +46,12 @@ pub LearnError is Shown {
 
 // Learns from tables that each list one word's forms, in the order of `slots`.
 pub fn learn(slots: [Text], examples: [List<Text>]) -> Model fails LearnError {
+  claim if succeeds { result.slots == slots and result.examples == examples }
+  claim succeeds
+    == (slots.size > 0 and are_distinct(slots) and every forms in examples {
+      forms.size == slots.size and forms.any(form => not form.is_empty())
+    })
+
   if slots.is_empty() { fail :no_slots }
   var seen = Set<Text>()
   for slot in slots {
@@ -64,6 +73,7 @@ pub fn learn(slots: [Text], examples: [List<Text>]) -> Model fails LearnError {
   Model { slots, examples, tables, groups, group_of }
 }
 
+// A proposed table, with its model word and the evidence for its rank.
 pub type Proposal = ranking.Proposal
 
 pub data Inflection {
@@ -88,21 +98,52 @@ pub InflectError is Shown {
 
 // Proposes tables for a word, given some of its forms as `(slot, form)` pairs.
 pub fn Model.inflect(self, known: [(Text, Text)]) -> Inflection fails InflectError {
+  // No table contradicts the caller.
+  claim if succeeds {
+    every proposal in result.proposals { @has_forms(proposal.forms, known) }
+  }
+
+  claim if succeeds {
+    is_ranked(result.proposals) and has_no_repeats(result.proposals)
+  }
+
+  // Every example is reproduced from any of its forms.
+  claim if succeeds {
+    every example in @examples {
+      if @has_forms(example, known) {
+        any proposal in result.proposals { proposal.forms == example }
+      }
+    }
+  }
+
+  // There's a question whenever there's a choice, and its answer narrows the choice.
+  claim if succeeds { (result.question is none) == (result.proposals.size <= 1) }
+  claim if succeeds and result.question is some(name) {
+    not known.any(pair => pair.0 == name)
+      and any slot, each in @slots { each == name and is_disputed(result.proposals, slot) }
+  }
+
+  claim succeeds == (@is_consistent(known) and known.any(pair => not letters_of(pair.1).is_empty()))
+
   forms = @read_known(known)
   var candidates = @matching_examples(forms)
   candidates.append(@guesses(forms, candidates))
-
-  // Letters ignore how an accent was encoded, but callers get back exactly what they passed.
-  for edit candidate in candidates {
-    for at, form in forms { candidate.forms[form.slot] = known[at].1 }
-  }
-
-  proposals = rank(candidates)
+  proposals = rank(candidates.map(each => Proposal { ..each, forms: @as_typed(each.forms, known) }))
   question = best_question(proposals, @slots.size).map(slot => @slots[slot])
   Inflection { proposals, question }
 }
 
 fn Model.read_known(self, known: [(Text, Text)]) -> List<KnownForm> fails InflectError {
+  claim if succeeds {
+    result.size == known.size and every at, form in result {
+      form.slot < @slots.size
+        and @slots[form.slot] == known[at].0
+        and form.letters == letters_of(known[at].1)
+    }
+  }
+
+  claim succeeds == (@is_consistent(known) and known.any(pair => not letters_of(pair.1).is_empty()))
+
   var forms = List<KnownForm>()
   for (name, form) in known {
     slot = @slots.find(name) else fail :unknown_slot(name)
@@ -114,8 +155,26 @@ fn Model.read_known(self, known: [(Text, Text)]) -> List<KnownForm> fails Inflec
   forms
 }
 
+// Letters ignore how an accent was encoded, but callers get back exactly what they passed.
+fn Model.as_typed(self, forms: [Text], known: [(Text, Text)]) -> List<Text> {
+  claim result.size == @slots.size
+  claim if @is_consistent(known) { @has_forms(result, known) }
+  claim if forms.size == @slots.size and @has_forms(forms, known) { result == forms }
+
+  List.filled_by(
+    @slots.size,
+    slot => known.first_where(pair => pair.0 == @slots[slot])?.1 else forms[slot],
+  )
+}
+
 // Proposes each example that has the known forms, just as it was given.
 fn Model.matching_examples(self, known: [KnownForm]) -> List<Proposal> {
+  claim every at, table in @tables {
+    if has_letters(table, known) {
+      any each in result { each.forms == @examples[at] }
+    }
+  }
+
   var matches = List<Proposal>()
   for at, table in @tables {
     if not agrees(table, known) { continue }
@@ -177,4 +236,30 @@ pub fn Model.patterns(self) -> List<Pattern> {
 // A word is named by the first form that it has.
 fn headword(forms: [Text]) -> Text {
   forms.first_where(form => not form.is_empty()) else panic("learn refuses a table with no forms")
+}
+
+// The claims above are written in terms of these definitions.
+
+// Whether a table has each of the known forms in its slot, byte for byte.
+pub spec fn Model.has_forms(self, forms: [Text], known: [(Text, Text)]) -> Bool {
+  forms.size == @slots.size and every pair in known {
+    any slot, name in @slots { name == pair.0 and forms[slot] == pair.1 }
+  }
+}
+
+spec fn spells(table: [Letters], forms: [Text]) -> Bool {
+  table.size == forms.size and every slot, form in forms { table[slot] == letters_of(form) }
+}
+
+// Whether each known form names a slot, and no slot has two different ones.
+pub spec fn Model.is_consistent(self, known: [(Text, Text)]) -> Bool {
+  every a in known {
+    @slots.has(a.0) and every b in known { a.0 != b.0 or a.1 == b.1 }
+  }
+}
+
+spec fn are_distinct(names: [Text]) -> Bool {
+  every j in 0..names.size {
+    every i in 0..j { names[i] != names[j] }
+  }
 }

@@ -34,7 +34,13 @@ pub fn guess(group: Group, tables: [Table], known: [KnownForm]) -> Guess? {
 }
 
 pub fn agrees(table: [Letters], known: [KnownForm]) -> Bool {
+  claim result == has_letters(table, known)
+
   known.all(form => table[form.slot] == form.letters)
+}
+
+pub spec fn has_letters(table: [Letters], known: [KnownForm]) -> Bool {
+  every form in known { form.slot < table.size and table[form.slot] == form.letters }
 }
 
 // The longest ending that a known form shares with the table's form for the same slot.
