@@ -18,3 +18,20 @@
 4. No pattern that fits my forms is left out, and no table is listed twice.
 5. I'm only asked about a form on which the proposed tables disagree, and I'm asked whenever they do.
 6. Words that change in the same way share a pattern, even when the change is inside the stem.
+
+## Other rules
+- A letter is a Unicode code point in NFC, so a vowel sign is a letter of its own. A Korean syllable
+  counts as its two or three sounds. Capitals and small letters are different letters.
+- Accents match however they're encoded. Supplied forms and examples come back as they were given,
+  and guessed forms are in NFC.
+- Each piece of a stem has at least one letter, so the pattern of sing and sang doesn't fit "ink".
+  A word whose forms share no letter, such as go and went, is a model for no other word.
+- A pattern makes one guess. If it fits in several places, the change goes as near as it can to where
+  the model word has it, counting from the end. An infix is counted from the start if all the
+  pattern's examples agree on that place, and don't agree on its distance from the end.
+- If several examples have the known forms, as lie, lay and lie, lied do, each of them is proposed.
+- An example that's listed twice counts twice.
+- A table that several patterns give is listed once, with the evidence of the best of them.
+- A tie that's left after the ranking goes to whichever example or pattern was given first.
+- The question is the slot that's expected to rule out the most, taking each proposal to be half as
+  likely as the one above it. A tie goes to the earlier slot.
