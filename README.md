@@ -68,7 +68,7 @@ spells are merged. A new word is tried against each pattern. It's only an analog
 the model word, and ask the question when the answer matters. A pattern can't copy part of a stem,
 so doubling (stop, stopped) is learned one letter at a time.
 
-Learning 100,000 tables of 10 forms takes about 1.5 s, and a query on them about 3 ms
+Learning 100,000 tables of 10 forms takes under 2 s, and a query on them about 4 ms
 (bench/main.stet). A model isn't saved, so keep the examples and learn them again.
 
 ## What's proved
