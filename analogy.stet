@@ -194,14 +194,17 @@ fn Model.matching_examples(self, known: [KnownForm]) -> List<Proposal> {
 // Proposes a table for each pattern that fits, unless one of `matches` already speaks for it.
 fn Model.guesses(self, known: [KnownForm], matches: [Proposal]) -> List<Proposal> {
   matched_groups = Set.of(matches.map(each => @group_of[each.model_index]))
-  matched_tables = Set.of(matches.map(each => @tables[each.model_index]))
+
+  // Letters can differ and still read the same, as when a pattern puts an accent after an "e".
+  matched_tables = Set.of(matches.map(each => texts_of(@tables[each.model_index])))
   var guesses = List<Proposal>()
   for at, group in @groups {
     if matched_groups.has(at) { continue }
     found = guess(group, @tables, known) else continue
-    if matched_tables.has(found.table) { continue }
+    forms = texts_of(found.table)
+    if matched_tables.has(forms) { continue }
     guesses.push(Proposal {
-      forms: found.table.map(form => text_of(form)),
+      forms,
       model_word: headword(@examples[found.model]),
       model_index: found.model,
       is_example: false,
@@ -212,6 +215,8 @@ fn Model.guesses(self, known: [KnownForm], matches: [Proposal]) -> List<Proposal
 
   guesses
 }
+
+fn texts_of(table: [Letters]) -> List<Text> { table.map(form => text_of(form)) }
 
 // A way of inflecting, and the example words that follow it.
 pub data Pattern {

@@ -81,6 +81,12 @@ test "accents match however they're encoded, and come back as they were given" {
   expect proposed(model, "one=be\u{301}")[0] == "be\u{301} b\u{e9}s like cafe\u{301}"
 }
 
+test "a guess that reads the same as an example isn't listed beside it" {
+  model = learned(["plain stressed", "x x\u{301}", "e e\u{301}"])
+  expect proposed(model, "plain=e") == ["e e\u{301} like e"]
+  expect model.inflect(known("plain=e")).question is none
+}
+
 test "a query that can't be understood is refused" {
   expect verbs().inflect([]) fails :no_known_form
   expect verbs().inflect(known("base=")) fails :no_known_form

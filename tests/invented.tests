@@ -1,0 +1,56 @@
+// Invents small languages, in which words often fit several patterns and endings often tie.
+import random
+
+pub const slots: List<Text> = ["first", "second", "third"]
+
+pub type Script = plain | accents | loose_marks | korean
+
+// What a script's words are made of. There are few of them, so that words overlap in many ways.
+fn alphabet(script: Script) -> List<Text> {
+  match script {
+    :plain => ["a", "b", "c"]
+    :accents => ["e", "\u{e9}", "e\u{301}", "t"]
+    // Both marks join an "e" and neither joins an "x", and NFC puts the dot before the acute.
+    :loose_marks => ["e", "x", "\u{301}", "\u{323}"]
+    // Three syllables, the first of them again as its two sounds, and a final consonant.
+    :korean => ["가", "갑", "나", "\u{1100}\u{1161}", "\u{11b8}"]
+  }
+}
+
+fn sounds(edit rng: random.Rng, letters: [Text], least: Int, most: Int) -> Text {
+  var text = ""
+  for _ in 0..least + rng.below(most - least + 1) { text.add(letters[rng.below(letters.size)]) }
+  text
+}
+
+// For each slot, what goes before, inside and after a stem. Any one form may be missing.
+fn invent_class(edit rng: random.Rng, letters: [Text]) -> List<List<Text>> {
+  var class =
+    List.filled_by(slots.size, _ => List.filled_by(3, _ => sounds(edit rng, letters, 0, 1)))
+  if rng.below(3) == 0 { class[rng.below(slots.size)] = [] }
+  class
+}
+
+// Tables that follow a few patterns.
+pub fn invent_tables(seed: u32, script: Script, count: Size) -> List<List<Text>> {
+  var rng = random.new(seed)
+  letters = alphabet(script)
+  classes = List.filled_by(4, _ => invent_class(edit rng, letters))
+  List.filled_by(count, _ => {
+    stem = List.filled_by(2, _ => sounds(edit rng, letters, 1, 2))
+    classes[rng.below(4)].map(affixes => {
+      [before, inside, after] = affixes else return ""
+      before + stem[0] + inside + stem[1] + after
+    })
+  })
+}
+
+// Every set of slots that a caller could supply from a table. It may include a missing form.
+pub fn choices(table: [Text]) -> List<List<Size>> {
+  all: List<List<Size>> = [[0], [1], [2], [0, 1], [2, 0], [1, 2], [0, 1, 2]]
+  all.filter(given => given.any(slot => table[slot] != ""))
+}
+
+pub fn known_from(table: [Text], given: [Size]) -> List<(Text, Text)> {
+  given.map(slot => (slots[slot], table[slot]))
+}

@@ -1,0 +1,88 @@
+// A slow, plain reading of the rules, which tries every stem. It shares no code with the package,
+// and uses only what the package shows its callers.
+import analogy { Pattern }
+import unicode
+
+pub type Word = List<Char>
+
+// The letters of a form, as NOTES.md defines them.
+pub fn word(form: Str) -> Word {
+  unicode.nfc(form).char_list().flat_map(letter => {
+    if letter is '가'..='힣' { unicode.nfd("{letter}").char_list() } else { List.filled(1, letter) }
+  })
+}
+
+pub fn words(forms: [Text]) -> List<Word> { forms.map(form => word(form)) }
+
+pub fn written(table: [Word]) -> List<Text> {
+  table.map(form => unicode.nfc(form.map(letter => "{letter}").join("")))
+}
+
+// What's around the numbers in a template such as "ge{1}u{2}en".
+fn affixes_of(template: Str) -> List<Word> {
+  template.split('{').map(part => word(part.cut('}').1 else part))
+}
+
+// Every stem that makes a word out of these affixes.
+fn stems_of(form: [Char], affixes: [Word]) -> List<List<Word>> {
+  if form.first_items(affixes[0].size) != affixes[0] { return [] }
+  rest = form[affixes[0].size..]
+  if affixes.size == 1 {
+    return if rest.is_empty() { [[]] } else { [] }
+  }
+
+  var stems = List<List<Word>>()
+  for end in 1..=rest.size {
+    for others in stems_of(rest[end..], affixes[1..]) { stems.push([copy rest[..end]] + others) }
+  }
+
+  stems
+}
+
+fn filled(affixes: [Word], stem: [Word]) -> Word {
+  var form = Word()
+  for at, affix in affixes {
+    form += (if at == 0 { Word() } else { stem[at - 1] }) + affix
+  }
+
+  form
+}
+
+// Every table of the pattern that has `table`'s forms in the given slots.
+pub fn fitting_tables(pattern: Pattern, table: [Word], given: [Size]) -> List<List<Word>> {
+  first = given.first_where(slot => not table[slot].is_empty()) else panic("a form is given")
+  templates = pattern.templates.map(template => affixes_of(template))
+  stems_of(table[first], templates[first])
+    .map(stem => templates.map(affixes => filled(affixes, stem)))
+    .filter(forms => given.all(slot => forms[slot] == table[slot]))
+}
+
+pub fn spells(pattern: Pattern, table: [Word]) -> Bool {
+  not fitting_tables(pattern, table, List.filled_by(table.size, slot => Size(slot))).is_empty()
+}
+
+// The longest ending that an example shares with one of the given forms.
+pub fn ending(example: [Word], table: [Word], given: [Size]) -> Int {
+  var longest = 0
+  for slot in given {
+    for size in 1..=table[slot].size {
+      if example[slot].last_items(size) == table[slot].last_items(size) {
+        longest = max(longest, size)
+      }
+    }
+  }
+
+  longest
+}
+
+// The longest shared ending, whether an example has all the given forms, and how many examples.
+pub fn support(
+  examples: [List<Word>],
+  pattern: Pattern,
+  table: [Word],
+  given: [Size],
+) -> (Int, Bool, Int) {
+  longest = pattern.indexes.map(index => ending(examples[index], table, given)).max() else 0
+  is_example = pattern.indexes.any(index => given.all(slot => examples[index][slot] == table[slot]))
+  (longest, is_example, pattern.indexes.size)
+}
