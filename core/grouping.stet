@@ -2,8 +2,8 @@
 //
 // A table can often be separated in several ways. Sulat and sumulat differ by "um" after "s", or by
 // "mu" after "su", and only other words can show which. So a table that no earlier pattern spells
-// suggests its own, and then each table follows the suggestion that spells it along with the most
-// other tables.
+// suggests its own. Then the suggestion that spells the most tables takes them, and so on with the
+// tables that are left.
 import ./fit { KnownForm, fit }
 import ./letters { Letters }
 import ./pattern { Pattern, Table, separate }
@@ -19,31 +19,65 @@ pub data Group {
   fixed_starts: List<Int?>,
 }
 
-// A pattern, with the stem of the table that suggested it, and how many tables it spells.
-data Suggestion { pattern: Pattern, stem: Stem, coverage: Int = 0 }
+// A pattern, with the tables that it spells and that no other has taken.
+data Suggestion { pattern: Pattern, members: List<Member> }
 
 // Puts each table in one group. Groups and members are in the order of the tables.
 pub fn group_tables(tables: [Table]) -> List<Group> {
   require tables.all(table => table.any(form => not form.is_empty()))
 
-  suggestions = suggest_patterns(tables)
-  var members_by_pattern = Map<Pattern, List<Member>>()
-  for example, table in tables {
-    (pattern, stem) = first_fit(table, suggestions[signature(table)])
-      else panic("a table fits the pattern that it suggested")
-
-    if pattern.spell(stem) != table { panic("a table's pattern and stem spell it") }
-    members_by_pattern.get_or_insert(pattern, []).push(Member { example, stem })
+  positions = List.filled_by(tables.size, at => Size(at))
+  var groups = List<Group>()
+  for _, examples in positions.group_by(at => signature(tables[at])) {
+    groups.append(choose_groups(suggest_patterns(tables, examples)))
   }
 
-  members_by_pattern.map((pattern, members) => Group {
-    pattern,
-    members,
-    fixed_starts: List.filled_by(
-      pattern.piece_count,
-      piece => fixed_start(pattern, members, piece),
-    ),
-  })
+  groups.sort_by(group => group.members[0].example)
+  groups
+}
+
+fn suggest_patterns(tables: [Table], examples: [Size]) -> List<Suggestion> {
+  var separated = List<(Pattern, Stem)>()
+  for example in examples {
+    // Searching for a stem is by far the slowest step, and most tables can do without it.
+    forms = all_forms(tables[example])
+    if separated.any(((pattern, _)) => fit(pattern, forms) is not none) { continue }
+    separated.push(separate(tables[example]))
+  }
+
+  var rivals = separated.map(((pattern, _)) => Suggestion { pattern, members: [] })
+  for example in examples {
+    forms = all_forms(tables[example])
+    for at, (pattern, model) in separated {
+      found = fit(pattern, forms) else continue
+      stem = found.stem_near(cuts_like(model, found.stem_size))
+      if pattern.spell(stem) != tables[example] { panic("a table's pattern and stem spell it") }
+      rivals[at].members.push(Member { example, stem })
+    }
+  }
+
+  rivals
+}
+
+// A tie goes to the earlier suggestion. The rivals are counted again after each choice, or a word
+// could stay with a pattern whose other words had all left it.
+fn choose_groups(take rivals: List<Suggestion>) -> List<Group> {
+  var groups = List<Group>()
+  while rivals.find_max_by(rival => rival.members.size) is some(best) {
+    Suggestion { pattern, members } = rivals.remove(best)
+    taken = Set.of(members.map(member => member.example))
+    for edit rival in rivals {
+      rival.members.retain(member => not taken.has(member.example))
+    }
+
+    rivals.retain(rival => not rival.members.is_empty())
+
+    fixed_starts =
+      List.filled_by(pattern.piece_count, piece => fixed_start(pattern, members, piece))
+    groups.push(Group { pattern, members, fixed_starts })
+  }
+
+  groups
 }
 
 // A change is normally placed by counting from the end of the word. But an infix, like "um" in
@@ -55,38 +89,6 @@ fn fixed_start(pattern: Pattern, members: [Member], piece: Size) -> Int? {
   starts_agree = members.all(member => size_of(member.stem[..piece]) == start)
   ends_agree = members.all(member => size_of(member.stem[piece..]) == rest)
   if is_infix and starts_agree and not ends_agree { start } else { none }
-}
-
-// Each list begins with the pattern that spells the most tables.
-fn suggest_patterns(tables: [Table]) -> Map<Signature, List<Suggestion>> {
-  var suggestions = Map<Signature, List<Suggestion>>()
-  for table in tables {
-    // Searching for a stem is by far the slowest step, and most tables can do without it.
-    edit rivals = suggestions.get_or_insert(signature(table), [])
-    if first_fit(table, rivals) is not none { continue }
-    (pattern, stem) = separate(table)
-    rivals.push(Suggestion { pattern, stem })
-  }
-
-  for table in tables {
-    forms = all_forms(table)
-    for edit rival in suggestions[signature(table)] {
-      if fit(rival.pattern, forms) is not none { rival.coverage += 1 }
-    }
-  }
-
-  for _, edit rivals in suggestions { rivals.sort_by(rival => -rival.coverage) }
-  suggestions
-}
-
-fn first_fit(table: [Letters], rivals: [Suggestion]) -> (Pattern, Stem)? {
-  forms = all_forms(table)
-  for rival in rivals {
-    found = fit(rival.pattern, forms) else continue
-    return (rival.pattern, found.stem_near(cuts_like(rival.stem, found.stem_size)))
-  }
-
-  none
 }
 
 fn all_forms(table: [Letters]) -> List<KnownForm> {

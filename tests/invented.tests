@@ -17,7 +17,7 @@ fn alphabet(script: Script) -> List<Text> {
   }
 }
 
-fn sounds(edit rng: random.Rng, letters: [Text], least: Int, most: Int) -> Text {
+pub fn sounds(edit rng: random.Rng, letters: [Text], least: Int, most: Int) -> Text {
   var text = ""
   for _ in 0..least + rng.below(most - least + 1) { text.add(letters[rng.below(letters.size)]) }
   text

@@ -30,6 +30,12 @@ test "a word that can be separated in several ways joins the words that it behav
     == [`{1}ießen {1}oss ge{1}ossen: gießen fließen`]
 }
 
+test "a pattern isn't credited with words that joined another" {
+  // "ba" suggests a pattern that also spells "aaa", but "aaa" joins a larger one.
+  found = patterns_of(["one many", "aaa aabaa", "ba bbaa", "bcc bbacc", "ac aabc", "acb aabcb"])
+  expect found == [`{1}{2} a{1}b{2}: aaa ac acb`, `{1}{2} b{1}a{2}: ba bcc`]
+}
+
 test "a word that lacks a form is named by its next one" {
   expect patterns_of(["one many", "- scissors", "- pants"]) == [` {1}: scissors pants`]
 }
