@@ -1,3 +1,5 @@
+import analogy { Proposal }
+import ./invented { Script, choices, invent_tables, known_from, slots }
 import ./tables { known, learned, proposed }
 
 fn question(lines: [Text], forms: Text) -> Text? { learned(lines).inflect(known(forms)).question }
@@ -40,4 +42,59 @@ test "telling the likeliest tables apart matters more than telling many unlikely
 
 test "it may ask whether a form exists at all" {
   expect question(["one many", "cat cats", "- trousers"], "many=pliers") == "one"
+}
+
+test "a tie goes to the earlier slot" {
+  expect question(["base one two", "a ax ay", "b bz bw"], "base=m") == "one"
+  expect question(["one two base", "ay ax a", "bw bz b"], "base=m") == "one"
+}
+
+// Each pattern adds its own number, so all of them fit. The last one's chance rounds to nothing.
+test "it still asks well among more proposals than a float can weigh" {
+  var lines: List<Text> = ["base same rare telling"]
+  for number in 0..1200 {
+    lines.push("a as a{if number == 1199 { "x" } else { "y" }} a{number}")
+  }
+
+  expect proposed(learned(lines), "base=m").size == 1200
+  expect question(lines, "base=m") == "telling"
+}
+
+// How likely two proposals are to agree on a form, if each is half as likely as the one above it.
+// It's in whole numbers, so nothing is rounded.
+fn agreement(proposals: [Proposal], slot: Int) -> Int {
+  var total = 0
+  for i, a in proposals {
+    for j, b in proposals {
+      if a.forms[slot] == b.forms[slot] { total += 1 << (2 * proposals.size - i - j) }
+    }
+  }
+
+  total
+}
+
+// Whether one slot's form tells apart every two proposals that the other's does.
+fn tells_as_much(proposals: [Proposal], slot: Int, other: Int) -> Bool {
+  proposals.all(a => proposals.all(b => {
+    a.forms[other] == b.forms[other] or a.forms[slot] != b.forms[slot]
+  }))
+}
+
+test "the question is the slot that's expected to rule out the most" (seed: u32) {
+  tables = invent_tables(seed, each(Script.all), 26)
+  model = analogy.learn(slots, tables[..20])
+  for table in tables[16..] {
+    for given in choices(table) {
+      inflection = model.inflect(known_from(table, given))
+      proposals = inflection.proposals
+      expect (inflection.question is none) == (proposals.size <= 1)
+      asked = slots.find(inflection.question else continue) else panic("it's one of the slots")
+      for slot in 0..slots.size {
+        expect (agreement(proposals, asked), asked) <= (agreement(proposals, slot), slot)
+
+        // Whatever the weights, no other question may tell all that this one does, and more.
+        expect tells_as_much(proposals, asked, slot) or not tells_as_much(proposals, slot, asked)
+      }
+    }
+  }
 }
