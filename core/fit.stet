@@ -1,7 +1,12 @@
 // Works a pattern backward, from some forms of a word to its stem.
-import ./letters { Letters, occurs_at }
-import ./pattern { Pattern }
-import ./stem { Stem }
+
+must only panic explicitly
+
+part proofs/fit
+
+import ./letters { Letters, has_at, occurs_at }
+import ./pattern { Pattern, joined, joins_up, lies_in }
+import ./stem { Stem, total_size }
 
 // One form of a word. It has no letters if the word is known to lack that form.
 pub data KnownForm { slot: Size, letters: Letters }
@@ -9,64 +14,126 @@ pub data KnownForm { slot: Size, letters: Letters }
 // All the ways in which a pattern can spell the known forms. There can be exponentially many, so
 // they're kept as a table and never listed. An offset counts the letters of the stem alone.
 pub type Fit {
+  pub readonly piece_count: Size,
   pub readonly stem_size: Size,
   clues: List<Clue>,
   can_start: List<List<Bool>>,  // By piece and offset: whether all that comes before it matches.
 }
+  claim line_up(@clues, @piece_count, @stem_size)
+  claim is_filled(@can_start, @clues, @piece_count, @stem_size)
+    and @can_start[@piece_count][@stem_size]
 
 // A known form, with the affixes that the pattern gives it. `shifts` has their running total, which
 // turns an offset in each piece into a position in the form.
-data Clue { form: Letters, affixes: List<Letters>, shifts: List<Int> }
+type Clue { form: Letters, affixes: List<Letters>, shifts: List<Size> }
+  claim 0 < @shifts.size == @affixes.size
+  claim every at, shift in @shifts { shift == total_size(@affixes[..at + 1]) }
+  claim every shift in @shifts { shift <= @shifts[@shifts.size - 1] }
 
 // Returns none if no stem makes the pattern spell every known form.
 pub fn fit(pattern: Pattern, known: [KnownForm]) -> Fit? {
-  require known.all(form => form.slot < pattern.templates.size)
-  require known.any(form => not form.letters.is_empty())
-
-  if not known.all(form => has_outer_affixes(pattern, form)) { return none }
-  clues = known.filter_map(form => clue_for(pattern, form))
-  stem_size = try Size.of(clues[0].stem_size())
-  if clues.any(clue => clue.stem_size() != stem_size) { return none }
-
-  // The last row is for the end of the word.
-  var can_start = List.filled(pattern.piece_count + 1, List.filled(stem_size + 1, false))
-  can_start[0][0] = true
-  for piece in 0..pattern.piece_count {
-    var is_in_piece = false
-    for offset in 0..stem_size {
-      is_in_piece = (is_in_piece or can_start[piece][offset]) and agree_at(clues, piece, offset)
-      if is_in_piece and clues.all(clue => clue.has_affix_before(piece + 1, offset + 1)) {
-        can_start[piece + 1][offset + 1] = true
-      }
+  proved require are_usable(known, pattern.templates.size)
+  claim if result is some(found) {
+    found.piece_count == pattern.piece_count and every stem: Stem {
+      if found.allows(stem) { gives(pattern, stem, known) }
     }
   }
 
-  if can_start[pattern.piece_count][stem_size] { Fit { stem_size, clues, can_start } } else { none }
+  claim if result is none {
+    every stem: Stem { not gives(pattern, stem, known) }
+  }
+
+  if not known.all(form => has_outer_affixes(pattern, form)) { return none }
+  clues = clues_for(pattern, known)
+  stem_size = try common_stem_size(clues)
+
+  // The last row is for the end of the word.
+  var can_start = List.filled(1, List.filled_by(stem_size + 1, offset => offset == 0))
+  for piece in 0..pattern.piece_count {
+    invariant is_filled(can_start, clues, piece, stem_size)
+
+    can_start.push(next_row(clues, piece, can_start[piece]))
+  }
+
+  prove every stem: Stem {
+    if solves(clues, stem) { can_start[pattern.piece_count][stem_size] }
+  } by {
+    is_reached(can_start, clues, stem, stem_size, stem.size)
+  }
+
+  if not can_start[pattern.piece_count][stem_size] { return none }
+  Fit { piece_count: pattern.piece_count, stem_size, clues, can_start }
+}
+
+// Given the offsets at which a piece can start, marks those at which the next one can.
+fn next_row(clues: [Clue], piece: Size, row: [Bool]) -> List<Bool> {
+  proved require clues.size > 0 and piece < clues[0].affixes.size - 1
+  proved require row.size > 0 and line_up(clues, clues[0].affixes.size - 1, row.size - 1)
+  claim follows(result, row, clues, piece)
+
+  var next = List.filled(row.size, false), is_in_piece = false
+  for offset in 0..row.size - 1 {
+    invariant next.size == row.size and is_in_piece == runs_to(row, clues, piece, offset)
+    invariant every end, can in next { can == (end <= offset and leads_to(row, clues, piece, end)) }
+
+    proof runs_one_further(row, clues, piece, offset)
+    is_in_piece = (is_in_piece or row[offset]) and agree_at(clues, piece, offset)
+    if is_in_piece and clues.all(clue => clue.has_affix_before(piece + 1, offset + 1)) {
+      next[offset + 1] = true
+    }
+  }
+
+  next
 }
 
 // Returns the fitting stem whose pieces start nearest to the wanted offsets, one for each piece.
 // Later pieces choose first, and a tie goes to the later offset.
 pub fn Fit.stem_near(self, wanted: [Int]) -> Stem {
-  require wanted.size == @can_start.size - 1
+  proved require wanted.size == @piece_count
+  claim @allows(result)
 
-  clue = @clues[0]
-  var stem = Stem(), end = Int(@stem_size)
+  var cuts = List.filled(@piece_count + 1, @stem_size)
   for piece, target in reverse wanted {
-    start = @starts_of(piece, end).min_by(offset => (offset - target).abs())
-      else panic("a place that can be reached has a piece that leads to it")
+    invariant cuts.size == @piece_count + 1 and cuts[@piece_count] == @stem_size
+    invariant (every cut in cuts { cut <= @stem_size }) and @can_start[piece][cuts[piece]]
+    invariant every done in piece..@piece_count {
+      is_piece(@clues, done, cuts[done], cuts[done + 1])
+    }
 
-    stem.push(copy clue.form[start + clue.shifts[piece]..end + clue.shifts[piece]])
-    end = start
+    cuts[piece] = @starts_of(piece, cuts[piece + 1]).min_by(offset => (i128(offset) - target).abs())
+      else panic("a place that can be reached has a piece that leads to it")
   }
 
-  stem.reverse()
+  clue = @clues[0]
+  stem = List.filled_by(@piece_count, piece => {
+    copy clue.form[cuts[piece] + clue.shifts[piece]..cuts[piece + 1] + clue.shifts[piece]]
+  })
+
+  prove every each in @clues { joined(each.affixes, stem, stem.size) == each.form } by {
+    cuts_solve(@clues, each, cuts, stem)
+  }
+
   stem
 }
 
 // The offsets at which a piece can start if it ends at `end`, from the latest back.
-fn Fit.starts_of(self, piece: Int, end: Int) -> List<Int> {
-  var starts = List<Int>()
+fn Fit.starts_of(self, piece: Size, end: Size) -> List<Size> {
+  proved require piece < @piece_count and end <= @stem_size and @can_start[piece + 1][end]
+  claim result.size > 0
+  claim every start in result {
+    is_piece(@clues, piece, start, end) and @can_start[piece][start]
+  }
+
+  prove leads_to(@can_start[piece], @clues, piece, end)
+  var starts = List<Size>()
   for offset in reverse 0..end {
+    invariant agree_over(@clues, piece, offset, end)
+    invariant every start in starts {
+      is_piece(@clues, piece, start, end) and @can_start[piece][start]
+    }
+
+    invariant starts.size > 0 or every start in offset..end { not @can_start[piece][start] }
+
     if not agree_at(@clues, piece, offset) { break }
     if @can_start[piece][offset] { starts.push(offset) }
   }
@@ -76,33 +143,126 @@ fn Fit.starts_of(self, piece: Int, end: Int) -> List<Int> {
 
 // Most patterns are ruled out here, before anything is allocated.
 fn has_outer_affixes(pattern: Pattern, form: KnownForm) -> Bool {
+  proved require form.slot < pattern.templates.size
+  claim if result { starts_right(pattern, form) }
+  claim every stem: Stem {
+    if pattern.takes(stem) and pattern.form_of(stem, form.slot) == form.letters { result }
+  }
+
   template = pattern.templates[form.slot] else return form.letters.is_empty()
   suffix = template.affixes[pattern.piece_count]
+  prove every stem: Stem {
+    if pattern.takes(stem) and joined(template.affixes, stem, stem.size) == form.letters {
+      form.letters.size > 0
+        and has_at(form.letters, suffix, form.letters.size - suffix.size)
+        and has_at(form.letters, template.affixes[0], 0)
+    }
+  } by {
+    lies_in(form.letters, template.affixes, stem, 0)
+    lies_in(form.letters, template.affixes, stem, stem.size)
+  }
+
   not form.letters.is_empty()
     and occurs_at(form.letters, suffix, form.letters.size - suffix.size)
     and occurs_at(form.letters, template.affixes[0], 0)
 }
 
-fn clue_for(pattern: Pattern, form: KnownForm) -> Clue? {
-  template = try pattern.templates[form.slot]
-  var shifts = List<Int>(), total = 0
-  for affix in template.affixes {
+fn clues_for(pattern: Pattern, known: [KnownForm]) -> List<Clue> {
+  proved require are_usable(known, pattern.templates.size)
+  proved require every form in known { starts_right(pattern, form) }
+  claim result.size > 0 and every clue in result {
+    clue.affixes.size == pattern.piece_count + 1 and has_at(clue.form, clue.affixes[0], 0)
+  }
+
+  claim every stem: Stem { solves(result, stem) == gives(pattern, stem, known) }
+
+  var clues = List<Clue>()
+  for at, form in known {
+    invariant every clue in clues {
+      any done in known[..at] { is_clue_for(clue, pattern, done) }
+    }
+
+    invariant every done in known[..at] {
+      done.letters.size == 0 or any clue in clues { is_clue_for(clue, pattern, done) }
+    }
+
+    template = pattern.templates[form.slot] else continue
+    clues.push(Clue.new(form.letters, template.affixes))
+  }
+
+  clues
+}
+
+fn Clue.new(form: [Char], affixes: [Letters]) -> Clue {
+  proved require affixes.size > 0 and total_size(affixes) <= 1 << 48
+  claim result.form == form and result.affixes == affixes
+
+  var shifts = List<Size>(), total: Size = 0
+  for at, affix in affixes {
+    invariant total == total_size(affixes[..at]) and shifts.size == at
+    invariant every done, shift in shifts {
+      shift == total_size(affixes[..done + 1]) and shift <= total
+    }
+
     total += affix.size
     shifts.push(total)
   }
 
-  Clue { form: form.letters, affixes: template.affixes, shifts }
+  Clue { form, affixes, shifts }
+}
+
+// Returns none unless every form has as many letters left over for the stem.
+fn common_stem_size(clues: [Clue]) -> Size? {
+  proved require clues.size > 0
+  claim if result is some(size) {
+    every clue in clues { clue.stem_size() == size }
+  }
+
+  claim if result is none {
+    every stem: Stem { not solves(clues, stem) }
+  }
+
+  prove every stem: Stem {
+    if solves(clues, stem) {
+      every clue in clues { clue.stem_size() == total_size(stem) }
+    }
+  }
+
+  size = try Size.of(clues[0].stem_size())
+  if clues.all(clue => clue.stem_size() == size) { size } else { none }
 }
 
 fn Clue.stem_size(self) -> Int { @form.size - @shifts[@shifts.size - 1] }
 
-fn Clue.has_affix_before(self, piece: Int, offset: Int) -> Bool {
+fn Clue.has_affix_before(self, piece: Size, offset: Size) -> Bool {
+  proved require piece < @affixes.size
+  claim result == has_affix(self, piece, offset)
+
   affix = @affixes[piece]
   occurs_at(@form, affix, offset + @shifts[piece] - affix.size)
 }
 
 // Whether every form has the same letter at this offset, if it belongs to this piece.
-fn agree_at(clues: [Clue], piece: Int, offset: Int) -> Bool {
+fn agree_at(clues: [Clue], piece: Size, offset: Size) -> Bool {
+  proved require clues.size > 0 and every clue in clues {
+    piece < clue.shifts.size and offset + clue.shifts[piece] < clue.form.size
+  }
+
+  claim result == same_letter(clues, piece, offset)
+
   letter = clues[0].form[offset + clues[0].shifts[piece]]
   clues.all(clue => clue.form[offset + clue.shifts[piece]] == letter)
 }
+
+// Whether the pattern spells every known form from this stem.
+pub spec fn gives(pattern: Pattern, stem: [Letters], known: [KnownForm]) -> Bool {
+  pattern.takes(stem) and every form in known {
+    form.slot < pattern.templates.size and pattern.form_of(stem, form.slot) == form.letters
+  }
+}
+
+pub spec fn are_usable(known: [KnownForm], slot_count: Int) -> Bool {
+  (every form in known { form.slot < slot_count }) and any form in known { form.letters.size > 0 }
+}
+
+pub spec fn Fit.allows(self, stem: [Letters]) -> Bool { solves(@clues, stem) }

@@ -42,5 +42,11 @@ pub fn shared_ending(a: [Char], b: [Char]) -> Size {
 
 // Whether `part` is in `word`, starting at `at`.
 pub fn occurs_at(word: [Char], part: [Char], at: Int) -> Bool {
+  claim result == has_at(word, part, at)
+
+  0 <= at <= word.size - part.size and word[at..at + part.size] == part
+}
+
+pub spec fn has_at(word: [Char], part: [Char], at: Int) -> Bool {
   0 <= at <= word.size - part.size and word[at..at + part.size] == part
 }

@@ -1,5 +1,8 @@
 // Finds the letters that stay constant across a word's forms.
-import ./letters { Letters, occurs_at }
+
+must only panic explicitly
+
+import ./letters { Letters, has_at, occurs_at }
 
 // A stem is a list of runs of letters, called pieces, that every form has in the same order. The
 // stem of sing, sang and sung is "s" and "ng". Forms that share no letter have a stem of no pieces.
@@ -12,13 +15,17 @@ const search_width = 64
 // A stem so far.
 data Draft {
   pieces: Stem,
-  size: Int,
+  size: Size,
   starts: List<Int>,  // The step of the search at which each piece began.
   ends: List<Int>,    // Where it ends in each form, with every piece as far left as it can go.
+  room: Size,         // The fewest letters that any form has after its end.
 }
 
 // Returns the longest stem, and of those the one in the fewest pieces.
 pub fn find_stem(forms: [Letters]) -> Stem {
+  claim every piece in result { piece.size > 0 }
+  claim every form in forms { has_pieces(form, result, form.size) }
+
   first = forms.first() else return []
   shared = first.filter(letter => forms.all(form => form.has(letter)))
 
@@ -31,37 +38,66 @@ pub fn find_stem(forms: [Letters]) -> Stem {
 
 // Each of `letters` in turn is left out of a draft, added to its last piece or made a new piece.
 fn search(forms: [Letters], letters: [Char], width: Size, min_size: Int) -> Draft? {
-  empty = Draft { pieces: [], size: 0, starts: [], ends: List.filled(forms.size, 0) }
+  proved require forms.size > 0
+  claim if result is some(draft) { is_sound(forms, draft, letters.size) }
+  claim if width > 0 and min_size <= 0 { result is not none }
+
+  ends = List.filled(forms.size, 0)
+  empty = Draft { pieces: [], size: 0, starts: [], ends, room: room_after(forms, ends) }
   var drafts: List<Draft> = [empty]
   for step, letter in letters {
+    invariant every draft in drafts { is_sound(forms, draft, step) }
+    invariant if width > 0 and min_size <= 0 { drafts.size > 0 }
+
     var next = List<Draft>()
-    for draft in take drafts {
+    for at, draft in take drafts {
+      invariant next.size >= at and every each in next { is_sound(forms, each, step + 1) }
+
       if with_longer_piece(forms, draft, letter) is some(longer) { next.push(longer) }
       if with_new_piece(forms, draft, letter, step) is some(longer) { next.push(longer) }
       next.push(draft)
     }
 
-    letters_left = letters.size - step - 1
-    next.retain(draft => reach(forms, draft, letters_left) >= min_size)
-    next.sort_by(draft => (-reach(forms, draft, letters_left), draft.pieces.size, draft.starts))
-    drafts = without_repeats(next)
+    drafts = most_promising(next, letters.size - step - 1, min_size)
     drafts.truncate(width)
   }
 
   try drafts.min_by(cost)
 }
 
+// Drops the drafts that can't reach `min_size`, and puts the best first.
+fn most_promising(take drafts: List<Draft>, letters_left: Size, min_size: Int) -> List<Draft> {
+  claim every kept in result { (old drafts).has(kept) }
+  claim if (old drafts).size > 0 and min_size <= 0 { result.size > 0 }
+
+  drafts.retain(draft => reach(draft, letters_left) >= min_size)
+  drafts.sort_by(draft => (-reach(draft, letters_left), draft.pieces.size, draft.starts))
+  without_repeats(drafts)
+}
+
 fn with_new_piece(forms: [Letters], draft: Draft, letter: Char, step: Int) -> Draft? {
+  proved require step < 1 << 48 and is_sound(forms, draft, step)
+  claim if result is some(longer) { is_sound(forms, longer, step + 1) }
+
   var ends = List<Int>()
   for at, form in forms {
     ends.push((try find_from(form, [letter], draft.ends[at])) + 1)
   }
 
   pieces = draft.pieces + [[letter]]
-  Draft { pieces, size: draft.size + 1, starts: draft.starts + [step], ends }
+  Draft {
+    pieces,
+    size: draft.size + 1,
+    starts: draft.starts + [step],
+    ends,
+    room: room_after(forms, ends),
+  }
 }
 
 fn with_longer_piece(forms: [Letters], draft: Draft, letter: Char) -> Draft? {
+  proved require draft.size < 1 << 48 and is_sound(forms, draft, draft.size)
+  claim if result is some(longer) { is_sound(forms, longer, draft.size + 1) }
+
   last = try draft.pieces.last()
   piece = last + [letter]
   var ends = List<Int>()
@@ -70,32 +106,48 @@ fn with_longer_piece(forms: [Letters], draft: Draft, letter: Char) -> Draft? {
   }
 
   pieces = draft.pieces[..draft.pieces.size - 1] + [piece]
-  Draft { pieces, size: draft.size + 1, starts: draft.starts, ends }
+  Draft { pieces, size: draft.size + 1, starts: draft.starts, ends, room: room_after(forms, ends) }
+}
+
+fn room_after(forms: [Letters], ends: [Int]) -> Size {
+  proved require 0 < forms.size == ends.size
+    and every at, form in forms { 0 <= ends[at] <= form.size }
+
+  var room = forms[0].size
+  for at, form in forms { room = min(room, form.size - ends[at]) }
+  room
 }
 
 // The most letters that a draft could end up with.
-fn reach(forms: [Letters], draft: Draft, letters_left: Int) -> Int {
-  var room = letters_left
-  for at, form in forms { room = min(room, form.size - draft.ends[at]) }
-  draft.size + room
-}
+fn reach(draft: Draft, letters_left: Size) -> Int { draft.size + min(draft.room, letters_left) }
 
 // Drafts whose last pieces are in the same places can grow in the same ways, so only the first of
 // them is kept.
 fn without_repeats(take drafts: List<Draft>) -> List<Draft> {
-  var seen = Set<(List<Int>, Int)>()
-  drafts.retain(draft => seen.add((draft.ends, draft.pieces.last()?.size else 0)))
-  drafts
+  claim every draft in result { (old drafts).has(draft) }
+  claim if (old drafts).size > 0 { result.size > 0 }
+
+  var seen = Set<(List<Int>, Int)>(), kept = List<Draft>()
+  for at, draft in take drafts {
+    invariant if at == 0 { seen.size == 0 } else { kept.size > 0 }
+
+    if seen.add((draft.ends, draft.pieces.last()?.size else 0)) { kept.push(draft) }
+  }
+
+  kept
 }
 
 // Of two equal stems, the earlier one wins, since what it leaves out is likelier to be an affix.
 // That picks seg+l over seg+e in segel, seglen, seglet, and k+t+b over a+t+b in kataba, yaktubu.
-fn cost(draft: Draft) -> (Int, Int, Int, List<Int>) {
-  (-draft.size, draft.pieces.size, draft.ends.sum(), draft.starts)
+fn cost(draft: Draft) -> (Int, Int, i128, List<Int>) {
+  (-draft.size, draft.pieces.size, draft.ends.sum(end => i128(end)), draft.starts)
 }
 
 // Returns the first place at or after `from` where the form has the piece.
-pub fn find_from(form: [Char], piece: [Char], from: Int) -> Int? {
+pub fn find_from(form: [Char], piece: [Char], from: Size) -> Int? {
+  claim if result is some(found) { from <= found and has_at(form, piece, found) }
+  claim every at in from..(result else form.size + 1) { not has_at(form, piece, at) }
+
   for at in from..=form.size - piece.size {
     if occurs_at(form, piece, at) { return at }
   }
@@ -105,9 +157,14 @@ pub fn find_from(form: [Char], piece: [Char], from: Int) -> Int? {
 
 // Where each piece of a new stem should start, to be as far from the end as the model's is. So
 // Nachklang follows Hang in changing its last "a".
-pub fn cuts_like(model: [Letters], stem_size: Int) -> List<Int> {
+pub fn cuts_like(model: [Letters], stem_size: Size) -> List<Int> {
+  proved require total_size(model) <= 1 << 48
+  claim result.size == model.size
+
   var cuts = List<Int>(), start = stem_size - size_of(model)
-  for piece in model {
+  for at, piece in model {
+    invariant start == stem_size - total_size(model[at..])
+
     cuts.push(start)
     start += piece.size
   }
@@ -115,4 +172,33 @@ pub fn cuts_like(model: [Letters], stem_size: Int) -> List<Int> {
   cuts
 }
 
-pub fn size_of(pieces: [Letters]) -> Int { pieces.sum(piece => piece.size) }
+pub fn size_of(pieces: [Letters]) -> Int {
+  proved require total_size(pieces) <= 1 << 48
+  claim result == total_size(pieces)
+
+  pieces.sum(piece => piece.size)
+}
+
+pub spec fn total_size(parts: [Letters]) -> Int { parts.sum(part => part.size) }
+
+// Whether the form has the pieces in order, all of them before `end`.
+pub spec fn has_pieces(form: [Char], pieces: [Letters], end: Int) -> Bool {
+  last = pieces.last() else return true
+  any start in 0..=end - last.size {
+    has_at(form, last, start) and has_pieces(form, pieces[..pieces.size - 1], start)
+  }
+}
+
+// Whether every form has the draft, which has at most `limit` letters.
+spec fn is_sound(forms: [Letters], draft: Draft, limit: Int) -> Bool {
+  draft.size <= limit
+    and 0 < forms.size == draft.ends.size
+    and (every piece in draft.pieces { piece.size > 0 })
+    and every at, form in forms { ends_at(form, draft.pieces, draft.ends[at]) }
+}
+
+spec fn ends_at(form: [Char], pieces: [Letters], end: Int) -> Bool {
+  last = pieces.last() else return end == 0
+  has_at(form, last, end - last.size)
+    and has_pieces(form, pieces[..pieces.size - 1], end - last.size)
+}
