@@ -39,9 +39,7 @@ pub fn fit(pattern: Pattern, known: [KnownForm]) -> Fit? {
     }
   }
 
-  claim if result is none {
-    every stem: Stem { not gives(pattern, stem, known) }
-  }
+  claim (result is not none) == any stem: Stem { gives(pattern, stem, known) }
 
   if not known.all(form => has_outer_affixes(pattern, form)) { return none }
   clues = clues_for(pattern, known)
@@ -62,7 +60,9 @@ pub fn fit(pattern: Pattern, known: [KnownForm]) -> Fit? {
   }
 
   if not can_start[pattern.piece_count][stem_size] { return none }
-  Fit { piece_count: pattern.piece_count, stem_size, clues, can_start }
+  found = Fit { piece_count: pattern.piece_count, stem_size, clues, can_start }
+  prove gives(pattern, found.stem_near(List.filled(found.piece_count, 0)), known)
+  found
 }
 
 // Given the offsets at which a piece can start, marks those at which the next one can.

@@ -4,85 +4,267 @@
 // "mu" after "su", and only other words can show which. So a table that no earlier pattern spells
 // suggests its own. Then the suggestion that spells the most tables takes them, and so on with the
 // tables that are left.
-import ./fit { KnownForm, fit }
+
+must only panic explicitly
+
+part proofs/grouping
+
+import ./fit { KnownForm, are_usable, fit, gives }
 import ./letters { Letters }
-import ./pattern { Pattern, Table, separate }
-import ./stem { Stem, cuts_like, size_of }
+import ./pattern { Pattern, Table, joined, separate }
+import ./stem { Stem, cuts_like, size_of, total_size }
 
 // `example` is the word's position among the tables.
 pub data Member { example: Size, stem: Stem }
 
-pub data Group {
-  pattern: Pattern,
-  members: List<Member>,
+pub type Group {
+  pub readonly pattern: Pattern,
+  pub readonly members: List<Member>,
   // For each piece, its offset in the stem if that's the same in any word.
-  fixed_starts: List<Int?>,
+  pub readonly fixed_starts: List<Int?>,
 }
+  claim @members.size > 0 and @fixed_starts.size == @pattern.piece_count
+  claim every member in @members { is_short_stem(@pattern, member.stem) }
 
 // A pattern, with the tables that it spells and that no other has taken.
 data Suggestion { pattern: Pattern, members: List<Member> }
 
 // Puts each table in one group. Groups and members are in the order of the tables.
 pub fn group_tables(tables: [Table]) -> List<Group> {
-  require tables.all(table => table.any(form => not form.is_empty()))
+  proved require are_words(tables)
+  claim every group in result { are_spelled(group.members, group.pattern, tables) }
+  claim every example in 0..tables.size { is_placed(result, example) }
+  claim are_all_apart(result, tables)
 
-  positions = List.filled_by(tables.size, at => Size(at))
+  batches = batches_of(tables)
   var groups = List<Group>()
-  for _, examples in positions.group_by(at => signature(tables[at])) {
-    groups.append(choose_groups(suggest_patterns(tables, examples)))
+  for at, batch in batches {
+    invariant every group in groups { are_spelled(group.members, group.pattern, tables) }
+    invariant every group in groups {
+      any done in 0..at { come_from(group.members, batches[done]) }
+    }
+
+    invariant every done in 0..at {
+      every example in batches[done] { is_placed(groups, example) }
+    }
+
+    invariant are_all_apart(groups, tables)
+
+    found = group_batch(tables, batch)
+    prove every earlier in groups {
+      every later in found { are_apart(earlier, later, tables) }
+    } by {
+      prove not are_alike(tables[earlier.members[0].example], tables[later.members[0].example])
+      prove every a in earlier.members {
+        every b in later.members { not are_alike(tables[a.example], tables[b.example]) }
+      }
+
+      unlike_groups_are_apart(earlier, later, tables)
+    }
+
+    groups.append(found)
   }
 
   groups.sort_by(group => group.members[0].example)
   groups
 }
 
-fn suggest_patterns(tables: [Table], examples: [Size]) -> List<Suggestion> {
-  var separated = List<(Pattern, Stem)>()
-  for example in examples {
-    // Searching for a stem is by far the slowest step, and most tables can do without it.
-    forms = all_forms(tables[example])
-    if separated.any(((pattern, _)) => fit(pattern, forms) is not none) { continue }
-    separated.push(separate(tables[example]))
+// A tie goes to the earlier suggestion. The rivals are counted again after each choice, or a word
+// could stay with a pattern whose other words had all left it.
+fn group_batch(tables: [Table], batch: [Size]) -> List<Group> {
+  proved require are_words(tables) and is_batch(batch, tables)
+  claim every group in result {
+    are_spelled(group.members, group.pattern, tables) and come_from(group.members, batch)
   }
 
+  claim every example in batch { is_placed(result, example) }
+  claim are_all_apart(result, tables)
+
+  var rivals = suggest_patterns(tables, batch), groups = List<Group>()
+  while rivals.find_max_by(rival => rival.members.size) is some(best) {
+    invariant every group in groups {
+      are_spelled(group.members, group.pattern, tables) and come_from(group.members, batch)
+    }
+
+    invariant every rival in rivals { is_rival(rival, groups, batch, tables) }
+    invariant every example in batch {
+      is_placed(groups, example) or any rival in rivals { lists(rival.members, example) }
+    }
+
+    invariant are_all_apart(groups, tables)
+    decreases rivals.size
+
+    spec before = rivals
+    prove is_rival(rivals[best], groups, batch, tables)
+    Suggestion { pattern, members } = rivals.remove(best)
+    prove every member in members { is_short_stem(pattern, member.stem) } by {
+      stem_is_short(pattern, member.stem, tables[member.example])
+    }
+
+    group = Group.new(pattern, members)
+    prove every earlier in groups { are_apart(earlier, group, tables) } by {
+      rival_is_apart(before[best], group, groups, earlier, batch, tables)
+    }
+
+    spec others = rivals
+    rivals = without_members(rivals, group.members)
+    prove every rival in rivals {
+      every whole in others {
+        if is_rest_of(rival, whole, group.members) {
+          is_rival(rival, groups + [group], batch, tables)
+        }
+      }
+    } by {
+      stays_a_rival(rival, whole, before[best], group, groups, batch, tables)
+    }
+
+    prove every example in batch {
+      if is_placed(groups, example) or lists(group.members, example) {
+        is_placed(groups + [group], example)
+      }
+    }
+
+    groups.push(group)
+  }
+
+  groups
+}
+
+fn suggest_patterns(tables: [Table], batch: [Size]) -> List<Suggestion> {
+  proved require are_words(tables) and is_batch(batch, tables)
+  claim every rival in result {
+    rival.members.size > 0 and has_all_it_spells(rival, batch, tables)
+  }
+
+  claim every example in batch {
+    any rival in result { lists(rival.members, example) }
+  }
+
+  separated = separate_some(tables, batch)
   var rivals = separated.map(((pattern, _)) => Suggestion { pattern, members: [] })
-  for example in examples {
+  for done, example in batch {
+    invariant rivals.size == separated.size
+    invariant every at, rival in rivals {
+      rival.pattern == separated[at].0 and has_all_it_spells(rival, batch[..done], tables)
+    }
+
     forms = all_forms(tables[example])
     for at, (pattern, model) in separated {
-      found = fit(pattern, forms) else continue
-      stem = found.stem_near(cuts_like(model, found.stem_size))
-      if pattern.spell(stem) != tables[example] { panic("a table's pattern and stem spell it") }
-      rivals[at].members.push(Member { example, stem })
+      invariant rivals.size == separated.size
+      invariant every k, rival in rivals { rival.pattern == separated[k].0 }
+      invariant every k in 0..at { has_all_it_spells(rivals[k], batch[..done + 1], tables) }
+      invariant every k in at..rivals.size { has_all_it_spells(rivals[k], batch[..done], tables) }
+
+      spec before = rivals[at]
+      if fit(pattern, forms) is some(found) {
+        stem = found.stem_near(cuts_like(model, found.stem_size))
+        prove gives(pattern, stem, forms)
+        prove pattern.spells(stem, tables[example])
+        rivals[at].members.push(Member { example, stem })
+        proof adds_one(before, rivals[at], batch, done, tables)
+      } else {
+        prove not pattern.can_spell(tables[example])
+        proof adds_one(before, before, batch, done, tables)
+      }
     }
   }
 
   rivals
 }
 
-// A tie goes to the earlier suggestion. The rivals are counted again after each choice, or a word
-// could stay with a pattern whose other words had all left it.
-fn choose_groups(take rivals: List<Suggestion>) -> List<Group> {
-  var groups = List<Group>()
-  while rivals.find_max_by(rival => rival.members.size) is some(best) {
-    Suggestion { pattern, members } = rivals.remove(best)
-    taken = Set.of(members.map(member => member.example))
-    for edit rival in rivals {
-      rival.members.retain(member => not taken.has(member.example))
-    }
-
-    rivals.retain(rival => not rival.members.is_empty())
-
-    fixed_starts =
-      List.filled_by(pattern.piece_count, piece => fixed_start(pattern, members, piece))
-    groups.push(Group { pattern, members, fixed_starts })
+// Separates enough of the tables for their patterns to spell them all.
+fn separate_some(tables: [Table], batch: [Size]) -> List<(Pattern, Stem)> {
+  proved require are_words(tables) and is_batch(batch, tables)
+  claim every each in result {
+    is_short_stem(each.0, each.1) and each.0.templates.size == tables[0].size
   }
 
-  groups
+  claim every each in result {
+    any example in batch { each.0.can_spell(tables[example]) }
+  }
+
+  claim every example in batch {
+    any each in result { each.0.can_spell(tables[example]) }
+  }
+
+  var separated = List<(Pattern, Stem)>()
+  for done, example in batch {
+    invariant every each in separated {
+      is_short_stem(each.0, each.1) and each.0.templates.size == tables[0].size
+    }
+
+    invariant every each in separated {
+      any other in batch { each.0.can_spell(tables[other]) }
+    }
+
+    invariant every other in batch[..done] {
+      any each in separated { each.0.can_spell(tables[other]) }
+    }
+
+    // Searching for a stem is by far the slowest step, and most tables can do without it.
+    forms = all_forms(tables[example])
+    if separated.any(each => fit(each.0, forms) is not none) { continue }
+    (pattern, stem) = separate(tables[example])
+    proof stem_is_short(pattern, stem, tables[example])
+    prove pattern.can_spell(tables[example])
+    separated.push((pattern, stem))
+  }
+
+  separated
+}
+
+// Takes some words away from every rival, and drops the rivals that have none left.
+fn without_members(take rivals: List<Suggestion>, members: [Member]) -> List<Suggestion> {
+  claim result.size <= (old rivals).size
+  claim every rest in result {
+    any whole in old rivals { is_rest_of(rest, whole, members) }
+  }
+
+  claim every whole in old rivals {
+    every member in whole.members {
+      lists(members, member.example) or any rest in result { lists(rest.members, member.example) }
+    }
+  }
+
+  taken = Set.of(members.map(member => member.example))
+  var left = List<Suggestion>()
+  for at, rival in take rivals {
+    invariant left.size <= at
+    invariant every rest in left {
+      any whole in old rivals { is_rest_of(rest, whole, members) }
+    }
+
+    invariant every whole in (old rivals)[..at] {
+      every member in whole.members {
+        lists(members, member.example) or any rest in left { lists(rest.members, member.example) }
+      }
+    }
+
+    var rest = rival
+    rest.members.retain(member => not taken.has(member.example))
+    prove rest.members.size == 0 or is_rest_of(rest, (old rivals)[at], members)
+    if not rest.members.is_empty() { left.push(rest) }
+  }
+
+  left
+}
+
+fn Group.new(take pattern: Pattern, take members: List<Member>) -> Group {
+  proved require members.size > 0
+    and every member in members { is_short_stem(pattern, member.stem) }
+  claim result.pattern == old pattern and result.members == old members
+
+  fixed_starts = List.filled_by(pattern.piece_count, piece => fixed_start(pattern, members, piece))
+  Group { pattern, members, fixed_starts }
 }
 
 // A change is normally placed by counting from the end of the word. But an infix, like "um" in
 // sumulat and bumili, is counted from the start if that's what the examples have in common.
 fn fixed_start(pattern: Pattern, members: [Member], piece: Size) -> Int? {
+  proved require members.size > 0
+    and every member in members { is_short_stem(pattern, member.stem) }
+  proved require piece < pattern.piece_count
+
   is_infix = pattern.templates.any(each => each is some(form) and form.affixes[piece].is_empty())
   start = size_of(members[0].stem[..piece])
   rest = size_of(members[0].stem[piece..])
@@ -92,18 +274,128 @@ fn fixed_start(pattern: Pattern, members: [Member], piece: Size) -> Int? {
 }
 
 fn all_forms(table: [Letters]) -> List<KnownForm> {
+  claim result.size == table.size
+    and every slot, form in table { result[slot].slot == slot and result[slot].letters == form }
+
   List.filled_by(table.size, slot => KnownForm { slot, letters: table[slot] })
 }
 
-// For each form that a word has, the sum of its code points less that of the word's first form. The
-// stem cancels out, so tables can only share a pattern if their signatures are equal. That saves
-// trying every pattern on every table.
-type Signature = List<Int?>
+// Sorts the tables' positions into batches, so that no pattern spells tables from two of them. That
+// saves trying every pattern on every table.
+fn batches_of(tables: [Table]) -> List<List<Size>> {
+  proved require are_words(tables)
+  claim every batch in result { is_batch(batch, tables) }
+  claim every example in 0..tables.size {
+    any batch in result { batch.has(example) }
+  }
 
-fn signature(table: [Letters]) -> Signature {
-  first = table.first_where(form => not form.is_empty()) else panic("a table has a form")
-  base = code_sum(first)
+  claim every j in 0..result.size {
+    every i in 0..j {
+      every a in result[i] {
+        every b in result[j] { not are_alike(tables[a], tables[b]) }
+      }
+    }
+  }
+
+  positions = List.filled_by(tables.size, at => Size(at))
+  by_signature = positions.group_by(at => signature(tables[at]))
+  prove every key, batch in by_signature {
+    every at in batch { at < tables.size and is_signature(key, tables[at]) }
+  }
+
+  prove every _, batch in by_signature { is_batch(batch, tables) }
+  prove every at in positions {
+    any _, batch in by_signature { batch.has(at) }
+  }
+
+  prove every example in 0..tables.size { positions[example] == example }
+  spec entries = by_signature.entry_list()
+  prove every j in 0..entries.size {
+    every i in 0..j { entries[i].key != entries[j].key }
+  }
+
+  prove every j in 0..entries.size {
+    every i in 0..j {
+      every a in entries[i].value {
+        every b in entries[j].value { not are_alike(tables[a], tables[b]) }
+      }
+    }
+  } by {
+    alike_means_equal(entries[i].key, tables[a], entries[j].key, tables[b])
+  }
+
+  by_signature.values()
+}
+
+// For each form that a word has, the sum of its code points less that of the word's first form. The
+// stem cancels out, so tables can only share a pattern if their signatures are equal.
+fn signature(table: [Letters]) -> List<i128?> {
+  proved require is_word(table)
+  claim is_signature(result, table)
+
+  first = table.find_where(form => not form.is_empty()) else panic("a table has a form")
+  base = code_sum(table[first])
   table.map(form => if form.is_empty() { none } else { some(code_sum(form) - base) })
 }
 
-fn code_sum(form: [Char]) -> Int { form.sum(letter => Int(letter)) }
+fn code_sum(form: [Char]) -> i128 {
+  claim result == weight(form) and 0 <= result <= form.size << 21
+
+  form.sum(letter => i128(Int(letter)))
+}
+
+// The tables are the same size, and each has a form.
+pub spec fn are_words(tables: [Table]) -> Bool {
+  every table in tables { table.size == tables[0].size and is_word(table) }
+}
+
+pub spec fn is_word(table: [Letters]) -> Bool {
+  any form in table { form.size > 0 }
+}
+
+pub spec fn is_short_stem(pattern: Pattern, stem: [Letters]) -> Bool {
+  stem.size == pattern.piece_count and total_size(stem) <= 1 << 48
+}
+
+pub spec fn lists(members: [Member], example: Int) -> Bool {
+  any member in members { member.example == example }
+}
+
+pub spec fn is_placed(groups: [Group], example: Int) -> Bool {
+  any group in groups { lists(group.members, example) }
+}
+
+// No table is listed twice.
+pub spec fn are_in_order(members: [Member]) -> Bool {
+  every j in 0..members.size {
+    every i in 0..j { members[i].example < members[j].example }
+  }
+}
+
+pub spec fn are_spelled(members: [Member], pattern: Pattern, tables: [Table]) -> Bool {
+  are_in_order(members) and every member in members {
+    member.example < tables.size and pattern.spells(member.stem, tables[member.example])
+  }
+}
+
+// Whether one of the words doesn't change as the pattern does.
+pub spec fn has_misfit(members: [Member], pattern: Pattern, tables: [Table]) -> Bool {
+  any member in members {
+    member.example < tables.size and not pattern.can_spell(tables[member.example])
+  }
+}
+
+// The groups have no word in common, and neither's pattern would do for both.
+pub spec fn are_apart(a: Group, b: Group, tables: [Table]) -> Bool {
+  (every one in a.members {
+    every other in b.members { one.example != other.example }
+  })
+    and has_misfit(a.members, b.pattern, tables)
+    and has_misfit(b.members, a.pattern, tables)
+}
+
+pub spec fn are_all_apart(groups: [Group], tables: [Table]) -> Bool {
+  every i, a in groups {
+    every j, b in groups { i == j or are_apart(a, b, tables) }
+  }
+}

@@ -4,15 +4,25 @@
 // because Arabic, Hebrew and the Indic scripts write a vowel as a mark on a consonant, and the
 // vowel has to be able to change while the consonant stays.
 import unicode
+import unicode/forms
 
 pub type Letters = List<Char>
 
 pub fn letters_of(text: Str) -> Letters {
+  claim result.is_empty() == text.is_empty()
+  claim never panics
+
+  proof keeps_a_letter(text)
+  normal = unicode.nfc(text)
   var letters = Letters()
-  for letter in unicode.nfc(text).chars {
+  for letter in normal.chars {
+    invariant (letters.size == 0) == (_rest.size == normal.size)
+
     if is_hangul_syllable(letter) {
       // Korean endings often begin in the middle of a syllable.
-      letters.append(unicode.nfd("{letter}").char_list())
+      syllable = "{letter}"
+      proof keeps_a_letter(syllable)
+      letters.append(unicode.nfd(syllable).char_list())
     } else {
       letters.push(letter)
     }
@@ -25,6 +35,8 @@ fn is_hangul_syllable(letter: Char) -> Bool { letter is '\u{ac00}'..='\u{d7a3}' 
 
 // The text is in NFC.
 pub fn text_of(letters: [Char]) -> Text {
+  claim never panics
+
   var text = ""
   for letter in letters { text.push_char(letter) }
   unicode.nfc(text)
@@ -49,4 +61,16 @@ pub fn occurs_at(word: [Char], part: [Char], at: Int) -> Bool {
 
 pub spec fn has_at(word: [Char], part: [Char], at: Int) -> Bool {
   0 <= at <= word.size - part.size and word[at..at + part.size] == part
+}
+
+proof fn keeps_a_letter(text: Str) {
+  claim (unicode.nfd(text).size == 0) == (text.size == 0)
+  claim (unicode.nfc(text).size == 0) == (text.size == 0)
+
+  forms.form_matches_spec(:nfd, text)
+  forms.form_matches_spec(:nfc, text)
+  forms.form_matches_spec(:nfc, "")
+  forms.same_form_iff_equivalent(:nfc, text, "")
+  forms.same_form_iff_equivalent(:nfd, text, "")
+  prove (forms.normalize_spec(:nfd, utf8_chars(text)).size == 0) == (text.size == 0)
 }

@@ -156,6 +156,10 @@ pub spec fn Pattern.spells(self, stem: [Letters], table: [Letters]) -> Bool {
     and every slot, form in table { form == @form_of(stem, slot) }
 }
 
+pub spec fn Pattern.can_spell(self, table: [Letters]) -> Bool {
+  any stem: Stem { @spells(stem, table) }
+}
+
 // Its affixes came out of one form, so they'd fit in one, and it never spells an empty form.
 pub spec fn Template.suits(self, piece_count: Int) -> Bool {
   @affixes.size == piece_count + 1
