@@ -5,8 +5,11 @@
 
 pub module
 
-import ./core/fit { KnownForm }
-import ./core/grouping { Group, group_tables }
+// The words come from an app's own users, so none may be able to stop it.
+must not panic
+
+import ./core/fit { KnownForm, are_usable }
+import ./core/grouping { Group, are_all_apart, are_spelled, group_tables, is_word, lists }
 import ./core/guess { agrees, guess, has_letters, longest_ending }
 import ./core/letters { Letters, letters_of, text_of }
 import ./core/pattern { Table }
@@ -24,6 +27,15 @@ pub type Model {
   claim are_distinct(@slots)
   claim @tables.size == @examples.size
   claim every at, forms in @examples { forms.size == @slots.size and spells(@tables[at], forms) }
+  claim every forms in @examples {
+    any form in forms { not form.is_empty() }
+  }
+
+  // Each example is in one group, whose pattern spells it, and no two groups could be one.
+  claim every group in @groups { are_spelled(group.members, group.pattern, @tables) }
+  claim @group_of.size == @examples.size
+  claim every example, at in @group_of { at < @groups.size and lists(@groups[at].members, example) }
+  claim are_all_apart(@groups, @tables)
 
 // An `example` is a position in the list of examples, from 0.
 pub type LearnError =
@@ -64,13 +76,31 @@ pub fn learn(slots: [Text], examples: [List<Text>]) -> Model fails LearnError {
   }
 
   tables = examples.map(forms => forms.map(form => letters_of(form)))
+  prove every at, forms in examples { spells(tables[at], forms) and is_word(tables[at]) }
   groups = group_tables(tables)
-  var group_of = List.filled(examples.size, Size(0))
+  Model { slots, examples, tables, groups, group_of: index_groups(groups, examples.size) }
+}
+
+// Returns the position of each example's group.
+fn index_groups(groups: [Group], example_count: Size) -> List<Size> {
+  proved require every group in groups {
+    every member in group.members { member.example < example_count }
+  }
+
+  claim result.size == example_count
+  claim every group in groups {
+    every member in group.members {
+      result[member.example] < groups.size
+        and lists(groups[result[member.example]].members, member.example)
+    }
+  }
+
+  var group_of = List.filled(example_count, Size(0))
   for at, group in groups {
     for member in group.members { group_of[member.example] = at }
   }
 
-  Model { slots, examples, tables, groups, group_of }
+  group_of
 }
 
 // A proposed table, with its model word and the evidence for its rank.
@@ -123,7 +153,7 @@ pub fn Model.inflect(self, known: [(Text, Text)]) -> Inflection fails InflectErr
       and any slot, each in @slots { each == name and is_disputed(result.proposals, slot) }
   }
 
-  claim succeeds == (@is_consistent(known) and known.any(pair => not letters_of(pair.1).is_empty()))
+  claim succeeds == (@is_consistent(known) and known.any(pair => not pair.1.is_empty()))
 
   forms = @read_known(known)
   var candidates = @matching_examples(forms)
@@ -142,7 +172,8 @@ fn Model.read_known(self, known: [(Text, Text)]) -> List<KnownForm> fails Inflec
     }
   }
 
-  claim succeeds == (@is_consistent(known) and known.any(pair => not letters_of(pair.1).is_empty()))
+  claim if succeeds { are_usable(result, @slots.size) }
+  claim succeeds == (@is_consistent(known) and known.any(pair => not pair.1.is_empty()))
 
   var forms = List<KnownForm>()
   for (name, form) in known {
@@ -157,9 +188,10 @@ fn Model.read_known(self, known: [(Text, Text)]) -> List<KnownForm> fails Inflec
 
 // Letters ignore how an accent was encoded, but callers get back exactly what they passed.
 fn Model.as_typed(self, forms: [Text], known: [(Text, Text)]) -> List<Text> {
+  proved require forms.size == @slots.size
   claim result.size == @slots.size
   claim if @is_consistent(known) { @has_forms(result, known) }
-  claim if forms.size == @slots.size and @has_forms(forms, known) { result == forms }
+  claim if @has_forms(forms, known) { result == forms }
 
   List.filled_by(
     @slots.size,
@@ -169,6 +201,11 @@ fn Model.as_typed(self, forms: [Text], known: [(Text, Text)]) -> List<Text> {
 
 // Proposes each example that has the known forms, just as it was given.
 fn Model.matching_examples(self, known: [KnownForm]) -> List<Proposal> {
+  proved require are_usable(known, @slots.size)
+  claim every each in result {
+    each.forms.size == @slots.size and each.model_index < @tables.size
+  }
+
   claim every at, table in @tables {
     if has_letters(table, known) {
       any each in result { each.forms == @examples[at] }
@@ -193,6 +230,10 @@ fn Model.matching_examples(self, known: [KnownForm]) -> List<Proposal> {
 
 // Proposes a table for each pattern that fits, unless one of `matches` already speaks for it.
 fn Model.guesses(self, known: [KnownForm], matches: [Proposal]) -> List<Proposal> {
+  proved require are_usable(known, @slots.size)
+  proved require every each in matches { each.model_index < @tables.size }
+  claim every each in result { each.forms.size == @slots.size }
+
   matched_groups = Set.of(matches.map(each => @group_of[each.model_index]))
 
   // Letters can differ and still read the same, as when a pattern puts an accent after an "e".
@@ -240,6 +281,8 @@ pub fn Model.patterns(self) -> List<Pattern> {
 
 // A word is named by the first form that it has.
 fn headword(forms: [Text]) -> Text {
+  proved require any form in forms { not form.is_empty() }
+
   forms.first_where(form => not form.is_empty()) else panic("learn refuses a table with no forms")
 }
 

@@ -1,7 +1,5 @@
 // Works a pattern backward, from some forms of a word to its stem.
 
-must only panic explicitly
-
 part proofs/fit
 
 import ./letters { Letters, has_at, occurs_at }

@@ -5,8 +5,6 @@
 // suggests its own. Then the suggestion that spells the most tables takes them, and so on with the
 // tables that are left.
 
-must only panic explicitly
-
 part proofs/grouping
 
 import ./fit { KnownForm, are_usable, fit, gives }

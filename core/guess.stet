@@ -1,15 +1,24 @@
 // Inflects a new word by analogy with one group of examples.
-import ./fit { KnownForm, fit }
-import ./grouping { Group }
+import ./fit { KnownForm, are_usable, fit, gives }
+import ./grouping { Group, are_spelled }
 import ./letters { Letters, shared_ending }
 import ./pattern { Table }
-import ./stem { cuts_like }
+import ./stem { Stem, cuts_like }
 
 // `model` is the position of the example that the word is most like.
 pub data Guess { table: Table, model: Size, shared_ending: Size }
 
 // Returns none if the group's pattern doesn't fit the known forms.
 pub fn guess(group: Group, tables: [Table], known: [KnownForm]) -> Guess? {
+  proved require are_spelled(group.members, group.pattern, tables)
+  proved require are_usable(known, group.pattern.templates.size)
+
+  // There's a guess whenever a stem fits, and its whole table comes from one stem.
+  claim (result is not none) == any stem: Stem { gives(group.pattern, stem, known) }
+  claim if result is some(best) {
+    group.pattern.can_spell(best.table) and has_letters(best.table, known)
+  }
+
   // No example in the group shares a longer ending than the model does.
   claim if result is some(best) {
     best.shared_ending == longest_ending(tables[best.model], known)
@@ -28,12 +37,14 @@ pub fn guess(group: Group, tables: [Table], known: [KnownForm]) -> Guess? {
     if fixed is some(start) { cuts[piece] = start }
   }
 
-  table = group.pattern.spell(found.stem_near(cuts))
-  if not agrees(table, known) { panic("a stem that fits spells the known forms") }
+  stem = found.stem_near(cuts)
+  table = group.pattern.spell(stem)
+  prove gives(group.pattern, stem, known) and group.pattern.spells(stem, table)
   Guess { table, model: model.example, shared_ending: longest_ending(tables[model.example], known) }
 }
 
 pub fn agrees(table: [Letters], known: [KnownForm]) -> Bool {
+  proved require every form in known { form.slot < table.size }
   claim result == has_letters(table, known)
 
   known.all(form => table[form.slot] == form.letters)
@@ -45,6 +56,7 @@ pub spec fn has_letters(table: [Letters], known: [KnownForm]) -> Bool {
 
 // The longest ending that a known form shares with the table's form for the same slot.
 pub fn longest_ending(table: [Letters], known: [KnownForm]) -> Size {
+  proved require every form in known { form.slot < table.size }
   claim every form in known { shared_ending(table[form.slot], form.letters) <= result }
   claim result == 0 or any form in known { shared_ending(table[form.slot], form.letters) == result }
 

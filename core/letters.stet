@@ -10,7 +10,6 @@ pub type Letters = List<Char>
 
 pub fn letters_of(text: Str) -> Letters {
   claim result.is_empty() == text.is_empty()
-  claim never panics
 
   proof keeps_a_letter(text)
   normal = unicode.nfc(text)
@@ -35,8 +34,6 @@ fn is_hangul_syllable(letter: Char) -> Bool { letter is '\u{ac00}'..='\u{d7a3}' 
 
 // The text is in NFC.
 pub fn text_of(letters: [Char]) -> Text {
-  claim never panics
-
   var text = ""
   for letter in letters { text.push_char(letter) }
   unicode.nfc(text)

@@ -1,7 +1,5 @@
 // A pattern is what's left of a table when its stem is taken out.
 
-must only panic explicitly
-
 part proofs/pattern
 
 import ./letters { Letters, has_at, occurs_at, text_of }

@@ -4,6 +4,7 @@ import ./ranking { Proposal }
 // Returns the slot whose form best tells the proposals apart, or none if they agree on every form.
 // A tie goes to the earlier slot.
 pub fn best_question(proposals: [Proposal], slot_count: Size) -> Size? {
+  proved require every each in proposals { each.forms.size == slot_count }
   claim if result is some(slot) { slot < slot_count and is_disputed(proposals, slot) }
   claim if result is none {
     every slot in 0..slot_count { not is_disputed(proposals, slot) }
@@ -20,6 +21,8 @@ pub fn best_question(proposals: [Proposal], slot_count: Size) -> Size? {
 // How much of the field is expected to survive the answer. Each proposal is taken to be half as
 // likely as the one above it, so that a crowd of poor ones can't outweigh the few that matter.
 fn doubt_left(proposals: [Proposal], slot: Size) -> F64 {
+  proved require every each in proposals { slot < each.forms.size }
+
   var chance_by_form = Map<Text, F64>(), chance = 1.0
   for proposal in proposals {
     chance /= 2.0

@@ -1,7 +1,5 @@
 // Finds the letters that stay constant across a word's forms.
 
-must only panic explicitly
-
 import ./letters { Letters, has_at, occurs_at }
 
 // A stem is a list of runs of letters, called pieces, that every form has in the same order. The

@@ -119,6 +119,7 @@ test "answering the questions ends in at most one table" (seed: u32) {
 }
 
 test "any text at all is reproduced" (rows: List<(Text, Text, Text)>) {
+  set_time_limit(120s)  // Some generated forms have thousands of letters.
   examples = rows
     .map(((a, b, c)) => List.filled(1, a) + [b, c])
     .filter(forms => forms.any(form => form != ""))
