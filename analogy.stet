@@ -8,13 +8,16 @@ pub module
 // The words come from an app's own users, so none may be able to stop it.
 must not panic
 
-import ./core/fit { KnownForm, are_usable }
+part proofs/analogy
+
+import ./core/fit { KnownForm, are_usable, gives }
 import ./core/grouping { Group, are_all_apart, are_spelled, group_tables, is_word, lists }
-import ./core/guess { agrees, guess, has_letters, longest_ending }
+import ./core/guess { agrees, guess, has_letters, longest_ending, shares_ending }
 import ./core/letters { Letters, letters_of, text_of }
 import ./core/pattern { Table }
 import ./core/question { best_question, is_disputed }
-import ./core/ranking { has_no_repeats, is_ranked, rank }
+import ./core/ranking { has_no_repeats, is_ranked, may_precede, rank }
+import ./core/stem { Stem }
 
 // What was learned from a set of example tables.
 pub type Model {
@@ -58,6 +61,7 @@ pub LearnError is Shown {
 
 // Learns from tables that each list one word's forms, in the order of `slots`.
 pub fn learn(slots: [Text], examples: [List<Text>]) -> Model fails LearnError {
+  claim terminates
   claim if succeeds { result.slots == slots and result.examples == examples }
   claim succeeds
     == (slots.size > 0 and are_distinct(slots) and every forms in examples {
@@ -137,11 +141,20 @@ pub fn Model.inflect(self, known: [(Text, Text)]) -> Inflection fails InflectErr
     is_ranked(result.proposals) and has_no_repeats(result.proposals)
   }
 
-  // Every example is reproduced from any of its forms.
+  // Each table follows its model word's pattern, and the evidence that it's ranked by is true.
+  claim if succeeds {
+    every proposal in result.proposals { @is_sound(proposal, @read_known(known)) }
+  }
+
+  // No pattern that fits is left out, or ranked lower than its own examples would put it.
+  claim if succeeds { @leaves_none_out(result.proposals, @read_known(known)) }
+
+  // Every example is reproduced from any of its forms, and no guess comes ahead of it.
+  claim if succeeds { examples_come_first(result.proposals) }
   claim if succeeds {
     every example in @examples {
       if @has_forms(example, known) {
-        any proposal in result.proposals { proposal.forms == example }
+        any proposal in result.proposals { proposal.forms == example and proposal.is_example }
       }
     }
   }
@@ -154,24 +167,21 @@ pub fn Model.inflect(self, known: [(Text, Text)]) -> Inflection fails InflectErr
   }
 
   claim succeeds == (@is_consistent(known) and known.any(pair => not pair.1.is_empty()))
+  claim terminates
 
   forms = @read_known(known)
-  var candidates = @matching_examples(forms)
-  candidates.append(@guesses(forms, candidates))
-  proposals = rank(candidates.map(each => Proposal { ..each, forms: @as_typed(each.forms, known) }))
+  candidates = @typed_candidates(known, forms)
+  spec unranked = candidates
+  proposals = rank(candidates)
+  proof ranking_keeps_all(self, unranked, proposals, forms)
+  proof examples_rank_first(self, unranked, proposals, forms)
+  proof two_tables_differ(proposals, @slots.size)
   question = best_question(proposals, @slots.size).map(slot => @slots[slot])
   Inflection { proposals, question }
 }
 
 fn Model.read_known(self, known: [(Text, Text)]) -> List<KnownForm> fails InflectError {
-  claim if succeeds {
-    result.size == known.size and every at, form in result {
-      form.slot < @slots.size
-        and @slots[form.slot] == known[at].0
-        and form.letters == letters_of(known[at].1)
-    }
-  }
-
+  claim if succeeds { @are_read_from(result, known) }
   claim if succeeds { are_usable(result, @slots.size) }
   claim succeeds == (@is_consistent(known) and known.any(pair => not pair.1.is_empty()))
 
@@ -186,11 +196,54 @@ fn Model.read_known(self, known: [(Text, Text)]) -> List<KnownForm> fails Inflec
   forms
 }
 
+// The candidates, with the caller's own text in the known slots.
+fn Model.typed_candidates(self, known: [(Text, Text)], forms: [KnownForm]) -> List<Proposal> {
+  proved require @is_consistent(known)
+    and @are_read_from(forms, known)
+    and are_usable(forms, @slots.size)
+  claim every each in result { @is_sound(each, forms) and @has_forms(each.forms, known) }
+  claim @leaves_none_out(result, forms)
+  claim every example in @examples {
+    if @has_forms(example, known) {
+      any each in result { each.forms == example and each.is_example }
+    }
+  }
+
+  candidates = @candidates(forms)
+  var typed = List<Proposal>()
+  for at, each in candidates {
+    invariant typed.size == at
+    invariant every done, proposal in typed {
+      is_typed_from(proposal, candidates[done], forms)
+        and @has_forms(proposal.forms, known)
+        and if @has_forms(candidates[done].forms, known) {
+          proposal.forms == candidates[done].forms
+        }
+    }
+
+    prove @is_candidate(each, forms)
+    proposal = Proposal { ..each, forms: @as_typed(each.forms, known) }
+    prove is_retyped(proposal.forms, each.forms, forms)
+    typed.push(proposal)
+  }
+
+  proof typing_keeps_all(self, candidates, typed, forms)
+  prove every at, example in @examples {
+    if @has_forms(example, known) { has_letters(@tables[at], forms) }
+  }
+
+  typed
+}
+
 // Letters ignore how an accent was encoded, but callers get back exactly what they passed.
 fn Model.as_typed(self, forms: [Text], known: [(Text, Text)]) -> List<Text> {
   proved require forms.size == @slots.size
   claim result.size == @slots.size
   claim if @is_consistent(known) { @has_forms(result, known) }
+  claim every slot, form in result {
+    form == forms[slot] or any pair in known { pair.0 == @slots[slot] and pair.1 == form }
+  }
+
   claim if @has_forms(forms, known) { result == forms }
 
   List.filled_by(
@@ -199,30 +252,44 @@ fn Model.as_typed(self, forms: [Text], known: [(Text, Text)]) -> List<Text> {
   )
 }
 
-// Proposes each example that has the known forms, just as it was given.
-fn Model.matching_examples(self, known: [KnownForm]) -> List<Proposal> {
+fn Model.candidates(self, known: [KnownForm]) -> List<Proposal> {
   proved require are_usable(known, @slots.size)
-  claim every each in result {
-    each.forms.size == @slots.size and each.model_index < @tables.size
-  }
-
+  claim every each in result { @is_candidate(each, known) }
   claim every at, table in @tables {
     if has_letters(table, known) {
-      any each in result { each.forms == @examples[at] }
+      any each in result { each.forms == @examples[at] and each.is_example }
     }
   }
 
+  claim @leaves_none_out(result, known)
+
+  matches = @matching_examples(known)
+  guesses = @guesses(known, matches)
+  proof together_cover_all(self, matches, guesses, known)
+  matches + guesses
+}
+
+// Proposes each example that has the known forms, just as it was given.
+fn Model.matching_examples(self, known: [KnownForm]) -> List<Proposal> {
+  proved require are_usable(known, @slots.size)
+  claim @are_matches(result, known, @tables.size)
+
   var matches = List<Proposal>()
   for at, table in @tables {
+    invariant @are_matches(matches, known, at)
+
     if not agrees(table, known) { continue }
-    matches.push(Proposal {
+    proposal = Proposal {
       forms: @examples[at],
       model_word: headword(@examples[at]),
       model_index: at,
       is_example: true,
       shared_ending: longest_ending(table, known),
       example_count: @groups[@group_of[at]].members.size,
-    })
+    }
+
+    proof is_a_match(self, proposal, known)
+    matches.push(proposal)
   }
 
   matches
@@ -231,8 +298,9 @@ fn Model.matching_examples(self, known: [KnownForm]) -> List<Proposal> {
 // Proposes a table for each pattern that fits, unless one of `matches` already speaks for it.
 fn Model.guesses(self, known: [KnownForm], matches: [Proposal]) -> List<Proposal> {
   proved require are_usable(known, @slots.size)
-  proved require every each in matches { each.model_index < @tables.size }
-  claim every each in result { each.forms.size == @slots.size }
+  proved require @are_matches(matches, known, @tables.size)
+  claim every each in result { @is_candidate(each, known) }
+  claim every group in @groups { @is_covered(group, matches, result, known) }
 
   matched_groups = Set.of(matches.map(each => @group_of[each.model_index]))
 
@@ -240,24 +308,47 @@ fn Model.guesses(self, known: [KnownForm], matches: [Proposal]) -> List<Proposal
   matched_tables = Set.of(matches.map(each => texts_of(@tables[each.model_index])))
   var guesses = List<Proposal>()
   for at, group in @groups {
+    invariant every each in guesses { @is_candidate(each, known) }
+    invariant every done in @groups[..at] { @is_covered(done, matches, guesses, known) }
+
+    prove every each in matches {
+      if @group_of[each.model_index] == at { @stands_for(each, group, known) }
+    }
+
     if matched_groups.has(at) { continue }
     found = guess(group, @tables, known) else continue
     forms = texts_of(found.table)
+    prove every each in matches {
+      if is_text_of(forms, @tables[each.model_index]) { @stands_for(each, group, known) }
+    } by {
+      match_stands_in(self, each, group, found.table, forms, known)
+    }
+
     if matched_tables.has(forms) { continue }
-    guesses.push(Proposal {
+    proposal = Proposal {
       forms,
       model_word: headword(@examples[found.model]),
       model_index: found.model,
       is_example: false,
       shared_ending: found.shared_ending,
       example_count: group.members.size,
-    })
+    }
+
+    proof has_one_group(self, at)
+    prove not has_letters(@tables[found.model], known)
+    prove reads_as(proposal.forms, found.table) and is_made_by(proposal.forms, group, known)
+    prove @is_candidate(proposal, known) and @stands_for(proposal, group, known)
+    guesses.push(proposal)
   }
 
   guesses
 }
 
-fn texts_of(table: [Letters]) -> List<Text> { table.map(form => text_of(form)) }
+fn texts_of(table: [Letters]) -> List<Text> {
+  claim is_text_of(result, table)
+
+  table.map(form => text_of(form))
+}
 
 // A way of inflecting, and the example words that follow it.
 pub data Pattern {
@@ -269,12 +360,23 @@ pub data Pattern {
 
 // Lists the patterns that were learned, those with the most examples first.
 pub fn Model.patterns(self) -> List<Pattern> {
+  claim terminates
+  claim result.size == @groups.size
+  claim every group in @groups {
+    any pattern in result { @shows(pattern, group) }
+  }
+
+  claim every pattern in result {
+    any group in @groups { @shows(pattern, group) }
+  }
+
   var patterns = @groups.map(group => Pattern {
     templates: group.pattern.template_texts(),
     words: group.members.map(member => headword(@examples[member.example])),
     indexes: group.members.map(member => member.example),
   })
 
+  prove every at, group in @groups { @shows(patterns[at], group) }
   patterns.sort_by(pattern => -pattern.words.size)
   patterns
 }
@@ -282,6 +384,7 @@ pub fn Model.patterns(self) -> List<Pattern> {
 // A word is named by the first form that it has.
 fn headword(forms: [Text]) -> Text {
   proved require any form in forms { not form.is_empty() }
+  claim is_headword(result, forms)
 
   forms.first_where(form => not form.is_empty()) else panic("learn refuses a table with no forms")
 }
@@ -293,6 +396,104 @@ pub spec fn Model.has_forms(self, forms: [Text], known: [(Text, Text)]) -> Bool 
   forms.size == @slots.size and every pair in known {
     any slot, name in @slots { name == pair.0 and forms[slot] == pair.1 }
   }
+}
+
+// Whether a proposal is what it says it is. An example's forms are the very text that was given.
+spec fn Model.is_sound(self, proposal: Proposal, known: [KnownForm]) -> Bool {
+  proposal.forms.size == @slots.size
+    and @has_true_evidence(proposal, known)
+    and is_made_by(proposal.forms, @group_for(proposal), known)
+    and if proposal.is_example {
+      is_retyped(proposal.forms, @examples[proposal.model_index], known)
+    }
+}
+
+spec fn Model.leaves_none_out(self, proposals: [Proposal], known: [KnownForm]) -> Bool {
+  every group in @groups {
+    if fits(group, known) {
+      any proposal in proposals { @stands_for(proposal, group, known) }
+    }
+  }
+}
+
+// The group of a proposal's model word.
+spec fn Model.group_for(self, proposal: Proposal) -> Group {
+  require proposal.model_index < @examples.size
+
+  @groups[@group_of[proposal.model_index]]
+}
+
+spec fn Model.has_true_evidence(self, proposal: Proposal, known: [KnownForm]) -> Bool {
+  proposal.model_index < @examples.size
+    and is_headword(proposal.model_word, @examples[proposal.model_index])
+    and proposal.is_example == has_letters(@tables[proposal.model_index], known)
+    and proposal.example_count == @group_for(proposal).members.size
+    and shares_ending(@tables[proposal.model_index], known, proposal.shared_ending)
+    and not @has_ending(@group_for(proposal), known, proposal.shared_ending + 1)
+}
+
+// Whether one of the group's examples shares this many final letters with a known form.
+spec fn Model.has_ending(self, group: Group, known: [KnownForm], count: Int) -> Bool {
+  any member in group.members {
+    member.example < @tables.size and shares_ending(@tables[member.example], known, count)
+  }
+}
+
+spec fn fits(group: Group, known: [KnownForm]) -> Bool {
+  any stem: Stem { gives(group.pattern, stem, known) }
+}
+
+// Whether the group's pattern makes all of these forms, and the known ones, from one stem.
+spec fn is_made_by(forms: [Text], group: Group, known: [KnownForm]) -> Bool {
+  any table: Table {
+    group.pattern.can_spell(table) and has_letters(table, known) and reads_as(forms, table)
+  }
+}
+
+// Whether the proposal is a table of the group's, with evidence at least as good as the group's.
+spec fn Model.stands_for(self, proposal: Proposal, group: Group, known: [KnownForm]) -> Bool {
+  is_made_by(proposal.forms, group, known)
+    and not @has_ending(group, known, proposal.shared_ending + 1)
+    and (proposal.is_example
+      or proposal.example_count >= group.members.size
+      or not @has_ending(group, known, proposal.shared_ending))
+}
+
+spec fn examples_come_first(proposals: [Proposal]) -> Bool {
+  every j in 0..proposals.size {
+    every i in 0..j { proposals[i].is_example or not proposals[j].is_example }
+  }
+}
+
+// Whether the forms are the table's, however their accents are encoded.
+spec fn reads_as(forms: [Text], table: [Letters]) -> Bool {
+  forms.size == table.size and every slot, form in forms {
+    form == text_of(table[slot]) or text_of(letters_of(form)) == text_of(table[slot])
+  }
+}
+
+// Whether the tables are the same, but for how the known forms are encoded.
+spec fn is_retyped(typed: [Text], forms: [Text], known: [KnownForm]) -> Bool {
+  typed.size == forms.size and every slot, text in typed {
+    text == forms[slot]
+      or any form in known { form.slot == slot and form.letters == letters_of(text) }
+  }
+}
+
+spec fn is_headword(word: Text, forms: [Text]) -> Bool {
+  word.size > 0 and any slot, form in forms {
+    form == word and every earlier in forms[..slot] { earlier.size == 0 }
+  }
+}
+
+spec fn Model.shows(self, pattern: Pattern, group: Group) -> Bool {
+  pattern.indexes.size == group.members.size
+    and pattern.words.size == group.members.size
+    and every at, member in group.members {
+      pattern.indexes[at] == member.example
+        and member.example < @examples.size
+        and is_headword(pattern.words[at], @examples[member.example])
+    }
 }
 
 spec fn spells(table: [Letters], forms: [Text]) -> Bool {

@@ -1,7 +1,7 @@
 // Inflects a new word by analogy with one group of examples.
 import ./fit { KnownForm, are_usable, fit, gives }
 import ./grouping { Group, are_spelled }
-import ./letters { Letters, shared_ending }
+import ./letters { Letters, end_alike, shared_ending }
 import ./pattern { Table }
 import ./stem { Stem, cuts_like }
 
@@ -21,10 +21,10 @@ pub fn guess(group: Group, tables: [Table], known: [KnownForm]) -> Guess? {
 
   // No example in the group shares a longer ending than the model does.
   claim if result is some(best) {
-    best.shared_ending == longest_ending(tables[best.model], known)
+    shares_ending(tables[best.model], known, best.shared_ending)
       and group.members.any(member => member.example == best.model)
       and every member in group.members {
-        longest_ending(tables[member.example], known) <= best.shared_ending
+        not shares_ending(tables[member.example], known, best.shared_ending + 1)
       }
   }
 
@@ -57,13 +57,29 @@ pub spec fn has_letters(table: [Letters], known: [KnownForm]) -> Bool {
 // The longest ending that a known form shares with the table's form for the same slot.
 pub fn longest_ending(table: [Letters], known: [KnownForm]) -> Size {
   proved require every form in known { form.slot < table.size }
-  claim every form in known { shared_ending(table[form.slot], form.letters) <= result }
-  claim result == 0 or any form in known { shared_ending(table[form.slot], form.letters) == result }
+  claim known.size == 0 or shares_ending(table, known, result)
+  claim every count: Size {
+    if shares_ending(table, known, count) { count <= result }
+  }
+
+  claim not shares_ending(table, known, result + 1)
 
   var longest: Size = 0
-  for form in known {
+  for at, form in known {
+    invariant if at == 0 { longest == 0 } else { shares_ending(table, known, longest) }
+    invariant every done in known[..at] {
+      not end_alike(table[done.slot], done.letters, longest + 1)
+    }
+
     longest = max(longest, shared_ending(table[form.slot], form.letters))
   }
 
   longest
+}
+
+// Whether a known form has the same last `count` letters as the table's form for its slot.
+pub spec fn shares_ending(table: [Letters], known: [KnownForm], count: Int) -> Bool {
+  any form in known {
+    form.slot < table.size and end_alike(table[form.slot], form.letters, count)
+  }
 }

@@ -43,10 +43,18 @@ pub fn text_of(letters: [Char]) -> Text {
 pub fn shared_ending(a: [Char], b: [Char]) -> Size {
   claim result <= a.size and result <= b.size and a[a.size - result..] == b[b.size - result..]
   claim result == a.size or result == b.size or a[a.size - result - 1] != b[b.size - result - 1]
+  claim end_alike(a, b, result) and not end_alike(a, b, result + 1)
 
   var size = 0
   while size < min(a.size, b.size) and a[a.size - 1 - size] == b[b.size - 1 - size] { size += 1 }
   size
+}
+
+// Whether the words have the same last `count` letters.
+pub spec fn end_alike(a: [Char], b: [Char], count: Int) -> Bool {
+  count <= a.size
+    and count <= b.size
+    and every back in 1..=count { a[a.size - back] == b[b.size - back] }
 }
 
 // Whether `part` is in `word`, starting at `at`.
