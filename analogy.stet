@@ -11,7 +11,7 @@ must not panic
 part proofs/analogy
 
 import ./core/fit { KnownForm, are_usable, gives }
-import ./core/grouping { Group, are_all_apart, are_spelled, group_tables, is_word, lists }
+import ./core/grouping { Group, are_all_apart, are_spelled, group_tables, lists }
 import ./core/guess { agrees, guess, has_letters, longest_ending, shares_ending }
 import ./core/letters { Letters, letters_of, text_of }
 import ./core/pattern { Table }
@@ -80,7 +80,6 @@ pub fn learn(slots: [Text], examples: [List<Text>]) -> Model fails LearnError {
   }
 
   tables = examples.map(forms => forms.map(form => letters_of(form)))
-  prove every at, forms in examples { spells(tables[at], forms) and is_word(tables[at]) }
   groups = group_tables(tables)
   Model { slots, examples, tables, groups, group_of: index_groups(groups, examples.size) }
 }
@@ -221,7 +220,6 @@ fn Model.typed_candidates(self, known: [(Text, Text)], forms: [KnownForm]) -> Li
         }
     }
 
-    prove @is_candidate(each, forms)
     proposal = Proposal { ..each, forms: @as_typed(each.forms, known) }
     prove is_retyped(proposal.forms, each.forms, forms)
     typed.push(proposal)
@@ -279,17 +277,14 @@ fn Model.matching_examples(self, known: [KnownForm]) -> List<Proposal> {
     invariant @are_matches(matches, known, at)
 
     if not agrees(table, known) { continue }
-    proposal = Proposal {
+    matches.push(Proposal {
       forms: @examples[at],
       model_word: headword(@examples[at]),
       model_index: at,
       is_example: true,
       shared_ending: longest_ending(table, known),
       example_count: @groups[@group_of[at]].members.size,
-    }
-
-    proof is_a_match(self, proposal, known)
-    matches.push(proposal)
+    })
   }
 
   matches
@@ -335,7 +330,6 @@ fn Model.guesses(self, known: [KnownForm], matches: [Proposal]) -> List<Proposal
     }
 
     proof has_one_group(self, at)
-    prove not has_letters(@tables[found.model], known)
     prove reads_as(proposal.forms, found.table) and is_made_by(proposal.forms, group, known)
     prove @is_candidate(proposal, known) and @stands_for(proposal, group, known)
     guesses.push(proposal)

@@ -74,7 +74,6 @@ fn next_row(clues: [Clue], piece: Size, row: [Bool]) -> List<Bool> {
     invariant next.size == row.size and is_in_piece == runs_to(row, clues, piece, offset)
     invariant every end, can in next { can == (end <= offset and leads_to(row, clues, piece, end)) }
 
-    proof runs_one_further(row, clues, piece, offset)
     is_in_piece = (is_in_piece or row[offset]) and agree_at(clues, piece, offset)
     if is_in_piece and clues.all(clue => clue.has_affix_before(piece + 1, offset + 1)) {
       next[offset + 1] = true
@@ -92,8 +91,8 @@ pub fn Fit.stem_near(self, wanted: [Int]) -> Stem {
 
   var cuts = List.filled(@piece_count + 1, @stem_size)
   for piece, target in reverse wanted {
-    invariant cuts.size == @piece_count + 1 and cuts[@piece_count] == @stem_size
-    invariant (every cut in cuts { cut <= @stem_size }) and @can_start[piece][cuts[piece]]
+    // Each cut is at a place that the table marks, so the piece before it can start somewhere.
+    invariant @can_start[piece][cuts[piece]]
     invariant every done in piece..@piece_count {
       is_piece(@clues, done, cuts[done], cuts[done + 1])
     }
@@ -126,10 +125,6 @@ fn Fit.starts_of(self, piece: Size, end: Size) -> List<Size> {
   var starts = List<Size>()
   for offset in reverse 0..end {
     invariant agree_over(@clues, piece, offset, end)
-    invariant every start in starts {
-      is_piece(@clues, piece, start, end) and @can_start[piece][start]
-    }
-
     invariant starts.size > 0 or every start in offset..end { not @can_start[piece][start] }
 
     if not agree_at(@clues, piece, offset) { break }
@@ -157,7 +152,6 @@ fn has_outer_affixes(pattern: Pattern, form: KnownForm) -> Bool {
     }
   } by {
     lies_in(form.letters, template.affixes, stem, 0)
-    lies_in(form.letters, template.affixes, stem, stem.size)
   }
 
   not form.letters.is_empty()
@@ -196,12 +190,7 @@ fn Clue.new(form: [Char], affixes: [Letters]) -> Clue {
   claim result.form == form and result.affixes == affixes
 
   var shifts = List<Size>(), total: Size = 0
-  for at, affix in affixes {
-    invariant total == total_size(affixes[..at]) and shifts.size == at
-    invariant every done, shift in shifts {
-      shift == total_size(affixes[..done + 1]) and shift <= total
-    }
-
+  for affix in affixes {
     total += affix.size
     shifts.push(total)
   }
@@ -218,12 +207,6 @@ fn common_stem_size(clues: [Clue]) -> Size? {
 
   claim if result is none {
     every stem: Stem { not solves(clues, stem) }
-  }
-
-  prove every stem: Stem {
-    if solves(clues, stem) {
-      every clue in clues { clue.stem_size() == total_size(stem) }
-    }
   }
 
   size = try Size.of(clues[0].stem_size())

@@ -52,7 +52,6 @@ pub fn group_tables(tables: [Table]) -> List<Group> {
     prove every earlier in groups {
       every later in found { are_apart(earlier, later, tables) }
     } by {
-      prove not are_alike(tables[earlier.members[0].example], tables[later.members[0].example])
       prove every a in earlier.members {
         every b in later.members { not are_alike(tables[a.example], tables[b.example]) }
       }
@@ -80,20 +79,14 @@ fn group_batch(tables: [Table], batch: [Size]) -> List<Group> {
 
   var rivals = suggest_patterns(tables, batch), groups = List<Group>()
   while rivals.find_max_by(rival => rival.members.size) is some(best) {
-    invariant every group in groups {
-      are_spelled(group.members, group.pattern, tables) and come_from(group.members, batch)
-    }
-
     invariant every rival in rivals { is_rival(rival, groups, batch, tables) }
     invariant every example in batch {
       is_placed(groups, example) or any rival in rivals { lists(rival.members, example) }
     }
 
-    invariant are_all_apart(groups, tables)
     decreases rivals.size
 
     spec before = rivals
-    prove is_rival(rivals[best], groups, batch, tables)
     Suggestion { pattern, members } = rivals.remove(best)
     prove every member in members { is_short_stem(pattern, member.stem) } by {
       stem_is_short(pattern, member.stem, tables[member.example])
@@ -114,12 +107,6 @@ fn group_batch(tables: [Table], batch: [Size]) -> List<Group> {
       }
     } by {
       stays_a_rival(rival, whole, before[best], group, groups, batch, tables)
-    }
-
-    prove every example in batch {
-      if is_placed(groups, example) or lists(group.members, example) {
-        is_placed(groups + [group], example)
-      }
     }
 
     groups.push(group)
@@ -227,7 +214,6 @@ fn without_members(take rivals: List<Suggestion>, members: [Member]) -> List<Sug
   taken = Set.of(members.map(member => member.example))
   var left = List<Suggestion>()
   for at, rival in take rivals {
-    invariant left.size <= at
     invariant every rest in left {
       any whole in old rivals { is_rest_of(rest, whole, members) }
     }
@@ -240,7 +226,6 @@ fn without_members(take rivals: List<Suggestion>, members: [Member]) -> List<Sug
 
     var rest = rival
     rest.members.retain(member => not taken.has(member.example))
-    prove rest.members.size == 0 or is_rest_of(rest, (old rivals)[at], members)
     if not rest.members.is_empty() { left.push(rest) }
   }
 

@@ -65,12 +65,7 @@ pub fn longest_ending(table: [Letters], known: [KnownForm]) -> Size {
   claim not shares_ending(table, known, result + 1)
 
   var longest: Size = 0
-  for at, form in known {
-    invariant if at == 0 { longest == 0 } else { shares_ending(table, known, longest) }
-    invariant every done in known[..at] {
-      not end_alike(table[done.slot], done.letters, longest + 1)
-    }
-
+  for form in known {
     longest = max(longest, shared_ending(table[form.slot], form.letters))
   }
 

@@ -107,8 +107,6 @@ fn Template.spell(self, stem: [Letters]) -> Letters {
 
   var form = copy @affixes[0]
   for at, piece in stem {
-    invariant form == joined(@affixes, stem, at)
-
     form.extend(piece)
     form.extend(@affixes[at + 1])
   }

@@ -160,9 +160,7 @@ pub fn cuts_like(model: [Letters], stem_size: Size) -> List<Int> {
   claim result.size == model.size
 
   var cuts = List<Int>(), start = stem_size - size_of(model)
-  for at, piece in model {
-    invariant start == stem_size - total_size(model[at..])
-
+  for piece in model {
     cuts.push(start)
     start += piece.size
   }

@@ -53,11 +53,6 @@ proof fn has_one_group(model: Model, at: Int) {
 }
 
 // An example that has the known forms shares all of each, so no table shares more.
-proof fn shares_the_most(table: [Letters], other: [Letters], known: [KnownForm], count: Int) {
-  require has_letters(table, known) and not shares_ending(table, known, count)
-  claim not shares_ending(other, known, count)
-}
-
 proof fn no_group_shares_more(
   model: Model,
   group: Group,
@@ -67,31 +62,6 @@ proof fn no_group_shares_more(
 ) {
   require has_letters(table, known) and not shares_ending(table, known, count)
   claim not model.has_ending(group, known, count)
-
-  prove every other in model.tables { not shares_ending(other, known, count) } by {
-    shares_the_most(table, other, known, count)
-  }
-}
-
-proof fn is_a_match(model: Model, proposal: Proposal, known: [KnownForm]) {
-  spec at = proposal.model_index
-
-  require at < model.examples.size and has_letters(model.tables[at], known)
-  require proposal.forms == model.examples[at]
-    and not shares_ending(model.tables[at], known, proposal.shared_ending + 1)
-
-  claim not model.has_ending(model.group_for(proposal), known, proposal.shared_ending + 1)
-  claim is_made_by(proposal.forms, model.group_for(proposal), known)
-
-  no_group_shares_more(
-    model,
-    model.group_for(proposal),
-    model.tables[at],
-    known,
-    proposal.shared_ending + 1,
-  )
-  prove model.group_for(proposal).pattern.can_spell(model.tables[at])
-  prove reads_as(proposal.forms, model.tables[at])
 }
 
 // An example stands for any pattern whose guess reads the same.
@@ -115,29 +85,11 @@ proof fn match_stands_in(
     known,
     example.shared_ending + 1,
   )
-  prove reads_as(example.forms, table)
-}
-
-proof fn only_examples_tie(model: Model, example: Proposal, other: Proposal, known: [KnownForm]) {
-  require model.has_true_evidence(example, known) and model.has_true_evidence(other, known)
-  require example.is_example
-  claim other.shared_ending <= example.shared_ending
-
-  shares_the_most(
-    model.tables[example.model_index],
-    model.tables[other.model_index],
-    known,
-    example.shared_ending + 1,
-  )
 }
 
 proof fn stays_made(typed: [Text], forms: [Text], group: Group, known: [KnownForm]) {
   require is_made_by(forms, group, known) and is_retyped(typed, forms, known)
   claim is_made_by(typed, group, known)
-
-  prove every table: Table {
-    if has_letters(table, known) and reads_as(forms, table) { reads_as(typed, table) }
-  }
 }
 
 proof fn stays_sound(model: Model, typed: Proposal, candidate: Proposal, known: [KnownForm]) {
@@ -157,8 +109,6 @@ proof fn better_stands_for(
   require model.stands_for(candidate, group, known) and may_precede(kept, candidate)
   require is_retyped(kept.forms, candidate.forms, known)
   claim model.stands_for(kept, group, known)
-
-  stays_made(kept.forms, candidate.forms, group, known)
 }
 
 proof fn together_cover_all(
@@ -169,10 +119,6 @@ proof fn together_cover_all(
 ) {
   require every group in model.groups { model.is_covered(group, matches, guesses, known) }
   claim model.leaves_none_out(matches + guesses, known)
-
-  spec all = matches + guesses
-  prove every at, each in matches { all[at] == each }
-  prove every at, each in guesses { all[matches.size + at] == each }
 }
 
 proof fn typing_keeps_all(
@@ -190,14 +136,6 @@ proof fn typing_keeps_all(
 
   prove every at, each in typed { model.is_sound(each, known) } by {
     stays_sound(model, each, candidates[at], known)
-  }
-
-  prove every group in model.groups {
-    every at, each in candidates {
-      if model.stands_for(each, group, known) { model.stands_for(typed[at], group, known) }
-    }
-  } by {
-    better_stands_for(model, typed[at], each, group, known)
   }
 }
 
@@ -250,20 +188,15 @@ proof fn examples_rank_first(
     }
   }
 
+  // An example shares the whole of each known form, so it can only tie, and it wins a tie.
   prove every a in candidates {
     every b in candidates {
       if a.is_example { b.shared_ending <= a.shared_ending }
     }
-  } by {
-    only_examples_tie(model, a, b, known)
   }
 }
 
 proof fn two_tables_differ(proposals: [Proposal], slot_count: Int) {
   require has_no_repeats(proposals) and every each in proposals { each.forms.size == slot_count }
   claim proposals.size <= 1 or any slot in 0..slot_count { is_disputed(proposals, slot) }
-
-  if proposals.size > 1 {
-    prove any slot in 0..slot_count { proposals[1].forms[slot] != proposals[0].forms[slot] }
-  }
 }

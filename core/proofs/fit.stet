@@ -79,12 +79,6 @@ spec fn is_filled(rows: [List<Bool>], clues: [Clue], piece_count: Int, stem_size
     and every piece in 0..piece_count { follows(rows[piece + 1], rows[piece], clues, piece) }
 }
 
-proof fn runs_one_further(row: [Bool], clues: [Clue], piece: Int, offset: Int) {
-  require 0 <= offset < row.size
-  claim runs_to(row, clues, piece, offset + 1)
-    == ((runs_to(row, clues, piece, offset) or row[offset]) and same_letter(clues, piece, offset))
-}
-
 // The table misses no stem: it marks the end of each of its pieces.
 proof fn is_reached(
   rows: [List<Bool>],
@@ -98,12 +92,9 @@ proof fn is_reached(
   claim total_size(stem) == stem_size
   claim total_size(stem[..count]) <= stem_size and rows[count][total_size(stem[..count])]
 
-  prove clues[0].form.size == total_size(clues[0].affixes) + total_size(stem)
-
   if count > 0 {
     is_reached(rows, clues, stem, stem_size, count - 1)
     has_piece(clues, stem, count - 1)
-    prove leads_to(rows[count - 1], clues, count - 1, total_size(stem[..count]))
   }
 }
 
@@ -113,18 +104,11 @@ proof fn has_piece(clues: [Clue], stem: [Letters], piece: Int) {
 
   spec start = total_size(stem[..piece])
   spec end = total_size(stem[..piece + 1])
-  prove end == start + stem[piece].size
   prove every clue in clues {
     has_at(clue.form, stem[piece], start + clue.shifts[piece]) and has_affix(clue, piece + 1, end)
   } by {
     lies_in(clue.form, clue.affixes, stem, piece)
     lies_in(clue.form, clue.affixes, stem, piece + 1)
-  }
-
-  prove every offset in start..end {
-    every clue in clues {
-      letter_at(clue, piece, offset) == stem[piece][offset - start]
-    }
   }
 }
 

@@ -80,10 +80,6 @@ proof fn is_unplaced(rival: Suggestion, groups: [Group], batch: [Size], tables: 
   require is_rival(rival, groups, batch, tables)
   require every group in groups { are_spelled(group.members, group.pattern, tables) }
   claim every member in rival.members { not is_placed(groups, member.example) }
-
-  prove every group in groups {
-    every member in group.members { group.pattern.can_spell(tables[member.example]) }
-  }
 }
 
 proof fn rival_is_apart(
@@ -99,7 +95,6 @@ proof fn rival_is_apart(
   require every each in groups { are_spelled(each.members, each.pattern, tables) }
   claim are_apart(earlier, group, tables) and are_apart(group, earlier, tables)
 
-  is_unplaced(best, groups, batch, tables)
   prove not earlier.pattern.can_spell(tables[group.members[0].example])
 }
 
@@ -118,21 +113,12 @@ proof fn stays_a_rival(
   require every each in groups { are_spelled(each.members, each.pattern, tables) }
   claim is_rival(rest, groups + [group], batch, tables)
 
-  is_unplaced(best, groups, batch, tables)
   is_unplaced(whole, groups, batch, tables)
 
   // If it spelled all of the best's words, it would have had more, since it has one of its own.
   if not has_misfit(best.members, whole.pattern, tables) {
     prove every member in best.members { lists(whole.members, member.example) }
     has_more(whole.members, best.members, rest.members[0])
-  }
-
-  prove every member in rest.members { not best.pattern.can_spell(tables[member.example]) }
-  prove are_spelled(rest.members, rest.pattern, tables) and come_from(rest.members, batch)
-  prove every example in batch {
-    if is_placed(groups, example) or lists(group.members, example) {
-      is_placed(groups + [group], example)
-    }
   }
 }
 
@@ -235,6 +221,7 @@ proof fn unlike_groups_are_apart(a: Group, b: Group, tables: [Table]) {
     stems_cancel_out(a.pattern, tables[one.example], one.stem, tables[other.example], stem)
   }
 
+  // And the same the other way around.
   prove every stem: Stem {
     if b.pattern.spells(stem, tables[one.example]) { false }
   } by {

@@ -39,7 +39,6 @@ pub proof fn lies_in(form: [Char], affixes: [Letters], stem: [Letters], at: Int)
     has_at(form, stem[at], total_size(affixes[..at + 1]) + total_size(stem[..at]))
   }
 
-  starts_with_joined(affixes, stem, at, stem.size)
   if at < stem.size { starts_with_joined(affixes, stem, at + 1, stem.size) }
 }
 
