@@ -9,6 +9,7 @@ test "a vowel sign is a letter of its own" { expect letters_of("का").size ==
 
 test "a Korean syllable is split into its sounds" {
   expect letters_of("갑").size == 3
+  expect letters_of("\u{ac00}").size == 2 and letters_of("\u{d7a3}").size == 3
   expect text_of(letters_of("갑니다")) == "갑니다"
 }
 

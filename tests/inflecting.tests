@@ -68,6 +68,50 @@ test "the change falls where the model word has it" {
   expect proposed(model, "one=Nachklang many=Nächklange") == ["Nachklang Nächklange like Hang"]
 }
 
+test "the model word places the change, and not the pattern's first example" {
+  model = learned(["base past", "drinks dranks", "sit sat"])
+  expect proposed(model, "base=pikit") == ["pikit pikat like sit"]
+  expect proposed(model, "base=pikis") == ["pikis pakis like drinks"]
+}
+
+test "of two places that are as near, the change takes the later" {
+  expect proposed(learned(["base past", "sing sang"]), "base=pikit") == ["pikit pikat like sing"]
+}
+
+test "an infix is counted from the end if the examples don't agree on its start" {
+  model = learned(["root past", "sulat sumulat", "trabaho trumabaho"])
+  expect proposed(model, "root=planeho") == ["planeho plumaneho like trabaho"]
+}
+
+test "an example that can be cut in several places is cut like the others" {
+  model = learned(["one many", "pt pat", "kaad kaaad"])
+  expect proposed(model, "one=mold") == ["mold molad like kaad"]
+}
+
+test "a tie that's left goes to what was given first" {
+  expect proposed(learned(["one many", "cat cats", "ox oxen", "dog sdog"]), "one=emu")
+    == ["emu emus like cat", "emu emuen like ox", "emu semu like dog"]
+  expect proposed(learned(["base past", "lie lay", "lie lied"]), "base=lie")
+    == ["lie lay like lie", "lie lied like lie"]
+}
+
+test "an example that's listed twice counts twice" {
+  model = learned(["one many", "cat cats", "ox oxen", "ox oxen"])
+  expect proposed(model, "one=emu") == ["emu emuen like ox", "emu emus like cat"]
+}
+
+test "examples that differ only in their encoding each come back as they were given" {
+  model = learned(["one many", "x x\u{e9}", "x xe\u{301}"])
+  expect proposed(model, "one=x") == ["x x\u{e9} like x", "x xe\u{301} like x"]
+  expect proposed(model, "one=x many=x\u{e9}") == ["x x\u{e9} like x"]
+}
+
+test "an accent that joins its letter can't be matched apart from it" {
+  model = learned(["plain stressed", "x x\u{301}"])
+  expect proposed(model, "plain=e") == ["e \u{e9} like x"]
+  expect proposed(model, "stressed=\u{e9}").is_empty()
+}
+
 test "a word may lack a form" {
   model = learned(["one many", "cat cats", "dog dogs", "- trousers"])
   expect proposed(model, "many=pliers") == [" pliers like trousers", "plier pliers like cat"]

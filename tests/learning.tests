@@ -36,6 +36,17 @@ test "a pattern isn't credited with words that joined another" {
   expect found == [`{1}{2} a{1}b{2}: aaa ac acb`, `{1}{2} b{1}a{2}: ba bcc`]
 }
 
+test "a word that two patterns of one size spell joins the earlier" {
+  expect patterns_of(["one many", "ba bbaa", "cc cbca", "bcc bbacc"])
+    == [`{1}{2} {1}b{2}a: ba cc`, `{1}{2} b{1}a{2}: bcc`]
+}
+
+test "words stay apart if none of them shows what they have in common" {
+  expect patterns_of(["one many", "xab abx", "yab aby"]).size == 2
+  expect patterns_of(["one many", "xab abx", "yab aby", "plumab abplum"])
+    == [`{1}ab ab{1}: xab yab plumab`]
+}
+
 test "a word that lacks a form is named by its next one" {
   expect patterns_of(["one many", "- scissors", "- pants"]) == [` {1}: scissors pants`]
 }
