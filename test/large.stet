@@ -1,0 +1,30 @@
+// Runs the package at the size that README.md speaks of, and on a very long word.
+import analogy
+
+// Spells a number in letters that no ending has.
+fn stem(number: Int) -> Text {
+  "{number}".char_list().map(digit => "{Char("bcdfghjklm"[Int(digit) - Int('0')])}").join("")
+}
+
+// There are 100 classes, and each has endings of its own.
+fn table_of(root: Str, class: Int) -> List<Text> {
+  List.filled_by(10, slot => if slot == 0 { "{root}" } else { "{root}a{class * 10 + slot}" })
+}
+
+fn check(is_right: Bool, what: Str) {
+  if not is_right { panic("wrong: {what}") }
+}
+
+fn main() {
+  slots = List.filled_by(10, slot => "slot {slot}")
+  model = analogy.learn(slots, List.filled_by(100_000, at => table_of(stem(at), at % 100)))
+  patterns = model.patterns()
+  check(patterns.size == 100 and patterns.all(each => each.words.size == 1000), "the patterns")
+
+  example = model.inflect([(slots[0], stem(99_999))]).proposals
+  check(example.size == 100 and example[0].forms == table_of(stem(99_999), 99), "an example")
+
+  long = table_of("xyz".repeat(100_000), 42)
+  guessed = model.inflect([(slots[0], long[0]), (slots[1], long[1])]).proposals
+  check(guessed.size == 1 and guessed[0].forms == long, "a long word")
+}
