@@ -71,28 +71,44 @@ so doubling (stop, stopped) is learned one letter at a time.
 Learning 100,000 tables of 10 forms takes under 2 s, and a query on them about 4 ms
 (bench/main.stet). A model isn't saved, so keep the examples and learn them again.
 
-## What's proved
-These hold for every call that returns.
-- Given one or more of the forms that an example has, that example's exact table is among the
-  proposals.
-- Every proposed table has each form that you supplied, byte for byte.
-- Proposals are in order of their `shared_ending`, `is_example` and `example_count`, and no table is
-  listed twice.
-- The search for a pattern's model word finds the example with the longest shared ending. That the
-  proposal then reports it is only tested.
-- There's a question exactly when there are several proposals. It's about a form that you didn't
-  supply, and on which they disagree.
-- `learn` and `inflect` fail only for the reasons above.
+Learning an example takes time that grows with the square of its length or faster: 2 s for two
+unrelated forms of 3,000 letters. So if an app's users can add examples, limit their length.
 
-## What's checked on every call
-- Each example's pattern and stem spell its table again.
-- The pattern behind a guess spells the known forms, before your own text is put in their slots.
+## What's proved
+These hold for any text at all, as long as memory lasts. "Spells" means from a stem whose pieces each
+have a letter.
+- No call panics, and every call ends. `learn` and `inflect` fail exactly for the reasons above.
+- Given one or more of the forms that an example has, that example's exact table is among the
+  proposals, ahead of every guess.
+- Every proposed table has each form that you supplied, byte for byte. The rest of it belongs with
+  them: its model word's pattern spells the whole table, your forms included, from one stem.
+- Every learned pattern that can spell your forms has one of its tables proposed, with evidence at
+  least as good as the pattern's own. No table is listed twice, byte for byte.
+- Proposals are in order of `shared_ending`, `is_example` and `example_count`, and those are true.
+  The model word shares exactly that ending, no other example of its pattern shares a longer one,
+  and the count is that pattern's.
+- Each example is listed under exactly one pattern, which spells it. No pattern spells all the words
+  of another, so no two are kept where one of them would do.
+- There's a question exactly when there are several proposals. It's about a form that you didn't
+  supply, and on which their text differs.
+
+The proofs stop in two places. They're about letters, and take the conversion from text to letters
+and back as given. And they're about the patterns that were learned, and don't say that those are
+good ones: a pattern for each word, which fits no other, would meet them all. Both are tested.
+
+Nothing is left to a check at run time. The lemmas are in proofs/ and core/proofs/.
 
 ## What's only tested
-- On generated languages, against a search of every stem: each pattern that fits is proposed, a
-  proposal's `shared_ending`, `is_example` and `example_count` are right, and an example comes ahead
-  of every guess.
+- Text and letters: accents in any encoding match, a guess never repeats another table in a different
+  encoding, and Korean syllables are split and joined again. That's on generated languages in four
+  scripts, in which any form may be missing, against a slow version that tries every stem. Those
+  tests also try the rules above through the public calls, and the `templates` that `patterns` shows.
+- Words that were made by one rule share a pattern, in any order, if one of them shows the rule
+  clearly. That's on generated languages.
 - The stem is the longest, for short words. The search is bounded, so for long forms that overlap in
   very many ways it may settle for a shorter one.
-- On chosen cases: which words are merged, which of the disputed forms is asked about, and the
-  guesses for real words in ten languages.
+- The question is the one that's expected to rule out the most, against exact arithmetic on generated
+  languages.
+- On chosen cases: where a change goes if it fits in several places, the ties that the ranking
+  leaves, the order of `patterns`, and the guesses for real words in ten languages.
+- test/large.stet checks the answers for 100,000 tables, and for a word of 300,000 letters.
