@@ -44,6 +44,21 @@ test "it may ask whether a form exists at all" {
   expect question(["one many", "cat cats", "- trousers"], "many=pliers") == "one"
 }
 
+// The example's "ü" is a "u" and a mark, as some systems store it, and a guess's is one character.
+test "it doesn't ask for a form that every table has, in one encoding or another" {
+  lines: List<Text> = [
+    "base past participle",
+    "fu\u{308}hren fu\u{308}hrte gefu\u{308}hrt",
+    "studieren studierte studiert",
+  ]
+
+  expect question(lines, "base=führen") == "participle"
+}
+
+test "there's nothing to ask if the tables differ only in their encoding" {
+  expect question(["one many", "x x\u{e9}", "x xe\u{301}"], "one=x") is none
+}
+
 test "a tie goes to the earlier slot" {
   expect question(["base one two", "a ax ay", "b bz bw"], "base=m") == "one"
   expect question(["one two base", "ay ax a", "bw bz b"], "base=m") == "one"
