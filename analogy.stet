@@ -158,8 +158,11 @@ pub fn Model.inflect(self, known: [(Text, Text)]) -> Inflection fails InflectErr
     }
   }
 
-  // There's a question whenever there's a choice, and its answer narrows the choice.
-  claim if succeeds { (result.question is none) == (result.proposals.size <= 1) }
+  // There's a question whenever a reader has a choice, and it's about a form that shows the choice.
+  claim if succeeds and result.question is none {
+    every slot in 0..@slots.size { not is_disputed(result.proposals, slot) }
+  }
+
   claim if succeeds and result.question is some(name) {
     not known.any(pair => pair.0 == name)
       and any slot, each in @slots { each == name and is_disputed(result.proposals, slot) }
@@ -174,7 +177,6 @@ pub fn Model.inflect(self, known: [(Text, Text)]) -> Inflection fails InflectErr
   proposals = rank(candidates)
   proof ranking_keeps_all(self, unranked, proposals, forms)
   proof examples_rank_first(self, unranked, proposals, forms)
-  proof two_tables_differ(proposals, @slots.size)
   question = best_question(proposals, @slots.size).map(slot => @slots[slot])
   Inflection { proposals, question }
 }

@@ -1,4 +1,5 @@
 // Chooses the form that's most worth asking about.
+import unicode
 import ./ranking { Proposal }
 
 // Returns the slot whose form best tells the proposals apart, or none if they agree on every form.
@@ -34,6 +35,11 @@ fn doubt_left(proposals: [Proposal], slot: Size) -> F64 {
   doubt
 }
 
+// Whether a reader could tell two of the proposals apart by this form.
 pub spec fn is_disputed(proposals: [Proposal], slot: Int) -> Bool {
-  any other in proposals { other.forms.get(slot) != proposals[0].forms.get(slot) }
+  require every each in proposals { 0 <= slot < each.forms.size }
+
+  any other in proposals {
+    unicode.nfc(other.forms[slot]) != unicode.nfc(proposals[0].forms[slot])
+  }
 }

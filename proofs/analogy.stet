@@ -195,8 +195,3 @@ proof fn examples_rank_first(
     }
   }
 }
-
-proof fn two_tables_differ(proposals: [Proposal], slot_count: Int) {
-  require has_no_repeats(proposals) and every each in proposals { each.forms.size == slot_count }
-  claim proposals.size <= 1 or any slot in 0..slot_count { is_disputed(proposals, slot) }
-}

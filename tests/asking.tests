@@ -1,5 +1,6 @@
-import analogy { Proposal }
+import analogy
 import ./invented { Script, choices, invent_tables, known_from, slots }
+import ./plain { as_read }
 import ./tables { known, learned, proposed }
 
 fn question(lines: [Text], forms: Text) -> Text? { learned(lines).inflect(known(forms)).question }
@@ -77,11 +78,11 @@ test "it still asks well among more proposals than a float can weigh" {
 
 // How likely two proposals are to agree on a form, if each is half as likely as the one above it.
 // It's in whole numbers, so nothing is rounded.
-fn agreement(proposals: [Proposal], slot: Int) -> Int {
+fn agreement(proposals: [List<Text>], slot: Int) -> Int {
   var total = 0
   for i, a in proposals {
     for j, b in proposals {
-      if a.forms[slot] == b.forms[slot] { total += 1 << (2 * proposals.size - i - j) }
+      if a[slot] == b[slot] { total += 1 << (2 * proposals.size - i - j) }
     }
   }
 
@@ -89,10 +90,8 @@ fn agreement(proposals: [Proposal], slot: Int) -> Int {
 }
 
 // Whether one slot's form tells apart every two proposals that the other's does.
-fn tells_as_much(proposals: [Proposal], slot: Int, other: Int) -> Bool {
-  proposals.all(a => proposals.all(b => {
-    a.forms[other] == b.forms[other] or a.forms[slot] != b.forms[slot]
-  }))
+fn tells_as_much(proposals: [List<Text>], slot: Int, other: Int) -> Bool {
+  proposals.all(a => proposals.all(b => a[other] == b[other] or a[slot] != b[slot]))
 }
 
 test "the question is the slot that's expected to rule out the most" (seed: u32) {
@@ -101,8 +100,8 @@ test "the question is the slot that's expected to rule out the most" (seed: u32)
   for table in tables[16..] {
     for given in choices(table) {
       inflection = model.inflect(known_from(table, given))
-      proposals = inflection.proposals
-      expect (inflection.question is none) == (proposals.size <= 1)
+      proposals = inflection.proposals.map(each => as_read(each.forms))
+      expect (inflection.question is none) == (Set.of(proposals).size <= 1)
       asked = slots.find(inflection.question else continue) else panic("it's one of the slots")
       for slot in 0..slots.size {
         expect (agreement(proposals, asked), asked) <= (agreement(proposals, slot), slot)

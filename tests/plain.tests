@@ -18,6 +18,9 @@ pub fn written(table: [Word]) -> List<Text> {
   table.map(form => unicode.nfc(form.map(letter => "{letter}").join("")))
 }
 
+// A table as a reader sees it, however its accents are encoded.
+pub fn as_read(forms: [Text]) -> List<Text> { forms.map(form => unicode.nfc(form)) }
+
 // What's around the numbers in a template such as "ge{1}u{2}en".
 fn affixes_of(template: Str) -> List<Word> {
   template.split('{').map(part => word(part.cut('}').1 else part))

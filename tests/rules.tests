@@ -2,7 +2,7 @@
 import analogy { Model, Proposal }
 import unicode
 import ./invented { Script, choices, invent_tables, known_from, slots }
-import ./plain { ending, fitting_tables, spells, support, words, written }
+import ./plain { as_read, ending, fitting_tables, spells, support, words, written }
 
 fn evidence(proposal: Proposal) -> (Int, Bool, Int) {
   (proposal.shared_ending, proposal.is_example, proposal.example_count)
@@ -11,9 +11,6 @@ fn evidence(proposal: Proposal) -> (Int, Bool, Int) {
 fn inflected(model: Model, table: [Text], given: [Size]) -> analogy.Inflection {
   model.inflect(known_from(table, given))
 }
-
-// A table as a reader sees it, however its accents are encoded.
-fn as_read(forms: [Text]) -> List<Text> { forms.map(form => unicode.nfc(form)) }
 
 test "every example follows one pattern, which spells it" (seed: u32) {
   examples = invent_tables(seed, each(Script.all), 12)
@@ -103,6 +100,23 @@ test "how the known forms are encoded changes nothing but their own slots" (seed
   }
 }
 
+test "how the examples are encoded changes nothing that a reader sees" (seed: u32) {
+  tables = invent_tables(seed, each(Script.all), 15).map(forms => as_read(forms))
+  composed = analogy.learn(slots, tables[..12])
+  decomposed = analogy.learn(slots, tables[..12].map(forms => forms.map(form => unicode.nfd(form))))
+  for table in tables[6..] {
+    for given in choices(table) {
+      var found = inflected(decomposed, table, given)
+      for edit proposal in found.proposals {
+        proposal.forms = as_read(proposal.forms)
+        proposal.model_word = unicode.nfc(proposal.model_word)
+      }
+
+      expect found == inflected(composed, table, given)
+    }
+  }
+}
+
 test "answering the questions ends in at most one table" (seed: u32) {
   tables = invent_tables(seed, each(Script.all), 15)
   model = analogy.learn(slots, tables[..12])
@@ -114,7 +128,10 @@ test "answering the questions ends in at most one table" (seed: u32) {
       given.push(slot)
     }
 
-    expect inflected(model, table, given).proposals.size <= 1
+    // Rule 1 keeps each encoding of an example, but they're one table to a reader.
+    left = inflected(model, table, given).proposals
+    expect left.size <= 1
+      or left.all(each => each.is_example and as_read(each.forms) == as_read(left[0].forms))
   }
 }
 
