@@ -13,8 +13,8 @@
   aren't like each other. The pattern that spells the most words takes them, then the one that spells
   the most of the rest, and so on. Only patterns that some example suggests by its longest stem are
   tried. So xab, abx and yab, aby stay apart until a word such as plumab, abplum shows the rule.
-- **Examples that differ only in how an accent is encoded** set rule 1 against rules 4 and 5. Rule 1
-  wins: each is proposed as it was given, and the question may be about that form.
+- **Examples that differ only in how an accent is encoded** set rule 1 against rule 4. Rule 1 wins:
+  each is proposed as it was given. They read the same, so there's no question to tell them apart.
 
 ## Rules that must always hold
 1. Every example table comes back exactly as I gave it. If I ask about one of its forms, it comes
@@ -22,7 +22,8 @@
 2. A proposed table never contradicts a form that I supplied.
 3. The pattern with the longest shared ending ranks first, and the number of examples settles ties.
 4. No pattern that fits my forms is left out, and no table is listed twice.
-5. I'm only asked about a form on which the proposed tables disagree, and I'm asked whenever they do.
+5. I'm only asked about a form that reads differently in the proposed tables, and I'm asked whenever
+   one does.
 6. Words that change in the same way share a pattern, even when the change is inside the stem.
 
 ## Other rules

@@ -41,7 +41,7 @@ demo/main.stet is a longer program, which reads its examples from a CSV file.
 | Call | What it does |
 |-|-|
 | `learn(slots, examples)` | Returns a `Model`. `slots` names the forms, and each example lists one word's forms in that order. Use one model for each part of speech. |
-| `model.inflect(known)` | Takes one or more `(slot, form)` pairs. Returns `proposals`, best first, and `question`, the slot most worth asking about. There are no proposals if no pattern fits, and no question unless there are several. |
+| `model.inflect(known)` | Takes one or more `(slot, form)` pairs. Returns `proposals`, best first, and `question`, the slot most worth asking about. There are no proposals if no pattern fits, and no question unless some of them read differently. |
 | `model.patterns()` | Lists what was learned: each pattern's `templates`, such as `{1}i{2}` and `{1}a{2}`, its example `words` and their `indexes`. |
 
 An empty form means that the word has no such form, as "scissors" has no singular. That holds in an
@@ -89,8 +89,8 @@ have a letter.
   and the count is that pattern's.
 - Each example is listed under exactly one pattern, which spells it. No pattern spells all the words
   of another, so no two are kept where one of them would do.
-- There's a question exactly when there are several proposals. It's about a form that you didn't
-  supply, and on which their text differs.
+- There's a question exactly when two proposals differ by more than how an accent is encoded. It's
+  about a form that you didn't supply, and on which they differ in that way.
 
 The proofs stop in two places. They're about letters, and take the conversion from text to letters
 and back as given. And they're about the patterns that were learned, and don't say that those are

@@ -113,7 +113,7 @@ pub data Inflection {
   // The best is first, and no table is listed twice. It's empty if no pattern fits.
   proposals: List<Proposal>,
 
-  // The slot whose form would best tell the proposals apart. It's none unless there are several.
+  // The slot whose form would best tell the proposals apart. It's none if they all read the same.
   question: Text?,
 }
 

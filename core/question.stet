@@ -13,21 +13,30 @@ pub fn best_question(proposals: [Proposal], slot_count: Size) -> Size? {
 
   var disputed = List<Size>()
   for slot in 0..slot_count {
-    if proposals.any(each => each.forms[slot] != proposals[0].forms[slot]) { disputed.push(slot) }
+    answers = answers_for(proposals, slot)
+    if answers.any(answer => answer != answers[0]) { disputed.push(slot) }
   }
 
-  try disputed.min_by(slot => doubt_left(proposals, slot))
+  try disputed.min_by(slot => doubt_left(answers_for(proposals, slot)))
+}
+
+// Each proposal's form as a person would read it. An example keeps the encoding that it was given
+// in, which may not be a guess's.
+fn answers_for(proposals: [Proposal], slot: Size) -> List<Text> {
+  proved require every each in proposals { slot < each.forms.size }
+  claim result.size == proposals.size
+    and every at, each in proposals { result[at] == unicode.nfc(each.forms[slot]) }
+
+  proposals.map(each => unicode.nfc(each.forms[slot]))
 }
 
 // How much of the field is expected to survive the answer. Each proposal is taken to be half as
 // likely as the one above it, so that a crowd of poor ones can't outweigh the few that matter.
-fn doubt_left(proposals: [Proposal], slot: Size) -> F64 {
-  proved require every each in proposals { slot < each.forms.size }
-
+fn doubt_left(answers: [Text]) -> F64 {
   var chance_by_form = Map<Text, F64>(), chance = 1.0
-  for proposal in proposals {
+  for answer in answers {
     chance /= 2.0
-    chance_by_form.get_or_insert(proposal.forms[slot], 0.0) += chance
+    chance_by_form.get_or_insert(answer, 0.0) += chance
   }
 
   var doubt = 0.0
