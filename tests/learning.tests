@@ -47,6 +47,15 @@ test "words stay apart if none of them shows what they have in common" {
     == [`{1}ab ab{1}: xab yab plumab`]
 }
 
+// The first word's pattern moves a "b", and spells the second word too. But the second's own
+// pattern moves an "a", and spells all three.
+test "a word shows what others have in common even if an earlier pattern spells it" {
+  expect patterns_of(["one many", "xab xba", "yaab yaba", "aax axa"])
+    == [`{1}a{2} {1}{2}a: xab yaab aax`]
+  expect patterns_of(["one many", "yaab yaba", "xab xba", "aax axa"])
+    == [`{1}a{2} {1}{2}a: yaab xab aax`]
+}
+
 test "a word that lacks a form is named by its next one" {
   expect patterns_of(["one many", "- scissors", "- pants"]) == [` {1}: scissors pants`]
 }
