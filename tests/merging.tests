@@ -35,6 +35,29 @@ test "nor where most words fit several patterns" (seed: u32) {
   expect_merged(ambiguous_tables(seed, each(6, 20)))
 }
 
+// Each word's own pattern is the one that's learned from it alone. It may only be passed over if
+// one of the words that it spells went to a pattern with at least as many.
+fn expect_every_word_heard(examples: [List<Text>]) {
+  names = slots[..examples[0].size]
+  tables = examples.map(forms => words(forms))
+  patterns = analogy.learn(names, examples).patterns()
+  for example in examples {
+    own = analogy.learn(names, [example]).patterns()[0]
+    spelled = tables.map(table => spells(own, table))
+    expect patterns.any(pattern => {
+      pattern.indexes.any(at => spelled[at]) and pattern.indexes.size >= spelled.count(each => each)
+    })
+  }
+}
+
+test "no word's own pattern would have merged more words" (seed: u32) {
+  expect_every_word_heard(invent_tables(seed, each(Script.all), 12))
+}
+
+test "nor would it where most words fit several patterns" (seed: u32) {
+  expect_every_word_heard(ambiguous_tables(seed, each(4, 6, 12)))
+}
+
 // The affixes and most stems are made of the same three letters, so a word alone may suggest any of
 // several patterns. But one word of each class has letters of its own, and can't be misread.
 test "the words that were made by one rule share a pattern, in whatever order they come" (
