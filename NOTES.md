@@ -11,8 +11,8 @@
   shares with the same form of an example. The lengths aren't added up.
 - **"Words that behave alike"** can't always all be merged, since a word may be like two others that
   aren't like each other. The pattern that spells the most words takes them, then the one that spells
-  the most of the rest, and so on. Only patterns that some example suggests by its longest stem are
-  tried. So xab, abx and yab, aby stay apart until a word such as plumab, abplum shows the rule.
+  the most of the rest, and so on. Each example suggests one pattern, by its longest stem, and no
+  others are tried. So xab, abx and yab, aby stay apart until a word such as plumab, abplum shows the rule.
 - **Examples that differ only in how an accent is encoded** set rule 1 against rule 4. Rule 1 wins:
   each is proposed as it was given. They read the same, so there's no question to tell them apart.
 

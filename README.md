@@ -68,8 +68,10 @@ spells are merged. A new word is tried against each pattern. It's only an analog
 the model word, and ask the question when the answer matters. A pattern can't copy part of a stem,
 so doubling (stop, stopped) is learned one letter at a time.
 
-Learning 100,000 tables of 10 forms takes under 2 s, and a query on them about 4 ms
-(bench/main.stet). A model isn't saved, so keep the examples and learn them again.
+Learning 100,000 tables of 10 forms in 100 patterns takes under 2 s, and a query on them about 4 ms
+(bench/main.stet). It takes some ten times as long if each pattern has a rival that adds the same
+letters in other places, since then every word's stem has to be searched for. A model isn't saved,
+so keep the examples and learn them again.
 
 Learning an example takes time that grows with the square of its length or faster: 2 s for two
 unrelated forms of 3,000 letters. So if an app's users can add examples, limit their length.
@@ -104,7 +106,8 @@ Nothing is left to a check at run time. The lemmas are in proofs/ and core/proof
   scripts, in which any form may be missing, against a slow version that tries every stem. Those
   tests also try the rules above through the public calls, and the `templates` that `patterns` shows.
 - Words that were made by one rule share a pattern, in any order, if one of them shows the rule
-  clearly. That's on generated languages.
+  clearly. And no word's own pattern is passed over for one that merges fewer. Both are on generated
+  languages.
 - The stem is the longest, for short words. The search is bounded, so for long forms that overlap in
   very many ways it may settle for a shorter one.
 - The question is the one that's expected to rule out the most, against exact arithmetic on generated

@@ -1,9 +1,9 @@
 // Merges the words that behave alike.
 //
 // A table can often be separated in several ways. Sulat and sumulat differ by "um" after "s", or by
-// "mu" after "su", and only other words can show which. So a table that no earlier pattern spells
-// suggests its own. Then the suggestion that spells the most tables takes them, and so on with the
-// tables that are left.
+// "mu" after "su", and only other words can show which. So each table suggests a pattern of its
+// own. Then the suggestion that spells the most tables takes them, and so on with the tables that
+// are left.
 
 part proofs/grouping
 
@@ -157,7 +157,7 @@ fn suggest_patterns(tables: [Table], batch: [Size]) -> List<Suggestion> {
   rivals
 }
 
-// Separates enough of the tables for their patterns to spell them all.
+// Lists the tables' own patterns, each once, up to the first that spells them all.
 fn separate_some(tables: [Table], batch: [Size]) -> List<(Pattern, Stem)> {
   proved require are_words(tables) and is_batch(batch, tables)
   claim every each in result {
@@ -186,16 +186,31 @@ fn separate_some(tables: [Table], batch: [Size]) -> List<(Pattern, Stem)> {
       any each in separated { each.0.can_spell(tables[other]) }
     }
 
-    // Searching for a stem is by far the slowest step, and most tables can do without it.
-    forms = all_forms(tables[example])
-    if separated.any(each => fit(each.0, forms) is not none) { continue }
     (pattern, stem) = separate(tables[example])
     proof stem_is_short(pattern, stem, tables[example])
     prove pattern.can_spell(tables[example])
+    if separated.any(each => each.0 == pattern) { continue }
     separated.push((pattern, stem))
+
+    // No later pattern could do better, and searching for a stem is by far the slowest step.
+    if spells_all(pattern, tables, batch) { break }
   }
 
   separated
+}
+
+fn spells_all(pattern: Pattern, tables: [Table], batch: [Size]) -> Bool {
+  proved require are_words(tables) and is_batch(batch, tables)
+  proved require every table in tables { table.size == pattern.templates.size }
+  claim if result {
+    every example in batch { pattern.can_spell(tables[example]) }
+  }
+
+  for example in batch {
+    if fit(pattern, all_forms(tables[example])) is none { return false }
+  }
+
+  true
 }
 
 // Takes some words away from every rival, and drops the rivals that have none left.
