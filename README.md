@@ -79,7 +79,8 @@ unrelated forms of 3,000 letters. So if an app's users can add examples, limit t
 ## What's proved
 These hold for any text at all, as long as memory lasts. "Spells" means from a stem whose pieces each
 have a letter.
-- No call panics, and every call ends. `learn` and `inflect` fail exactly for the reasons above.
+- No call panics, and every call ends. `learn` and `inflect` fail exactly for the reasons above, and
+  the slot or example that an error names has the fault that it says.
 - Given one or more of the forms that an example has, that example's exact table is among the
   proposals, ahead of every guess.
 - Every proposed table has each form that you supplied, byte for byte. The rest of it belongs with

@@ -68,9 +68,22 @@ pub fn learn(slots: [Text], examples: [List<Text>]) -> Model fails LearnError {
       forms.size == slots.size and forms.any(form => not form.is_empty())
     })
 
+  // A refusal names a real fault, so that an app can point its user to it.
+  claim if fails :no_slots { slots.size == 0 }
+  claim if fails :repeated_slot(slot) {
+    any at, name in slots { name == slot and slots[..at].has(slot) }
+  }
+
+  claim if fails :wrong_form_count(at) { at < examples.size and examples[at].size != slots.size }
+  claim if fails :no_forms(at) {
+    at < examples.size and examples[at].all(form => form.is_empty())
+  }
+
   if slots.is_empty() { fail :no_slots }
   var seen = Set<Text>()
-  for slot in slots {
+  for at, slot in slots {
+    invariant every name in seen { slots[..at].has(name) }
+
     if not seen.add(slot) { fail :repeated_slot(slot) }
   }
 
@@ -169,6 +182,7 @@ pub fn Model.inflect(self, known: [(Text, Text)]) -> Inflection fails InflectErr
   }
 
   claim succeeds == (@is_consistent(known) and known.any(pair => not pair.1.is_empty()))
+  claim if fails error { @is_at_fault(known, error) }
   claim terminates
 
   forms = @read_known(known)
@@ -185,6 +199,7 @@ fn Model.read_known(self, known: [(Text, Text)]) -> List<KnownForm> fails Inflec
   claim if succeeds { @are_read_from(result, known) }
   claim if succeeds { are_usable(result, @slots.size) }
   claim succeeds == (@is_consistent(known) and known.any(pair => not pair.1.is_empty()))
+  claim if fails error { @is_at_fault(known, error) }
 
   var forms = List<KnownForm>()
   for (name, form) in known {
@@ -500,6 +515,17 @@ spec fn spells(table: [Letters], forms: [Text]) -> Bool {
 pub spec fn Model.is_consistent(self, known: [(Text, Text)]) -> Bool {
   every a in known {
     @slots.has(a.0) and every b in known { a.0 != b.0 or a.1 == b.1 }
+  }
+}
+
+// Whether the known forms have the fault that the error names.
+spec fn Model.is_at_fault(self, known: [(Text, Text)], error: InflectError) -> Bool {
+  match error {
+    :no_known_form => every pair in known { pair.1.is_empty() }
+    :unknown_slot(name) => not @slots.has(name) and any pair in known { pair.0 == name }
+    :conflicting_forms(name) => any a in known {
+      any b in known { a.0 == name and b.0 == name and a.1 != b.1 }
+    }
   }
 }
 
