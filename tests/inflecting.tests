@@ -51,6 +51,11 @@ test "an example keeps its table against a larger pattern that ends in it" {
   expect model.inflect([("base", "ring")]).proposals.map(each => each.is_example) == [true, false]
 }
 
+test "an example's own pattern makes no guess beside it" {
+  model = learned(["base past", "amimic amamic", "mimic mimac"])
+  expect proposed(model, "base=mimic") == ["mimic mimac like mimic"]
+}
+
 test "examples that are spelled alike are all proposed" {
   model = learned(["base past", "lie lay", "lie lied", "die died"])
   expect proposed(model, "base=lie") == ["lie lied like lie", "lie lay like lie"]
