@@ -1,6 +1,25 @@
 # Notes
 
 ## Open questions about the spec
+- **Should a mark be matched after NFC has joined or moved it?** It isn't, which falls short of
+  rule 4. The pair lọ, lọ́ gives lo, ló, but supplying "ló" finds nothing. Nor is an Arabic case
+  ending found on a word that ends in a shadda. Splitting every accent off would mend the first, but
+  would let an umlaut land on any letter. Matching every equivalent spelling would mend both, and
+  needs a new way of fitting.
+- **Should a pattern know the letters around its change?** It only knows the change's position. So
+  pensar, pienso and negar, niego look like an infix after the first letter, and give repensar,
+  "riepenso". Following the model word whenever the shared ending covers the change would mend that,
+  but would misplace a true infix in a word that ends in an example.
+- **Is the longest stem always the right one?** With only machen, machte and sagen, sagte, the "e" of
+  both endings counts as stem, and wandern gets "wandetr". Preferring a stem in fewer pieces would
+  mend that, but sing and sang need two.
+- **May a piece of a stem be empty?** It may not, so Tagalog alis gets "aumlis" and not umalis. If it
+  might, more patterns would fit each word, and there would be more wrong guesses to rank.
+- **Does "any language" include doubling?** A pattern can't copy its stem, so Indonesian buku,
+  buku-buku gives rumah, "rumah-buku", and stop, stopped is no model for plan. That needs a new kind
+  of pattern.
+- **Should a form's length be limited?** It isn't, since the spec gives no limit, and one very long
+  example can keep `learn` busy for minutes. README.md tells apps to set their own.
 - **An example against a larger pattern.** "ring" shares all four of its letters with the example
   "ring", and also with "bring". Settling that tie by the number of examples could put "rought"
   first, and the example wouldn't be reproduced. So a word that is itself an example gets its own
@@ -12,7 +31,9 @@
 - **"Words that behave alike"** can't always all be merged, since a word may be like two others that
   aren't like each other. The pattern that spells the most words takes them, then the one that spells
   the most of the rest, and so on. Each example suggests one pattern, by its longest stem, and no
-  others are tried. So xab, abx and yab, aby stay apart until a word such as plumab, abplum shows the rule.
+  others are tried. So zurückholen, "holt zurück" and zurücksagen, "sagt zurück" stay apart, each
+  with "zurück" as its stem, until a verb that's longer than its prefix shows the rule. Trying shorter
+  stems too would merge them, and make learning much slower.
 - **Examples that differ only in how an accent is encoded** set rule 1 against rule 4. Rule 1 wins:
   each is proposed as it was given. They read the same, so there's no question to tell them apart.
 
@@ -32,8 +53,6 @@
 - Accents match however they're encoded. Supplied forms and examples come back as they were given,
   and guessed forms are in NFC. A guess that reads the same as a proposed example is left out. Two
   encodings of one form, supplied for the same slot, are refused as two different forms.
-- An accent that has joined its letter isn't matched apart from it. A pattern that adds an acute makes
-  "é" from "e", but doesn't fit a supplied "é".
 - Each piece of a stem has at least one letter, so the pattern of sing and sang doesn't fit "ink".
   A word whose forms share no letter, such as go and went, is a model for no other word.
 - A pattern makes one guess. If it fits in several places, the change goes as near as it can to where
@@ -42,6 +61,7 @@
   distance from the end.
 - If several examples have the known forms, as lie, lay and lie, lied do, each of them is proposed.
 - A word that two equally large patterns spell joins the one that was suggested first.
+- A brace in a word isn't escaped in `templates`, so they're for showing and not for parsing.
 - An example that's listed twice counts twice.
 - A table that several patterns give is listed once, with the evidence of the best of them.
 - A tie that's left after the ranking goes to whichever example or pattern was given first.

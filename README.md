@@ -66,7 +66,8 @@ The longest sequence of letters that all of a word's forms share, perhaps in sev
 its stem: "s" and "ng" in sing, sang, sung. What's left is its pattern, and words that one pattern
 spells are merged. A new word is tried against each pattern. It's only an analogy, so show people
 the model word, and ask the question when the answer matters. A pattern can't copy part of a stem,
-so doubling (stop, stopped) is learned one letter at a time.
+so doubling (stop, stopped) is learned one letter at a time, and doubling a whole word isn't learned.
+NOTES.md begins with the other kinds of word that it's known to get wrong.
 
 Learning 100,000 tables of 10 forms in 100 patterns takes under 2 s, and a query on them about 4 ms
 (bench/main.stet). It takes some ten times as long if each pattern has a rival that adds the same
@@ -74,7 +75,9 @@ letters in other places, since then every word's stem has to be searched for. A 
 so keep the examples and learn them again.
 
 Learning an example takes time that grows with the square of its length or faster: 2 s for two
-unrelated forms of 3,000 letters. So if an app's users can add examples, limit their length.
+unrelated forms of 3,000 letters. It also grows with the square of the number of patterns that add
+and remove the same letters: 10 s for 16,000 words that are each paired with their reverse. So if an
+app's users can add examples, limit their length and their number.
 
 ## What's proved
 These hold for any text at all, as long as memory lasts. "Spells" means from a stem whose pieces each
@@ -85,8 +88,9 @@ have a letter.
   proposals, ahead of every guess.
 - Every proposed table has each form that you supplied, byte for byte. The rest of it belongs with
   them: its model word's pattern spells the whole table, your forms included, from one stem.
-- Every learned pattern that can spell your forms has one of its tables proposed, with evidence at
-  least as good as the pattern's own. No table is listed twice, byte for byte.
+- Every learned pattern that can spell your forms, letter for letter in NFC, has one of its tables
+  proposed, with evidence at least as good as the pattern's own. That leaves out a form in which NFC
+  joins or moves a mark that the pattern adds. No table is listed twice, byte for byte.
 - Proposals are in order of `shared_ending`, `is_example` and `example_count`, and those are true.
   The model word shares exactly that ending, no other example of its pattern shares a longer one,
   and the count is that pattern's.
