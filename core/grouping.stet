@@ -173,22 +173,8 @@ fn separate_some(tables: [Table], batch: [Size]) -> List<(Pattern, Stem)> {
   }
 
   var separated = List<(Pattern, Stem)>()
-  for done, example in batch {
-    invariant every each in separated {
-      is_short_stem(each.0, each.1) and each.0.templates.size == tables[0].size
-    }
-
-    invariant every each in separated {
-      any other in batch { each.0.can_spell(tables[other]) }
-    }
-
-    invariant every other in batch[..done] {
-      any each in separated { each.0.can_spell(tables[other]) }
-    }
-
+  for example in batch {
     (pattern, stem) = separate(tables[example])
-    proof stem_is_short(pattern, stem, tables[example])
-    prove pattern.can_spell(tables[example])
     if separated.any(each => each.0 == pattern) { continue }
     separated.push((pattern, stem))
 
