@@ -15,15 +15,6 @@ test "an ending isn't found behind another mark" {
   expect proposed(arabic, "nominative=حق\u{651}\u{64c}").is_empty()
 }
 
-test "a vowel is taken for an infix if the examples happen to agree on its start" {
-  expect proposed(
-    learned(["infinitive yo", "pensar pienso", "cerrar cierro"]),
-    "infinitive=repensar",
-  ) == ["repensar repienso like pensar"]
-  expect proposed(learned(["infinitive yo", "pensar pienso", "negar niego"]), "infinitive=repensar")
-    == ["repensar riepenso like pensar"]
-}
-
 test "a letter that two endings share is taken for part of the stem" {
   expect proposed(
     learned(["infinitive past", "machen machte", "sagen sagte"]),

@@ -1,0 +1,60 @@
+// Where an infix goes, when a new word has several places for it.
+import ./tables { learned, proposed }
+
+test "an infix goes before the letter that follows it in every example" {
+  verbs = learned(["infinitive yo", "pensar pienso", "negar niego"])
+  expect proposed(verbs, "infinitive=fregar") == ["fregar friego like negar"]
+  expect proposed(verbs, "infinitive=empezar") == ["empezar empiezo like pensar"]
+}
+
+test "the letter outweighs the model word's distance from the end" {
+  verbs = learned(["infinitive yo", "pensar pienso", "comenzar comienzo"])
+  expect proposed(verbs, "infinitive=empezar") == ["empezar empiezo like comenzar"]
+  best = verbs.inflect([("infinitive", "empezar")]).proposals[0]
+  expect best.shared_ending == 3 and best.example_count == 2
+}
+
+test "a word that ends in its model word has the infix where that has it" {
+  verbs = learned(["infinitive yo", "pensar pienso", "negar niego"])
+  expect proposed(verbs, "infinitive=repensar") == ["repensar repienso like pensar"]
+  expect proposed(verbs, "infinitive=renegar") == ["renegar reniego like negar"]
+  expect proposed(
+    learned(["infinitive yo", "pensar pienso", "cerrar cierro"]),
+    "infinitive=repensar",
+  ) == ["repensar repienso like pensar"]
+}
+
+test "a supplied form may have the infix anywhere" {
+  verbs = learned(["infinitive yo", "pensar pienso", "negar niego"])
+  expect proposed(verbs, "infinitive=repensar yo=riepenso") == ["repensar riepenso like pensar"]
+  expect proposed(verbs, "infinitive=empezar yo=emipezo") == ["empezar emipezo like pensar"]
+}
+
+test "an infix that's followed by different letters is still counted from the start" {
+  verbs = learned(["root past", "sulat sumulat", "bili bumili", "takbo tumakbo"])
+  expect proposed(verbs, "root=halakhak") == ["halakhak humalakhak like sulat"]
+  expect proposed(verbs, "root=sarili") == ["sarili sumarili like bili"]
+}
+
+test "a few examples may agree on a letter by chance, until another shows otherwise" {
+  lines: List<Text> = ["root past", "kain kumain", "takbo tumakbo"]
+  expect proposed(learned(lines), "root=sayaw") == ["sayaw sumayaw like kain"]
+  expect proposed(learned(lines), "root=bili") == ["bili bumili like kain"]
+  expect proposed(learned(lines), "root=bilang") == ["bilang bilumang like kain"]
+  expect proposed(learned(lines + ["sulat sumulat"]), "root=bilang")
+    == ["bilang bumilang like kain"]
+}
+
+test "one example settles no letter, even if it's listed twice or in two encodings" {
+  expect proposed(learned(["root past", "kain kumain"]), "root=baliko")
+    == ["baliko balumiko like kain"]
+  expect proposed(
+    learned(["root past", "ka\u{ed}n kuma\u{ed}n", "kai\u{301}n kumai\u{301}n"]),
+    "root=baliko",
+  ) == ["baliko balumiko like ka\u{ed}n"]
+}
+
+test "a change that every form has letters for isn't an infix" {
+  verbs = learned(["base past", "sing sang", "drink drank"])
+  expect proposed(verbs, "base=finis") == ["finis finas like sing"]
+}
