@@ -22,7 +22,7 @@ pub fn written(table: [Word]) -> List<Text> {
 pub fn as_read(forms: [Text]) -> List<Text> { forms.map(form => unicode.nfc(form)) }
 
 // What's around the numbers in a template such as "ge{1}u{2}en".
-fn affixes_of(template: Str) -> List<Word> {
+pub fn affixes_of(template: Str) -> List<Word> {
   template.split('{').map(part => word(part.cut('}').1 else part))
 }
 
@@ -51,13 +51,20 @@ fn filled(affixes: [Word], stem: [Word]) -> Word {
   form
 }
 
-// Every table of the pattern that has `table`'s forms in the given slots.
-pub fn fitting_tables(pattern: Pattern, table: [Word], given: [Size]) -> List<List<Word>> {
+pub fn table_of(pattern: Pattern, stem: [Word]) -> List<Word> {
+  pattern.templates.map(template => filled(affixes_of(template), stem))
+}
+
+// Every stem from which the pattern spells `table`'s forms in the given slots.
+pub fn fitting_stems(pattern: Pattern, table: [Word], given: [Size]) -> List<List<Word>> {
   first = given.first_where(slot => not table[slot].is_empty()) else panic("a form is given")
   templates = pattern.templates.map(template => affixes_of(template))
   stems_of(table[first], templates[first])
-    .map(stem => templates.map(affixes => filled(affixes, stem)))
-    .filter(forms => given.all(slot => forms[slot] == table[slot]))
+    .filter(stem => given.all(slot => filled(templates[slot], stem) == table[slot]))
+}
+
+pub fn fitting_tables(pattern: Pattern, table: [Word], given: [Size]) -> List<List<Word>> {
+  fitting_stems(pattern, table, given).map(stem => table_of(pattern, stem))
 }
 
 pub fn spells(pattern: Pattern, table: [Word]) -> Bool {

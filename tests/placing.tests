@@ -1,0 +1,111 @@
+// Tries the rules for where a change goes on generated languages, by listing every place that fits.
+import analogy { Pattern }
+import random
+import ./invented { choices, known_from, slots, sounds }
+import ./plain { Word, affixes_of, fitting_stems, table_of, words, written }
+
+// What a language's rule puts between two pieces of a stem, in each slot.
+const changes: List<List<Text>> = [["", "X", "X"], ["", "", "Y"], ["Z", "", "Z"], ["a", "U", "a"]]
+
+// Words of one rule, which has one or two changes. The last ends in the first.
+fn invent_words(seed: u32, letters: [Text], count: Size) -> List<List<Text>> {
+  var rng = random.new(seed)
+  rule = List.filled_by(1 + rng.below(2), _ => changes[rng.below(changes.size)])
+  tables = List.filled_by(count, _ => {
+    var table = List.filled(slots.size, sounds(edit rng, letters, 1, 2))
+    for change in rule {
+      piece = sounds(edit rng, letters, 1, 3)
+      table = List.filled_by(slots.size, slot => table[slot] + change[slot] + piece)
+    }
+
+    table
+  })
+
+  prefix = sounds(edit rng, letters, 1, 3)
+  tables + [tables[0].map(form => prefix + form)]
+}
+
+fn letters_before(stem: [Word], piece: Int) -> Int { stem[..piece].sum(each => each.size) }
+
+fn letters_from(stem: [Word], piece: Int) -> Int { stem[piece..].sum(each => each.size) }
+
+// The stem that the rules choose from those that fit. `examples` are the stems of the pattern's.
+fn chosen(
+  take fitting: List<List<Word>>,
+  pattern: Pattern,
+  examples: [List<Word>],
+  model: [Word],
+  ends_in_model: Bool,
+) -> List<Word> {
+  is_infix = List.filled_by(model.size, piece => {
+    pattern.templates.any(template => affixes_of(template)[piece].is_empty())
+  })
+
+  for piece in reverse 1..model.size {
+    letter = model[piece][0]
+    before_letter = fitting.filter(stem => stem[piece][0] == letter)
+    if is_infix[piece]
+        and Set.of(examples).size >= 2
+        and examples.all(stem => stem[piece][0] == letter)
+        and not before_letter.is_empty() {
+      fitting = before_letter
+    }
+  }
+
+  for piece in reverse 1..model.size {
+    is_from_start = is_infix[piece]
+      and not ends_in_model
+      and Set.of(examples.map(stem => letters_before(stem, piece))).size == 1
+      and Set.of(examples.map(stem => letters_from(stem, piece))).size > 1
+
+    misses = fitting.map(stem => {
+      miss = if is_from_start {
+        letters_before(stem, piece) - letters_before(model, piece)
+      } else {
+        letters_from(stem, piece) - letters_from(model, piece)
+      }
+
+      (miss.abs(), letters_from(stem, piece))
+    })
+
+    fitting = List
+      .filled_by(fitting.size, at => at)
+      .filter(at => misses[at] == misses.min())
+      .map(at => fitting[at])
+  }
+
+  fitting[0]
+}
+
+fn expect_placed(examples: [List<Text>], asked: [List<Text>]) {
+  model = analogy.learn(slots, examples)
+  for pattern in model.patterns() {
+    // Callers can't see which stem was learned for an example that has several.
+    stems = pattern.indexes.map(at => fitting_stems(pattern, words(examples[at]), [0, 1, 2]))
+    if stems.any(each => each.size > 1) { continue }
+    for table in asked {
+      for given in choices(table) {
+        for proposal in model.inflect(known_from(table, given)).proposals {
+          at = pattern.indexes.find(proposal.model_index) else continue
+          if proposal.is_example { continue }
+          forms = words(table)
+          like = words(examples[proposal.model_index])
+          stem = chosen(
+            fitting_stems(pattern, forms, given),
+            pattern,
+            stems.map(each => each[0]),
+            stems[at][0],
+            given.any(slot => forms[slot].last_items(like[slot].size) == like[slot]),
+          )
+
+          expect proposal.forms == written(table_of(pattern, stem))
+        }
+      }
+    }
+  }
+}
+
+test "a change goes where the rules put it, of all the places that fit" (seed: u32) {
+  tables = invent_words(seed, ["a", "b"], 8)
+  expect_placed(tables[..each(1, 2, 3)], tables[3..])
+}
