@@ -1,16 +1,16 @@
 # Notes
 
 ## Open questions about the spec
+- **Should "wandetr" keep its very spelling?** It does with machen, machte alone. With sagen, sagte
+  too, the "t" is an infix that both put before an "e", so the rule for infixes gives "wandter". Both
+  are wrong, and an example such as ändern mends both, so the rule has no exception for it. One would
+  be to ignore a letter that's all the rest of the stem in every example.
 - **Should a mark be matched after NFC has joined or moved it?** It isn't, which falls short of
   rule 4. The pair lọ, lọ́ gives lo, ló, but supplying "ló" finds nothing. Nor is an Arabic case
   ending found on a word that ends in a shadda. Splitting every accent off would mend the first, but
   would let an umlaut land on any letter. Matching every equivalent spelling would mend both, and
   needs a new way of fitting.
-- **Should a pattern know the letters around its change?** It only knows the change's position. So
-  pensar, pienso and negar, niego look like an infix after the first letter, and give repensar,
-  "riepenso". Following the model word whenever the shared ending covers the change would mend that,
-  but would misplace a true infix in a word that ends in an example.
-- **Is the longest stem always the right one?** With only machen, machte and sagen, sagte, the "e" of
+- **Is the longest stem always the right one?** With only machen, machte, the "e" of
   both endings counts as stem, and wandern gets "wandetr". Preferring a stem in fewer pieces would
   mend that, but sing and sang need two.
 - **May a piece of a stem be empty?** It may not, so Tagalog alis gets "aumlis" and not umalis. If it
@@ -56,9 +56,15 @@
 - Each piece of a stem has at least one letter, so the pattern of sing and sang doesn't fit "ink".
   A word whose forms share no letter, such as go and went, is a model for no other word.
 - A pattern makes one guess. If it fits in several places, the change goes as near as it can to where
-  the model word has it, counting from the end, and of two as near it takes the later. An infix is
-  counted from the start if all the pattern's examples agree on that place, and don't agree on its
-  distance from the end.
+  the model word has it, counting from the end, and of two as near it takes the later. Of several
+  changes, the last chooses first.
+- An infix is letters inside the stem, where another form has none. If a pattern has two different
+  examples or more, and all have the same stem letter right after an infix, then only the places
+  before that letter are considered, if one of them fits. If two infixes can't both have their
+  letters, the later one does. An example that can be cut in several places counts as it was learned.
+- An infix is counted from the start if all the pattern's examples agree on that place, and don't agree
+  on its distance from the end. But it's counted from the end if a supplied form ends in the whole of
+  the model word's form for that slot, and that isn't empty.
 - If several examples have the known forms, as lie, lay and lie, lied do, each of them is proposed.
 - A word that two equally large patterns spell joins the one that was suggested first.
 - A brace in a word isn't escaped in `templates`, so they're for showing and not for parsing.

@@ -69,6 +69,11 @@ the model word, and ask the question when the answer matters. A pattern can't co
 so doubling (stop, stopped) is learned one letter at a time, and doubling a whole word isn't learned.
 NOTES.md begins with the other kinds of word that it's known to get wrong.
 
+If all of a pattern's examples put an infix before the same letter, so does a new word that has it:
+pensar, pienso and negar, niego give empezar, empiezo. A few examples may agree on a letter by chance,
+and mislead. Tagalog kain, kumain and takbo, tumakbo give "bilumang" for bilang, until an example such
+as sulat, sumulat shows that the "a" doesn't matter.
+
 Learning 100,000 tables of 10 forms in 100 patterns takes under 2 s, and a query on them about 4 ms
 (bench/main.stet). It takes some ten times as long if each pattern has a rival that adds the same
 letters in other places, since then every word's stem has to be searched for. A model isn't saved,

@@ -4,6 +4,7 @@ part proofs/fit
 
 import ./letters { Letters, has_at, occurs_at }
 import ./pattern { Pattern, joined, joins_up, lies_in }
+import ./placing { Aim }
 import ./stem { Stem, total_size }
 
 // One form of a word. It has no letters if the word is known to lack that form.
@@ -18,7 +19,7 @@ pub type Fit {
   can_start: List<List<Bool>>,  // By piece and offset: whether all that comes before it matches.
 }
   claim line_up(@clues, @piece_count, @stem_size)
-  claim is_filled(@can_start, @clues, @piece_count, @stem_size)
+  claim is_traceable(@can_start, @clues, @piece_count, @stem_size)
     and @can_start[@piece_count][@stem_size]
 
 // A known form, with the affixes that the pattern gives it. `shifts` has their running total, which
@@ -81,6 +82,38 @@ fn next_row(clues: [Clue], piece: Size, row: [Bool]) -> List<Bool> {
   }
 
   next
+}
+
+// Returns the fitting stem that best meets the aims, one for each piece. Their letters count for
+// more than their places, and if two letters can't both be met, the later piece's is.
+pub fn Fit.stem_for(take self, aims: [Aim]) -> Stem {
+  proved require aims.size == @piece_count
+  claim (old self).allows(result)
+
+  for piece, aim in reverse aims {
+    if aim.letter is some(letter) { @narrow(piece, letter) }
+  }
+
+  @stem_near(aims.map(aim => aim.offset(@stem_size)))
+}
+
+// Keeps just the stems in which the piece starts with the letter, unless there are none.
+fn Fit.narrow(edit self, piece: Size, letter: Char) {
+  proved require piece < @piece_count
+  claim identical(self, Fit { ..old self, can_start: @can_start })
+
+  clue = @clues[0]
+  var rows = copy @can_start
+  rows[piece] = List.filled_by(@stem_size + 1, offset => {
+    rows[piece][offset] and clue.form.get(offset + clue.shifts[piece]) == letter
+  })
+
+  for later in piece..@piece_count {
+    next = next_row(@clues, later, rows[later])
+    rows[later + 1] = List.filled_by(next.size, offset => next[offset] and rows[later + 1][offset])
+  }
+
+  if rows[@piece_count][@stem_size] { @can_start = rows }
 }
 
 // Returns the fitting stem whose pieces start nearest to the wanted offsets, one for each piece.

@@ -10,6 +10,7 @@ part proofs/grouping
 import ./fit { KnownForm, are_usable, fit, gives }
 import ./letters { Letters }
 import ./pattern { Pattern, Table, joined, separate }
+import ./placing { Habit }
 import ./stem { Stem, cuts_like, size_of, total_size }
 
 // `example` is the word's position among the tables.
@@ -18,10 +19,9 @@ pub data Member { example: Size, stem: Stem }
 pub type Group {
   pub readonly pattern: Pattern,
   pub readonly members: List<Member>,
-  // For each piece, its offset in the stem if that's the same in any word.
-  pub readonly fixed_starts: List<Int?>,
+  pub readonly habits: List<Habit>,  // One for each piece.
 }
-  claim @members.size > 0 and @fixed_starts.size == @pattern.piece_count
+  claim @members.size > 0 and @habits.size == @pattern.piece_count
   claim every member in @members { is_short_stem(@pattern, member.stem) }
 
 // A pattern, with the tables that it spells and that no other has taken.
@@ -238,23 +238,34 @@ fn Group.new(take pattern: Pattern, take members: List<Member>) -> Group {
     and every member in members { is_short_stem(pattern, member.stem) }
   claim result.pattern == old pattern and result.members == old members
 
-  fixed_starts = List.filled_by(pattern.piece_count, piece => fixed_start(pattern, members, piece))
-  Group { pattern, members, fixed_starts }
+  habits = List.filled_by(pattern.piece_count, piece => habit_before(pattern, members, piece))
+  Group { pattern, members, habits }
 }
 
-// A change is normally placed by counting from the end of the word. But an infix, like "um" in
-// sumulat and bumili, is counted from the start if that's what the examples have in common.
-fn fixed_start(pattern: Pattern, members: [Member], piece: Size) -> Int? {
+fn habit_before(pattern: Pattern, members: [Member], piece: Size) -> Habit {
   proved require members.size > 0
     and every member in members { is_short_stem(pattern, member.stem) }
   proved require piece < pattern.piece_count
 
-  is_infix = pattern.templates.any(each => each is some(form) and form.affixes[piece].is_empty())
-  start = size_of(members[0].stem[..piece])
-  rest = size_of(members[0].stem[piece..])
+  is_infix = piece > 0
+    and pattern.templates.any(each => each is some(form) and form.affixes[piece].is_empty())
+
+  // One word shows nothing in common, however often it's listed.
+  first = members[0].stem
+  if not is_infix or members.all(member => member.stem == first) {
+    return Habit { start: none, letter: none }
+  }
+
+  start = size_of(first[..piece])
+  rest = size_of(first[piece..])
+  letter = first[piece].first()
   starts_agree = members.all(member => size_of(member.stem[..piece]) == start)
   ends_agree = members.all(member => size_of(member.stem[piece..]) == rest)
-  if is_infix and starts_agree and not ends_agree { start } else { none }
+  letters_agree = members.all(member => member.stem[piece].first() == letter)
+  Habit {
+    start: if starts_agree and not ends_agree { start } else { none },
+    letter: if letters_agree { letter } else { none },
+  }
 }
 
 fn all_forms(table: [Letters]) -> List<KnownForm> {

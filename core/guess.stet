@@ -3,7 +3,8 @@ import ./fit { KnownForm, are_usable, fit, gives }
 import ./grouping { Group, are_spelled }
 import ./letters { Letters, end_alike, shared_ending }
 import ./pattern { Table }
-import ./stem { Stem, cuts_like }
+import ./placing { aims_for }
+import ./stem { Stem }
 
 // `model` is the position of the example that the word is most like.
 pub data Guess { table: Table, model: Size, shared_ending: Size }
@@ -32,15 +33,21 @@ pub fn guess(group: Group, tables: [Table], known: [KnownForm]) -> Guess? {
   model = group.members.max_by(member => longest_ending(tables[member.example], known))
     else panic("a group has a member")
 
-  var cuts = cuts_like(model.stem, found.stem_size)
-  for piece, fixed in group.fixed_starts {
-    if fixed is some(start) { cuts[piece] = start }
-  }
-
-  stem = found.stem_near(cuts)
+  aims = aims_for(group.habits, model.stem, ends_in(known, tables[model.example]))
+  stem = found.stem_for(aims)
   table = group.pattern.spell(stem)
   prove gives(group.pattern, stem, known) and group.pattern.spells(stem, table)
   Guess { table, model: model.example, shared_ending: longest_ending(tables[model.example], known) }
+}
+
+// Whether a known form ends in the whole of the table's form for its slot, which isn't empty.
+fn ends_in(known: [KnownForm], table: [Letters]) -> Bool {
+  proved require every form in known { form.slot < table.size }
+
+  known.any(form => {
+    whole = table[form.slot]
+    not whole.is_empty() and shared_ending(whole, form.letters) == whole.size
+  })
 }
 
 pub fn agrees(table: [Letters], known: [KnownForm]) -> Bool {

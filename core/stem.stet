@@ -153,8 +153,7 @@ pub fn find_from(form: [Char], piece: [Char], from: Size) -> Int? {
   none
 }
 
-// Where each piece of a new stem should start, to be as far from the end as the model's is. So
-// Nachklang follows Hang in changing its last "a".
+// Where each piece of a new stem should start, to be as far from the end as the model's is.
 pub fn cuts_like(model: [Letters], stem_size: Size) -> List<Int> {
   proved require total_size(model) <= 1 << 48
   claim result.size == model.size
@@ -168,7 +167,7 @@ pub fn cuts_like(model: [Letters], stem_size: Size) -> List<Int> {
   cuts
 }
 
-pub fn size_of(pieces: [Letters]) -> Int {
+pub fn size_of(pieces: [Letters]) -> Size {
   proved require total_size(pieces) <= 1 << 48
   claim result == total_size(pieces)
 

@@ -16,10 +16,11 @@ test "an ending isn't found behind another mark" {
 }
 
 test "a letter that two endings share is taken for part of the stem" {
-  expect proposed(
-    learned(["infinitive past", "machen machte", "sagen sagte"]),
-    "infinitive=wandern",
-  ) == ["wandern wandetr like machen"]
+  lines: List<Text> = ["infinitive past", "machen machte", "sagen sagte"]
+  expect proposed(learned(lines[..2]), "infinitive=wandern") == ["wandern wandetr like machen"]
+
+  // The "t" is then an infix, and two examples agree that it goes before an "e".
+  expect proposed(learned(lines), "infinitive=wandern") == ["wandern wandter like machen"]
 }
 
 test "a change inside the stem can't fall at its start" {

@@ -79,6 +79,18 @@ spec fn is_filled(rows: [List<Bool>], clues: [Clue], piece_count: Int, stem_size
     and every piece in 0..piece_count { follows(rows[piece + 1], rows[piece], clues, piece) }
 }
 
+// Each place that's marked can be traced back to the start of the word.
+spec fn is_traceable(rows: [List<Bool>], clues: [Clue], piece_count: Int, stem_size: Int) -> Bool {
+  0 <= piece_count == rows.size - 1
+    and (every row in rows { row.size == stem_size + 1 })
+    and (every offset, can in rows[0] { not can or offset == 0 })
+    and every piece in 0..piece_count { is_led_to(rows[piece + 1], rows[piece], clues, piece) }
+}
+
+spec fn is_led_to(next: [Bool], row: [Bool], clues: [Clue], piece: Int) -> Bool {
+  every end, can in next { not can or leads_to(row, clues, piece, end) }
+}
+
 // The table misses no stem: it marks the end of each of its pieces.
 proof fn is_reached(
   rows: [List<Bool>],

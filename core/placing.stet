@@ -1,0 +1,41 @@
+// Works out from the examples where a new word's changes should go, if they fit in several places.
+
+import ./letters { Letters }
+import ./stem { size_of, total_size }
+
+// What all of a pattern's examples have in common about the infix before one piece of the stem.
+// Both are none if the piece doesn't follow an infix.
+pub data Habit {
+  start: Size?,   // How many of the stem's letters come before it, if those after it vary.
+  letter: Char?,  // The stem's letter right after it.
+}
+
+// Where one piece of a new stem should start.
+pub data Aim { place: Place, letter: Char? }
+
+// A count of the stem's letters.
+pub type Place = from_start(Size) | from_end(Size)
+
+pub fn Aim.offset(self, stem_size: Size) -> Int {
+  match @place {
+    :from_start(count) => count
+    :from_end(count) => stem_size - count
+  }
+}
+
+// A change is as far from the end as the model's is, so Nachklang follows Hang in changing its last
+// "a". But an infix, like "um" in sumulat and bumili, is counted from the start if that's what the
+// examples have in common, unless the word ends in its model, as repensar does in pensar.
+pub fn aims_for(habits: [Habit], model: [Letters], ends_in_model: Bool) -> List<Aim> {
+  proved require habits.size == model.size and total_size(model) <= 1 << 48
+  claim result.size == model.size
+
+  List.filled_by(model.size, piece => Aim {
+    place: if habits[piece].start is some(start) and not ends_in_model {
+      :from_start(start)
+    } else {
+      :from_end(size_of(model[piece..]))
+    },
+    letter: habits[piece].letter,
+  })
+}
