@@ -111,10 +111,10 @@ test "examples that differ only in their encoding each come back as they were gi
   expect proposed(model, "one=x many=x\u{e9}") == ["x x\u{e9} like x"]
 }
 
-test "an accent that joins its letter can't be matched apart from it" {
+test "an accent that joins its letter is matched apart from it" {
   model = learned(["plain stressed", "x x\u{301}"])
   expect proposed(model, "plain=e") == ["e \u{e9} like x"]
-  expect proposed(model, "stressed=\u{e9}").is_empty()
+  expect proposed(model, "stressed=\u{e9}") == ["e \u{e9} like x"]
 }
 
 test "a word may lack a form" {
