@@ -3,7 +3,7 @@ import random
 
 pub const slots: List<Text> = ["first", "second", "third"]
 
-pub type Script = plain | accents | loose_marks | korean
+pub type Script = plain | accents | loose_marks | stacked_marks | vowel_signs | korean
 
 // What a script's words are made of. There are few of them, so that words overlap in many ways.
 fn alphabet(script: Script) -> List<Text> {
@@ -12,6 +12,10 @@ fn alphabet(script: Script) -> List<Text> {
     :accents => ["e", "\u{e9}", "e\u{301}", "t"]
     // Both marks join an "e" and neither joins an "x", and NFC puts the dot before the acute.
     :loose_marks => ["e", "x", "\u{301}", "\u{323}"]
+    // The circumflex and the acute keep their order, and an "o" can take both.
+    :stacked_marks => ["o", "n", "\u{1ed9}", "\u{302}", "\u{301}"]
+    // Tamil signs, which never move. The first two join each other, and not the consonant.
+    :vowel_signs => ["க", "\u{bc6}", "\u{bbe}", "\u{bcd}"]
     // Three syllables, the first of them again as its two sounds, and a final consonant.
     :korean => ["가", "갑", "나", "\u{1100}\u{1161}", "\u{11b8}"]
   }

@@ -63,12 +63,50 @@ pub fn fitting_stems(pattern: Pattern, table: [Word], given: [Size]) -> List<Lis
     .filter(stem => given.all(slot => filled(templates[slot], stem) == table[slot]))
 }
 
-pub fn fitting_tables(pattern: Pattern, table: [Word], given: [Size]) -> List<List<Word>> {
-  fitting_stems(pattern, table, given).map(stem => table_of(pattern, stem))
+// Every sequence of letters that reads the same as the form.
+fn spellings(form: [Char]) -> List<Word> {
+  normal = written([form])
+  var found: List<Word> = [unicode.nfd(normal[0]).char_list()], done = 0
+  while done < found.size {
+    letters = copy found[done]
+    for at in 1..letters.size {
+      (before, a, b, after) = (letters[..at - 1], letters[at - 1], letters[at], letters[at + 1..])
+      if written([before + [b, a] + after]) == normal { found.push_unique(before + [b, a] + after) }
+      if unicode.compose_chars(a, b) is some(both) and both is not '가'..='힣' {
+        found.push_unique(before + [both] + after)
+      }
+    }
+
+    done += 1
+  }
+
+  found
 }
 
+// Every stem from which the pattern spells forms that read the same as the given ones.
+pub fn possible_stems(pattern: Pattern, table: [Word], given: [Size]) -> List<List<Word>> {
+  first = given.first_where(slot => not table[slot].is_empty()) else panic("a form is given")
+  templates = pattern.templates.map(template => affixes_of(template))
+  spellings(table[first]).flat_map(form => stems_of(form, templates[first])).filter(stem => {
+    given.all(slot => written([filled(templates[slot], stem)]) == written([table[slot]]))
+  })
+}
+
+// Those of them that have to be found: in one of the given forms, Unicode has joined or moved
+// nothing but marks that the pattern adds.
+pub fn evident_stems(pattern: Pattern, table: [Word], given: [Size]) -> List<List<Word>> {
+  possible_stems(pattern, table, given).filter(stem => given.any(slot => {
+    affixes = affixes_of(pattern.templates[slot])
+    unmarked = filled(affixes.map(affix => affix.filter(letter => not is_mark(letter))), stem)
+    not table[slot].is_empty()
+      and (filled(affixes, stem) == table[slot] or words(written([unmarked])) == [unmarked])
+  }))
+}
+
+pub fn is_mark(letter: Char) -> Bool { unicode.category(letter).label.starts_with("M") }
+
 pub fn spells(pattern: Pattern, table: [Word]) -> Bool {
-  not fitting_tables(pattern, table, List.filled_by(table.size, slot => Size(slot))).is_empty()
+  not fitting_stems(pattern, table, List.filled_by(table.size, slot => Size(slot))).is_empty()
 }
 
 // The longest ending that an example shares with one of the given forms.

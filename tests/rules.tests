@@ -2,7 +2,10 @@
 import analogy { Model, Proposal }
 import unicode
 import ./invented { Script, choices, invent_tables, known_from, slots }
-import ./plain { as_read, ending, fitting_tables, spells, support, words, written }
+import ./plain {
+  affixes_of, as_read, ending, evident_stems, fitting_stems, is_mark, possible_stems, spells,
+  support, table_of, words, written,
+}
 
 fn evidence(proposal: Proposal) -> (Int, Bool, Int) {
   (proposal.shared_ending, proposal.is_example, proposal.example_count)
@@ -47,8 +50,10 @@ test "proposals are the patterns that fit, in the spec's order" (seed: u32) {
     asked = words(table)
     for given in choices(table) {
       proposals = inflected(model, table, given).proposals
-      fitting =
-        patterns.map(pattern => fitting_tables(pattern, asked, given).map(each => written(each)))
+      fitting = patterns.map(pattern => {
+        possible_stems(pattern, asked, given).map(stem => written(table_of(pattern, stem)))
+      })
+
       expect proposals.map(evidence).reversed().is_sorted()
       expect Set.of(proposals.map(each => each.forms)).size == proposals.size
       for proposal in proposals {
@@ -64,8 +69,46 @@ test "proposals are the patterns that fit, in the spec's order" (seed: u32) {
 
       for at, pattern in patterns {
         least = support(examples, pattern, asked, given)
-        expect fitting[at].is_empty()
+        expect evident_stems(pattern, asked, given).is_empty()
           or proposals.any(each => fitting[at].has(as_read(each.forms)) and evidence(each) >= least)
+      }
+    }
+  }
+}
+
+test "a pattern still fits when one form of its table after another is confirmed" (seed: u32) {
+  tables = invent_tables(seed, each(Script.all), 15)
+  model = analogy.learn(slots, tables[..12])
+  for pattern in model.patterns() {
+    // Alone, the pattern can't be hidden by another that gives the same table.
+    alone = analogy.learn(slots, pattern.indexes.map(at => tables[at]))
+    for table in tables[11..] {
+      for given in choices(table) { expect_confirmed(alone, table, given) }
+    }
+  }
+}
+
+fn expect_confirmed(model: Model, table: [Text], given: [Size]) {
+  for proposal in inflected(model, table, given).proposals {
+    for slot in 0..slots.size {
+      if given.has(slot) { continue }
+      expect not inflected(model, proposal.forms, [Size(slot)] + given).proposals.is_empty()
+      expect_confirmed(model, proposal.forms, [Size(slot)] + given)
+    }
+  }
+}
+
+test "one form fits only letter for letter, unless the pattern adds a mark to it" (seed: u32) {
+  tables = invent_tables(seed, each(Script.all), 20)
+  model = analogy.learn(slots, tables[..12])
+  for table in tables[12..] {
+    for given in choices(table).filter(each => each.size == 1) {
+      proposals = inflected(model, table, given).proposals
+      for pattern in model.patterns() {
+        if proposals.any(each => pattern.indexes.has(each.model_index)) {
+          expect affixes_of(pattern.templates[given[0]]).any(affix => affix.any(is_mark))
+            or not fitting_stems(pattern, words(table), given).is_empty()
+        }
       }
     }
   }
