@@ -5,11 +5,6 @@
   too, the "t" is an infix that both put before an "e", so the rule for infixes gives "wandter". Both
   are wrong, and an example such as ändern mends both, so the rule has no exception for it. One would
   be to ignore a letter that's all the rest of the stem in every example.
-- **Should a mark be matched after NFC has joined or moved it?** It isn't, which falls short of
-  rule 4. The pair lọ, lọ́ gives lo, ló, but supplying "ló" finds nothing. Nor is an Arabic case
-  ending found on a word that ends in a shadda. Splitting every accent off would mend the first, but
-  would let an umlaut land on any letter. Matching every equivalent spelling would mend both, and
-  needs a new way of fitting.
 - **Is the longest stem always the right one?** With only machen, machte, the "e" of
   both endings counts as stem, and wandern gets "wandetr". Preferring a stem in fewer pieces would
   mend that, but sing and sang need two.
@@ -46,6 +41,9 @@
 5. I'm only asked about a form that reads differently in the proposed tables, and I'm asked whenever
    one does.
 6. Words that change in the same way share a pattern, even when the change is inside the stem.
+7. If I add a form from a proposed table to the forms that I supplied, that table's pattern still
+   fits. Confirming a guess never leaves me with nothing.
+8. Learning and queries on the benchmark get no slower.
 
 ## Other rules
 - A letter is a Unicode code point in NFC, so a vowel sign is a letter of its own. A Korean syllable
@@ -53,6 +51,13 @@
 - Accents match however they're encoded. Supplied forms and examples come back as they were given,
   and guessed forms are in NFC. A guess that reads the same as a proposed example is left out. Two
   encodings of one form, supplied for the same slot, are refused as two different forms.
+- A mark that a pattern adds is found in a supplied form even where Unicode has joined it to its
+  letter, or put it in another order with other marks. Otherwise one form is matched by whole letters,
+  so Hand, Hände is no model for "Bär". Nor is Bengali ে found in ো, where another sign has joined it.
+- Of several supplied forms, one has to fit in that way. The others only have to read the same as what
+  the pattern spells from that stem.
+- Examples are grouped, and shared endings counted, by whole letters. So lo, ló and lọ, lọ́ are two
+  patterns, and "ló" shares no ending with lọ́.
 - Each piece of a stem has at least one letter, so the pattern of sing and sang doesn't fit "ink".
   A word whose forms share no letter, such as go and went, is a model for no other word.
 - A pattern makes one guess. If it fits in several places, the change goes as near as it can to where

@@ -12,8 +12,9 @@ part proofs/analogy
 
 import ./core/fit { KnownForm, are_usable, gives }
 import ./core/grouping { Group, are_all_apart, are_spelled, group_tables, lists }
-import ./core/guess { agrees, guess, has_letters, longest_ending, shares_ending }
+import ./core/guess { agrees, guess, has_letters, has_readings, longest_ending, shares_ending }
 import ./core/letters { Letters, letters_of, text_of }
+import ./core/loose_fit { tangles_in }
 import ./core/pattern { Table }
 import ./core/question { best_question, is_disputed }
 import ./core/ranking { has_no_repeats, is_ranked, may_precede, rank }
@@ -318,6 +319,7 @@ fn Model.guesses(self, known: [KnownForm], matches: [Proposal]) -> List<Proposal
 
   // Letters can differ and still read the same, as when a pattern puts an accent after an "e".
   matched_tables = Set.of(matches.map(each => texts_of(@tables[each.model_index])))
+  tangles = tangles_in(known)
   var guesses = List<Proposal>()
   for at, group in @groups {
     invariant every each in guesses { @is_candidate(each, known) }
@@ -328,7 +330,7 @@ fn Model.guesses(self, known: [KnownForm], matches: [Proposal]) -> List<Proposal
     }
 
     if matched_groups.has(at) { continue }
-    found = guess(group, @tables, known) else continue
+    found = guess(group, @tables, known, tangles) else continue
     forms = texts_of(found.table)
     prove every each in matches {
       if is_text_of(forms, @tables[each.model_index]) { @stands_for(each, group, known) }
@@ -457,7 +459,7 @@ spec fn fits(group: Group, known: [KnownForm]) -> Bool {
 // Whether the group's pattern makes all of these forms, and the known ones, from one stem.
 spec fn is_made_by(forms: [Text], group: Group, known: [KnownForm]) -> Bool {
   any table: Table {
-    group.pattern.can_spell(table) and has_letters(table, known) and reads_as(forms, table)
+    group.pattern.can_spell(table) and has_readings(table, known) and reads_as(forms, table)
   }
 }
 

@@ -9,6 +9,7 @@ part proofs/grouping
 
 import ./fit { KnownForm, are_usable, fit, gives }
 import ./letters { Letters }
+import ./marks { is_mark }
 import ./pattern { Pattern, Table, joined, separate }
 import ./placing { Habit }
 import ./stem { Stem, cuts_like, size_of, total_size }
@@ -20,6 +21,7 @@ pub type Group {
   pub readonly pattern: Pattern,
   pub readonly members: List<Member>,
   pub readonly habits: List<Habit>,  // One for each piece.
+  pub readonly adds_marks: Bool,
 }
   claim @members.size > 0 and @habits.size == @pattern.piece_count
   claim every member in @members { is_short_stem(@pattern, member.stem) }
@@ -239,7 +241,10 @@ fn Group.new(take pattern: Pattern, take members: List<Member>) -> Group {
   claim result.pattern == old pattern and result.members == old members
 
   habits = List.filled_by(pattern.piece_count, piece => habit_before(pattern, members, piece))
-  Group { pattern, members, habits }
+  adds_marks = pattern.templates.any(
+    each => each is some(form) and form.affixes.any(affix => affix.any(is_mark))
+  )
+  Group { pattern, members, habits, adds_marks }
 }
 
 fn habit_before(pattern: Pattern, members: [Member], piece: Size) -> Habit {

@@ -1,23 +1,25 @@
 // Inflects a new word by analogy with one group of examples.
 import ./fit { KnownForm, are_usable, fit, gives }
 import ./grouping { Group, are_spelled }
-import ./letters { Letters, end_alike, shared_ending }
-import ./pattern { Table }
-import ./placing { aims_for }
+import ./letters { Letters, end_alike, shared_ending, text_of }
+import ./loose_fit { LooseFit, Tangles, loose_fit }
+import ./pattern { Pattern, Table }
+import ./placing { Aim, aims_for }
 import ./stem { Stem }
 
 // `model` is the position of the example that the word is most like.
 pub data Guess { table: Table, model: Size, shared_ending: Size }
 
-// Returns none if the group's pattern doesn't fit the known forms.
-pub fn guess(group: Group, tables: [Table], known: [KnownForm]) -> Guess? {
+// Returns none if the group's pattern doesn't fit the known forms, whose `tangles` are the same for
+// every group.
+pub fn guess(group: Group, tables: [Table], known: [KnownForm], tangles: Tangles) -> Guess? {
   proved require are_spelled(group.members, group.pattern, tables)
   proved require are_usable(known, group.pattern.templates.size)
 
   // There's a guess whenever a stem fits, and its whole table comes from one stem.
-  claim (result is not none) == any stem: Stem { gives(group.pattern, stem, known) }
+  claim result is not none or every stem: Stem { not gives(group.pattern, stem, known) }
   claim if result is some(best) {
-    group.pattern.can_spell(best.table) and has_letters(best.table, known)
+    group.pattern.can_spell(best.table) and has_readings(best.table, known)
   }
 
   // No example in the group shares a longer ending than the model does.
@@ -29,15 +31,33 @@ pub fn guess(group: Group, tables: [Table], known: [KnownForm]) -> Guess? {
       }
   }
 
-  found = try fit(group.pattern, known)
+  is_tangled = tangles == :all_patterns or (tangles == :patterns_with_marks and group.adds_marks)
+  loose = if is_tangled { loose_fit(group.pattern, known) } else { none }
+  exact = fit(group.pattern, known)
+  if loose is none and exact is none { return none }
   model = group.members.max_by(member => longest_ending(tables[member.example], known))
     else panic("a group has a member")
 
   aims = aims_for(group.habits, model.stem, ends_in(known, tables[model.example]))
-  stem = found.stem_for(aims)
+  stem = checked_stem(loose, aims, group.pattern, known) else (try exact).stem_for(aims)
   table = group.pattern.spell(stem)
-  prove gives(group.pattern, stem, known) and group.pattern.spells(stem, table)
+  prove group.pattern.spells(stem, table)
   Guess { table, model: model.example, shared_ending: longest_ending(tables[model.example], known) }
+}
+
+// A loose fit isn't proved, so its stem is only used if it does spell the known forms.
+fn checked_stem(loose: LooseFit?, aims: [Aim], pattern: Pattern, known: [KnownForm]) -> Stem? {
+  proved require every form in known { form.slot < pattern.templates.size }
+  claim if result is some(stem) {
+    pattern.takes(stem) and every form in known {
+      text_of(pattern.form_of(stem, form.slot)) == text_of(form.letters)
+    }
+  }
+
+  stem = try (try loose).stem_for(aims)
+  if stem.size != pattern.piece_count or stem.any(piece => piece.is_empty()) { return none }
+  table = pattern.spell(stem)
+  if known.all(form => text_of(table[form.slot]) == text_of(form.letters)) { stem } else { none }
 }
 
 // Whether a known form ends in the whole of the table's form for its slot, which isn't empty.
@@ -59,6 +79,13 @@ pub fn agrees(table: [Letters], known: [KnownForm]) -> Bool {
 
 pub spec fn has_letters(table: [Letters], known: [KnownForm]) -> Bool {
   every form in known { form.slot < table.size and table[form.slot] == form.letters }
+}
+
+// Whether the table's forms read the same as the known ones, though their letters may differ.
+pub spec fn has_readings(table: [Letters], known: [KnownForm]) -> Bool {
+  every form in known {
+    form.slot < table.size and text_of(table[form.slot]) == text_of(form.letters)
+  }
 }
 
 // The longest ending that a known form shares with the table's form for the same slot.

@@ -34,3 +34,42 @@ test "a pattern's whole letter isn't taken apart, or found inside another" {
   german = learned(["one many", "Hand Hände"])
   expect proposed(german, each("one=Hund", "one=Bär", "one=Ba\u{308}r", "many=Hünde")).is_empty()
 }
+
+// The sign for "o", 09CB, is that for "e" with that for "a" joined to it.
+test "nor is a vowel sign found inside another that begins with it" {
+  bengali = learned(["noun first", "ল\u{9c7}খা লিখি"])
+  expect proposed(bengali, "noun=শ\u{9c7}খা").size == 1
+  expect proposed(bengali, "noun=খ\u{9cb}লা").is_empty()
+}
+
+test "a mark is found among others on its letter, unless it's in the wrong order with one" {
+  expect proposed(yoruba(), "high=l\u{1ed1}") == ["l\u{f4} l\u{1ed1} like l\u{1ecd}"]
+  expect proposed(yoruba(), "high=l\u{1e65}").is_empty()
+  expect proposed(learned(["bare dotted", "x x\u{323}"]), "dotted=l\u{1ed9}")
+    == ["l\u{f4} l\u{1ed9} like x"]
+}
+
+test "a joined mark is as good a place for a change as one that stands alone" {
+  model = learned(["mid high", "k\u{1ecd}n k\u{1ecd}\u{301}n"])
+  expect model.inflect(known("high=b\u{1ecd}\u{301}l\u{f3}n")).proposals[0].forms[0]
+    == "b\u{1ecd}\u{301}lon"
+  expect model.inflect(known("high=b\u{f3}l\u{1ecd}\u{301}n")).proposals[0].forms[0]
+    == "b\u{f3}l\u{1ecd}n"
+}
+
+test "a guess can be confirmed where the stem's own mark has joined the pattern's letter" {
+  model = learned(["one many", "bqr bar"])
+  expect proposed(model, "one=tq\u{308}n") == ["tq\u{308}n t\u{e4}n like bqr"]
+  expect proposed(model, "one=tq\u{308}n many=t\u{e4}n") == ["tq\u{308}n t\u{e4}n like bqr"]
+  expect proposed(model, "many=t\u{e4}n").is_empty()
+}
+
+// Hebrew and Arabic have a mark for each of these places in Unicode's order.
+test "marks that can be put in countless orders are still quick to find" {
+  codes = List.filled_by(14, at => 0x5b0 + at) + List.filled_by(8, at => 0x64b + at)
+  marks = codes.map(code => "{Char.of(u32(code)) else panic("it's a character")}").join("")
+  model = learned(["plain marked", "xy x{marks}y"])
+  guess = model.inflect(known("plain=\u{e9}{marks}")).proposals[0].forms
+  expect model.inflect(known("marked={guess[1]}")).proposals[0].forms == guess
+  expect model.inflect(known("plain={guess[0]} marked={guess[1]}")).proposals[0].forms == guess
+}

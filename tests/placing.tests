@@ -2,15 +2,19 @@
 import analogy { Pattern }
 import random
 import ./invented { choices, known_from, slots, sounds }
-import ./plain { Word, affixes_of, fitting_stems, table_of, words, written }
+import ./plain { Word, affixes_of, as_read, evident_stems, fitting_stems, table_of, words, written }
 
 // What a language's rule puts between two pieces of a stem, in each slot.
 const changes: List<List<Text>> = [["", "X", "X"], ["", "", "Y"], ["Z", "", "Z"], ["a", "U", "a"]]
 
-// Words of one rule, which has one or two changes. The last ends in the first.
-fn invent_words(seed: u32, letters: [Text], count: Size) -> List<List<Text>> {
+// The acute joins an "o" or an "ê", and not an "x" or a "q".
+const tone_changes: List<List<Text>> = [["", "\u{301}", "X"], ["\u{301}", "", ""], ["", "Y", "Y"]]
+
+// Words of one rule, which has one or two changes and depends only on the seed and the `kinds`. The
+// last word ends in the first.
+fn invent_words(seed: u32, kinds: [List<Text>], letters: [Text], count: Size) -> List<List<Text>> {
   var rng = random.new(seed)
-  rule = List.filled_by(1 + rng.below(2), _ => changes[rng.below(changes.size)])
+  rule = List.filled_by(1 + rng.below(2), _ => kinds[rng.below(kinds.size)])
   tables = List.filled_by(count, _ => {
     var table = List.filled(slots.size, sounds(edit rng, letters, 1, 2))
     for change in rule {
@@ -91,14 +95,14 @@ fn expect_placed(examples: [List<Text>], asked: [List<Text>]) {
           forms = words(table)
           like = words(examples[proposal.model_index])
           stem = chosen(
-            fitting_stems(pattern, forms, given),
+            evident_stems(pattern, forms, given),
             pattern,
             stems.map(each => each[0]),
             stems[at][0],
             given.any(slot => forms[slot].last_items(like[slot].size) == like[slot]),
           )
 
-          expect proposal.forms == written(table_of(pattern, stem))
+          expect as_read(proposal.forms) == written(table_of(pattern, stem))
         }
       }
     }
@@ -106,6 +110,14 @@ fn expect_placed(examples: [List<Text>], asked: [List<Text>]) {
 }
 
 test "a change goes where the rules put it, of all the places that fit" (seed: u32) {
-  tables = invent_words(seed, ["a", "b"], 8)
+  tables = invent_words(seed, changes, ["a", "b"], 8)
   expect_placed(tables[..each(1, 2, 3)], tables[3..])
+}
+
+test "so does a mark, whether or not it has joined its letter" (seed: u32) {
+  examples = invent_words(seed, tone_changes, ["x", "q"], 3)
+  expect_placed(
+    examples[..each(1, 2, 3)],
+    invent_words(seed, tone_changes, ["x", "o", "\u{ea}"], 4),
+  )
 }

@@ -93,14 +93,24 @@ pub fn possible_stems(pattern: Pattern, table: [Word], given: [Size]) -> List<Li
 }
 
 // Those of them that have to be found: in one of the given forms, Unicode has joined or moved
-// nothing but marks that the pattern adds.
+// nothing but marks that the pattern adds, and has joined nothing onto those.
 pub fn evident_stems(pattern: Pattern, table: [Word], given: [Size]) -> List<List<Word>> {
   possible_stems(pattern, table, given).filter(stem => given.any(slot => {
     affixes = affixes_of(pattern.templates[slot])
-    unmarked = filled(affixes.map(affix => affix.filter(letter => not is_mark(letter))), stem)
     not table[slot].is_empty()
-      and (filled(affixes, stem) == table[slot] or words(written([unmarked])) == [unmarked])
+      and (filled(affixes, stem) == table[slot] or only_marks_are_tangled(affixes, stem))
   }))
+}
+
+fn only_marks_are_tangled(affixes: [Word], stem: [Word]) -> Bool {
+  for at, piece in stem {
+    if affixes[at].last() is some(last) and unicode.compose_chars(last, piece[0]) is not none {
+      return false
+    }
+  }
+
+  unmarked = filled(affixes.map(affix => affix.filter(letter => not is_mark(letter))), stem)
+  words(written([unmarked])) == [unmarked]
 }
 
 pub fn is_mark(letter: Char) -> Bool { unicode.category(letter).label.starts_with("M") }
