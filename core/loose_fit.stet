@@ -51,6 +51,8 @@ pub fn loose_fit(pattern: Pattern, known: [KnownForm]) -> LooseFit? {
 
   var clues = List<Clue>()
   for form in known {
+    invariant every clue in clues { clue.affixes.size == pattern.piece_count + 1 }
+
     if pattern.templates[form.slot] is some(template) {
       clues.push_unique(Clue { letters: form.letters, affixes: template.affixes })
     } else if not form.letters.is_empty() {
@@ -68,14 +70,18 @@ pub fn loose_fit(pattern: Pattern, known: [KnownForm]) -> LooseFit? {
 
 // Adds the ways in which one guide can lead through the forms.
 fn LooseFit.explore(edit self, clues: [Clue], guide: Size, start: Point) {
-  proved require guide < clues.size
+  proved require guide < clues.size and is_among(start, clues)
 
   marks = marks_before_pieces(clues[guide].affixes)
   var points: List<Point> = [start]
   for letters_read in 0..=parts_of(clues[guide].letters).size {
+    invariant every point in points { is_among(point, clues) }
+
     // What's left of the guide settles what's left of the others.
     var next = Map<(Size, Unread, Size), Point>()
     for point in points {
+      invariant every _, each in next { is_among(each, clues) }
+
       if point.pieces_left == 0 {
         if point.unread.all(form => form.cluster.is_empty()) {
           @finishes.push(Finish { point: point.number, stem_size: letters_read })
@@ -86,8 +92,12 @@ fn LooseFit.explore(edit self, clues: [Clue], guide: Size, start: Point) {
 
       piece = point.pieces_left - 1
       for (letter, owed) in stem_letters(point.unread[guide].cluster, marks[piece], point.owed) {
+        invariant every _, each in next { is_among(each, clues) }
+
         unread = past_letter(clues, point.unread, letter) else continue
         for is_first in [false, true] {
+          invariant every _, each in next { is_among(each, clues) }
+
           var reached = Point { number: @steps.size + 1, pieces_left: piece + 1, unread, owed }
           if is_first {
             reached.pieces_left = piece
@@ -218,4 +228,8 @@ fn LooseFit.best_way(self, finish: Finish, aims: [Aim]) -> (Misses, Stem)? {
   }
 
   ((try best.get(finish.point)).0, stem)
+}
+
+spec fn is_among(point: Point, clues: [Clue]) -> Bool {
+  point.unread.size == clues.size and every clue in clues { point.pieces_left < clue.affixes.size }
 }
