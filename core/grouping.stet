@@ -20,10 +20,11 @@ pub data Member { example: Size, stem: Stem }
 pub type Group {
   pub readonly pattern: Pattern,
   pub readonly members: List<Member>,
-  pub readonly habits: List<Habit>,  // One for each piece.
-  pub readonly adds_marks: Bool,
+  pub readonly habits: List<Habit>,     // One for each piece.
+  pub readonly adds_marks: List<Bool>,  // One for each slot.
 }
   claim @members.size > 0 and @habits.size == @pattern.piece_count
+  claim @adds_marks.size == @pattern.templates.size
   claim every member in @members { is_short_stem(@pattern, member.stem) }
 
 // A pattern, with the tables that it spells and that no other has taken.
@@ -241,7 +242,7 @@ fn Group.new(take pattern: Pattern, take members: List<Member>) -> Group {
   claim result.pattern == old pattern and result.members == old members
 
   habits = List.filled_by(pattern.piece_count, piece => habit_before(pattern, members, piece))
-  adds_marks = pattern.templates.any(
+  adds_marks = pattern.templates.map(
     each => each is some(form) and form.affixes.any(affix => affix.any(is_mark))
   )
   Group { pattern, members, habits, adds_marks }

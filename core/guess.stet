@@ -31,7 +31,12 @@ pub fn guess(group: Group, tables: [Table], known: [KnownForm], tangles: Tangles
       }
   }
 
-  is_tangled = tangles == :all_patterns or (tangles == :patterns_with_marks and group.adds_marks)
+  is_tangled = match tangles {
+    :no_patterns => false
+    :patterns_with_marks => known.any(form => group.adds_marks[form.slot])
+    :all_patterns => true
+  }
+
   loose = if is_tangled { loose_fit(group.pattern, known) } else { none }
   exact = fit(group.pattern, known)
   if loose is none and exact is none { return none }

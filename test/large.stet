@@ -1,4 +1,4 @@
-// Runs the package at the size that README.md speaks of, and on a very long word.
+// Runs the package at the size that README.md speaks of, and on very long words.
 import analogy
 
 // Spells a number in letters that no ending has.
@@ -27,4 +27,12 @@ fn main() {
   long = table_of("xyz".repeat(100_000), 42)
   guessed = model.inflect([(slots[0], long[0]), (slots[1], long[1])]).proposals
   check(guessed.size == 1 and guessed[0].forms == long, "a long word")
+
+  // The accent could be taken off any of 100,000 letters, and has joined them all.
+  tones = analogy.learn(["mid", "high"], [["k\u{1ecd}n", "k\u{1ecd}\u{301}n"]])
+  high = "l\u{f3}n".repeat(100_000)
+  mid = "l\u{f3}n".repeat(99_999) + "lon"
+  alone = tones.inflect([("high", high)]).proposals
+  check(alone.size == 1 and alone[0].forms == [mid, high], "a long word with joined marks")
+  check(tones.inflect([("mid", mid), ("high", high)]).proposals == alone, "its confirmed guess")
 }
