@@ -11,8 +11,8 @@ import ./stem { Stem }
 pub data Guess { table: Table, model: Size, shared_ending: Size }
 
 // Returns none if the group's pattern doesn't fit the known forms, whose `tangles` are the same for
-// every group.
-pub fn guess(group: Group, tables: [Table], known: [KnownForm], tangles: Tangles) -> Guess? {
+// every group. It's inline because most groups are ruled out in less time than a call takes.
+pub inline fn guess(group: Group, tables: [Table], known: [KnownForm], tangles: Tangles) -> Guess? {
   proved require are_spelled(group.members, group.pattern, tables)
   proved require are_usable(known, group.pattern.templates.size)
 

@@ -11,6 +11,7 @@ pub fn best_question(proposals: [Proposal], slot_count: Size) -> Size? {
     every slot in 0..slot_count { not is_disputed(proposals, slot) }
   }
 
+  if proposals.size < 2 { return none }
   var disputed = List<Size>()
   for slot in 0..slot_count {
     answers = answers_for(proposals, slot)
