@@ -5,32 +5,6 @@
   too, the "t" is an infix that both put before an "e", so the rule for infixes gives "wandter". Both
   are wrong, and an example such as ändern mends both, so the rule has no exception for it. One would
   be to ignore a letter that's all the rest of the stem in every example.
-- **Is the longest stem always the right one?** With only machen, machte, the "e" of
-  both endings counts as stem, and wandern gets "wandetr". Preferring a stem in fewer pieces would
-  mend that, but sing and sang need two.
-- **May a piece of a stem be empty?** It may not, so Tagalog alis gets "aumlis" and not umalis. If it
-  might, more patterns would fit each word, and there would be more wrong guesses to rank.
-- **Does "any language" include doubling?** A pattern can't copy its stem, so Indonesian buku,
-  buku-buku gives rumah, "rumah-buku", and stop, stopped is no model for plan. That needs a new kind
-  of pattern.
-- **Should a form's length be limited?** It isn't, since the spec gives no limit, and one very long
-  example can keep `learn` busy for minutes. README.md tells apps to set their own.
-- **An example against a larger pattern.** "ring" shares all four of its letters with the example
-  "ring", and also with "bring". Settling that tie by the number of examples could put "rought"
-  first, and the example wouldn't be reproduced. So a word that is itself an example gets its own
-  table first, and the number of examples settles every other tie.
-- **"The number of examples"** is read as all the examples that follow the pattern, and not just
-  those that share the ending.
-- **"The longest shared ending", given several forms,** is read as the longest that any one of them
-  shares with the same form of an example. The lengths aren't added up.
-- **"Words that behave alike"** can't always all be merged, since a word may be like two others that
-  aren't like each other. The pattern that spells the most words takes them, then the one that spells
-  the most of the rest, and so on. Each example suggests one pattern, by its longest stem, and no
-  others are tried. So zurückholen, "holt zurück" and zurücksagen, "sagt zurück" stay apart, each
-  with "zurück" as its stem, until a verb that's longer than its prefix shows the rule. Trying shorter
-  stems too would merge them, and make learning much slower.
-- **Examples that differ only in how an accent is encoded** set rule 1 against rule 4. Rule 1 wins:
-  each is proposed as it was given. They read the same, so there's no question to tell them apart.
 
 ## Rules that must always hold
 1. Every example table comes back exactly as I gave it. If I ask about one of its forms, it comes
@@ -58,8 +32,13 @@
   the pattern spells from that stem.
 - Examples are grouped, and shared endings counted, by whole letters. So lo, ló and lọ, lọ́ are two
   patterns, and "ló" shares no ending with lọ́.
-- Each piece of a stem has at least one letter, so the pattern of sing and sang doesn't fit "ink".
-  A word whose forms share no letter, such as go and went, is a model for no other word.
+- The stem is the longest, even if it takes a letter that two endings share. So machen, machte gives
+  wandern "wandetr", until there's an example such as ändern.
+- Each piece of a stem has at least one letter, so the pattern of sing and sang doesn't fit "ink", and
+  Tagalog alis gets "aumlis" until there's an example such as inom, uminom. A word whose forms share no letter, such as go and went, is a model for no other word.
+- A pattern can't copy its stem, so Indonesian buku, buku-buku gives rumah, "rumah-buku", and stop,
+  stopped is no model for plan. That's a known limit for now.
+- There's no limit on a form's length, or on the number of examples.
 - A pattern makes one guess. If it fits in several places, the change goes as near as it can to where
   the model word has it, counting from the end, and of two as near it takes the later. Of several
   changes, the last chooses first.
@@ -71,6 +50,17 @@
   on its distance from the end. But it's counted from the end if a supplied form ends in the whole of
   the model word's form for that slot, and that isn't empty.
 - If several examples have the known forms, as lie, lay and lie, lied do, each of them is proposed.
+- Examples that differ only in how an accent is encoded are each proposed as they were given, with no
+  question to tell them apart.
+- A word that is itself an example gets its own table first, even against a larger pattern that shares
+  the same ending, as "ring" does against "bring".
+- The number of examples is that of all that follow the pattern, and not just those that share the
+  ending.
+- Given several forms, the shared ending is the longest that any one of them shares with the same form
+  of an example. The lengths aren't added up.
+- Each example suggests one pattern, by its longest stem. The pattern that spells the most words takes
+  them, then the one that spells the most of the rest, and so on. So zurückholen, "holt zurück" and
+  zurücksagen, "sagt zurück" stay apart until a verb that's longer than its prefix shows the rule.
 - A word that two equally large patterns spell joins the one that was suggested first.
 - A brace in a word isn't escaped in `templates`, so they're for showing and not for parsing.
 - An example that's listed twice counts twice.

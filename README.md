@@ -67,7 +67,11 @@ its stem: "s" and "ng" in sing, sang, sung. What's left is its pattern, and word
 spells are merged. A new word is tried against each pattern. It's only an analogy, so show people
 the model word, and ask the question when the answer matters. A pattern can't copy part of a stem,
 so doubling (stop, stopped) is learned one letter at a time, and doubling a whole word isn't learned.
-NOTES.md begins with the other kinds of word that it's known to get wrong.
+
+If a word is guessed wrong, add an example of its own kind. From machen, machte alone, wandern gets
+"wandetr", since the "e" of both endings counts as stem, and ändern, änderte mends that. A piece of a
+stem is never empty, so Tagalog alis only gets umalis from an example such as inom, uminom. The right
+table is then among the proposals, and is ranked like any other.
 
 If all of a pattern's examples put an infix before the same letter, so does a new word that has it:
 pensar, pienso and negar, niego give empezar, empiezo. A few examples may agree on a letter by chance,

@@ -1,5 +1,4 @@
-// Words that the package gets wrong, or can't inflect. Each is an open question in NOTES.md,
-// so these tests show what it does today, and not what it should do.
+// Words that the package is known to get wrong, as NOTES.md says, and the examples that mend them.
 import ./tables { learned, proposed }
 
 test "a letter that two endings share is taken for part of the stem" {
@@ -8,11 +7,15 @@ test "a letter that two endings share is taken for part of the stem" {
 
   // The "t" is then an infix, and two examples agree that it goes before an "e".
   expect proposed(learned(lines), "infinitive=wandern") == ["wandern wandter like machen"]
+  expect proposed(learned(lines + ["ändern änderte"]), "infinitive=wandern")[0]
+    == "wandern wanderte like ändern"
 }
 
 test "a change inside the stem can't fall at its start" {
-  expect proposed(learned(["root past", "sulat sumulat", "bili bumili"]), "root=alis")
-    == ["alis aumlis like sulat"]
+  lines: List<Text> = ["root past", "sulat sumulat", "bili bumili"]
+  expect proposed(learned(lines), "root=alis") == ["alis aumlis like sulat"]
+  expect proposed(learned(lines + ["inom uminom"]), "root=alis")
+    == ["alis aumlis like sulat", "alis umalis like inom"]
 }
 
 test "a doubled word is no model for another" {
