@@ -69,14 +69,19 @@ the model word, and ask the question when the answer matters. A pattern can't co
 so doubling (stop, stopped) is learned one letter at a time, and doubling a whole word isn't learned.
 
 If a word is guessed wrong, add an example of its own kind. From machen, machte alone, wandern gets
-"wandetr", since the "e" of both endings counts as stem, and ändern, änderte mends that. A piece of a
-stem is never empty, so Tagalog alis only gets umalis from an example such as inom, uminom. The right
-table is then among the proposals, and is ranked like any other.
+"wandetr", since the "e" of both endings counts as stem, and ändern, änderte mends that. A piece of
+a stem is never empty, so Tagalog alis only gets umalis from an example such as inom, uminom. The
+right table is then among the proposals, and is ranked like any other.
 
 If all of a pattern's examples put an infix before the same letter, so does a new word that has it:
-pensar, pienso and negar, niego give empezar, empiezo. A few examples may agree on a letter by chance,
-and mislead. Tagalog kain, kumain and takbo, tumakbo give "bilumang" for bilang, until an example such
-as sulat, sumulat shows that the "a" doesn't matter.
+pensar, pienso and negar, niego give empezar, empiezo. A few examples may agree on a letter by
+chance, and mislead. Tagalog kain, kumain and takbo, tumakbo give "bilumang" for bilang, until an
+example such as sulat, sumulat shows that the "a" doesn't matter.
+
+A mark that a pattern adds is found in your forms even where Unicode has joined it to its letter or
+moved it past another mark, so lọ, lọ́ is a model for "ló". That takes a slower search, of some 10
+µs for each pattern that fits, or under 1 s for a word of 300,000 letters. It grows with the square
+of the number of marks on one letter: 0.1 s for 3,000.
 
 Learning 100,000 tables of 10 forms in 100 patterns takes under 2 s, and a query on them about 4 ms
 (bench/main.stet). It takes some ten times as long if each pattern has a rival that adds the same
@@ -96,10 +101,11 @@ have a letter.
 - Given one or more of the forms that an example has, that example's exact table is among the
   proposals, ahead of every guess.
 - Every proposed table has each form that you supplied, byte for byte. The rest of it belongs with
-  them: its model word's pattern spells the whole table, your forms included, from one stem.
+  them: its model word's pattern spells the whole table, your forms included, from one stem. Where
+  that took the slower search for marks, it holds because the answer is checked on every call.
 - Every learned pattern that can spell your forms, letter for letter in NFC, has one of its tables
-  proposed, with evidence at least as good as the pattern's own. That leaves out a form in which NFC
-  joins or moves a mark that the pattern adds. No table is listed twice, byte for byte.
+  proposed, with evidence at least as good as the pattern's own. Finding a mark that NFC has joined
+  or moved is only tested. No table is listed twice, byte for byte.
 - Proposals are in order of `shared_ending`, `is_example` and `example_count`, and those are true.
   The model word shares exactly that ending, no other example of its pattern shares a longer one,
   and the count is that pattern's.
@@ -112,20 +118,26 @@ The proofs stop in two places. They're about letters, and take the conversion fr
 and back as given. And they're about the patterns that were learned, and don't say that those are
 good ones: a pattern for each word, which fits no other, would meet them all. Both are tested.
 
-Nothing is left to a check at run time. The lemmas are in proofs/ and core/proofs/.
+Nothing else is left to a check at run time. The lemmas are in proofs/ and core/proofs/.
 
 ## What's only tested
-- Text and letters: accents in any encoding match, a guess never repeats another table in a different
-  encoding, and Korean syllables are split and joined again. That's on generated languages in four
-  scripts, in which any form may be missing, against a slow version that tries every stem. Those
-  tests also try the rules above through the public calls, and the `templates` that `patterns` shows.
+- Text and letters: accents in any encoding match, a guess never repeats another table in a
+  different encoding, and Korean syllables are split and joined again. That's on generated languages
+  in six scripts, in which any form may be missing, against a slow version that tries every stem.
+  Those tests also try the rules above through the public calls, and the `templates` that `patterns`
+  shows.
+- A pattern's mark is found where it was joined or moved, and a form to which a pattern adds no mark
+  only fits it letter for letter. A pattern still fits when you confirm any of its table's forms.
+  Those are on the same languages.
+- Where a change goes if it fits in several places, against a list of all of them, on generated
+  languages with infixes and tone marks.
 - Words that were made by one rule share a pattern, in any order, if one of them shows the rule
   clearly. And no word's own pattern is passed over for one that merges fewer. Both are on generated
   languages.
 - The stem is the longest, for short words. The search is bounded, so for long forms that overlap in
   very many ways it may settle for a shorter one.
-- The question is the one that's expected to rule out the most, against exact arithmetic on generated
-  languages.
-- On chosen cases: where a change goes if it fits in several places, the ties that the ranking
-  leaves, the order of `patterns`, and the guesses for real words in ten languages.
-- test/large.stet checks the answers for 100,000 tables, and for a word of 300,000 letters.
+- The question is the one that's expected to rule out the most, against exact arithmetic on
+  generated languages.
+- On chosen cases: the ties that the ranking leaves, the order of `patterns`, and the guesses for
+  real words in ten languages.
+- test/large.stet checks the answers for 100,000 tables, and for words of 300,000 letters.

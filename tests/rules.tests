@@ -42,6 +42,7 @@ test "every example is reproduced, ahead of any guess" (seed: u32) {
 }
 
 test "proposals are the patterns that fit, in the spec's order" (seed: u32) {
+  set_time_limit(120s)  // The slow version tries every spelling of every form.
   tables = invent_tables(seed, each(Script.all), 15)
   model = analogy.learn(slots, tables[..12])
   examples = tables[..12].map(forms => words(forms))
