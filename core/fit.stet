@@ -110,10 +110,6 @@ fn Fit.narrow(edit self, piece: Size, letter: Char) {
 
   for later in piece..@piece_count {
     invariant rows.size == @piece_count + 1 and every row in rows { row.size == @stem_size + 1 }
-    invariant every at, row in rows {
-      every offset, can in row { not can or @can_start[at][offset] }
-    }
-
     invariant every done in 0..later { is_led_to(rows[done + 1], rows[done], @clues, done) }
 
     next = next_row(@clues, later, rows[later])

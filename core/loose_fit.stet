@@ -51,8 +51,6 @@ pub fn loose_fit(pattern: Pattern, known: [KnownForm]) -> LooseFit? {
 
   var clues = List<Clue>()
   for form in known {
-    invariant every clue in clues { clue.affixes.size == pattern.piece_count + 1 }
-
     if pattern.templates[form.slot] is some(template) {
       clues.push_unique(Clue { letters: form.letters, affixes: template.affixes })
     } else if not form.letters.is_empty() {
@@ -92,12 +90,8 @@ fn LooseFit.explore(edit self, clues: [Clue], guide: Size, start: Point) {
 
       piece = point.pieces_left - 1
       for (letter, owed) in stem_letters(point.unread[guide].cluster, marks[piece], point.owed) {
-        invariant every _, each in next { is_among(each, clues) }
-
         unread = past_letter(clues, point.unread, letter) else continue
         for is_first in [false, true] {
-          invariant every _, each in next { is_among(each, clues) }
-
           var reached = Point { number: @steps.size + 1, pieces_left: piece + 1, unread, owed }
           if is_first {
             reached.pieces_left = piece

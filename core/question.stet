@@ -14,6 +14,9 @@ pub fn best_question(proposals: [Proposal], slot_count: Size) -> Size? {
   if proposals.size < 2 { return none }
   var disputed = List<Size>()
   for slot in 0..slot_count {
+    // Stating this keeps the proof quick.
+    invariant disputed.size > 0 or every done in 0..slot { not is_disputed(proposals, done) }
+
     answers = answers_for(proposals, slot)
     if answers.any(answer => answer != answers[0]) { disputed.push(slot) }
   }
