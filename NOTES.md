@@ -1,10 +1,10 @@
 # Notes
 
 ## Open questions about the spec
-- **Should "wandetr" keep its very spelling?** It does with machen, machte alone. With sagen, sagte
-  too, the "t" is an infix that both put before an "e", so the rule for infixes gives "wandter".
-  Both are wrong, and an example such as ändern mends both, so the rule has no exception for it. One
-  would be to ignore a letter that's all the rest of the stem in every example.
+- **May cutting a stem elsewhere also move a pattern's added letters?** I took it that it may not:
+  the pattern stays as it's listed, but for its copies. That's enough for maan, manen, and for
+  kasara, kassara. But with yaksiru as a third form, the stem is k, s, r, and the extra "s" is
+  learned before its piece, where it can't be {double}. So such verbs stay apart.
 
 ## Rules that must always hold
 1. Every example table comes back exactly as I gave it. If I ask about one of its forms, it comes
@@ -18,6 +18,11 @@
 7. If I add a form from a proposed table to the forms that I supplied, that table's pattern still
    fits. Confirming a guess never leaves me with nothing.
 8. Learning and queries on the benchmark get no slower.
+9. Copying only merges. Words that share a pattern without it share one with it, and if nothing is
+   merged, every answer is the same.
+10. In every proposed table, each copy has exactly the letters that it copies.
+11. All of these rules hold with copying too. With it, 20,000 different words that each double
+    themselves make one pattern, and they and the benchmark's 100,000 tables each learn in seconds.
 
 ## Other rules
 - A letter is a Unicode code point in NFC, so a vowel sign is a letter of its own. A Korean syllable
@@ -34,12 +39,13 @@
 - Examples are grouped, and shared endings counted, by whole letters. So lo, ló and lọ, lọ́ are two
   patterns, and "ló" shares no ending with lọ́.
 - The stem is the longest, even if it takes a letter that two endings share. So machen, machte gives
-  wandern "wandetr", until there's an example such as ändern.
+  wandern "wandetr", and with sagen, sagte too it's "wandter", until there's an example such as
+  ändern. The rule for infixes has no exception for that.
 - Each piece of a stem has at least one letter, so the pattern of sing and sang doesn't fit "ink",
   and Tagalog alis gets "aumlis" until there's an example such as inom, uminom. A word whose forms
   share no letter, such as go and went, is a model for no other word.
-- A pattern can't copy its stem, so Indonesian buku, buku-buku gives rumah, "rumah-buku", and stop,
-  stopped is no model for plan. That's a known limit for now.
+- Without copying, Indonesian buku, buku-buku gives rumah, "rumah-buku", and stop, stopped is no
+  model for plan.
 - There's no limit on a form's length, or on the number of examples.
 - A pattern makes one guess. If it fits in several places, the change goes as near as it can to
   where the model word has it, counting from the end, and of two as near it takes the later. Of
@@ -73,3 +79,24 @@
 - The question is the slot that's expected to rule out the most, taking each proposal to be half as
   likely as the one above it. A tie goes to the earlier slot. Past some 25 proposals the chances are
   rounded, so a difference that small may count as a tie.
+
+## Other rules, with copying
+- A pattern may add copies among its fixed letters, in any form. {stem} is the stem's pieces joined,
+  anywhere after the last. {double} is a piece's last letter, right after that piece. {first},
+  {second} and {third} are those letters of the stem, anywhere before its first piece.
+- Words are first grouped as without copying. Groups are then merged, whole, when one group's
+  pattern, with some of its added letters read as copies, spells every word of the others too. Its
+  stem may be cut at other places for that. No two groups are left that could still be merged, and
+  only a merged group has copies.
+- The merger with the most words is made first, then the one with the most among the groups that are
+  left, and so on. Of two with as many, the one with the earliest example that the other lacks wins.
+- An added letter that's the same in all the merged words stays fixed. Where several copies would
+  do, {stem} is preferred, then {double}, and then the earliest letter.
+- A pattern with copies fits only where each copy is really there, and not if the stem is too short
+  to have a letter that any of its forms copies.
+- Its rank, model word, count and question follow the rules above, over the whole merged group. So
+  does the place of a change, where a doubled letter is an added letter like any other.
+- A merged example that can be cut in several places keeps the cuts that are nearest to its old
+  ones, or the earliest if it now has another number of pieces.
+- A mark that's copied counts as one that the pattern adds, so it's found where Unicode has joined
+  it to the letter before it.
