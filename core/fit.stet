@@ -179,20 +179,20 @@ fn has_outer_affixes(pattern: Pattern, form: KnownForm) -> Bool {
   }
 
   template = pattern.templates[form.slot] else return form.letters.is_empty()
-  suffix = template.affixes[pattern.piece_count]
+  suffix = template.letters()[pattern.piece_count]
   prove every stem: Stem {
-    if pattern.takes(stem) and joined(template.affixes, stem, stem.size) == form.letters {
+    if pattern.takes(stem) and joined(template.letters(), stem, stem.size) == form.letters {
       form.letters.size > 0
         and has_at(form.letters, suffix, form.letters.size - suffix.size)
-        and has_at(form.letters, template.affixes[0], 0)
+        and has_at(form.letters, template.letters()[0], 0)
     }
   } by {
-    lies_in(form.letters, template.affixes, stem, 0)
+    lies_in(form.letters, template.letters(), stem, 0)
   }
 
   not form.letters.is_empty()
     and occurs_at(form.letters, suffix, form.letters.size - suffix.size)
-    and occurs_at(form.letters, template.affixes[0], 0)
+    and occurs_at(form.letters, template.letters()[0], 0)
 }
 
 fn clues_for(pattern: Pattern, known: [KnownForm]) -> List<Clue> {
@@ -215,7 +215,7 @@ fn clues_for(pattern: Pattern, known: [KnownForm]) -> List<Clue> {
     }
 
     template = pattern.templates[form.slot] else continue
-    clues.push(Clue.new(form.letters, template.affixes))
+    clues.push(Clue.new(form.letters, template.letters()))
   }
 
   clues

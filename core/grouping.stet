@@ -10,7 +10,7 @@ part proofs/grouping
 import ./fit { KnownForm, are_usable, fit, gives }
 import ./letters { Letters }
 import ./marks { is_mark }
-import ./pattern { Pattern, Table, joined, separate }
+import ./pattern { Pattern, Table, all_filled, joined, separate }
 import ./placing { Habit }
 import ./stem { Stem, cuts_like, size_of, total_size }
 
@@ -243,7 +243,7 @@ fn Group.new(take pattern: Pattern, take members: List<Member>) -> Group {
 
   habits = List.filled_by(pattern.piece_count, piece => habit_before(pattern, members, piece))
   adds_marks = pattern.templates.map(
-    each => each is some(form) and form.affixes.any(affix => affix.any(is_mark))
+    each => each is some(form) and form.letters().any(affix => affix.any(is_mark))
   )
   Group { pattern, members, habits, adds_marks }
 }

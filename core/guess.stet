@@ -5,7 +5,7 @@ import ./letters { Letters, end_alike, shared_ending, text_of }
 import ./loose_fit { LooseFit, Tangles, loose_fit }
 import ./pattern { Pattern, Table }
 import ./placing { Aim, aims_for }
-import ./stem { Stem }
+import ./stem { Stem, whole_of }
 
 // `model` is the position of the example that the word is most like.
 pub data Guess { table: Table, model: Size, shared_ending: Size }
@@ -61,6 +61,7 @@ fn checked_stem(loose: LooseFit?, aims: [Aim], pattern: Pattern, known: [KnownFo
 
   stem = try (try loose).stem_for(aims)
   if stem.size != pattern.piece_count or stem.any(piece => piece.is_empty()) { return none }
+  if whole_of(stem).size < pattern.min_stem_size { return none }
   table = pattern.spell(stem)
   if known.all(form => text_of(table[form.slot]) == text_of(form.letters)) { stem } else { none }
 }

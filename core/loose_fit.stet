@@ -52,7 +52,7 @@ pub fn loose_fit(pattern: Pattern, known: [KnownForm]) -> LooseFit? {
   var clues = List<Clue>()
   for form in known {
     if pattern.templates[form.slot] is some(template) {
-      clues.push_unique(Clue { letters: form.letters, affixes: template.affixes })
+      clues.push_unique(Clue { letters: form.letters, affixes: template.letters() })
     } else if not form.letters.is_empty() {
       return none
     }

@@ -2,34 +2,71 @@
 
 part proofs/pattern
 
-import ./letters { Letters, has_at, occurs_at, text_of }
-import ./stem { Stem, find_from, find_stem, has_pieces, total_size }
+import unicode
+import ./affix { Added, Affix, add_affix, added_count, affix_of, filled }
+import ./letters { Letters, has_at, occurs_at }
+import ./stem { Stem, find_from, find_stem, has_pieces, total_size, whole, whole_of }
 
 // A word's forms, one for each slot. A form that the word lacks has no letters.
 pub type Table = List<Letters>
 
-// The letters that one form puts before, between and after the pieces of a stem. Any of them may be
-// empty. For "gesungen" they are "ge", "u" and "en".
-pub data Template { affixes: List<Letters> }
+// What one form puts before, between and after the pieces of a stem. Any of them may be empty. For
+// "gesungen" they are "ge", "u" and "en".
+pub type Template { pub readonly affixes: List<Affix> }
+
+pub fn Template.new(take affixes: List<Affix>) -> Template { Template { affixes } }
+
+// The affixes of a template that has no copies.
+pub fn Template.letters(self) -> List<Letters> {
+  @affixes.map(affix => affix.filter_map(added => added.fixed()))
+}
 
 // A slot has no template if the pattern's words lack that form.
-pub type Pattern { pub readonly piece_count: Size, pub readonly templates: List<Template?> }
+pub type Pattern {
+  pub readonly piece_count: Size,
+  pub readonly templates: List<Template?>,
+  pub readonly min_stem_size: Size,  // Enough to have each of the first letters that it copies.
+}
   claim every each in @templates {
-    if each is some(template) { template.suits(@piece_count) }
+    if each is some(template) {
+      template.suits(@piece_count) and template.needs_at_most(@min_stem_size)
+    }
   }
+
+  claim @min_stem_size == 0 or any each in @templates {
+    each is some(template) and not template.needs_at_most(@min_stem_size - 1)
+  }
+
+// Returns none unless the stem has a piece, and each copy is where its kind may be.
+pub fn Pattern.of(piece_count: Size, take templates: List<Template?>) -> Pattern? {
+  if piece_count == 0 { return none }
+  var min_stem_size: Size = 0
+  for each in templates {
+    template = each else continue
+    if template.affixes.size != piece_count + 1 { return none }
+    for gap, affix in template.affixes {
+      for at, added in affix {
+        if not added.is_allowed(gap, at, piece_count) { return none }
+        if added is :nth(ordinal) { min_stem_size = max(min_stem_size, ordinal + 1) }
+      }
+    }
+  }
+
+  Pattern { piece_count, templates, min_stem_size }
+}
 
 // Separates a table into the letters that change and those that stay.
 pub fn separate(table: [Letters]) -> (Pattern, Stem) {
-  claim result.0.spells(result.1, table)
+  claim result.0.spells(result.1, table) and result.0.is_plain()
 
   stem = find_stem(table.filter(form => not form.is_empty()))
   templates = table.map(form => if form.is_empty() { none } else { some(template_of(form, stem)) })
-  (Pattern { piece_count: stem.size, templates }, stem)
+  (Pattern { piece_count: stem.size, templates, min_stem_size: 0 }, stem)
 }
 
 fn template_of(form: [Char], stem: [Letters]) -> Template {
   proved require form.size > 0 and has_pieces(form, stem, form.size)
-  claim result.suits(stem.size) and joined(result.affixes, stem, stem.size) == form
+  claim result.suits(stem.size) and result.is_plain() and spelling(result.affixes, stem) == form
 
   starts = place_pieces(form, stem)
   affixes = List.filled_by(stem.size + 1, at => {
@@ -38,7 +75,7 @@ fn template_of(form: [Char], stem: [Letters]) -> Template {
   })
 
   proof joins_up(form, affixes, stem, starts, stem.size)
-  Template { affixes }
+  Template.new(affixes.map(letters => affix_of(letters)))
 }
 
 // Returns where each piece starts in the form, and then the form's size.
@@ -94,21 +131,25 @@ fn find_before(form: [Char], piece: [Char], limit: Size) -> Int? {
 
 // Returns the table of the word that has this stem.
 pub fn Pattern.spell(self, stem: [Letters]) -> Table {
-  proved require stem.size == @piece_count
+  proved require @takes(stem)
   claim result.size == @templates.size
     and every slot, form in result { form == @form_of(stem, slot) }
 
-  @templates.map(template => if template is some(present) { present.spell(stem) } else { [] })
+  letters = whole_of(stem)
+  @templates.map(each => if each is some(template) { template.spell(stem, letters) } else { [] })
 }
 
-fn Template.spell(self, stem: [Letters]) -> Letters {
-  proved require @affixes.size == stem.size + 1
-  claim result == joined(@affixes, stem, stem.size)
+fn Template.spell(self, stem: [Letters], letters: [Char]) -> Letters {
+  proved require @suits(stem.size) and @needs_at_most(letters.size)
+  proved require letters == whole(stem) and every piece in stem { piece.size > 0 }
+  claim result == spelling(@affixes, stem)
 
-  var form = copy @affixes[0]
+  var form = Letters(), offset = 0
+  add_affix(edit form, @affixes[0], letters, 0)
   for at, piece in stem {
     form.extend(piece)
-    form.extend(@affixes[at + 1])
+    offset += piece.size
+    add_affix(edit form, @affixes[at + 1], letters, offset)
   }
 
   form
@@ -116,8 +157,17 @@ fn Template.spell(self, stem: [Letters]) -> Letters {
 
 // Writes each template with numbers for the pieces, as in "ge{1}u{2}en". A missing one is "".
 pub fn Pattern.template_texts(self) -> List<Text> {
-  numbers = List.filled_by(@piece_count, at => "\{{at + 1}}".char_list())
-  @spell(numbers).map(form => text_of(form))
+  @templates.map(each => if each is some(template) { template.shown() } else { "" })
+}
+
+fn Template.shown(self) -> Text {
+  var text = ""
+  for gap, affix in @affixes {
+    if gap > 0 { text.add("\{{gap}}") }
+    for added in affix { text.add(added.shown()) }
+  }
+
+  unicode.nfc(text)
 }
 
 // The claims of this package say what a pattern spells in these terms.
@@ -134,16 +184,31 @@ pub spec fn joined(affixes: [Letters], stem: [Letters], count: Int) -> [Char] {
   }
 }
 
+// The affixes, with each copy replaced by the letters that it stands for in this stem.
+pub spec fn all_filled(affixes: [Affix], stem: [Letters]) -> [Letters] {
+  require affixes.size == stem.size + 1
+
+  range_list(0, affixes.size).map(gap => filled(affixes[gap], whole(stem), total_size(stem[..gap])))
+}
+
+pub spec fn spelling(affixes: [Affix], stem: [Letters]) -> [Char] {
+  require affixes.size == stem.size + 1
+
+  joined(all_filled(affixes, stem), stem, stem.size)
+}
+
 // It has no letters if the pattern lacks the form.
 pub spec fn Pattern.form_of(self, stem: [Letters], slot: Int) -> [Char] {
   require stem.size == @piece_count and 0 <= slot < @templates.size
 
   template = @templates[slot] else return []
-  joined(template.affixes, stem, stem.size)
+  spelling(template.affixes, stem)
 }
 
 pub spec fn Pattern.takes(self, stem: [Letters]) -> Bool {
-  stem.size == @piece_count and every piece in stem { piece.size > 0 }
+  stem.size == @piece_count
+    and total_size(stem) >= @min_stem_size
+    and every piece in stem { piece.size > 0 }
 }
 
 pub spec fn Pattern.spells(self, stem: [Letters], table: [Letters]) -> Bool {
@@ -156,9 +221,33 @@ pub spec fn Pattern.can_spell(self, table: [Letters]) -> Bool {
   any stem: Stem { @spells(stem, table) }
 }
 
-// Its affixes came out of one form, so they'd fit in one, and it never spells an empty form.
+// Its copies are where they may be, and it never spells an empty form.
 pub spec fn Template.suits(self, piece_count: Int) -> Bool {
   @affixes.size == piece_count + 1
-    and total_size(@affixes) <= 1 << 48
-    and (piece_count > 0 or total_size(@affixes) > 0)
+    and (piece_count > 0 or @affixes[0].size > 0)
+    and every gap, affix in @affixes {
+      every at, added in affix { added.is_allowed(gap, at, piece_count) }
+    }
+}
+
+// Whether a stem of this size has each of the first letters that it copies.
+pub spec fn Template.needs_at_most(self, stem_size: Int) -> Bool {
+  every affix in @affixes {
+    every added in affix {
+      if added is :nth(ordinal) { ordinal < stem_size }
+    }
+  }
+}
+
+// Whether it has no copies.
+pub spec fn Pattern.is_plain(self) -> Bool {
+  every each in @templates {
+    if each is some(template) { template.is_plain() }
+  }
+}
+
+pub spec fn Template.is_plain(self) -> Bool {
+  every affix in @affixes {
+    every added in affix { added is :letter(_) }
+  }
 }

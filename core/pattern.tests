@@ -1,5 +1,5 @@
-import ./letters { letters_of }
-import ./samples { Word, letter_row, spelled }
+import ./letters { letters_of, text_of }
+import ./samples { Word, letter_row, pattern_of, spelled }
 
 fn templates_of(forms: Str) -> Text { separate(letter_row(forms)).0.template_texts().join(" ") }
 
@@ -22,4 +22,27 @@ test "a table's pattern and stem spell that table" (words: List<Word?>) {
   table = words.map(word => if word is some(sounds) { letters_of(spelled(sounds)) } else { [] })
   (pattern, stem) = separate(table)
   expect pattern.spell(stem) == table
+}
+
+fn spelled_by(templates: Str, stem: Str) -> Text {
+  pattern = pattern_of(templates) else return "no pattern"
+  pattern.spell(letter_row(stem)).map(form => text_of(form)).join(" ")
+}
+
+test "a copy is spelled with the letters that it copies" {
+  expect spelled_by(`{1} {1}-{stem}`, "rumah") == "rumah rumah-rumah"
+  expect spelled_by(`{1}x{2}{stem}y{stem}`, "a bc") == "axbcabcyabc"
+  expect spelled_by(`{1}{double}{2} {1}{2}{double}en`, "stra t") == "straat stratten"
+  expect spelled_by(`{first}um{second}{1}{2} {third}{1}{2}`, "k ain") == "kumakain ikain"
+}
+
+test "a copy is shown by its name" {
+  templates = `{first}u{second}{third}{1}{double}{2} {1}{2}{double}-{stem}`
+  expect pattern_of(templates)?.template_texts().join(" ") == templates
+}
+
+test "each kind of copy has its own places" {
+  expect pattern_of(each(`{stem}{1}`, `{1}{stem}{2}`, `{double}{1}`, `{1}e{double}`)) is none
+  expect pattern_of(each(`{1}{double}{double}`, `{1}{first}`, `{1}{first}{2}`, `{first}`)) is none
+  expect pattern_of(`{1} {1}{2}`) is none
 }

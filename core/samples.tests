@@ -1,5 +1,7 @@
 // Helpers that the tests share.
+import ./affix { Added, Affix, affix_of }
 import ./letters { Letters, letters_of }
+import ./pattern { Pattern, Template }
 
 // With so few letters, generated words overlap in many ways.
 pub type Sound = a | b | c
@@ -24,4 +26,37 @@ pub fn every_stem(word: [Char]) -> List<List<Letters>> {
   }
 
   stems
+}
+
+// Reads templates as `patterns` shows them, such as "{1} {1}-{stem}".
+pub fn pattern_of(templates: Str) -> Pattern? {
+  parsed = row(templates).map(text => if text == "" { none } else { some(template_of(text)) })
+  Pattern.of((try parsed.filter_map(each => each).first()).affixes.size - 1, parsed)
+}
+
+fn template_of(text: Str) -> Template {
+  var affixes: List<Affix> = [[]]
+  for part in text.split('{') {
+    (name, rest) = part.cut('}')
+    if rest is not none {
+      if copy_named(name) is some(added) {
+        affixes[affixes.size - 1].push(added)
+      } else {
+        affixes.push([])
+      }
+    }
+
+    affixes[affixes.size - 1] += affix_of(letters_of(rest else name))
+  }
+
+  Template.new(affixes)
+}
+
+table copy_named(name: Str) -> Added? {
+  "stem"   => :stem
+  "double" => :double
+  "first"  => :nth(0)
+  "second" => :nth(1)
+  "third"  => :nth(2)
+  else     => none
 }

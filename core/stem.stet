@@ -174,6 +174,22 @@ pub fn size_of(pieces: [Letters]) -> Size {
   pieces.sum(piece => piece.size)
 }
 
+// The stem's pieces, joined.
+pub fn whole_of(stem: [Letters]) -> Letters {
+  claim result == whole(stem)
+
+  var letters = Letters()
+  for piece in stem { letters.extend(piece) }
+  letters
+}
+
+pub spec fn whole(stem: [Letters]) -> [Char] {
+  claim result.size == total_size(stem)
+
+  last = stem.last() else return []
+  whole(stem[..stem.size - 1]) + last
+}
+
 pub spec fn total_size(parts: [Letters]) -> Int { parts.sum(part => part.size) }
 
 // Whether the form has the pieces in order, all of them before `end`.

@@ -5,13 +5,13 @@ spec fn starts_right(pattern: Pattern, form: KnownForm) -> Bool {
   require form.slot < pattern.templates.size
 
   template = pattern.templates[form.slot] else return form.letters.size == 0
-  form.letters.size > 0 and has_at(form.letters, template.affixes[0], 0)
+  form.letters.size > 0 and has_at(form.letters, template.letters()[0], 0)
 }
 
 spec fn is_clue_for(clue: Clue, pattern: Pattern, form: KnownForm) -> Bool {
   form.slot < pattern.templates.size
     and pattern.templates[form.slot] is some(template)
-    and clue.affixes == template.affixes
+    and clue.affixes == template.letters()
     and clue.form == form.letters
 }
 

@@ -179,13 +179,14 @@ proof fn weighs_as_its_parts(pattern: Pattern, stem: [Letters], table: [Letters]
     if pattern.templates[slot] is some(template) {
       form.size > 0
         and weight(form)
-          == total_weight(template.affixes, stem.size + 1) + total_weight(stem, stem.size)
+          == total_weight(all_filled(template.affixes, stem), stem.size + 1)
+            + total_weight(stem, stem.size)
     } else {
       form.size == 0
     }
   } by {
     if pattern.templates[slot] is some(template) {
-      weights_add_up(template.affixes, stem, stem.size)
+      weights_add_up(all_filled(template.affixes, stem), stem, stem.size)
     }
   }
 }
