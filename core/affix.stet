@@ -62,6 +62,97 @@ pub fn add_affix(edit form: Letters, affix: [Added], whole: [Char], offset: Int)
   }
 }
 
+// Whether the form has the affix's fixed and doubled letters, and room for its other copies.
+pub fn has_added(form: [Char], affix: [Added], start: Int, stem_size: Size) -> Bool {
+  claim result == has_outline(form, affix, start, stem_size)
+
+  if start < 0 { return false }
+  var at = start
+  for added in affix {
+    letter = form.get(at) else return false
+    match added {
+      :letter(fixed) => if letter != fixed { return false }
+      :double => if form.get(at - 1) != letter { return false }
+      :stem | :nth(_) => {}
+    }
+
+    at += added.width(stem_size)
+  }
+
+  at <= form.size
+}
+
+// Whether the form has `letter` wherever the affix copies the stem's letter at this offset.
+pub fn copies_agree(
+  form: [Char],
+  affix: [Added],
+  start: Size,
+  stem_size: Size,
+  offset: Size,
+  letter: Char,
+) -> Bool {
+  proved require start + width(affix, stem_size) <= form.size
+  claim result == echoes(form, affix, start, stem_size, offset, letter)
+
+  var at = Int(start)
+  for added in affix {
+    match added {
+      :stem => if form.get(at + offset) != letter { return false }
+      :nth(ordinal) => if ordinal == offset and form.get(at) != letter { return false }
+      :letter(_) | :double => {}
+    }
+
+    at += added.width(stem_size)
+  }
+
+  true
+}
+
+// How many letters it stands for.
+pub fn Added.width(self, stem_size: Size) -> Size {
+  if self is :stem { stem_size } else { 1 }
+}
+
+pub spec fn width(affix: [Added], stem_size: Int) -> Int {
+  affix.sum(added => if added is :stem { stem_size } else { 1 })
+}
+
+pub spec fn has_outline(form: [Char], affix: [Added], start: Int, stem_size: Int) -> Bool {
+  0 <= start <= form.size - width(affix, stem_size) and every done, added in affix {
+    is_outlined(form, added, start + width(affix[..done], stem_size))
+  }
+}
+
+spec fn is_outlined(form: [Char], added: Added, at: Int) -> Bool {
+  letter = form.get(at) else return false
+  match added {
+    :letter(fixed) => letter == fixed
+    :double => form.get(at - 1) == letter
+    :stem | :nth(_) => true
+  }
+}
+
+pub spec fn echoes(
+  form: [Char],
+  affix: [Added],
+  start: Int,
+  stem_size: Int,
+  offset: Int,
+  letter: Char,
+) -> Bool {
+  every done, added in affix {
+    is_echo(form, added, start + width(affix[..done], stem_size), offset, letter)
+  }
+}
+
+spec fn is_echo(form: [Char], added: Added, at: Int, offset: Int, letter: Char) -> Bool {
+  match added {
+    :stem => form.get(at + offset) == letter
+    :nth(ordinal) => ordinal != offset or form.get(at) == letter
+    :letter(_) | :double => true
+  }
+}
+
 // The letters that an affix stands for, after `offset` letters of the stem.
 pub spec fn filled(affix: [Added], whole: [Char], offset: Int) -> [Char] {
   last = affix.last() else return []
@@ -86,3 +177,10 @@ pub spec fn can_fill(affix: [Added], stem_size: Int, offset: Int) -> Bool {
 
 // How many letters and copies the affixes have.
 pub spec fn added_count(affixes: [Affix]) -> Int { affixes.sum(affix => affix.size) }
+
+// Whether the affixes have no copies.
+pub spec fn are_plain(affixes: [Affix]) -> Bool {
+  every affix in affixes {
+    every added in affix { added is :letter(_) }
+  }
+}

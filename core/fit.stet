@@ -2,8 +2,9 @@
 
 part proofs/fit
 
-import ./letters { Letters, has_at, occurs_at }
-import ./pattern { Pattern, joined, joins_up, lies_in }
+import ./affix { Affix, added_count, copies_agree, echoes, has_added, has_outline, width }
+import ./letters { Letters, has_at }
+import ./pattern { Pattern, Template, all_filled, joins_up, lies_in, spelling }
 import ./placing { Aim }
 import ./stem { Stem, total_size }
 
@@ -22,12 +23,13 @@ pub type Fit {
   claim is_traceable(@can_start, @clues, @piece_count, @stem_size)
     and @can_start[@piece_count][@stem_size]
 
-// A known form, with the affixes that the pattern gives it. `shifts` has their running total, which
-// turns an offset in each piece into a position in the form.
-type Clue { form: Letters, affixes: List<Letters>, shifts: List<Size> }
-  claim 0 < @shifts.size == @affixes.size
-  claim every at, shift in @shifts { shift == total_size(@affixes[..at + 1]) }
-  claim every shift in @shifts { shift <= @shifts[@shifts.size - 1] }
+// A known form, with the template that the pattern gives it. `shifts` has the running total of its
+// affixes, which turns an offset in each piece into a position in the form.
+type Clue { form: Letters, template: Template, shifts: List<Size>, stem_size: Size }
+  claim @shifts.size == @template.affixes.size and @template.suits(@shifts.size - 1)
+  claim every at, shift in @shifts { shift == added_count(@template.affixes[..at + 1]) }
+  claim every shift in @shifts { shift <= @template.size }
+  claim @form.size == @template.form_size(@stem_size)
 
 // Returns none if no stem makes the pattern spell every known form.
 pub fn fit(pattern: Pattern, known: [KnownForm]) -> Fit? {
@@ -42,7 +44,8 @@ pub fn fit(pattern: Pattern, known: [KnownForm]) -> Fit? {
 
   if not known.all(form => has_outer_affixes(pattern, form)) { return none }
   clues = clues_for(pattern, known)
-  stem_size = try common_stem_size(clues)
+  stem_size = clues[0].stem_size
+  if clues.any(clue => clue.stem_size != stem_size) { return none }
 
   // The last row is for the end of the word.
   var can_start = List.filled(1, List.filled_by(stem_size + 1, offset => offset == 0))
@@ -66,8 +69,8 @@ pub fn fit(pattern: Pattern, known: [KnownForm]) -> Fit? {
 
 // Given the offsets at which a piece can start, marks those at which the next one can.
 fn next_row(clues: [Clue], piece: Size, row: [Bool]) -> List<Bool> {
-  proved require clues.size > 0 and piece < clues[0].affixes.size - 1
-  proved require row.size > 0 and line_up(clues, clues[0].affixes.size - 1, row.size - 1)
+  proved require clues.size > 0 and piece < clues[0].shifts.size - 1
+  proved require row.size > 0 and line_up(clues, clues[0].shifts.size - 1, row.size - 1)
   claim follows(result, row, clues, piece)
 
   var next = List.filled(row.size, false), is_in_piece = false
@@ -142,7 +145,7 @@ pub fn Fit.stem_near(self, wanted: [Int]) -> Stem {
     copy clue.form[cuts[piece] + clue.shifts[piece]..cuts[piece + 1] + clue.shifts[piece]]
   })
 
-  prove every each in @clues { joined(each.affixes, stem, stem.size) == each.form } by {
+  prove every each in @clues { spelling(each.template.affixes, stem) == each.form } by {
     cuts_solve(@clues, each, cuts, stem)
   }
 
@@ -179,27 +182,19 @@ fn has_outer_affixes(pattern: Pattern, form: KnownForm) -> Bool {
   }
 
   template = pattern.templates[form.slot] else return form.letters.is_empty()
-  suffix = template.letters()[pattern.piece_count]
-  prove every stem: Stem {
-    if pattern.takes(stem) and joined(template.letters(), stem, stem.size) == form.letters {
-      form.letters.size > 0
-        and has_at(form.letters, suffix, form.letters.size - suffix.size)
-        and has_at(form.letters, template.letters()[0], 0)
-    }
-  } by {
-    lies_in(form.letters, template.letters(), stem, 0)
-  }
-
-  not form.letters.is_empty()
-    and occurs_at(form.letters, suffix, form.letters.size - suffix.size)
-    and occurs_at(form.letters, template.letters()[0], 0)
+  stem_size = template.stem_size_in(form.letters.size) else return false
+  suffix = template.affixes[pattern.piece_count]
+  has_added(form.letters, suffix, stem_size + template.size - suffix.size, stem_size)
+    and has_added(form.letters, template.affixes[0], 0, stem_size)
+    and stem_size >= pattern.min_stem_size
+    and not form.letters.is_empty()
 }
 
 fn clues_for(pattern: Pattern, known: [KnownForm]) -> List<Clue> {
   proved require are_usable(known, pattern.templates.size)
   proved require every form in known { starts_right(pattern, form) }
   claim result.size > 0 and every clue in result {
-    clue.affixes.size == pattern.piece_count + 1 and has_at(clue.form, clue.affixes[0], 0)
+    clue.shifts.size == pattern.piece_count + 1 and has_prefix(clue)
   }
 
   claim every stem: Stem { solves(result, stem) == gives(pattern, stem, known) }
@@ -215,60 +210,58 @@ fn clues_for(pattern: Pattern, known: [KnownForm]) -> List<Clue> {
     }
 
     template = pattern.templates[form.slot] else continue
-    clues.push(Clue.new(form.letters, template.letters()))
+    clues.push(Clue.new(form.letters, template))
   }
 
   clues
 }
 
-fn Clue.new(form: [Char], affixes: [Letters]) -> Clue {
-  proved require affixes.size > 0 and total_size(affixes) <= 1 << 48
-  claim result.form == form and result.affixes == affixes
+fn Clue.new(form: [Char], template: Template) -> Clue {
+  proved require template.suits(template.affixes.size - 1)
+  proved require template.stem_size_in(form.size) is not none
+  claim result.form == form and result.template == template
 
   var shifts = List<Size>(), total: Size = 0
-  for affix in affixes {
+  for affix in template.affixes {
     total += affix.size
     shifts.push(total)
   }
 
-  Clue { form, affixes, shifts }
+  stem_size = template.stem_size_in(form.size) else panic("the form has room for a stem")
+  Clue { form, template, shifts, stem_size }
 }
-
-// Returns none unless every form has as many letters left over for the stem.
-fn common_stem_size(clues: [Clue]) -> Size? {
-  proved require clues.size > 0
-  claim if result is some(size) {
-    every clue in clues { clue.stem_size() == size }
-  }
-
-  claim if result is none {
-    every stem: Stem { not solves(clues, stem) }
-  }
-
-  size = try Size.of(clues[0].stem_size())
-  if clues.all(clue => clue.stem_size() == size) { size } else { none }
-}
-
-fn Clue.stem_size(self) -> Int { @form.size - @shifts[@shifts.size - 1] }
 
 fn Clue.has_affix_before(self, piece: Size, offset: Size) -> Bool {
-  proved require piece < @affixes.size
+  proved require piece < @shifts.size
   claim result == has_affix(self, piece, offset)
 
-  affix = @affixes[piece]
-  occurs_at(@form, affix, offset + @shifts[piece] - affix.size)
+  affix = @template.affixes[piece]
+  has_added(@form, affix, offset + @shifts[piece] - affix.size, @stem_size)
 }
 
-// Whether every form has the same letter at this offset, if it belongs to this piece.
+// Whether every form has the same letter at this offset, if it belongs to this piece, and has it
+// again in each copy.
 fn agree_at(clues: [Clue], piece: Size, offset: Size) -> Bool {
-  proved require clues.size > 0 and every clue in clues {
-    piece < clue.shifts.size and offset + clue.shifts[piece] < clue.form.size
-  }
+  proved require clues.size > 0
+    and every clue in clues { piece < clue.shifts.size - 1 and offset < clue.stem_size }
 
   claim result == same_letter(clues, piece, offset)
 
   letter = clues[0].form[offset + clues[0].shifts[piece]]
-  clues.all(clue => clue.form[offset + clue.shifts[piece]] == letter)
+  clues.all(clue => {
+    clue.form[offset + clue.shifts[piece]] == letter
+      and (not clue.template.has_copies or clue.copies_have(offset, letter))
+  })
+}
+
+fn Clue.copies_have(self, offset: Size, letter: Char) -> Bool {
+  proved require @shifts.size > 1 and offset < @stem_size
+  claim result == is_copied(self, offset, letter)
+
+  last = @shifts.size - 1
+  suffix_start = @stem_size + @shifts[last - 1]
+  copies_agree(@form, @template.affixes[0], 0, @stem_size, offset, letter)
+    and copies_agree(@form, @template.affixes[last], suffix_start, @stem_size, offset, letter)
 }
 
 // Whether the pattern spells every known form from this stem.

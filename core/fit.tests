@@ -1,6 +1,7 @@
+import ./guess { agrees }
 import ./letters { letters_of, text_of }
 import ./pattern { separate }
-import ./samples { Word, every_stem, letter_row, spelled }
+import ./samples { Word, every_stem, letter_row, pattern_of, spelled }
 
 // In `forms`, a question mark is a form that isn't known.
 fn known_in(forms: Str) -> List<KnownForm> {
@@ -68,4 +69,66 @@ test "a word that can be cut in countless ways is still quick to fit" {
   expect pattern.piece_count == 20
   found = fit(pattern, known_in("a".repeat(200))) else panic("it fits")
   expect pattern.spell(found.stem_near(List.filled(20, 90)))[0] == letters_of("a".repeat(200))
+}
+
+// Every piece after the first wants to start as late as it can.
+fn copied_stem(templates: Str, forms: Str) -> Text {
+  pattern = pattern_of(templates) else return "no pattern"
+  found = fit(pattern, known_in(forms)) else return "no fit"
+  found.stem_near(List.filled(pattern.piece_count, 99)).map(piece => text_of(piece)).join("+")
+}
+
+test "a pattern fits only where each copy is really there" {
+  doubled = `{1} {1}-{stem}`
+  expect copied_stem(doubled, each("meja ?", "? meja-meja", "meja meja-meja")) == "meja"
+  expect copied_stem(doubled, each("? rumah-buku", "? rumah-tanah", "ab ab-ba")) == "no fit"
+
+  long_vowel = `{1}{double}{2} {1}{2}en`
+  expect copied_stem(long_vowel, "straat ?") == "stra+t"
+  expect copied_stem(long_vowel, "oogst ?") == "o+gst"
+  expect copied_stem(long_vowel, each("boek ?", "ball ?", "maan monen")) == "no fit"
+
+  future = `{1}{2} {first}um{second}{1}{2}`
+  expect copied_stem(future, "? lumalakad") == "laka+d"
+  expect copied_stem(future, each("? lumilakad", "? kumalakad")) == "no fit"
+}
+
+test "a stem needs each letter that's copied, even in a form that isn't known" {
+  expect copied_stem(`{1} {third}{1}`, "abc ?") == "abc"
+  expect copied_stem(`{1} {third}{1}`, each("ab ?", "? bab")) == "no fit"
+}
+
+const copying_patterns: List<Text> = [
+  `{1}{stem} {1}a{stem}b{stem}`,
+  `{1}{double}{2} {1}{2}{double}`,
+  `{second}{1}a{2} {first}b{third}{1}{2}{stem}`,
+  `{first}{1}{double}a{2}{3}{double}{stem} {1}b{2}{double}{3}`,
+]
+
+// The forms are spelled from two stems, which may or may not be the same.
+test "a pattern with copies fits exactly when some stem spells the known forms" (
+  word: Word,
+  picks: (u8, u8),
+  offset: i8,
+) {
+  pattern = pattern_of(copying_patterns[each(0..4)]) else panic("it's a pattern")
+  letters = letters_of(spelled(word))
+  stems = every_stem(letters).filter(stem => {
+    stem.size == pattern.piece_count and stem.sum(piece => piece.size) >= pattern.min_stem_size
+  })
+
+  if stems.is_empty() { return }
+  first = each(letters, pattern.spell(stems[Int(picks.0) % stems.size])[0])
+  second = pattern.spell(stems[Int(each(picks.0, picks.1)) % stems.size])[1]
+  both = [KnownForm { slot: 0, letters: first }, KnownForm { slot: 1, letters: second }]
+  known = each(both[..1], both[1..], both[..])
+  found = fit(pattern, known) else {
+    expect not stems.any(stem => agrees(pattern.spell(stem), known))
+    return
+  }
+
+  expect agrees(
+    pattern.spell(found.stem_near(List.filled(pattern.piece_count, Int(offset)))),
+    known,
+  )
 }

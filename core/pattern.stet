@@ -3,7 +3,7 @@
 part proofs/pattern
 
 import unicode
-import ./affix { Added, Affix, add_affix, added_count, affix_of, filled }
+import ./affix { Added, Affix, add_affix, added_count, affix_of, are_plain, filled }
 import ./letters { Letters, has_at, occurs_at }
 import ./stem { Stem, find_from, find_stem, has_pieces, total_size, whole, whole_of }
 
@@ -12,9 +12,41 @@ pub type Table = List<Letters>
 
 // What one form puts before, between and after the pieces of a stem. Any of them may be empty. For
 // "gesungen" they are "ge", "u" and "en".
-pub type Template { pub readonly affixes: List<Affix> }
+pub type Template {
+  pub readonly affixes: List<Affix>,
+  pub readonly size: Size,        // How many letters and copies they have.
+  pub readonly stem_count: Size,  // How many of those are the whole stem, in the last affix.
+  pub readonly has_copies: Bool,
+}
+  claim @affixes.size > 0 and @size == added_count(@affixes) <= 1 << 48
+  claim @stem_count == @affixes[@affixes.size - 1].count(added => added is :stem)
+  claim @has_copies == not are_plain(@affixes)
 
-pub fn Template.new(take affixes: List<Affix>) -> Template { Template { affixes } }
+pub fn Template.new(take affixes: List<Affix>) -> Template {
+  proved require affixes.size > 0
+  claim result.affixes == old affixes
+
+  all = affixes.flat_map(affix => affix)
+  stem_count = affixes[affixes.size - 1].count(added => added is :stem)
+  Template {
+    affixes,
+    size: all.size,
+    stem_count,
+    has_copies: all.any(added => added is not :letter(_)),
+  }
+}
+
+// How many letters a stem has, if this spells a form of that size from it.
+pub fn Template.stem_size_in(self, form_size: Size) -> Size? {
+  claim if result is some(size) { @form_size(size) == form_size }
+  claim every size: Size {
+    if @form_size(size) == form_size { result == size }
+  }
+
+  in_stems = try Size.of(form_size - @size + @stem_count)
+  if @stem_count == 0 { return in_stems }
+  if in_stems % (@stem_count + 1) == 0 { in_stems / (@stem_count + 1) } else { none }
+}
 
 // The affixes of a template that has no copies.
 pub fn Template.letters(self) -> List<Letters> {
@@ -66,7 +98,7 @@ pub fn separate(table: [Letters]) -> (Pattern, Stem) {
 
 fn template_of(form: [Char], stem: [Letters]) -> Template {
   proved require form.size > 0 and has_pieces(form, stem, form.size)
-  claim result.suits(stem.size) and result.is_plain() and spelling(result.affixes, stem) == form
+  claim result.suits(stem.size) and not result.has_copies and spelling(result.affixes, stem) == form
 
   starts = place_pieces(form, stem)
   affixes = List.filled_by(stem.size + 1, at => {
@@ -239,15 +271,13 @@ pub spec fn Template.needs_at_most(self, stem_size: Int) -> Bool {
   }
 }
 
+pub spec fn Template.form_size(self, stem_size: Int) -> Int {
+  @size - @stem_count + (@stem_count + 1) * stem_size
+}
+
 // Whether it has no copies.
 pub spec fn Pattern.is_plain(self) -> Bool {
   every each in @templates {
-    if each is some(template) { template.is_plain() }
-  }
-}
-
-pub spec fn Template.is_plain(self) -> Bool {
-  every affix in @affixes {
-    every added in affix { added is :letter(_) }
+    if each is some(template) { not template.has_copies }
   }
 }

@@ -5,38 +5,55 @@ spec fn starts_right(pattern: Pattern, form: KnownForm) -> Bool {
   require form.slot < pattern.templates.size
 
   template = pattern.templates[form.slot] else return form.letters.size == 0
-  form.letters.size > 0 and has_at(form.letters, template.letters()[0], 0)
+  form.letters.size > 0
+    and template.stem_size_in(form.letters.size) is some(stem_size)
+    and stem_size >= pattern.min_stem_size
+    and has_outline(form.letters, template.affixes[0], 0, stem_size)
 }
 
 spec fn is_clue_for(clue: Clue, pattern: Pattern, form: KnownForm) -> Bool {
   form.slot < pattern.templates.size
-    and pattern.templates[form.slot] is some(template)
-    and clue.affixes == template.letters()
+    and pattern.templates[form.slot] == clue.template
     and clue.form == form.letters
 }
 
 spec fn solves(clues: [Clue], stem: [Letters]) -> Bool {
   (every piece in stem { piece.size > 0 }) and every clue in clues {
-    clue.affixes.size == stem.size + 1 and joined(clue.affixes, stem, stem.size) == clue.form
+    clue.shifts.size == stem.size + 1
+      and clue.stem_size == total_size(stem)
+      and spelling(clue.template.affixes, stem) == clue.form
   }
 }
 
 // Each form has its prefix, and room for a stem of this size.
 spec fn line_up(clues: [Clue], piece_count: Int, stem_size: Int) -> Bool {
   clues.size > 0 and every clue in clues {
-    clue.affixes.size == piece_count + 1
-      and clue.form.size == stem_size + clue.shifts[piece_count]
-      and has_at(clue.form, clue.affixes[0], 0)
+    clue.shifts.size == piece_count + 1 and clue.stem_size == stem_size and has_prefix(clue)
   }
+}
+
+spec fn has_prefix(clue: Clue) -> Bool {
+  clue.template.needs_at_most(clue.stem_size) and has_affix(clue, 0, 0)
 }
 
 spec fn letter_at(clue: Clue, piece: Int, offset: Int) -> Char? {
   clue.form.get(offset + try clue.shifts.get(piece))
 }
 
+// Whether the form has this letter in each copy of the stem's letter at the offset.
+spec fn is_copied(clue: Clue, offset: Int, letter: Char) -> Bool {
+  last = clue.shifts.size - 1
+  affixes = clue.template.affixes
+  suffix_start = clue.stem_size + clue.shifts[last] - affixes[last].size
+  echoes(clue.form, affixes[0], 0, clue.stem_size, offset, letter)
+    and echoes(clue.form, affixes[last], suffix_start, clue.stem_size, offset, letter)
+}
+
 spec fn same_letter(clues: [Clue], piece: Int, offset: Int) -> Bool {
   every clue in clues {
-    letter_at(clue, piece, offset) == letter_at(clues[0], piece, offset)
+    letter_at(clues[0], piece, offset) is some(letter)
+      and letter_at(clue, piece, offset) == letter
+      and is_copied(clue, offset, letter)
   }
 }
 
@@ -45,12 +62,8 @@ spec fn agree_over(clues: [Clue], piece: Int, start: Int, end: Int) -> Bool {
 }
 
 spec fn has_affix(clue: Clue, piece: Int, offset: Int) -> Bool {
-  0 <= piece < clue.affixes.size
-    and has_at(
-      clue.form,
-      clue.affixes[piece],
-      offset + clue.shifts[piece] - clue.affixes[piece].size,
-    )
+  affix = clue.template.affixes.get(piece) else return false
+  has_outline(clue.form, affix, offset + clue.shifts[piece] - affix.size, clue.stem_size)
 }
 
 // The forms share the letters between two offsets, and each has the next affix after them.
@@ -119,8 +132,8 @@ proof fn has_piece(clues: [Clue], stem: [Letters], piece: Int) {
   prove every clue in clues {
     has_at(clue.form, stem[piece], start + clue.shifts[piece]) and has_affix(clue, piece + 1, end)
   } by {
-    lies_in(clue.form, clue.affixes, stem, piece)
-    lies_in(clue.form, clue.affixes, stem, piece + 1)
+    lies_in(clue.form, all_filled(clue.template.affixes, stem), stem, piece)
+    lies_in(clue.form, all_filled(clue.template.affixes, stem), stem, piece + 1)
   }
 }
 
@@ -134,7 +147,7 @@ proof fn cuts_solve(clues: [Clue], clue: Clue, cuts: [Size], stem: [Letters]) {
       and has_at(clues[0].form, letters, cuts[piece] + clues[0].shifts[piece])
   }
 
-  claim joined(clue.affixes, stem, stem.size) == clue.form
+  claim spelling(clue.template.affixes, stem) == clue.form
 
   spec starts = range_list(0, cuts.size).map(at => cuts[at] + clue.shifts[at])
   prove every at, piece in stem { has_at(clue.form, piece, starts[at]) } by {
@@ -146,9 +159,9 @@ proof fn cuts_solve(clues: [Clue], clue: Clue, cuts: [Size], stem: [Letters]) {
   }
 
   prove every at in 0..stem.size {
-    clue.shifts[at + 1] == clue.shifts[at] + clue.affixes[at + 1].size
+    clue.shifts[at + 1] == clue.shifts[at] + clue.template.affixes[at + 1].size
       and has_affix(clue, at + 1, cuts[at + 1])
   }
 
-  joins_up(clue.form, clue.affixes, stem, starts, stem.size)
+  joins_up(clue.form, all_filled(clue.template.affixes, stem), stem, starts, stem.size)
 }
