@@ -15,6 +15,7 @@ import ./core/grouping { Group, are_all_apart, are_spelled, group_tables, lists 
 import ./core/guess { agrees, guess, has_letters, has_readings, longest_ending, shares_ending }
 import ./core/letters { Letters, letters_of, text_of }
 import ./core/loose_fit { tangles_in }
+import ./core/merging { merge_groups }
 import ./core/pattern { Table }
 import ./core/question { best_question, is_disputed }
 import ./core/ranking { has_no_repeats, is_ranked, may_precede, rank }
@@ -60,8 +61,10 @@ pub LearnError is Shown {
   }
 }
 
-// Learns from tables that each list one word's forms, in the order of `slots`.
-pub fn learn(slots: [Text], examples: [List<Text>]) -> Model fails LearnError {
+// Learns from tables that each list one word's forms, in the order of `slots`. With `copying`, a
+// pattern may repeat letters of the word, as in buku, buku-buku and in stop, stopped.
+pub fn learn(slots: [Text], examples: [List<Text>], copying: Bool = false) -> Model
+    fails LearnError {
   claim terminates
   claim if succeeds { result.slots == slots and result.examples == examples }
   claim succeeds
@@ -94,7 +97,8 @@ pub fn learn(slots: [Text], examples: [List<Text>]) -> Model fails LearnError {
   }
 
   tables = examples.map(forms => forms.map(form => letters_of(form)))
-  groups = group_tables(tables)
+  plain = group_tables(tables)
+  groups = if copying { merge_groups(plain, tables) } else { plain }
   Model { slots, examples, tables, groups, group_of: index_groups(groups, examples.size) }
 }
 

@@ -236,7 +236,7 @@ fn without_members(take rivals: List<Suggestion>, members: [Member]) -> List<Sug
   left
 }
 
-fn Group.new(take pattern: Pattern, take members: List<Member>) -> Group {
+pub fn Group.new(take pattern: Pattern, take members: List<Member>) -> Group {
   proved require members.size > 0
     and every member in members { is_short_stem(pattern, member.stem) }
   claim result.pattern == old pattern and result.members == old members
@@ -274,7 +274,7 @@ fn habit_before(pattern: Pattern, members: [Member], piece: Size) -> Habit {
   }
 }
 
-fn all_forms(table: [Letters]) -> List<KnownForm> {
+pub fn all_forms(table: [Letters]) -> List<KnownForm> {
   claim result.size == table.size
     and every slot, form in table { result[slot].slot == slot and result[slot].letters == form }
 

@@ -1,9 +1,7 @@
 import analogy
-import ./tables { learned }
+import ./tables { learned, listed }
 
-fn patterns_of(lines: [Text]) -> List<Text> {
-  learned(lines).patterns().map(each => "{each.templates.join(" ")}: {each.words.join(" ")}")
-}
+fn patterns_of(lines: [Text]) -> List<Text> { listed(learned(lines)) }
 
 test "words that change in the same way share a pattern" {
   found = patterns_of([

@@ -18,7 +18,7 @@ test "a change inside the stem can't fall at its start" {
     == ["alis aumlis like sulat", "alis umalis like inom"]
 }
 
-test "a doubled word is no model for another" {
+test "without copying, a doubled word is no model for another" {
   indonesian = learned(["one many", "buku buku-buku", "anak anak-anak"])
   expect proposed(indonesian, "one=rumah")[0] == "rumah rumah-buku like buku"
 }

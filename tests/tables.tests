@@ -3,8 +3,13 @@ import analogy { Model }
 import ../core/samples { row }
 
 // The first line names the slots, and each of the others is an example.
-pub fn learned(lines: [Text]) -> Model {
-  analogy.learn(row(lines[0]), lines[1..].map(line => row(line)))
+pub fn learned(lines: [Text], copying: Bool = false) -> Model {
+  analogy.learn(row(lines[0]), lines[1..].map(line => row(line)), copying)
+}
+
+// Each pattern as its templates and its words, as in "{1} {1}s: cat dog".
+pub fn listed(model: Model) -> List<Text> {
+  model.patterns().map(each => "{each.templates.join(" ")}: {each.words.join(" ")}")
 }
 
 // Reads forms such as "base=sing past=sang".
