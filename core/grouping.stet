@@ -10,7 +10,7 @@ part proofs/grouping
 import ./fit { KnownForm, are_usable, fit, gives }
 import ./letters { Letters }
 import ./marks { is_mark }
-import ./pattern { Pattern, Table, all_filled, joined, separate }
+import ./pattern { Pattern, Table, Template, all_filled, joined, separate }
 import ./placing { Habit }
 import ./stem { Stem, cuts_like, size_of, total_size }
 
@@ -242,10 +242,16 @@ pub fn Group.new(take pattern: Pattern, take members: List<Member>) -> Group {
   claim result.pattern == old pattern and result.members == old members
 
   habits = List.filled_by(pattern.piece_count, piece => habit_before(pattern, members, piece))
-  adds_marks = pattern.templates.map(
-    each => each is some(form) and form.letters().any(affix => affix.any(is_mark))
-  )
+  adds_marks = pattern.templates.map(each => each is some(form) and may_add_mark(form))
   Group { pattern, members, habits, adds_marks }
+}
+
+// A letter that's copied may be a mark.
+fn may_add_mark(template: Template) -> Bool {
+  template.has_copies
+    or template.affixes.any(
+      affix => affix.any(added => added is :letter(letter) and is_mark(letter))
+    )
 }
 
 fn habit_before(pattern: Pattern, members: [Member], piece: Size) -> Habit {

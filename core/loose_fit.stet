@@ -6,13 +6,18 @@
 // spelling. So a form that's confirmed can't spoil a fit. The guide gives up its letters whole,
 // apart from marks that the pattern adds, so that the "a" of Hand isn't found in Bär. Each form is
 // tried as the guide.
+//
+// A copy of one letter is read once that letter is known. But a copy of the whole stem is met
+// before any of it, so a first search finds what that copy may be, and it's then read as fixed
+// letters.
 
+import ./affix { Added, Affix, affix_of }
 import ./fit { KnownForm }
-import ./letters { Letters }
+import ./letters { Letters, letters_of, text_of }
 import ./marks { cluster_start, has_other_spellings, is_mark, mark_above, parts_of, without_last }
 import ./pattern { Pattern }
 import ./placing { Aim }
-import ./stem { Stem }
+import ./stem { Stem, whole_of }
 
 // Which patterns may fit the known forms in ways that `fit` would miss.
 pub type Tangles = no_patterns | patterns_with_marks | all_patterns
@@ -39,11 +44,20 @@ data Finish { point: Size, stem_size: Size }
 // read.
 data Unread { end: Size, cluster: Letters }
 
-// A known form, with the affixes that the pattern gives it.
-data Clue { letters: Letters, affixes: List<Letters> }
+// A known form, with the affixes that the pattern gives it. If it's open, only its end is read, up
+// to the stem's first letter.
+data Clue { letters: Letters, affixes: List<Affix>, is_open: Bool = false }
 
-// `owed` counts the marks in the guide's cluster that the stem has passed over, as the pattern's.
-data Point { number: Size, pieces_left: Size, unread: List<Unread>, owed: Size }
+data Point {
+  pieces_left: Size,
+  unread: List<Unread>,
+  owed: Size,              // The marks in the guide's cluster that the stem has passed over.
+  is_doubled: Bool,        // Whether some form has the next letter twice.
+  first_letters: Letters,  // The stem's latest to be read, as many as the pattern may copy.
+}
+
+// No letter is made of more code points than this.
+const most_parts = 4
 
 // Returns none if no stem is found.
 pub fn loose_fit(pattern: Pattern, known: [KnownForm]) -> LooseFit? {
@@ -52,37 +66,61 @@ pub fn loose_fit(pattern: Pattern, known: [KnownForm]) -> LooseFit? {
   var clues = List<Clue>()
   for form in known {
     if pattern.templates[form.slot] is some(template) {
-      clues.push_unique(Clue { letters: form.letters, affixes: template.letters() })
+      clues.push_unique(Clue { letters: form.letters, affixes: template.affixes })
     } else if not form.letters.is_empty() {
       return none
     }
   }
 
-  whole = clues.map(clue => unread_of(clue.letters))
-  unread = try past_affixes(clues, whole, pattern.piece_count)
-  start = Point { number: 0, pieces_left: pattern.piece_count, unread, owed: 0 }
   var found = LooseFit { steps: [], finishes: [] }
-  for guide in 0..clues.size { found.explore(clues, guide, start) }
+  if clues.first_where(clue => clue.copies_stem()) is some(copier) {
+    for guide, clue in clues {
+      for whole in whole_stems(clue, copier, pattern) {
+        filled = with_whole_stem(clues, whole, pattern.piece_count)
+        start = start_of(filled, pattern.piece_count) else continue
+        found.explore(filled, guide, start, pattern.min_stem_size)
+      }
+    }
+  } else {
+    start = try start_of(clues, pattern.piece_count)
+    for guide in 0..clues.size { found.explore(clues, guide, start, pattern.min_stem_size) }
+  }
+
   if found.finishes.is_empty() { none } else { found }
 }
 
+// The point at which only the suffixes have been read.
+fn start_of(clues: [Clue], piece_count: Size) -> Point? {
+  proved require have_pieces(clues, piece_count)
+  claim if result is some(point) { is_among(point, clues) }
+
+  whole = clues.map(clue => unread_of(clue.letters))
+  Point {
+    pieces_left: piece_count,
+    unread: try past_affixes(clues, whole, piece_count, []),
+    owed: 0,
+    is_doubled: clues.any(clue => clue.doubles(piece_count)),
+    first_letters: [],
+  }
+}
+
 // Adds the ways in which one guide can lead through the forms.
-fn LooseFit.explore(edit self, clues: [Clue], guide: Size, start: Point) {
+fn LooseFit.explore(edit self, clues: [Clue], guide: Size, start: Point, min_stem_size: Size) {
   proved require guide < clues.size and is_among(start, clues)
 
   marks = marks_before_pieces(clues[guide].affixes)
-  var points: List<Point> = [start]
+  var numbers = Map<Point, Size>()
+  numbers[start] = 0
   for letters_read in 0..=parts_of(clues[guide].letters).size {
-    invariant every point in points { is_among(point, clues) }
+    invariant every point, _ in numbers { is_among(point, clues) }
 
-    // What's left of the guide settles what's left of the others.
-    var next = Map<(Size, Unread, Size), Point>()
-    for point in points {
-      invariant every _, each in next { is_among(each, clues) }
+    var next = Map<Point, Size>()
+    for point, from in numbers {
+      invariant every each, _ in next { is_among(each, clues) }
 
       if point.pieces_left == 0 {
-        if point.unread.all(form => form.cluster.is_empty()) {
-          @finishes.push(Finish { point: point.number, stem_size: letters_read })
+        if letters_read >= min_stem_size and are_all_read(clues, point.unread) {
+          @finishes.push(Finish { point: from, stem_size: letters_read })
         }
 
         continue
@@ -90,35 +128,150 @@ fn LooseFit.explore(edit self, clues: [Clue], guide: Size, start: Point) {
 
       piece = point.pieces_left - 1
       for (letter, owed) in stem_letters(point.unread[guide].cluster, marks[piece], point.owed) {
-        unread = past_letter(clues, point.unread, letter) else continue
-        for is_first in [false, true] {
-          var reached = Point { number: @steps.size + 1, pieces_left: piece + 1, unread, owed }
-          if is_first {
-            reached.pieces_left = piece
-            reached.unread = past_affixes(clues, unread, piece) else continue
-            reached.owed = max(owed - clues[guide].affixes[piece].size, 0)
-          }
-
-          key = (reached.pieces_left, reached.unread[guide], reached.owed)
-          to = next.get_or_insert(key, reached).number
-          @steps.push(Step { from: point.number, to, letter, piece, is_first, letters_read })
+        inside = Point {
+          pieces_left: piece + 1,
+          unread: past_letter(clues, point, letter) else continue,
+          owed,
+          is_doubled: false,
+          first_letters: if min_stem_size == 0 {
+            []
+          } else {
+            [letter] + point.first_letters.first_items(min_stem_size - 1)
+          },
         }
+
+        step = Step {
+          from,
+          to: next.get_or_insert(inside, @steps.size + 1),
+          letter,
+          piece,
+          is_first: false,
+          letters_read,
+        }
+
+        @steps.push(step)
+
+        before = Point {
+          pieces_left: piece,
+          unread: past_affixes(clues, inside.unread, piece, inside.first_letters) else continue,
+          owed: max(owed - clues[guide].affixes[piece].size, 0),
+          is_doubled: clues.any(clue => clue.doubles(piece)),
+          first_letters: inside.first_letters,
+        }
+
+        @steps.push(Step {
+          ..step,
+          to: next.get_or_insert(before, @steps.size + 1),
+          is_first: true,
+        })
       }
     }
 
     if next.is_empty() { break }
-    points = next.values()
+    numbers = next
   }
+}
+
+fn are_all_read(clues: [Clue], unread: [Unread]) -> Bool {
+  proved require unread.size == clues.size
+
+  for at, clue in clues {
+    if not clue.is_open and not unread[at].cluster.is_empty() { return false }
+  }
+
+  true
+}
+
+// What the stem's pieces may join up to with this guide, judging by the last copy of them in a
+// form. That's the guide's own if it has one, so that a form that's confirmed can't spoil it.
+fn whole_stems(guide: Clue, copier: Clue, pattern: Pattern) -> List<Letters> {
+  proved require have_pieces([guide, copier], pattern.piece_count)
+
+  is_own = guide.copies_stem()
+  piece_count = if is_own { Size(1) } else { pattern.piece_count }
+  clues: List<Clue> = if is_own {
+    [guide.last_copy(1)]
+  } else {
+    [guide, copier.last_copy(piece_count)]
+  }
+
+  var found = LooseFit { steps: [], finishes: [] }
+  start = start_of(clues, piece_count) else return []
+  found.explore(clues, 0, start, if is_own { 0 } else { pattern.min_stem_size })
+
+  // The copy could start anywhere, but few sizes leave room for the rest of its form.
+  (least, most) = (if is_own { guide } else { copier }).stem_parts()
+  var parts = Map<Size, Int>()
+  parts[0] = 0
+  for step in found.steps {
+    if parts.get(step.from) is some(before) and before <= most {
+      parts[step.to] = before + parts_of([step.letter]).size
+    }
+  }
+
+  aims = List.filled(piece_count, Aim { place: :from_start(0), letter: none })
+  stems = found.finishes
+    .filter(finish => parts.get(finish.point) is some(count) and least <= count <= most)
+    .filter_map(finish => found.best_way(finish, aims))
+
+  Set.of(stems.map(each => letters_of(text_of(whole_of(each.1))))).keys()
+}
+
+// The fewest and most parts that the stem may have, as `parts_of` counts them.
+fn Clue.stem_parts(self) -> (Int, Int) {
+  all = @affixes.flat_map(affix => affix)
+  stems = all.count(added => added is :stem) + 1
+  singles = all.count(added => added is :double | :nth(_))
+  left = parts_of(@letters).size - parts_of(all.filter_map(added => added.fixed())).size
+  ((left - singles * most_parts) / stems, (left - singles) / stems)
+}
+
+// The form, open at its last copy of the stem. That has no affixes between its pieces.
+fn Clue.last_copy(self, piece_count: Size) -> Clue {
+  proved require @copies_stem()
+  claim result.affixes.size == piece_count + 1
+
+  all = @affixes.flat_map(affix => affix)
+  at = all.find_last_where(added => added is :stem) else panic("it copies the stem")
+  var affixes = List.filled(piece_count + 1, Affix())
+  affixes[0] = copy all[..at]
+  affixes[piece_count] = copy all[at + 1..]
+  Clue { letters: @letters, affixes, is_open: true }
+}
+
+// The clues with these letters for each copy of the stem, and one more that holds the stem to them.
+fn with_whole_stem(clues: [Clue], whole: [Char], piece_count: Size) -> List<Clue> {
+  proved require have_pieces(clues, piece_count)
+  claim result.size == clues.size + 1 and have_pieces(result, piece_count)
+
+  filled = clues.map(clue => Clue {
+    letters: clue.letters,
+    affixes: clue.affixes.map(affix => affix.flat_map(added => {
+      if added is :stem { affix_of(whole) } else { List.filled(1, added) }
+    })),
+  })
+
+  filled + [Clue { letters: whole, affixes: List.filled(piece_count + 1, Affix()) }]
+}
+
+fn Clue.copies_stem(self) -> Bool { @affixes.any(affix => affix.has(:stem)) }
+
+// Whether the form doubles the letter before this gap.
+fn Clue.doubles(self, gap: Size) -> Bool {
+  proved require gap < @affixes.size
+
+  @affixes[gap].first() is some(:double)
 }
 
 // For each piece, the marks that the pattern adds before it with no other letter of its own after
 // them, from the nearest back. Any of those may be in one cluster with the piece's letters.
-fn marks_before_pieces(affixes: [Letters]) -> List<Letters> {
+fn marks_before_pieces(affixes: [Affix]) -> List<Letters> {
   claim result.size == affixes.size
 
   var marks = Letters(), by_piece = List<Letters>()
   for affix in affixes {
-    for letter in affix {
+    for added in affix {
+      letter = added.fixed() else continue
       if is_mark(letter) { marks.push(letter) } else { marks.clear() }
     }
 
@@ -145,24 +298,42 @@ fn stem_letters(cluster: [Char], marks: [Char], owed: Size) -> List<(Char, Size)
   found
 }
 
-fn past_letter(clues: [Clue], unread: [Unread], letter: Char) -> List<Unread>? {
-  proved require unread.size == clues.size
+fn past_letter(clues: [Clue], point: Point, letter: Char) -> List<Unread>? {
+  proved require is_among(point, clues)
   claim if result is some(left) { left.size == clues.size }
 
   var left = List<Unread>()
-  for at, clue in clues { left.push(try unread[at].past(clue.letters, letter)) }
+  for at, clue in clues {
+    form = try point.unread[at].past(clue.letters, letter)
+    is_twice = point.is_doubled and clue.doubles(point.pieces_left)
+    left.push(if is_twice { try form.past(clue.letters, letter) } else { form })
+  }
+
   left
 }
 
-// Reads the affix that each form has before a piece, or its suffix if that's the piece count.
-fn past_affixes(clues: [Clue], unread: [Unread], piece: Size) -> List<Unread>? {
+// Reads the affix that each form has before a piece, or its suffix if that's the piece count. A
+// doubled letter is left, to be read with the letter that it doubles.
+fn past_affixes(
+  clues: [Clue],
+  unread: [Unread],
+  piece: Size,
+  first_letters: [Char],
+) -> List<Unread>? {
   proved require unread.size == clues.size and every clue in clues { piece < clue.affixes.size }
   claim if result is some(left) { left.size == clues.size }
 
   var left = List<Unread>()
   for at, clue in clues {
     var form = copy unread[at]
-    for letter in reverse clue.affixes[piece] { form = try form.past(clue.letters, letter) }
+    if piece > 0 or not clue.is_open {
+      for added in reverse clue.affixes[piece] {
+        if added is :double { continue }
+        letter = try if added is :nth(ordinal) { first_letters.get(ordinal) } else { added.fixed() }
+        form = try form.past(clue.letters, letter)
+      }
+    }
+
     left.push(form)
   }
 
@@ -226,4 +397,8 @@ fn LooseFit.best_way(self, finish: Finish, aims: [Aim]) -> (Misses, Stem)? {
 
 spec fn is_among(point: Point, clues: [Clue]) -> Bool {
   point.unread.size == clues.size and every clue in clues { point.pieces_left < clue.affixes.size }
+}
+
+spec fn have_pieces(clues: [Clue], piece_count: Int) -> Bool {
+  every clue in clues { clue.affixes.size == piece_count + 1 }
 }

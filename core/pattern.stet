@@ -48,11 +48,6 @@ pub fn Template.stem_size_in(self, form_size: Size) -> Size? {
   if in_stems % (@stem_count + 1) == 0 { in_stems / (@stem_count + 1) } else { none }
 }
 
-// The affixes of a template that has no copies.
-pub fn Template.letters(self) -> List<Letters> {
-  @affixes.map(affix => affix.filter_map(added => added.fixed()))
-}
-
 // A slot has no template if the pattern's words lack that form.
 pub type Pattern {
   pub readonly piece_count: Size,

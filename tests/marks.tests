@@ -73,3 +73,39 @@ test "marks that can be put in countless orders are still quick to find" {
   expect model.inflect(known("marked={guess[1]}")).proposals[0].forms == guess
   expect model.inflect(known("plain={guess[0]} marked={guess[1]}")).proposals[0].forms == guess
 }
+
+test "a mark is found where it has joined a copy" {
+  first = learned(["verb noun", "lọ lọ\u{301}lọ", "jẹ jẹ\u{301}jẹ"], copying: true)
+  expect proposed(first, "verb=mu") == ["mu m\u{fa}mu like lọ"]
+  expect proposed(first, each("noun=m\u{fa}mu", "verb=mu noun=m\u{fa}mu"))
+    == ["mu m\u{fa}mu like lọ"]
+  expect proposed(first, each("noun=m\u{ed}mu", "noun=mumu")).is_empty()
+
+  whole = learned(["one many", "lọ lọ\u{301}-lọ\u{300}", "jẹ jẹ\u{301}-jẹ\u{300}"], copying: true)
+  expect proposed(whole, "many=kil\u{f3}-kil\u{f2}") == ["kilo kil\u{f3}-kil\u{f2} like lọ"]
+  expect proposed(whole, each("many=kil\u{f3}-kal\u{f2}", "many=k\u{ed}l\u{f3}-kil\u{f2}"))
+    .is_empty()
+
+  doubled = learned(["short long", "lọn lọọ\u{301}n", "jẹn jẹẹ\u{301}n"], copying: true)
+  expect proposed(doubled, "long=ba\u{e1}t") == ["bat ba\u{e1}t like lọn"]
+  expect proposed(doubled, "long=bo\u{e1}t").is_empty()
+}
+
+test "a copy isn't found inside another letter" {
+  model = learned(["one many", "sulat susulat", "bili bibili"], copying: true)
+  expect proposed(model, each("many=b\u{e1}bas", "many=bab\u{e1}s")).is_empty()
+  expect proposed(model, "many=ba\u{301}b\u{e1}s") == ["b\u{e1}s ba\u{301}b\u{e1}s like sulat"]
+}
+
+test "a mark that's copied is found where it has joined the pattern's letter" {
+  model = learned(["one many", "bt atbt", "cs ascs"], copying: true)
+  expect proposed(model, "one=x\u{301}") == ["x\u{301} \u{e1}x\u{301} like bt"]
+  expect proposed(model, "many=\u{e1}x\u{301}") == ["x\u{301} \u{e1}x\u{301} like bt"]
+}
+
+test "a guess can be confirmed where a copy of the stem has joined the letter before it" {
+  model = learned(["one many", "bcd bcdabcd", "fgh fghafgh"], copying: true)
+  guess = model.inflect(known("one=\u{301}x")).proposals[0].forms
+  expect guess[1] == "\u{301}x\u{e1}x"
+  expect model.inflect(known("one={guess[0]} many={guess[1]}")).proposals[0].forms == guess
+}
