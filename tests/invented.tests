@@ -1,5 +1,6 @@
 // Invents small languages, in which words often fit several patterns and endings often tie.
 import random
+import ./plain { word, written }
 
 pub const slots: List<Text> = ["first", "second", "third"]
 
@@ -35,16 +36,64 @@ fn invent_class(edit rng: random.Rng, letters: [Text]) -> List<List<Text>> {
   class
 }
 
-// Tables that follow a few patterns.
-pub fn invent_tables(seed: u32, script: Script, count: Size) -> List<List<Text>> {
+// Each copy, with a gap of the stem where it may be.
+const copies: List<(Size, Text)> = [
+  (0, `{first}`),
+  (0, `{second}`),
+  (0, `{third}`),
+  (1, `{double}`),
+  (2, `{double}`),
+  (2, `{stem}`),
+  (2, `{stem}`),
+]
+
+// Puts one or two copies in some of a class's forms.
+fn add_copies(edit rng: random.Rng, edit class: List<List<Text>>) {
+  for edit affixes in class {
+    if affixes.is_empty() { continue }
+    for (gap, name) in Set.of(List.filled_by(rng.below(3), _ => copies[rng.below(copies.size)])) {
+      is_first =
+        name == `{double}` or (not affixes[gap].starts_with(`{double}`) and rng.below(2) == 0)
+      affixes[gap] = if is_first { name + affixes[gap] } else { affixes[gap] + name }
+    }
+  }
+}
+
+fn with_copies_made(affix: Str, stem: [Text], piece_before: Str) -> Text {
+  letters = word(stem.join(""))
+  affix
+    .replace(`{stem}`, stem.join(""))
+    .replace(`{double}`, written([copy word(piece_before).last_items(1)])[0])
+    .replace(`{first}`, "{letters[0]}")
+    .replace(`{second}`, "{letters[min(1, letters.size - 1)]}")
+    .replace(`{third}`, "{letters[min(2, letters.size - 1)]}")
+}
+
+// Tables that follow a few patterns, which have copies if `copying` is true.
+pub fn invent_tables(
+  seed: u32,
+  script: Script,
+  count: Size,
+  copying: Bool = false,
+) -> List<List<Text>> {
   var rng = random.new(seed)
   letters = alphabet(script)
-  classes = List.filled_by(4, _ => invent_class(edit rng, letters))
+  var classes = List.filled_by(4, _ => invent_class(edit rng, letters))
+  if copying {
+    for edit class in classes { add_copies(edit rng, edit class) }
+  }
+
   List.filled_by(count, _ => {
-    stem = List.filled_by(2, _ => sounds(edit rng, letters, 1, 2))
+    // Copies make forms longer, and the slow version tries every spelling of them.
+    stem =
+      List.filled_by(2, piece => sounds(edit rng, letters, 1, if copying { piece + 1 } else { 2 }))
     classes[rng.below(4)].map(affixes => {
       [before, inside, after] = affixes else return ""
-      before + stem[0] + inside + stem[1] + after
+      with_copies_made(before, stem, "")
+        + stem[0]
+        + with_copies_made(inside, stem, stem[0])
+        + stem[1]
+        + with_copies_made(after, stem, stem[1])
     })
   })
 }

@@ -2,7 +2,10 @@
 import analogy { Pattern }
 import random
 import ./invented { choices, known_from, slots, sounds }
-import ./plain { Word, affixes_of, as_read, evident_stems, fitting_stems, table_of, words, written }
+import ./plain {
+  Word, affixes_of, as_read, evident_stems, fitting_stems, possible_stems, spellings, table_of,
+  words, written,
+}
 
 // What a language's rule puts between two pieces of a stem, in each slot.
 const changes: List<List<Text>> = [["", "X", "X"], ["", "", "Y"], ["Z", "", "Z"], ["a", "U", "a"]]
@@ -94,8 +97,9 @@ fn expect_placed(examples: [List<Text>], asked: [List<Text>]) {
           if proposal.is_example { continue }
           forms = words(table)
           like = words(examples[proposal.model_index])
+          possible = possible_stems(pattern, forms.map(form => spellings(form)), given)
           stem = chosen(
-            evident_stems(pattern, forms, given),
+            evident_stems(possible, pattern, forms, given),
             pattern,
             stems.map(each => each[0]),
             stems[at][0],

@@ -3,8 +3,8 @@ import analogy { Model, Proposal }
 import unicode
 import ./invented { Script, choices, invent_tables, known_from, slots }
 import ./plain {
-  affixes_of, as_read, ending, evident_stems, fitting_stems, is_mark, possible_stems, spells,
-  support, table_of, words, written,
+  affixes_of, as_read, copy_signs, ending, evident_stems, fitting_stems, is_mark, possible_stems,
+  spellings, spells, support, table_of, words, written,
 }
 
 fn evidence(proposal: Proposal) -> (Int, Bool, Int) {
@@ -16,8 +16,9 @@ fn inflected(model: Model, table: [Text], given: [Size]) -> analogy.Inflection {
 }
 
 test "every example follows one pattern, which spells it" (seed: u32) {
-  examples = invent_tables(seed, each(Script.all), 12)
-  patterns = analogy.learn(slots, examples).patterns()
+  copying = each(false, true)
+  examples = invent_tables(seed, each(Script.all), 12, copying)
+  patterns = analogy.learn(slots, examples, copying).patterns()
   for index, table in examples {
     [pattern] = patterns.filter(each => each.indexes.has(index)) else panic("not in one pattern")
     expect spells(pattern, words(table))
@@ -25,8 +26,9 @@ test "every example follows one pattern, which spells it" (seed: u32) {
 }
 
 test "every example is reproduced, ahead of any guess" (seed: u32) {
-  examples = invent_tables(seed, each(Script.all), 12)
-  model = analogy.learn(slots, examples)
+  copying = each(false, true)
+  examples = invent_tables(seed, each(Script.all), 12, copying)
+  model = analogy.learn(slots, examples, copying)
   for table in examples {
     for given in choices(table) {
       proposals = inflected(model, table, given).proposals
@@ -43,16 +45,19 @@ test "every example is reproduced, ahead of any guess" (seed: u32) {
 
 test "proposals are the patterns that fit, in the spec's order" (seed: u32) {
   set_time_limit(120s)  // The slow version tries every spelling of every form.
-  tables = invent_tables(seed, each(Script.all), 15)
-  model = analogy.learn(slots, tables[..12])
+  copying = each(false, true)
+  tables = invent_tables(seed, each(Script.all), 15, copying)
+  model = analogy.learn(slots, tables[..12], copying)
   examples = tables[..12].map(forms => words(forms))
   patterns = model.patterns()
   for table in tables[11..] {
     asked = words(table)
+    spelled = asked.map(form => spellings(form))
     for given in choices(table) {
       proposals = inflected(model, table, given).proposals
-      fitting = patterns.map(pattern => {
-        possible_stems(pattern, asked, given).map(stem => written(table_of(pattern, stem)))
+      possible = patterns.map(pattern => possible_stems(pattern, spelled, given))
+      fitting = List.filled_by(patterns.size, at => {
+        possible[at].map(stem => written(table_of(patterns[at], stem)))
       })
 
       expect proposals.map(evidence).reversed().is_sorted()
@@ -70,7 +75,7 @@ test "proposals are the patterns that fit, in the spec's order" (seed: u32) {
 
       for at, pattern in patterns {
         least = support(examples, pattern, asked, given)
-        expect evident_stems(pattern, asked, given).is_empty()
+        expect evident_stems(possible[at], pattern, asked, given).is_empty()
           or proposals.any(each => fitting[at].has(as_read(each.forms)) and evidence(each) >= least)
       }
     }
@@ -78,11 +83,12 @@ test "proposals are the patterns that fit, in the spec's order" (seed: u32) {
 }
 
 test "a pattern still fits when one form of its table after another is confirmed" (seed: u32) {
-  tables = invent_tables(seed, each(Script.all), 15)
-  model = analogy.learn(slots, tables[..12])
+  copying = each(false, true)
+  tables = invent_tables(seed, each(Script.all), 15, copying)
+  model = analogy.learn(slots, tables[..12], copying)
   for pattern in model.patterns() {
     // Alone, the pattern can't be hidden by another that gives the same table.
-    alone = analogy.learn(slots, pattern.indexes.map(at => tables[at]))
+    alone = analogy.learn(slots, pattern.indexes.map(at => tables[at]), copying)
     for table in tables[11..] {
       for given in choices(table) { expect_confirmed(alone, table, given) }
     }
@@ -100,14 +106,17 @@ fn expect_confirmed(model: Model, table: [Text], given: [Size]) {
 }
 
 test "one form fits only letter for letter, unless the pattern adds a mark to it" (seed: u32) {
-  tables = invent_tables(seed, each(Script.all), 20)
-  model = analogy.learn(slots, tables[..12])
+  copying = each(false, true)
+  tables = invent_tables(seed, each(Script.all), 20, copying)
+  model = analogy.learn(slots, tables[..12], copying)
   for table in tables[12..] {
     for given in choices(table).filter(each => each.size == 1) {
       proposals = inflected(model, table, given).proposals
       for pattern in model.patterns() {
         if proposals.any(each => pattern.indexes.has(each.model_index)) {
-          expect affixes_of(pattern.templates[given[0]]).any(affix => affix.any(is_mark))
+          added = affixes_of(pattern.templates[given[0]]).flat_map(affix => affix)
+          expect added.any(is_mark)
+            or (added.any(sign => copy_signs.has(sign)) and words(table)[given[0]].any(is_mark))
             or not fitting_stems(pattern, words(table), given).is_empty()
         }
       }
@@ -116,8 +125,9 @@ test "one form fits only letter for letter, unless the pattern adds a mark to it
 }
 
 test "a guess never repeats another table in a different encoding" (seed: u32) {
-  tables = invent_tables(seed, each(Script.all), 15)
-  model = analogy.learn(slots, tables[..12])
+  copying = each(false, true)
+  tables = invent_tables(seed, each(Script.all), 15, copying)
+  model = analogy.learn(slots, tables[..12], copying)
   for table in tables {
     for given in choices(table) {
       proposals = inflected(model, table, given).proposals
@@ -129,8 +139,9 @@ test "a guess never repeats another table in a different encoding" (seed: u32) {
 }
 
 test "how the known forms are encoded changes nothing but their own slots" (seed: u32) {
-  tables = invent_tables(seed, each(Script.all), 15)
-  model = analogy.learn(slots, tables[..12])
+  copying = each(false, true)
+  tables = invent_tables(seed, each(Script.all), 15, copying)
+  model = analogy.learn(slots, tables[..12], copying)
   for table in tables[9..] {
     decomposed = table.map(form => unicode.nfd(form))
     for given in choices(table) {
@@ -145,9 +156,11 @@ test "how the known forms are encoded changes nothing but their own slots" (seed
 }
 
 test "how the examples are encoded changes nothing that a reader sees" (seed: u32) {
-  tables = invent_tables(seed, each(Script.all), 15).map(forms => as_read(forms))
-  composed = analogy.learn(slots, tables[..12])
-  decomposed = analogy.learn(slots, tables[..12].map(forms => forms.map(form => unicode.nfd(form))))
+  copying = each(false, true)
+  tables = invent_tables(seed, each(Script.all), 15, copying).map(forms => as_read(forms))
+  composed = analogy.learn(slots, tables[..12], copying)
+  decomposed =
+    analogy.learn(slots, tables[..12].map(forms => forms.map(form => unicode.nfd(form))), copying)
   for table in tables[6..] {
     for given in choices(table) {
       var found = inflected(decomposed, table, given)
@@ -162,8 +175,9 @@ test "how the examples are encoded changes nothing that a reader sees" (seed: u3
 }
 
 test "answering the questions ends in at most one table" (seed: u32) {
-  tables = invent_tables(seed, each(Script.all), 15)
-  model = analogy.learn(slots, tables[..12])
+  copying = each(false, true)
+  tables = invent_tables(seed, each(Script.all), 15, copying)
+  model = analogy.learn(slots, tables[..12], copying)
   for table in tables {
     var given = copy choices(table)[0]
     while inflected(model, table, given).question is some(name) {
@@ -185,7 +199,7 @@ test "any text at all is reproduced" (rows: List<(Text, Text, Text)>) {
     .map(((a, b, c)) => List.filled(1, a) + [b, c])
     .filter(forms => forms.any(form => form != ""))
 
-  model = analogy.learn(slots, examples)
+  model = analogy.learn(slots, examples, copying: each(false, true))
   for table in examples {
     for slot, form in table {
       if form != "" {
