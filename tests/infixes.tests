@@ -58,3 +58,18 @@ test "a change that every form has letters for isn't an infix" {
   verbs = learned(["base past", "sing sang", "drink drank"])
   expect proposed(verbs, "base=finis") == ["finis finas like sing"]
 }
+
+test "a doubled letter is placed as any infix is" {
+  from_end = learned(["one many", "maan manen", "stroom stromen"], copying: true)
+  expect proposed(from_end, "many=voordelen") == ["voordeel voordelen like maan"]
+  from_start = learned(["plain intense", "kataba kattaba", "dars darrs"], copying: true)
+  expect proposed(from_start, "plain=fahimtum") == ["fahimtum fahhimtum like kataba"]
+}
+
+test "so is an infix in a pattern with copies" {
+  lines: List<Text> = ["root past future", "kain kumain kakain", "takbo tumakbo tatakbo"]
+  expect proposed(learned(lines, copying: true), "root=bilang")
+    == ["bilang bilumang babilang like kain"]
+  expect proposed(learned(lines + ["sulat sumulat susulat"], copying: true), "root=bilang")
+    == ["bilang bumilang bibilang like kain"]
+}

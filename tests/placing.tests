@@ -84,8 +84,8 @@ fn chosen(
   fitting[0]
 }
 
-fn expect_placed(examples: [List<Text>], asked: [List<Text>]) {
-  model = analogy.learn(slots, examples)
+fn expect_placed(examples: [List<Text>], asked: [List<Text>], copying: Bool = false) {
+  model = analogy.learn(slots, examples, copying)
   for pattern in model.patterns() {
     // Callers can't see which stem was learned for an example that has several.
     stems = pattern.indexes.map(at => fitting_stems(pattern, words(examples[at]), [0, 1, 2]))
@@ -124,4 +124,30 @@ test "so does a mark, whether or not it has joined its letter" (seed: u32) {
     examples[..each(1, 2, 3)],
     invent_words(seed, tone_changes, ["x", "o", "\u{ea}"], 4),
   )
+}
+
+// A "2" doubles the letter before it.
+const copy_changes: List<List<Text>> = [
+  ["", "2", "X"],
+  ["2", "", "2Y"],
+  ["", "Z", "Z"],
+  ["", "2", "\u{301}"],
+]
+
+// The last form also starts with a copy of its first letter.
+fn with_copies(table: [Text]) -> List<Text> {
+  forms = table.map(form => {
+    letters = form.char_list()
+    List
+      .filled_by(letters.size, at => "{letters[if letters[at] == '2' { at - 1 } else { at }]}")
+      .join("")
+  })
+
+  [forms[0], forms[1], "{forms[2].char_list()[0]}{forms[2]}"]
+}
+
+test "so does a doubled letter, and an infix in a pattern with copies" (seed: u32) {
+  examples = invent_words(seed, copy_changes, ["x", "q"], 4).map(table => with_copies(table))
+  asked = invent_words(seed, copy_changes, ["x", "o"], 4).map(table => with_copies(table))
+  expect_placed(examples[..each(2, 3, 4)], asked, copying: true)
 }
