@@ -34,7 +34,7 @@ fn invent_table(edit rng: random.Rng, classes: [List<Affixes>], max_syllables: I
   classes[rng.below(classes.size)].map(form => form.prefix + head + form.infix + tail + form.suffix)
 }
 
-fn measure(table_count: Size, slot_count: Size, max_syllables: Int) {
+fn measure(table_count: Size, slot_count: Size, max_syllables: Int, copying: Bool = false) {
   var rng = random.new(1)
   classes = List.filled_by(100, _ => invent_class(edit rng, slot_count))
   slots = List.filled_by(slot_count, slot => "slot {slot}")
@@ -42,7 +42,7 @@ fn measure(table_count: Size, slot_count: Size, max_syllables: Int) {
   unseen = List.filled_by(200, _ => invent_table(edit rng, classes, max_syllables))
 
   start = Clock.monotonic()
-  model = analogy.learn(slots, examples)
+  model = analogy.learn(slots, examples, copying)
   learned = Clock.monotonic()
   var right = 0
   for table in unseen {
@@ -60,4 +60,6 @@ fn main() {
   measure(100_000, 10, 4)
   measure(10_000, 150, 4)
   measure(1_000, 10, 50)
+  Console.print("With copying:")
+  measure(100_000, 10, 4, copying: true)
 }

@@ -25,7 +25,7 @@ pub type Fit {
 
 // A known form, with the template that the pattern gives it. `shifts` has the running total of its
 // affixes, which turns an offset in each piece into a position in the form.
-type Clue { form: Letters, template: Template, shifts: List<Size>, stem_size: Size }
+type Clue { form: [Char], template: read Template, shifts: List<Size>, stem_size: Size }
   claim @shifts.size == @template.affixes.size and @template.suits(@shifts.size - 1)
   claim every at, shift in @shifts { shift == added_count(@template.affixes[..at + 1]) }
   claim every shift in @shifts { shift <= @template.size }
@@ -182,8 +182,9 @@ fn has_outer_affixes(pattern: Pattern, form: KnownForm) -> Bool {
   }
 
   template = pattern.templates[form.slot] else return form.letters.is_empty()
-  stem_size = template.stem_size_in(form.letters.size) else return false
   suffix = template.affixes[pattern.piece_count]
+  if suffix.last() is some(:letter(last)) and form.letters.last() != last { return false }
+  stem_size = template.stem_size_in(form.letters.size) else return false
   has_added(form.letters, suffix, stem_size + template.size - suffix.size, stem_size)
     and has_added(form.letters, template.affixes[0], 0, stem_size)
     and stem_size >= pattern.min_stem_size

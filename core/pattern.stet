@@ -172,6 +172,7 @@ fn Template.spell(self, stem: [Letters], letters: [Char]) -> Letters {
   claim result == spelling(@affixes, stem)
 
   var form = Letters(), offset = 0
+  form.reserve(@size + letters.size)
   add_affix(edit form, @affixes[0], letters, 0)
   for at, piece in stem {
     form.extend(piece)

@@ -17,9 +17,11 @@ fn check(is_right: Bool, what: Str) {
 
 fn main() {
   slots = List.filled_by(10, slot => "slot {slot}")
-  model = analogy.learn(slots, List.filled_by(100_000, at => table_of(stem(at), at % 100)))
+  examples = List.filled_by(100_000, at => table_of(stem(at), at % 100))
+  model = analogy.learn(slots, examples)
   patterns = model.patterns()
   check(patterns.size == 100 and patterns.all(each => each.words.size == 1000), "the patterns")
+  check(analogy.learn(slots, examples, copying: true).patterns() == patterns, "them with copying")
 
   example = model.inflect([(slots[0], stem(99_999))]).proposals
   check(example.size == 100 and example[0].forms == table_of(stem(99_999), 99), "an example")
@@ -35,4 +37,21 @@ fn main() {
   alone = tones.inflect([("high", high)]).proposals
   check(alone.size == 1 and alone[0].forms == [mid, high], "a long word with joined marks")
   check(tones.inflect([("mid", mid), ("high", high)]).proposals == alone, "its confirmed guess")
+
+  check_doubled_words()
+}
+
+fn doubled(word: Str) -> List<Text> { ["{word}", "{word}-{word}"] }
+
+fn check_doubled_words() {
+  examples = List.filled_by(20_000, at => doubled(stem(at)))
+  model = analogy.learn(["one", "many"], examples, copying: true)
+  patterns = model.patterns()
+  check(patterns.size == 1 and patterns[0].templates == [`{1}`, `{1}-{stem}`], "one pattern")
+
+  for root in ["xyz", "x\u{f3}z"] {
+    long = doubled(root.repeat(100_000))
+    guessed = model.inflect([("many", long[1])]).proposals
+    check(guessed.size == 1 and guessed[0].forms == long, "a long doubled word")
+  }
 }
