@@ -15,7 +15,7 @@ import ./core/grouping { Group, are_all_apart, are_spelled, group_tables, lists 
 import ./core/guess { agrees, guess, has_letters, has_readings, longest_ending, shares_ending }
 import ./core/letters { Letters, letters_of, text_of }
 import ./core/loose_fit { tangles_in }
-import ./core/merging { merge_groups }
+import ./core/merging { merge_groups, only_merges }
 import ./core/pattern { Table }
 import ./core/question { best_question, is_disputed }
 import ./core/ranking { has_no_repeats, is_ranked, may_precede, rank }
@@ -67,6 +67,10 @@ pub fn learn(slots: [Text], examples: [List<Text>], copying: Bool = false) -> Mo
     fails LearnError {
   claim terminates
   claim if succeeds { result.slots == slots and result.examples == examples }
+
+  // Copying only merges, and without it nothing is merged.
+  claim if succeeds { only_merges(group_tables(result.tables), result.groups) }
+  claim if succeeds and not copying { result.groups == group_tables(result.tables) }
   claim succeeds
     == (slots.size > 0 and are_distinct(slots) and every forms in examples {
       forms.size == slots.size and forms.any(form => not form.is_empty())

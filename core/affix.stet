@@ -1,6 +1,8 @@
 // What a form adds to a stem: letters of its own, and copies of the stem's.
 
-import ./letters { Letters }
+part proofs/affix
+
+import ./letters { Letters, has_at }
 
 // A position among the stem's first three letters, from 0.
 pub type Ordinal = Int where 0 <= it <= 2
@@ -52,7 +54,10 @@ pub fn add_affix(edit form: Letters, affix: [Added], whole: [Char], offset: Int)
   proved require can_fill(affix, whole.size, offset)
   claim form == old form + filled(affix, whole, offset)
 
-  for added in affix {
+  for done, added in affix {
+    invariant form == old form + filled(affix[..done], whole, offset)
+
+    prove affix[..done + 1][..done] == affix[..done]
     match added {
       :letter(letter) => form.push(letter)
       :stem => form.extend(whole)
@@ -68,7 +73,12 @@ pub fn has_added(form: [Char], affix: [Added], start: Int, stem_size: Size) -> B
 
   if start < 0 { return false }
   var at = start
-  for added in affix {
+  for done, added in affix {
+    invariant at == start + width(affix[..done], stem_size) and at >= 0
+    invariant every k in 0..done {
+      is_outlined(form, affix[k], start + width(affix[..k], stem_size))
+    }
+
     letter = form.get(at) else return false
     match added {
       :letter(fixed) => if letter != fixed { return false }
@@ -95,7 +105,12 @@ pub fn copies_agree(
   claim result == echoes(form, affix, start, stem_size, offset, letter)
 
   var at = Int(start)
-  for added in affix {
+  for done, added in affix {
+    invariant at == start + width(affix[..done], stem_size)
+    invariant every k in 0..done {
+      is_echo(form, affix[k], start + width(affix[..k], stem_size), offset, letter)
+    }
+
     match added {
       :stem => if form.get(at + offset) != letter { return false }
       :nth(ordinal) => if ordinal == offset and form.get(at) != letter { return false }
@@ -155,6 +170,8 @@ spec fn is_echo(form: [Char], added: Added, at: Int, offset: Int, letter: Char) 
 
 // The letters that an affix stands for, after `offset` letters of the stem.
 pub spec fn filled(affix: [Added], whole: [Char], offset: Int) -> [Char] {
+  claim if can_fill(affix, whole.size, offset) { result.size == width(affix, whole.size) }
+
   last = affix.last() else return []
   filled(affix[..affix.size - 1], whole, offset) + letters_for(last, whole, offset)
 }

@@ -2,11 +2,17 @@
 
 part proofs/fit
 
-import ./affix { Affix, added_count, copies_agree, echoes, has_added, has_outline, width }
+import ./affix {
+  added_count, copies_agree, copies_match, echoes, has_added, has_outline, width,
+  width_without_stems,
+}
 import ./letters { Letters, has_at }
-import ./pattern { Pattern, Template, all_filled, joins_up, lies_in, spelling }
+import ./pattern {
+  Pattern, Template, ends_with_suffix, gap_start, has_affix_at, has_form_size, has_piece_at,
+  spelling, spelling_has_affix, spelling_has_piece, starts_with_spelling,
+}
 import ./placing { Aim }
-import ./stem { Stem, total_size }
+import ./stem { Stem, total_size, whole, whole_has_piece }
 
 // One form of a word. It has no letters if the word is known to lack that form.
 pub data KnownForm { slot: Size, letters: Letters }
@@ -145,9 +151,8 @@ pub fn Fit.stem_near(self, wanted: [Int]) -> Stem {
     copy clue.form[cuts[piece] + clue.shifts[piece]..cuts[piece + 1] + clue.shifts[piece]]
   })
 
-  prove every each in @clues { spelling(each.template.affixes, stem) == each.form } by {
-    cuts_solve(@clues, each, cuts, stem)
-  }
+  prove is_path(@clues, cuts, stem)
+  prove every each in @clues { is_solved(each, stem) } by { cuts_solve(@clues, each, cuts, stem) }
 
   stem
 }
@@ -183,6 +188,14 @@ fn has_outer_affixes(pattern: Pattern, form: KnownForm) -> Bool {
 
   template = pattern.templates[form.slot] else return form.letters.is_empty()
   suffix = template.affixes[pattern.piece_count]
+  prove every stem: Stem {
+    if pattern.takes(stem) and spelling(template.affixes, stem) == form.letters {
+      has_outer_outline(form.letters, template, total_size(stem))
+    }
+  } by {
+    has_outer(form.letters, template, stem)
+  }
+
   if suffix.last() is some(:letter(last)) and form.letters.last() != last { return false }
   stem_size = template.stem_size_in(form.letters.size) else return false
   has_added(form.letters, suffix, stem_size + template.size - suffix.size, stem_size)
@@ -212,6 +225,10 @@ fn clues_for(pattern: Pattern, known: [KnownForm]) -> List<Clue> {
 
     template = pattern.templates[form.slot] else continue
     clues.push(Clue.new(form.letters, template))
+  }
+
+  prove every stem: Stem { solves(clues, stem) == gives(pattern, stem, known) } by {
+    clues_suffice(clues, pattern, known, stem)
   }
 
   clues
@@ -260,6 +277,8 @@ fn Clue.copies_have(self, offset: Size, letter: Char) -> Bool {
   claim result == is_copied(self, offset, letter)
 
   last = @shifts.size - 1
+  proof width_without_stems(@template.affixes[0], @stem_size)
+  proof ends_with_suffix(@template, @stem_size)
   suffix_start = @stem_size + @shifts[last - 1]
   copies_agree(@form, @template.affixes[0], 0, @stem_size, offset, letter)
     and copies_agree(@form, @template.affixes[last], suffix_start, @stem_size, offset, letter)

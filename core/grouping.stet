@@ -10,7 +10,7 @@ part proofs/grouping
 import ./fit { KnownForm, are_usable, fit, gives }
 import ./letters { Letters }
 import ./marks { is_mark }
-import ./pattern { Pattern, Table, Template, all_filled, joined, separate }
+import ./pattern { Pattern, Table, Template, all_filled, joined, plain_fills_alike, separate }
 import ./placing { Habit }
 import ./stem { Stem, cuts_like, size_of, total_size }
 
@@ -28,7 +28,8 @@ pub type Group {
   claim every member in @members { is_short_stem(@pattern, member.stem) }
 
 // A pattern, with the tables that it spells and that no other has taken.
-data Suggestion { pattern: Pattern, members: List<Member> }
+type Suggestion { pattern: Pattern, members: List<Member> }
+  claim @pattern.is_plain()
 
 // Puts each table in one group. Groups and members are in the order of the tables.
 pub fn group_tables(tables: [Table]) -> List<Group> {
@@ -36,6 +37,7 @@ pub fn group_tables(tables: [Table]) -> List<Group> {
   claim every group in result { are_spelled(group.members, group.pattern, tables) }
   claim every example in 0..tables.size { is_placed(result, example) }
   claim are_all_apart(result, tables)
+  claim every group in result { group.pattern.is_plain() }
 
   batches = batches_of(tables)
   var groups = List<Group>()
@@ -50,6 +52,7 @@ pub fn group_tables(tables: [Table]) -> List<Group> {
     }
 
     invariant are_all_apart(groups, tables)
+    invariant every group in groups { group.pattern.is_plain() }
 
     found = group_batch(tables, batch)
     prove every earlier in groups {
@@ -79,6 +82,7 @@ fn group_batch(tables: [Table], batch: [Size]) -> List<Group> {
 
   claim every example in batch { is_placed(result, example) }
   claim are_all_apart(result, tables)
+  claim every group in result { group.pattern.is_plain() }
 
   var rivals = suggest_patterns(tables, batch), groups = List<Group>()
   while rivals.find_max_by(rival => rival.members.size) is some(best) {
@@ -164,7 +168,7 @@ fn suggest_patterns(tables: [Table], batch: [Size]) -> List<Suggestion> {
 fn separate_some(tables: [Table], batch: [Size]) -> List<(Pattern, Stem)> {
   proved require are_words(tables) and is_batch(batch, tables)
   claim every each in result {
-    is_short_stem(each.0, each.1) and each.0.templates.size == tables[0].size
+    is_short_stem(each.0, each.1) and each.0.templates.size == tables[0].size and each.0.is_plain()
   }
 
   claim every each in result {
@@ -177,7 +181,14 @@ fn separate_some(tables: [Table], batch: [Size]) -> List<(Pattern, Stem)> {
 
   var separated = List<(Pattern, Stem)>()
   for example in batch {
+    invariant every each in separated {
+      is_short_stem(each.0, each.1)
+        and each.0.templates.size == tables[0].size
+        and each.0.is_plain()
+    }
+
     (pattern, stem) = separate(tables[example])
+    proof stem_is_short(pattern, stem, tables[example])
     if separated.any(each => each.0 == pattern) { continue }
     separated.push((pattern, stem))
 

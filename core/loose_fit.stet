@@ -185,7 +185,7 @@ fn are_all_read(clues: [Clue], unread: [Unread]) -> Bool {
 // What the stem's pieces may join up to with this guide, judging by the last copy of them in a
 // form. That's the guide's own if it has one, so that a form that's confirmed can't spoil it.
 fn whole_stems(guide: Clue, copier: Clue, pattern: Pattern) -> List<Letters> {
-  proved require have_pieces([guide, copier], pattern.piece_count)
+  proved require guide.affixes.size == pattern.piece_count + 1 and copier.copies_stem()
 
   is_own = guide.copies_stem()
   piece_count = if is_own { Size(1) } else { pattern.piece_count }

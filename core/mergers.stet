@@ -12,9 +12,9 @@ import ./reader { Place, Reader, Step, past_piece, steps_to_try }
 import ./stem { whole_of }
 import ./stem_tree { StemTree }
 
-// A pattern that spells every word of the groups at these positions. It's a reading of the patterns
-// of the `owners`, which are among them.
-pub data Merger { pattern: Pattern, groups: List<Size>, owners: List<Size>, cost: Cost }
+// A pattern that spells every word of some groups, each given by its position and its number of
+// words. It's a reading of the patterns of the `owners`, which are among them.
+pub data Merger { pattern: Pattern, groups: List<(Size, Size)>, owners: List<Size>, cost: Cost }
 
 // The ranks of a pattern's copies, highest first. Of two patterns that spell the same words the
 // cheaper is preferred, so a letter stays fixed if it can, or else is the first copy that will do.
@@ -91,7 +91,7 @@ fn Search.run(self, start: Progress) -> List<Merger> {
 
   drafts.filter_map((progress, entries) => Merger {
     pattern: try @pattern_from(entries, progress.shifts),
-    groups: progress.parties.map(party => party.group),
+    groups: progress.parties.map(party => (party.group, party.words.size)),
     owners: progress.parties.filter(party => party.is_owner()).map(party => party.group),
     cost: cost_of(entries),
   })
@@ -145,7 +145,7 @@ fn Search.with_affix(self, take drafts: Drafts, gap: Size, slot: Size, stems: St
     if drafts.is_empty() { break }
     var longer = Drafts()
     for progress, entries in drafts {
-      shift = progress.shifts[slot] else continue
+      some(some(shift)) = progress.shifts.get(slot) else continue
       place = Place { gap, piece_count: @piece_count, slot, at, shift }
       for (step, parties) in take @steps_from(progress.parties, place, stems).into_list() {
         var next = Progress { shifts: progress.shifts, parties }

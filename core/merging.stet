@@ -1,33 +1,48 @@
 // Merges the groups that behave alike once some of their added letters are read as copies.
 
-import ./fit { KnownForm, fit, gives }
-import ./grouping { Group, Member, all_forms, are_all_apart, are_spelled, are_words, is_placed }
+part proofs/merging
+
+import ./fit { KnownForm, are_usable, fit, gives }
+import ./grouping {
+  Group, Member, all_forms, are_all_apart, are_apart, are_in_order, are_spelled, are_words,
+  has_misfit, is_placed, is_short_stem, is_word, lists, stem_is_short,
+}
 import ./mergers { Merger, find_mergers }
 import ./pattern { Pattern, Table }
-import ./stem { size_of }
+import ./stem { Stem, size_of }
 
 // Groups stay in the order of their first words.
 pub fn merge_groups(take groups: List<Group>, tables: [Table]) -> List<Group> {
-  patterns = best_patterns(find_mergers(groups, tables), groups)
+  proved require are_words(tables) and is_grouping(groups, tables)
+  claim is_grouping(result, tables)
+  claim only_merges(old groups, result)
+
+  count = groups.size
+  patterns = best_patterns(find_mergers(groups, tables))
   if patterns.is_empty() { return groups }
   forms = tables.map(table => all_forms(table))
-  for pattern in patterns { groups = merge_by(pattern, groups, forms) }
-  groups.sort_by(group => group.members[0].example)
+  for pattern in patterns {
+    invariant is_grouping(groups, tables) and only_merges(old groups, groups)
+
+    groups = merge_by(pattern, groups, forms, tables)
+  }
+
+  if groups.size < count { groups.sort_by(group => group.members[0].example) }
   groups
 }
 
 // The merger with the most words is made first, and the others lose its groups. A tie goes to the
 // earlier groups, and then to the cheaper pattern.
-fn best_patterns(take mergers: List<Merger>, groups: [Group]) -> List<Pattern> {
+fn best_patterns(take mergers: List<Merger>) -> List<Pattern> {
   var patterns = List<Pattern>()
-  while mergers.find_min_by(each => (-word_count(each, groups), each.groups[..], each.cost[..]))
+  while mergers.find_min_by(each => (-word_count(each), each.groups[..], each.cost[..]))
       is some(at) {
     decreases mergers.size
 
     best = mergers.remove(at)
-    taken = Set.of(best.groups)
+    taken = Set.of(best.groups.map(group => group.0))
     for edit merger in mergers {
-      merger.groups.retain(group => not taken.has(group))
+      merger.groups.retain(group => not taken.has(group.0))
       merger.owners.retain(group => not taken.has(group))
     }
 
@@ -38,31 +53,73 @@ fn best_patterns(take mergers: List<Merger>, groups: [Group]) -> List<Pattern> {
   patterns
 }
 
-fn word_count(merger: Merger, groups: [Group]) -> i128 {
-  merger.groups.sum(at => i128(groups[at].members.size))
-}
+fn word_count(merger: Merger) -> i128 { merger.groups.sum(group => i128(group.1)) }
 
-// Makes one group of those whose words the pattern spells, if there are several.
-fn merge_by(pattern: Pattern, take groups: List<Group>, forms: [List<KnownForm>]) -> List<Group> {
-  var apart = List<Group>(), taken = List<Group>(), members = List<Member>()
-  for group in take groups {
-    if respelled(group, pattern, forms) is some(words) {
-      members.append(words)
-      taken.push(group)
+// Makes one group of those whose words the pattern spells, if there are several. It relies on
+// nothing that the search found.
+fn merge_by(
+  pattern: Pattern,
+  take groups: List<Group>,
+  forms: [List<KnownForm>],
+  tables: [Table],
+) -> List<Group> {
+  proved require are_words(tables) and is_grouping(groups, tables) and are_forms_of(forms, tables)
+  claim is_grouping(result, tables) and only_merges(old groups, result)
+
+  found = groups.map(group => respelled(group, pattern, forms, tables))
+  if found.count(each => each is not none) < 2 { return groups }
+  spec before = groups
+  prove are_respelled(found, before, pattern, tables)
+  var apart = List<Group>(), members = List<Member>()
+  for at, group in take groups {
+    invariant apart.size + found[..at].count(each => each is not none) == at
+    invariant are_left(apart, before, found, at) and are_all_apart(apart, tables)
+    invariant are_taken(members, found, at) and have_no_repeats(members)
+
+    spec (apart_before, members_before) = (apart, members)
+    if found[at] is some(words) {
+      members.extend(words)
+      proof takes_one(members_before, members, before, found, at, pattern, tables)
     } else {
       apart.push(group)
+      proof leaves_one(apart_before, apart, before, found, at, tables)
     }
   }
 
-  if taken.size < 2 { return apart + taken }
+  spec unsorted = members
   members.sort_by(member => member.example)
-  apart + [Group.new(pattern, members)]
+  prove are_in_order(members)
+  prove are_taken(members, found, found.size)
+  proof are_merged(members, before, found, pattern, tables)
+  merged = Group.new(pattern, members)
+  proof stays_a_grouping(apart, merged, before, found, tables)
+  apart + [merged]
 }
 
 // Returns the group's words with the pattern's stems, or none if it doesn't spell them all.
-fn respelled(group: Group, pattern: Pattern, forms: [List<KnownForm>]) -> List<Member>? {
+fn respelled(
+  group: Group,
+  pattern: Pattern,
+  forms: [List<KnownForm>],
+  tables: [Table],
+) -> List<Member>? {
+  proved require are_words(tables) and are_spelled(group.members, group.pattern, tables)
+  proved require are_forms_of(forms, tables)
+  claim is_respelled(result, group, pattern, tables)
+
+  if pattern.templates.size != group.pattern.templates.size { return none }
   var members = List<Member>()
-  for member in group.members {
+  for at, member in group.members {
+    invariant members.size == at and every done, each in members {
+      each.example == group.members[done].example
+        and pattern.spells(each.stem, tables[each.example])
+    }
+
+    prove member.example < tables.size and is_word(tables[member.example])
+    prove every stem: Stem {
+      gives(pattern, stem, forms[member.example]) == pattern.spells(stem, tables[member.example])
+    }
+
     found = try fit(pattern, forms[member.example])
     cuts = List.filled_by(pattern.piece_count, piece => {
       if member.stem.size == pattern.piece_count { Int(size_of(member.stem[..piece])) } else { 0 }
@@ -72,4 +129,22 @@ fn respelled(group: Group, pattern: Pattern, forms: [List<KnownForm>]) -> List<M
   }
 
   members
+}
+
+// Each word is in one group, whose pattern spells it, and no two groups could be one.
+pub spec fn is_grouping(groups: [Group], tables: [Table]) -> Bool {
+  (every group in groups { are_spelled(group.members, group.pattern, tables) })
+    and (every example in 0..tables.size { is_placed(groups, example) })
+    and are_all_apart(groups, tables)
+}
+
+// Words that shared a pattern still do, and if there are as many groups, they're the very same.
+pub spec fn only_merges(before: [Group], after: [Group]) -> Bool {
+  (after.size < before.size or after == before) and every part in before {
+    any group in after { includes(group.members, part.members) }
+  }
+}
+
+spec fn includes(members: [Member], some_of: [Member]) -> Bool {
+  every member in some_of { lists(members, member.example) }
 }

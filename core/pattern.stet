@@ -3,9 +3,14 @@
 part proofs/pattern
 
 import unicode
-import ./affix { Added, Affix, add_affix, added_count, affix_of, are_plain, filled }
+import ./affix {
+  Added, Affix, add_affix, added_count, affix_of, are_plain, can_fill, copies_match, filled,
+  fills_as_it_is, has_both, has_filled, has_outline, width, width_counts, width_without_stems,
+}
 import ./letters { Letters, has_at, occurs_at }
-import ./stem { Stem, find_from, find_stem, has_pieces, total_size, whole, whole_of }
+import ./stem {
+  Stem, find_from, find_stem, has_pieces, total_size, whole, whole_has_piece, whole_of,
+}
 
 // A word's forms, one for each slot. A form that the word lacks has no letters.
 pub type Table = List<Letters>
@@ -102,7 +107,13 @@ fn template_of(form: [Char], stem: [Letters]) -> Template {
   })
 
   proof joins_up(form, affixes, stem, starts, stem.size)
-  Template.new(affixes.map(letters => affix_of(letters)))
+  template = Template.new(affixes.map(letters => affix_of(letters)))
+  prove every gap, letters in all_filled(template.affixes, stem) { letters == affixes[gap] } by {
+    fills_as_it_is(template.affixes[gap], whole(stem), total_size(stem[..gap]))
+  }
+
+  prove all_filled(template.affixes, stem) == affixes
+  template
 }
 
 // Returns where each piece starts in the form, and then the form's size.
@@ -167,14 +178,17 @@ pub fn Pattern.spell(self, stem: [Letters]) -> Table {
 }
 
 fn Template.spell(self, stem: [Letters], letters: [Char]) -> Letters {
-  proved require @suits(stem.size) and @needs_at_most(letters.size)
-  proved require letters == whole(stem) and every piece in stem { piece.size > 0 }
+  proved require @takes(stem) and letters == whole(stem)
   claim result == spelling(@affixes, stem)
 
+  proof can_fill_all(self, stem)
   var form = Letters(), offset = 0
   form.reserve(@size + letters.size)
   add_affix(edit form, @affixes[0], letters, 0)
   for at, piece in stem {
+    invariant offset == total_size(stem[..at])
+      and form == joined(all_filled(@affixes, stem), stem, at)
+
     form.extend(piece)
     offset += piece.size
     add_affix(edit form, @affixes[at + 1], letters, offset)
@@ -215,6 +229,10 @@ pub spec fn joined(affixes: [Letters], stem: [Letters], count: Int) -> [Char] {
 // The affixes, with each copy replaced by the letters that it stands for in this stem.
 pub spec fn all_filled(affixes: [Affix], stem: [Letters]) -> [Letters] {
   require affixes.size == stem.size + 1
+  claim result.size == affixes.size
+  claim every gap, letters in result {
+    letters == filled(affixes[gap], whole(stem), total_size(stem[..gap]))
+  }
 
   range_list(0, affixes.size).map(gap => filled(affixes[gap], whole(stem), total_size(stem[..gap])))
 }
@@ -256,6 +274,10 @@ pub spec fn Template.suits(self, piece_count: Int) -> Bool {
     and every gap, affix in @affixes {
       every at, added in affix { added.is_allowed(gap, at, piece_count) }
     }
+}
+
+pub spec fn Template.takes(self, stem: [Letters]) -> Bool {
+  @suits(stem.size) and @needs_at_most(total_size(stem)) and every piece in stem { piece.size > 0 }
 }
 
 // Whether a stem of this size has each of the first letters that it copies.

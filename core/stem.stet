@@ -190,6 +190,17 @@ pub spec fn whole(stem: [Letters]) -> [Char] {
   whole(stem[..stem.size - 1]) + last
 }
 
+pub proof fn whole_has_piece(stem: [Letters], at: Int) {
+  require 0 <= at < stem.size
+  claim has_at(whole(stem), stem[at], total_size(stem[..at]))
+  claim total_size(stem[..at + 1]) == total_size(stem[..at]) + stem[at].size
+
+  if at < stem.size - 1 {
+    whole_has_piece(stem[..stem.size - 1], at)
+    prove stem[..stem.size - 1][..at] == stem[..at]
+  }
+}
+
 pub spec fn total_size(parts: [Letters]) -> Int { parts.sum(part => part.size) }
 
 // Whether the form has the pieces in order, all of them before `end`.

@@ -18,11 +18,13 @@ spec fn is_clue_for(clue: Clue, pattern: Pattern, form: KnownForm) -> Bool {
 }
 
 spec fn solves(clues: [Clue], stem: [Letters]) -> Bool {
-  (every piece in stem { piece.size > 0 }) and every clue in clues {
-    clue.shifts.size == stem.size + 1
-      and clue.stem_size == total_size(stem)
-      and spelling(clue.template.affixes, stem) == clue.form
-  }
+  every clue in clues { is_solved(clue, stem) }
+}
+
+spec fn is_solved(clue: Clue, stem: [Letters]) -> Bool {
+  clue.template.takes(stem)
+    and clue.stem_size == total_size(stem)
+    and spelling(clue.template.affixes, stem) == clue.form
 }
 
 // Each form has its prefix, and room for a stem of this size.
@@ -129,39 +131,188 @@ proof fn has_piece(clues: [Clue], stem: [Letters], piece: Int) {
 
   spec start = total_size(stem[..piece])
   spec end = total_size(stem[..piece + 1])
+  whole_has_piece(stem, piece)
   prove every clue in clues {
-    has_at(clue.form, stem[piece], start + clue.shifts[piece]) and has_affix(clue, piece + 1, end)
+    has_letters_of(clue, stem, piece) and has_affix(clue, piece + 1, end)
   } by {
-    lies_in(clue.form, all_filled(clue.template.affixes, stem), stem, piece)
-    lies_in(clue.form, all_filled(clue.template.affixes, stem), stem, piece + 1)
+    shows_piece(clue, stem, piece)
+  }
+
+  prove every offset in start..end { same_letter(clues, piece, offset) } by {
+    prove letter_at(clues[0], piece, offset) == whole(stem)[offset]
   }
 }
 
-// A path through the table is a stem, whose pieces can be cut from the first form.
-proof fn cuts_solve(clues: [Clue], clue: Clue, cuts: [Size], stem: [Letters]) {
-  require cuts.size == stem.size + 1 and cuts[0] == 0 and clues.has(clue)
-  require line_up(clues, stem.size, cuts[stem.size])
-  require every piece, letters in stem {
-    is_piece(clues, piece, cuts[piece], cuts[piece + 1])
-      and letters.size == cuts[piece + 1] - cuts[piece]
-      and has_at(clues[0].form, letters, cuts[piece] + clues[0].shifts[piece])
+// The form has each letter of the piece, and has it again wherever it's copied.
+spec fn has_letters_of(clue: Clue, stem: [Letters], piece: Int) -> Bool {
+  require 0 <= piece < stem.size
+
+  every offset in total_size(stem[..piece])..total_size(stem[..piece + 1]) {
+    whole(stem).get(offset) is some(letter)
+      and letter_at(clue, piece, offset) == letter
+      and is_copied(clue, offset, letter)
+  }
+}
+
+proof fn shows_piece(clue: Clue, stem: [Letters], piece: Int) {
+  require is_solved(clue, stem) and 0 <= piece < stem.size
+  claim has_letters_of(clue, stem, piece)
+  claim has_affix(clue, piece + 1, total_size(stem[..piece + 1]))
+
+  spec start = total_size(stem[..piece])
+  whole_has_piece(stem, piece)
+  spelling_has_piece(clue.form, clue.template, stem, piece)
+  spelling_has_affix(clue.form, clue.template, stem, piece + 1)
+  prove every offset, letter in whole(stem) { is_copied(clue, offset, letter) } by {
+    spelling_has_affix(clue.form, clue.template, stem, 0)
+    spelling_has_affix(clue.form, clue.template, stem, stem.size)
+    ends_with_suffix(clue.template, clue.stem_size)
   }
 
-  claim spelling(clue.template.affixes, stem) == clue.form
+  prove every offset in start..start + stem[piece].size {
+    whole(stem)[offset] == stem[piece][offset - start]
+      and letter_at(clue, piece, offset) == stem[piece][offset - start]
+  }
+}
 
-  spec starts = range_list(0, cuts.size).map(at => cuts[at] + clue.shifts[at])
-  prove every at, piece in stem { has_at(clue.form, piece, starts[at]) } by {
-    prove every k in 0..piece.size {
-      same_letter(clues, at, cuts[at] + k) and letter_at(clue, at, cuts[at] + k) == piece[k]
+// The pieces lie between the cuts of the first form, along a path through the table.
+spec fn is_path(clues: [Clue], cuts: [Size], stem: [Letters]) -> Bool {
+  cuts.size == stem.size + 1
+    and cuts[0] == 0
+    and line_up(clues, stem.size, cuts[stem.size])
+    and every piece, letters in stem {
+      is_piece(clues, piece, cuts[piece], cuts[piece + 1])
+        and letters.size == cuts[piece + 1] - cuts[piece]
+        and has_at(clues[0].form, letters, cuts[piece] + clues[0].shifts[piece])
     }
+}
 
-    prove letter_at(clue, at, cuts[at] + piece.size - 1) is not none
+// A path through the table is a stem.
+proof fn cuts_solve(clues: [Clue], clue: Clue, cuts: [Size], stem: [Letters]) {
+  require is_path(clues, cuts, stem) and clues.has(clue)
+  claim is_solved(clue, stem)
+
+  spec affixes = clue.template.affixes
+  prove every count in 0..=stem.size { total_size(stem[..count]) == cuts[count] } by {
+    follows_path(clues, clue, cuts, stem, count)
   }
 
-  prove every at in 0..stem.size {
-    clue.shifts[at + 1] == clue.shifts[at] + clue.template.affixes[at + 1].size
-      and has_affix(clue, at + 1, cuts[at + 1])
+  follows_path(clues, clue, cuts, stem, stem.size)
+  prove clue.template.takes(stem)
+  prove every piece in 0..stem.size { has_piece_at(clue.form, affixes, stem, piece) } by {
+    path_has_piece(clues, clue, cuts, stem, piece)
   }
 
-  joins_up(clue.form, all_filled(clue.template.affixes, stem), stem, starts, stem.size)
+  prove every gap in 0..=stem.size { has_affix_at(clue.form, affixes, stem, gap) } by {
+    prove has_affix(clue, gap, cuts[gap])
+    copies_fill_in(clue, stem, gap)
+  }
+
+  starts_with_spelling(clue.form, clue.template, stem, stem.size)
+  has_form_size(clue.template, stem)
+}
+
+proof fn path_has_piece(clues: [Clue], clue: Clue, cuts: [Size], stem: [Letters], piece: Int) {
+  require is_path(clues, cuts, stem) and clues.has(clue) and 0 <= piece < stem.size
+  claim has_at(clue.form, stem[piece], cuts[piece] + clue.shifts[piece])
+  claim every k, letter in stem[piece] { is_copied(clue, cuts[piece] + k, letter) }
+
+  prove every k, letter in stem[piece] {
+    same_letter(clues, piece, cuts[piece] + k)
+      and letter_at(clues[0], piece, cuts[piece] + k) == letter
+      and letter_at(clue, piece, cuts[piece] + k) == letter
+  }
+
+  prove letter_at(clue, piece, cuts[piece] + stem[piece].size - 1) is not none
+}
+
+proof fn follows_path(clues: [Clue], clue: Clue, cuts: [Size], stem: [Letters], count: Int) {
+  require is_path(clues, cuts, stem) and clues.has(clue) and 0 <= count <= stem.size
+  claim total_size(stem[..count]) == cuts[count]
+  claim every offset, letter in whole(stem[..count]) { is_copied(clue, offset, letter) }
+
+  if count > 0 {
+    follows_path(clues, clue, cuts, stem, count - 1)
+    path_has_piece(clues, clue, cuts, stem, count - 1)
+    prove stem[..count][..count - 1] == stem[..count - 1]
+    prove whole(stem[..count]) == whole(stem[..count - 1]) + stem[count - 1]
+    prove every offset in cuts[count - 1]..cuts[count] {
+      is_copied(clue, offset, stem[count - 1][offset - cuts[count - 1]])
+    }
+  }
+}
+
+// Only the first and last affixes have copies that their outlines leave open.
+proof fn copies_fill_in(clue: Clue, stem: [Letters], gap: Int) {
+  require clue.template.takes(stem) and clue.stem_size == total_size(stem) and 0 <= gap <= stem.size
+  require has_affix(clue, gap, total_size(stem[..gap]))
+  require every offset, letter in whole(stem) { is_copied(clue, offset, letter) }
+  claim has_affix_at(clue.form, clue.template.affixes, stem, gap)
+
+  prove clue.shifts[gap] - clue.template.affixes[gap].size
+    == added_count(clue.template.affixes[..gap])
+  prove copies_match(
+    clue.form,
+    clue.template.affixes[gap],
+    gap_start(clue.template.affixes, stem, gap),
+    whole(stem),
+  ) by {
+    cases gap == 0
+    cases gap == stem.size
+  }
+}
+
+spec fn has_outer_outline(form: [Char], template: Template, stem_size: Int) -> Bool {
+  suffix = template.affixes[template.affixes.size - 1]
+  form.size > 0
+    and 0 <= stem_size <= form.size
+    and template.form_size(stem_size) == form.size
+    and has_outline(form, template.affixes[0], 0, stem_size)
+    and has_outline(form, suffix, stem_size + template.size - suffix.size, stem_size)
+    and if suffix.last() is some(:letter(last)) { form.last() == last }
+}
+
+// What `has_outer_affixes` looks for is in every form that the template spells.
+proof fn has_outer(form: [Char], template: Template, stem: [Letters]) {
+  require template.takes(stem) and spelling(template.affixes, stem) == form
+  claim has_outer_outline(form, template, total_size(stem))
+
+  spec suffix = template.affixes[stem.size]
+  spec stem_size = total_size(stem)
+  has_form_size(template, stem)
+  ends_with_suffix(template, stem_size)
+  spelling_has_affix(form, template, stem, 0)
+  spelling_has_affix(form, template, stem, stem.size)
+  if stem.size > 0 { spelling_has_piece(form, template, stem, 0) }
+  if suffix.last() is some(:letter(_)) {
+    prove width(suffix[..suffix.size - 1], stem_size) == width(suffix, stem_size) - 1
+  }
+}
+
+proof fn clues_suffice(clues: [Clue], pattern: Pattern, known: [KnownForm], stem: [Letters]) {
+  require clues.size > 0 and every form in known {
+    form.slot < pattern.templates.size and starts_right(pattern, form)
+  }
+
+  require every clue in clues {
+    any form in known { is_clue_for(clue, pattern, form) }
+  }
+
+  require every form in known {
+    form.letters.size == 0 or any clue in clues { is_clue_for(clue, pattern, form) }
+  }
+
+  claim solves(clues, stem) == gives(pattern, stem, known)
+
+  if gives(pattern, stem, known) {
+    prove every clue in clues { is_solved(clue, stem) } by {
+      prove clue.template.takes(stem) and spelling(clue.template.affixes, stem) == clue.form
+      has_outer(clue.form, clue.template, stem)
+    }
+  }
+
+  if solves(clues, stem) {
+    prove is_solved(clues[0], stem) and clues[0].stem_size >= pattern.min_stem_size
+    prove pattern.takes(stem)
+  }
 }

@@ -50,7 +50,7 @@ spec fn is_rest_of(rest: Suggestion, whole: Suggestion, taken: [Member]) -> Bool
     }
 }
 
-proof fn stem_is_short(pattern: Pattern, stem: [Letters], table: Table) {
+pub proof fn stem_is_short(pattern: Pattern, stem: [Letters], table: Table) {
   require pattern.spells(stem, table) and is_word(table)
   claim is_short_stem(pattern, stem)
 }
@@ -198,16 +198,25 @@ proof fn stems_cancel_out(
   b: [Letters],
   b_stem: [Letters],
 ) {
-  require pattern.spells(a_stem, a) and pattern.spells(b_stem, b)
+  require pattern.spells(a_stem, a) and pattern.spells(b_stem, b) and pattern.is_plain()
   claim are_alike(a, b) and are_alike(b, a)
 
   weighs_as_its_parts(pattern, a_stem, a)
   weighs_as_its_parts(pattern, b_stem, b)
+  prove every each in pattern.templates {
+    if each is some(template) {
+      all_filled(template.affixes, a_stem) == all_filled(template.affixes, b_stem)
+    }
+  } by {
+    if each is some(template) { plain_fills_alike(template, a_stem, b_stem) }
+  }
+
   prove a.find_where(form => form.size > 0) == b.find_where(form => form.size > 0)
 }
 
 proof fn unlike_groups_are_apart(a: Group, b: Group, tables: [Table]) {
   require are_spelled(a.members, a.pattern, tables) and are_spelled(b.members, b.pattern, tables)
+  require a.pattern.is_plain() and b.pattern.is_plain()
   require every one in a.members {
     every other in b.members { not are_alike(tables[one.example], tables[other.example]) }
   }

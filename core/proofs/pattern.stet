@@ -48,3 +48,138 @@ proof fn starts_with_joined(affixes: [Letters], stem: [Letters], fewer: Int, cou
 
   if fewer < count { starts_with_joined(affixes, stem, fewer, count - 1) }
 }
+
+pub proof fn plain_fills_alike(template: Template, a: [Letters], b: [Letters]) {
+  require not template.has_copies and template.affixes.size == a.size + 1 == b.size + 1
+  claim all_filled(template.affixes, a) == all_filled(template.affixes, b)
+
+  prove every gap, letters in all_filled(template.affixes, a) {
+    letters == all_filled(template.affixes, b)[gap]
+  } by {
+    fills_as_it_is(template.affixes[gap], whole(a), total_size(a[..gap]))
+    fills_as_it_is(template.affixes[gap], whole(b), total_size(b[..gap]))
+  }
+}
+
+proof fn can_fill_all(template: Template, stem: [Letters]) {
+  require template.takes(stem)
+  claim every gap, affix in template.affixes {
+    can_fill(affix, total_size(stem), total_size(stem[..gap]))
+  } by {
+    if gap > 0 { whole_has_piece(stem, gap - 1) }
+  }
+}
+
+// Only the last affix can have the whole stem, so the others have a letter for each thing they add.
+proof fn sizes_add_up(template: Template, stem: [Letters], count: Int) {
+  require template.takes(stem) and 0 <= count <= stem.size
+  claim total_size(all_filled(template.affixes, stem)[..count])
+    == added_count(template.affixes[..count])
+
+  if count > 0 {
+    sizes_add_up(template, stem, count - 1)
+    can_fill_all(template, stem)
+    width_without_stems(template.affixes[count - 1], total_size(stem))
+    prove all_filled(template.affixes, stem)[count - 1].size == template.affixes[count - 1].size
+  }
+}
+
+// A form ends with its last affix.
+pub proof fn ends_with_suffix(template: Template, stem_size: Int) {
+  spec last = template.affixes.size - 1
+  claim template.form_size(stem_size)
+    == stem_size + added_count(template.affixes[..last]) + width(template.affixes[last], stem_size)
+  claim added_count(template.affixes[..last]) == template.size - template.affixes[last].size
+
+  width_counts(template.affixes[last], stem_size)
+}
+
+pub spec fn gap_start(affixes: [Affix], stem: [Letters], gap: Int) -> Int {
+  require affixes.size == stem.size + 1 and 0 <= gap <= stem.size
+
+  total_size(stem[..gap]) + added_count(affixes[..gap])
+}
+
+pub spec fn has_piece_at(form: [Char], affixes: [Affix], stem: [Letters], piece: Int) -> Bool {
+  require affixes.size == stem.size + 1 and 0 <= piece < stem.size
+
+  has_at(form, stem[piece], total_size(stem[..piece]) + added_count(affixes[..piece + 1]))
+}
+
+pub spec fn has_affix_at(form: [Char], affixes: [Affix], stem: [Letters], gap: Int) -> Bool {
+  require affixes.size == stem.size + 1 and 0 <= gap <= stem.size
+
+  start = gap_start(affixes, stem, gap)
+  has_outline(form, affixes[gap], start, total_size(stem))
+    and copies_match(form, affixes[gap], start, whole(stem))
+}
+
+// A doubled letter is right if the piece before it is.
+proof fn has_filled_gap(form: [Char], template: Template, stem: [Letters], gap: Int) {
+  require template.takes(stem) and 0 <= gap <= stem.size
+  require gap == 0 or has_piece_at(form, template.affixes, stem, gap - 1)
+  claim has_affix_at(form, template.affixes, stem, gap)
+    == has_at(form, all_filled(template.affixes, stem)[gap], gap_start(template.affixes, stem, gap))
+
+  spec start = gap_start(template.affixes, stem, gap)
+  can_fill_all(template, stem)
+  if gap > 0 {
+    whole_has_piece(stem, gap - 1)
+    prove form.get(start - 1) == stem[gap - 1][stem[gap - 1].size - 1]
+    prove whole(stem)[total_size(stem[..gap]) - 1] == stem[gap - 1][stem[gap - 1].size - 1]
+  }
+
+  has_filled(form, template.affixes[gap], start, whole(stem), total_size(stem[..gap]))
+}
+
+pub proof fn has_form_size(template: Template, stem: [Letters]) {
+  require template.takes(stem)
+  claim spelling(template.affixes, stem).size == template.form_size(total_size(stem))
+
+  sizes_add_up(template, stem, stem.size)
+  can_fill_all(template, stem)
+  ends_with_suffix(template, total_size(stem))
+  prove all_filled(template.affixes, stem)[stem.size].size
+    == width(template.affixes[stem.size], total_size(stem))
+}
+
+pub proof fn spelling_has_piece(form: [Char], template: Template, stem: [Letters], piece: Int) {
+  require template.takes(stem)
+    and spelling(template.affixes, stem) == form
+    and 0 <= piece < stem.size
+  claim has_piece_at(form, template.affixes, stem, piece)
+
+  lies_in(form, all_filled(template.affixes, stem), stem, piece)
+  sizes_add_up(template, stem, piece + 1)
+}
+
+pub proof fn spelling_has_affix(form: [Char], template: Template, stem: [Letters], gap: Int) {
+  require template.takes(stem)
+    and spelling(template.affixes, stem) == form
+    and 0 <= gap <= stem.size
+  claim has_affix_at(form, template.affixes, stem, gap)
+
+  lies_in(form, all_filled(template.affixes, stem), stem, gap)
+  sizes_add_up(template, stem, gap)
+  if gap > 0 { spelling_has_piece(form, template, stem, gap - 1) }
+  has_filled_gap(form, template, stem, gap)
+}
+
+// The other way around: a form that has every piece and affix starts with their spelling.
+pub proof fn starts_with_spelling(form: [Char], template: Template, stem: [Letters], count: Int) {
+  require template.takes(stem) and 0 <= count <= stem.size
+  require every piece in 0..stem.size { has_piece_at(form, template.affixes, stem, piece) }
+  require every gap in 0..=stem.size { has_affix_at(form, template.affixes, stem, gap) }
+  claim has_at(form, joined(all_filled(template.affixes, stem), stem, count), 0)
+
+  spec affixes = all_filled(template.affixes, stem)
+  has_filled_gap(form, template, stem, count)
+  if count > 0 {
+    spec before = joined(affixes, stem, count - 1)
+    starts_with_spelling(form, template, stem, count - 1)
+    sizes_add_up(template, stem, count)
+    prove has_at(form, stem[count - 1], before.size)
+    has_both(form, before, stem[count - 1], 0)
+    has_both(form, before + stem[count - 1], affixes[count], 0)
+  }
+}
