@@ -7,7 +7,7 @@ import ./grouping {
   Group, Member, all_forms, are_all_apart, are_apart, are_in_order, are_spelled, are_words,
   has_misfit, is_placed, is_short_stem, is_word, lists, stem_is_short,
 }
-import ./mergers { Merger, find_mergers }
+import ./mergers { best_patterns }
 import ./pattern { Pattern, Table }
 import ./stem { Stem, size_of }
 
@@ -18,7 +18,7 @@ pub fn merge_groups(take groups: List<Group>, tables: [Table]) -> List<Group> {
   claim only_merges(old groups, result)
 
   count = groups.size
-  patterns = best_patterns(find_mergers(groups, tables))
+  patterns = best_patterns(groups, tables)
   if patterns.is_empty() { return groups }
   forms = tables.map(table => all_forms(table))
   for pattern in patterns {
@@ -30,30 +30,6 @@ pub fn merge_groups(take groups: List<Group>, tables: [Table]) -> List<Group> {
   if groups.size < count { groups.sort_by(group => group.members[0].example) }
   groups
 }
-
-// The merger with the most words is made first, and the others lose its groups. A tie goes to the
-// earlier groups, and then to the cheaper pattern.
-fn best_patterns(take mergers: List<Merger>) -> List<Pattern> {
-  var patterns = List<Pattern>()
-  while mergers.find_min_by(each => (-word_count(each), each.groups[..], each.cost[..]))
-      is some(at) {
-    decreases mergers.size
-
-    best = mergers.remove(at)
-    taken = Set.of(best.groups.map(group => group.0))
-    for edit merger in mergers {
-      merger.groups.retain(group => not taken.has(group.0))
-      merger.owners.retain(group => not taken.has(group))
-    }
-
-    mergers.retain(merger => merger.groups.size > 1 and not merger.owners.is_empty())
-    patterns.push(best.pattern)
-  }
-
-  patterns
-}
-
-fn word_count(merger: Merger) -> i128 { merger.groups.sum(group => i128(group.1)) }
 
 // Makes one group of those whose words the pattern spells, if there are several. It relies on
 // nothing that the search found.

@@ -17,15 +17,17 @@ pub data Reader {
 
 pub type Step = add(Added) | end_affix
 
-// Where a step goes: after `at` others in its affix, and `shift` letters of the form's earlier
-// ones.
-pub data Place { gap: Size, piece_count: Size, slot: Size, at: Size, shift: Size }
+// The affix that a step belongs to, which follows `shift` letters of the form's earlier ones.
+pub data Place { gap: Size, piece_count: Size, slot: Size, shift: Size }
 
-// The steps that the readers may be able to take. Most of the copies won't be there.
+// The steps that a word's readers may be able to take. Most of the copies won't be there.
 pub fn steps_to_try(readers: [Reader], form: [Char], place: Place) -> List<Step> {
+  first = readers.first() else return []
   var steps: List<Step> = [:end_affix]
   for copied in [Added.stem, :double, :nth(0), :nth(1), :nth(2)] {
-    if copied.is_allowed(place.gap, place.at, place.piece_count) { steps.push(:add(copied)) }
+    if copied.is_allowed(place.gap, first.affix_size, place.piece_count) {
+      steps.push(:add(copied))
+    }
   }
 
   for reader in readers {

@@ -1,0 +1,104 @@
+// Follows a draft of a pattern through whole groups.
+
+import ./affix { Added }
+import ./grouping { Group }
+import ./pattern { Table }
+import ./reader { Place, Reader, Step, past_piece, steps_to_try }
+import ./stem { whole_of }
+import ./stem_tree { StemTree }
+
+// A group of which every word has a reader. `own` is its first word again, with just the readers
+// for which the draft is a reading of the group's own pattern.
+pub type Party { pub readonly group: Size, words: List<Word>, own: Word }
+
+data Word { example: Size, readers: List<Reader> }
+
+// What the positions in a party refer to.
+pub data Examples { groups: [Group], tables: [Table], stems: StemTree }
+
+// The group at this position, before a draft with so many pieces has taken a step.
+pub fn Party.new(position: Size, group: Group, piece_count: Size) -> Party {
+  words = group.members.map(member => Word { example: member.example, readers: [Reader {}] })
+  var own = copy words[0]
+  if group.pattern.piece_count != piece_count { own.readers.clear() }
+  Party { group: position, words, own }
+}
+
+pub fn Party.word_count(self) -> Size { @words.size }
+
+pub fn Party.is_owner(self) -> Bool { not @own.readers.is_empty() }
+
+// Returns the parties that have another piece of the stem here.
+pub fn Examples.past_piece(edit self, parties: [Party], shifts: [Size?]) -> List<Party> {
+  parties.filter_map(party => party.moved(party.own, word => {
+    past_piece(word.readers, try @tables.get(word.example), shifts, edit @stems)
+  }))
+}
+
+// Returns each step that an owner may take, with the parties that can take it.
+pub fn Examples.past_steps(self, parties: [Party], place: Place) -> Map<Step, List<Party>> {
+  var steps = Map<Step, List<Party>>()
+  for party in parties {
+    form = @form(party.own, place) else continue
+    for step in steps_to_try(party.own.readers, form, place) {
+      if steps.has(step) { continue }
+      own = @own_word(party, step, place)
+      if own.readers.any(reader => reader.past(step, form, place, @stems) is not none) {
+        steps[step] = []
+      }
+    }
+  }
+
+  for party in parties {
+    first = party.words.first() else continue
+    form = @form(first, place) else continue
+    for step in steps_to_try(first.readers, form, place) {
+      edit able = steps.get(step) else continue
+      able.push(@past_step(party, step, place) else continue)
+    }
+  }
+
+  steps
+}
+
+fn Examples.past_step(self, party: Party, step: Step, place: Place) -> Party? {
+  party.moved(@own_word(party, step, place), word => {
+    form = try @form(word, place)
+    word.readers.filter_map(reader => reader.past(step, form, place, @stems))
+  })
+}
+
+// Moves each word's readers on, and those of `own`. Returns none if a word has none left.
+fn Party.moved(self, own: Word, move: fn(Word) -> List<Reader>?) -> Party? {
+  var words = List<Word>()
+  for word in @words {
+    readers = try move(word)
+    if readers.is_empty() { return none }
+    words.push(Word { example: word.example, readers })
+  }
+
+  Party { group: @group, words, own: Word { example: own.example, readers: try move(own) } }
+}
+
+// The party's own word, with the readers for which the step is still a reading of its pattern.
+fn Examples.own_word(self, party: Party, step: Step, place: Place) -> Word {
+  readers = party.own.readers.filter(reader => @is_own(party, reader, step, place) == true)
+  Word { example: party.own.example, readers }
+}
+
+fn Examples.is_own(self, party: Party, reader: Reader, step: Step, place: Place) -> Bool? {
+  group = try @groups.get(party.group)
+  template = try (try group.pattern.templates.get(place.slot))
+  affix = try template.affixes.get(place.gap)
+  :add(added) = step else return reader.affix_size == affix.size
+  letter = try (try @form(party.own, place)).get(reader.position(place))
+  if affix.get(reader.affix_size) != Added.letter(letter) { return false }
+
+  // The reader has yet to meet the stem, but the group knows it.
+  :nth(ordinal) = added else return true
+  whole_of(group.members[0].stem).get(ordinal) == letter
+}
+
+fn Examples.form(self, word: Word, place: Place) -> [Char]? {
+  try (try @tables.get(word.example)).get(place.slot)
+}
