@@ -54,10 +54,7 @@ pub fn add_affix(edit form: Letters, affix: [Added], whole: [Char], offset: Int)
   proved require can_fill(affix, whole.size, offset)
   claim form == old form + filled(affix, whole, offset)
 
-  for done, added in affix {
-    invariant form == old form + filled(affix[..done], whole, offset)
-
-    prove affix[..done + 1][..done] == affix[..done]
+  for added in affix {
     match added {
       :letter(letter) => form.push(letter)
       :stem => form.extend(whole)
@@ -73,12 +70,7 @@ pub fn has_added(form: [Char], affix: [Added], start: Int, stem_size: Size) -> B
 
   if start < 0 { return false }
   var at = start
-  for done, added in affix {
-    invariant at == start + width(affix[..done], stem_size) and at >= 0
-    invariant every k in 0..done {
-      is_outlined(form, affix[k], start + width(affix[..k], stem_size))
-    }
-
+  for added in affix {
     letter = form.get(at) else return false
     match added {
       :letter(fixed) => if letter != fixed { return false }
@@ -105,12 +97,7 @@ pub fn copies_agree(
   claim result == echoes(form, affix, start, stem_size, offset, letter)
 
   var at = Int(start)
-  for done, added in affix {
-    invariant at == start + width(affix[..done], stem_size)
-    invariant every k in 0..done {
-      is_echo(form, affix[k], start + width(affix[..k], stem_size), offset, letter)
-    }
-
+  for added in affix {
     match added {
       :stem => if form.get(at + offset) != letter { return false }
       :nth(ordinal) => if ordinal == offset and form.get(at) != letter { return false }

@@ -2,14 +2,11 @@
 
 part proofs/fit
 
-import ./affix {
-  added_count, copies_agree, copies_match, echoes, has_added, has_outline, width,
-  width_without_stems,
-}
+import ./affix { added_count, copies_agree, echoes, has_added, has_outline, width }
 import ./letters { Letters, has_at }
 import ./pattern {
-  Pattern, Template, ends_with_suffix, gap_start, has_affix_at, has_form_size, has_piece_at,
-  spelling, spelling_has_affix, spelling_has_piece, starts_with_spelling,
+  Pattern, Template, ends_with_suffix, has_affix_at, has_form_size, has_piece_at, spelling,
+  spelling_has_affix, spelling_has_piece, starts_with_spelling,
 }
 import ./placing { Aim }
 import ./stem { Stem, total_size, whole, whole_has_piece }
@@ -151,7 +148,6 @@ pub fn Fit.stem_near(self, wanted: [Int]) -> Stem {
     copy clue.form[cuts[piece] + clue.shifts[piece]..cuts[piece + 1] + clue.shifts[piece]]
   })
 
-  prove is_path(@clues, cuts, stem)
   prove every each in @clues { is_solved(each, stem) } by { cuts_solve(@clues, each, cuts, stem) }
 
   stem
@@ -277,7 +273,6 @@ fn Clue.copies_have(self, offset: Size, letter: Char) -> Bool {
   claim result == is_copied(self, offset, letter)
 
   last = @shifts.size - 1
-  proof width_without_stems(@template.affixes[0], @stem_size)
   proof ends_with_suffix(@template, @stem_size)
   suffix_start = @stem_size + @shifts[last - 1]
   copies_agree(@form, @template.affixes[0], 0, @stem_size, offset, letter)

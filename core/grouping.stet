@@ -7,7 +7,7 @@
 
 part proofs/grouping
 
-import ./fit { KnownForm, are_usable, fit, gives }
+import ./fit { KnownForm, fit, gives }
 import ./letters { Letters }
 import ./marks { is_mark }
 import ./pattern { Pattern, Table, Template, all_filled, joined, plain_fills_alike, separate }

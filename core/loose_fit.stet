@@ -11,7 +11,7 @@
 // before any of it, so a first search finds what that copy may be, and it's then read as fixed
 // letters.
 
-import ./affix { Added, Affix, affix_of }
+import ./affix { Affix, affix_of }
 import ./fit { KnownForm }
 import ./letters { Letters, letters_of, text_of }
 import ./marks { cluster_start, has_other_spellings, is_mark, mark_above, parts_of, without_last }

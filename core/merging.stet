@@ -2,7 +2,7 @@
 
 part proofs/merging
 
-import ./fit { KnownForm, are_usable, fit, gives }
+import ./fit { KnownForm, fit, gives }
 import ./grouping {
   Group, Member, all_forms, are_all_apart, are_apart, are_in_order, are_spelled, are_words,
   has_misfit, is_placed, is_short_stem, is_word, lists, stem_is_short,
@@ -52,17 +52,15 @@ fn merge_by(
     invariant are_left(apart, before, found, at) and are_all_apart(apart, tables)
     invariant are_taken(members, found, at) and have_no_repeats(members)
 
-    spec (apart_before, members_before) = (apart, members)
+    spec members_before = members
     if found[at] is some(words) {
       members.extend(words)
       proof takes_one(members_before, members, before, found, at, pattern, tables)
     } else {
       apart.push(group)
-      proof leaves_one(apart_before, apart, before, found, at, tables)
     }
   }
 
-  spec unsorted = members
   members.sort_by(member => member.example)
   prove are_in_order(members)
   prove are_taken(members, found, found.size)

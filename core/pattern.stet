@@ -4,8 +4,8 @@ part proofs/pattern
 
 import unicode
 import ./affix {
-  Added, Affix, add_affix, added_count, affix_of, are_plain, can_fill, copies_match, filled,
-  fills_as_it_is, has_both, has_filled, has_outline, width, width_counts, width_without_stems,
+  Affix, add_affix, added_count, affix_of, are_plain, can_fill, copies_match, filled,
+  fills_as_it_is, has_filled, has_outline, width, width_counts, width_without_stems,
 }
 import ./letters { Letters, has_at, occurs_at }
 import ./stem {
@@ -112,7 +112,6 @@ fn template_of(form: [Char], stem: [Letters]) -> Template {
     fills_as_it_is(template.affixes[gap], whole(stem), total_size(stem[..gap]))
   }
 
-  prove all_filled(template.affixes, stem) == affixes
   template
 }
 
@@ -181,7 +180,6 @@ fn Template.spell(self, stem: [Letters], letters: [Char]) -> Letters {
   proved require @takes(stem) and letters == whole(stem)
   claim result == spelling(@affixes, stem)
 
-  proof can_fill_all(self, stem)
   var form = Letters(), offset = 0
   form.reserve(@size + letters.size)
   add_affix(edit form, @affixes[0], letters, 0)

@@ -195,10 +195,7 @@ pub proof fn whole_has_piece(stem: [Letters], at: Int) {
   claim has_at(whole(stem), stem[at], total_size(stem[..at]))
   claim total_size(stem[..at + 1]) == total_size(stem[..at]) + stem[at].size
 
-  if at < stem.size - 1 {
-    whole_has_piece(stem[..stem.size - 1], at)
-    prove stem[..stem.size - 1][..at] == stem[..at]
-  }
+  if at < stem.size - 1 { whole_has_piece(stem[..stem.size - 1], at) }
 }
 
 pub spec fn total_size(parts: [Letters]) -> Int { parts.sum(part => part.size) }

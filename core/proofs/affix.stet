@@ -17,34 +17,8 @@ pub proof fn has_filled(form: [Char], affix: [Added], start: Int, whole: [Char],
 
   if affix.last() is some(last) {
     spec before = affix[..affix.size - 1]
-    spec at = start + width(before, whole.size)
     has_filled(form, before, start, whole, offset)
-    has_letters_for(form, last, at, whole, offset)
-    prove every done in 0..affix.size { affix[..done] == before[..done] }
-    prove has_outline(form, affix, start, whole.size)
-      == (has_outline(form, before, start, whole.size)
-        and is_outlined(form, last, at)
-        and start + width(affix, whole.size) <= form.size)
-
-    prove copies_match(form, affix, start, whole)
-      == (copies_match(form, before, start, whole)
-        and every k, letter in whole { is_echo(form, last, at, k, letter) })
-
-    has_both(form, filled(before, whole, offset), letters_for(last, whole, offset), start)
   }
-}
-
-proof fn has_letters_for(form: [Char], added: Added, at: Int, whole: [Char], offset: Int) {
-  require can_fill([added], whole.size, offset) and (whole.size > 0 or added is not :stem)
-  require if added is :double { form.get(at - 1) == whole[offset - 1] }
-  claim has_at(form, letters_for(added, whole, offset), at)
-    == (is_outlined(form, added, at)
-      and at + width([added], whole.size) <= form.size
-      and every k, letter in whole { is_echo(form, added, at, k, letter) })
-}
-
-pub proof fn has_both(form: [Char], a: [Char], b: [Char], start: Int) {
-  claim has_at(form, a + b, start) == (has_at(form, a, start) and has_at(form, b, start + a.size))
 }
 
 pub proof fn width_counts(affix: [Added], stem_size: Int) {

@@ -129,17 +129,11 @@ proof fn has_piece(clues: [Clue], stem: [Letters], piece: Int) {
   require clues.size > 0 and solves(clues, stem) and 0 <= piece < stem.size
   claim is_piece(clues, piece, total_size(stem[..piece]), total_size(stem[..piece + 1]))
 
-  spec start = total_size(stem[..piece])
   spec end = total_size(stem[..piece + 1])
-  whole_has_piece(stem, piece)
   prove every clue in clues {
     has_letters_of(clue, stem, piece) and has_affix(clue, piece + 1, end)
   } by {
     shows_piece(clue, stem, piece)
-  }
-
-  prove every offset in start..end { same_letter(clues, piece, offset) } by {
-    prove letter_at(clues[0], piece, offset) == whole(stem)[offset]
   }
 }
 
@@ -159,19 +153,12 @@ proof fn shows_piece(clue: Clue, stem: [Letters], piece: Int) {
   claim has_letters_of(clue, stem, piece)
   claim has_affix(clue, piece + 1, total_size(stem[..piece + 1]))
 
-  spec start = total_size(stem[..piece])
   whole_has_piece(stem, piece)
   spelling_has_piece(clue.form, clue.template, stem, piece)
   spelling_has_affix(clue.form, clue.template, stem, piece + 1)
   prove every offset, letter in whole(stem) { is_copied(clue, offset, letter) } by {
     spelling_has_affix(clue.form, clue.template, stem, 0)
     spelling_has_affix(clue.form, clue.template, stem, stem.size)
-    ends_with_suffix(clue.template, clue.stem_size)
-  }
-
-  prove every offset in start..start + stem[piece].size {
-    whole(stem)[offset] == stem[piece][offset - start]
-      and letter_at(clue, piece, offset) == stem[piece][offset - start]
   }
 }
 
@@ -193,19 +180,15 @@ proof fn cuts_solve(clues: [Clue], clue: Clue, cuts: [Size], stem: [Letters]) {
   claim is_solved(clue, stem)
 
   spec affixes = clue.template.affixes
-  prove every count in 0..=stem.size { total_size(stem[..count]) == cuts[count] } by {
-    follows_path(clues, clue, cuts, stem, count)
-  }
+  prove every count in 0..=stem.size { total_size(stem[..count]) == cuts[count] }
 
   follows_path(clues, clue, cuts, stem, stem.size)
-  prove clue.template.takes(stem)
   prove every piece in 0..stem.size { has_piece_at(clue.form, affixes, stem, piece) } by {
     path_has_piece(clues, clue, cuts, stem, piece)
   }
 
   prove every gap in 0..=stem.size { has_affix_at(clue.form, affixes, stem, gap) } by {
     prove has_affix(clue, gap, cuts[gap])
-    copies_fill_in(clue, stem, gap)
   }
 
   starts_with_spelling(clue.form, clue.template, stem, stem.size)
@@ -234,31 +217,6 @@ proof fn follows_path(clues: [Clue], clue: Clue, cuts: [Size], stem: [Letters], 
   if count > 0 {
     follows_path(clues, clue, cuts, stem, count - 1)
     path_has_piece(clues, clue, cuts, stem, count - 1)
-    prove stem[..count][..count - 1] == stem[..count - 1]
-    prove whole(stem[..count]) == whole(stem[..count - 1]) + stem[count - 1]
-    prove every offset in cuts[count - 1]..cuts[count] {
-      is_copied(clue, offset, stem[count - 1][offset - cuts[count - 1]])
-    }
-  }
-}
-
-// Only the first and last affixes have copies that their outlines leave open.
-proof fn copies_fill_in(clue: Clue, stem: [Letters], gap: Int) {
-  require clue.template.takes(stem) and clue.stem_size == total_size(stem) and 0 <= gap <= stem.size
-  require has_affix(clue, gap, total_size(stem[..gap]))
-  require every offset, letter in whole(stem) { is_copied(clue, offset, letter) }
-  claim has_affix_at(clue.form, clue.template.affixes, stem, gap)
-
-  prove clue.shifts[gap] - clue.template.affixes[gap].size
-    == added_count(clue.template.affixes[..gap])
-  prove copies_match(
-    clue.form,
-    clue.template.affixes[gap],
-    gap_start(clue.template.affixes, stem, gap),
-    whole(stem),
-  ) by {
-    cases gap == 0
-    cases gap == stem.size
   }
 }
 
@@ -283,7 +241,6 @@ proof fn has_outer(form: [Char], template: Template, stem: [Letters]) {
   ends_with_suffix(template, stem_size)
   spelling_has_affix(form, template, stem, 0)
   spelling_has_affix(form, template, stem, stem.size)
-  if stem.size > 0 { spelling_has_piece(form, template, stem, 0) }
   if suffix.last() is some(:letter(_)) {
     prove width(suffix[..suffix.size - 1], stem_size) == width(suffix, stem_size) - 1
   }

@@ -83,33 +83,7 @@ proof fn takes_one(
           every b in words { a.example != b.example }
         }
       }
-    } by {
-      prove are_apart(groups[earlier], groups[at], tables)
     }
-
-    prove every a in before {
-      every b in words { a.example != b.example }
-    }
-
-    prove have_no_repeats(words)
-  }
-}
-
-proof fn leaves_one(
-  before: [Group],
-  after: [Group],
-  groups: [Group],
-  found: [List<Member>?],
-  at: Int,
-  tables: [Table],
-) {
-  require are_all_apart(groups, tables) and 0 <= at < found.size == groups.size
-  require are_left(before, groups, found, at) and are_all_apart(before, tables)
-  require found[at] is none and after == before + [groups[at]]
-  claim are_left(after, groups, found, at + 1) and are_all_apart(after, tables)
-
-  prove every group in before {
-    are_apart(group, groups[at], tables) and are_apart(groups[at], group, tables)
   }
 }
 
@@ -125,12 +99,7 @@ proof fn are_merged(
   require any each in found { each is not none }
   claim members.size > 0 and are_spelled(members, pattern, tables)
   claim every member in members { is_short_stem(pattern, member.stem) } by {
-    prove member.example < tables.size and pattern.spells(member.stem, tables[member.example])
     stem_is_short(pattern, member.stem, tables[member.example])
-  }
-
-  if found.find_where(each => each is not none) is some(at) and found[at] is some(words) {
-    prove members.has(words[0])
   }
 }
 
@@ -167,17 +136,6 @@ proof fn stays_a_grouping(
   } by {
     is_apart_from_merged(merged, groups, found, at, tables)
   }
-
-  prove every group in apart {
-    are_apart(group, merged, tables) and are_apart(merged, group, tables)
-  }
-
-  prove every at, part in groups {
-    any group in apart + [merged] { includes(group.members, part.members) }
-  } by {
-    prove (apart + [merged])[apart.size] == merged
-    cases found[at] is none
-  }
 }
 
 // The merged group has a whole group's words, which the other's pattern didn't spell.
@@ -207,6 +165,4 @@ proof fn is_apart_from_merged(
   } by {
     prove are_apart(groups[k], groups[at], tables)
   }
-
-  prove any each in found { each is some(words) and words.has(merged.members[0]) }
 }

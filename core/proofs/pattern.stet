@@ -65,8 +65,6 @@ proof fn can_fill_all(template: Template, stem: [Letters]) {
   require template.takes(stem)
   claim every gap, affix in template.affixes {
     can_fill(affix, total_size(stem), total_size(stem[..gap]))
-  } by {
-    if gap > 0 { whole_has_piece(stem, gap - 1) }
   }
 }
 
@@ -80,7 +78,6 @@ proof fn sizes_add_up(template: Template, stem: [Letters], count: Int) {
     sizes_add_up(template, stem, count - 1)
     can_fill_all(template, stem)
     width_without_stems(template.affixes[count - 1], total_size(stem))
-    prove all_filled(template.affixes, stem)[count - 1].size == template.affixes[count - 1].size
   }
 }
 
@@ -122,12 +119,7 @@ proof fn has_filled_gap(form: [Char], template: Template, stem: [Letters], gap: 
     == has_at(form, all_filled(template.affixes, stem)[gap], gap_start(template.affixes, stem, gap))
 
   spec start = gap_start(template.affixes, stem, gap)
-  can_fill_all(template, stem)
-  if gap > 0 {
-    whole_has_piece(stem, gap - 1)
-    prove form.get(start - 1) == stem[gap - 1][stem[gap - 1].size - 1]
-    prove whole(stem)[total_size(stem[..gap]) - 1] == stem[gap - 1][stem[gap - 1].size - 1]
-  }
+  if gap > 0 { whole_has_piece(stem, gap - 1) }
 
   has_filled(form, template.affixes[gap], start, whole(stem), total_size(stem[..gap]))
 }
@@ -137,10 +129,7 @@ pub proof fn has_form_size(template: Template, stem: [Letters]) {
   claim spelling(template.affixes, stem).size == template.form_size(total_size(stem))
 
   sizes_add_up(template, stem, stem.size)
-  can_fill_all(template, stem)
   ends_with_suffix(template, total_size(stem))
-  prove all_filled(template.affixes, stem)[stem.size].size
-    == width(template.affixes[stem.size], total_size(stem))
 }
 
 pub proof fn spelling_has_piece(form: [Char], template: Template, stem: [Letters], piece: Int) {
@@ -172,14 +161,9 @@ pub proof fn starts_with_spelling(form: [Char], template: Template, stem: [Lette
   require every gap in 0..=stem.size { has_affix_at(form, template.affixes, stem, gap) }
   claim has_at(form, joined(all_filled(template.affixes, stem), stem, count), 0)
 
-  spec affixes = all_filled(template.affixes, stem)
   has_filled_gap(form, template, stem, count)
   if count > 0 {
-    spec before = joined(affixes, stem, count - 1)
     starts_with_spelling(form, template, stem, count - 1)
     sizes_add_up(template, stem, count)
-    prove has_at(form, stem[count - 1], before.size)
-    has_both(form, before, stem[count - 1], 0)
-    has_both(form, before + stem[count - 1], affixes[count], 0)
   }
 }
