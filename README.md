@@ -41,6 +41,7 @@ demo/main.stet is a longer program, which reads its examples from a CSV file.
 | Call | What it does |
 |-|-|
 | `learn(slots, examples)` | Returns a `Model`. `slots` names the forms, and each example lists one word's forms in that order. Use one model for each part of speech. |
+| `learn(slots, examples, copying: true)` | The same, but a pattern may repeat letters of the word. See Copying, below. |
 | `model.inflect(known)` | Takes one or more `(slot, form)` pairs. Returns `proposals`, best first, and `question`, the slot most worth asking about. There are no proposals if no pattern fits, and no question unless some of them read differently. |
 | `model.patterns()` | Lists what was learned: each pattern's `templates`, such as `{1}i{2}` and `{1}a{2}`, its example `words` and their `indexes`. |
 
@@ -61,12 +62,54 @@ has any letters.
 
 Proposals are ranked by `shared_ending`, then `is_example`, and then `example_count`.
 
+## Copying
+Use `copying` for a language that inflects by repeating part of the word, such as Indonesian,
+Tagalog or Yoruba, or that doubles a letter in spelling, as English and Dutch do. Without it, each
+repeated letter is learned as a fixed one, so buku, buku-buku gives rumah "rumah-buku".
+
+```stet
+model = analogy.learn(["one", "many"], [
+  ["buku", "buku-buku"],
+  ["anak", "anak-anak"],
+], copying: true)
+
+Console.print(model.patterns()[0].templates.join(" "))
+Console.print(model.inflect([("one", "rumah")]).proposals[0].forms[1])
+```
+```text
+{1} {1}-{stem}
+rumah-rumah
+```
+
+| Copy | What it repeats | Where | As in |
+|-|-|-|-|
+| `{stem}` | The whole stem, with its pieces joined | Anywhere after the last piece | buku, buku-buku |
+| `{double}` | The last letter of a piece | Right after that piece | stop, stopped and maan, manen |
+| `{first}`, `{second}`, `{third}` | That letter of the stem | Anywhere before the first piece | sulat, susulat |
+
+Words are first grouped as without copying. Whole groups are then merged where one's pattern, with
+some of its added letters read as copies, spells the others too, and the merger with the most words
+goes first. A pattern with copies works from any of its forms, and is ranked like any other.
+
+- It takes two examples that copy different letters. One example never shows a copy, and nor do stop
+  and drop.
+- A few examples may share a letter by chance, which then stays fixed. Sulat, susulat and tulong,
+  tutulong give "bubili" for bili, until there's an example such as basa, babasa.
+- Copies go by position and not by syllable, so trabaho gets "trtrabaho".
+
+With copying, 20,000 different words that each double themselves are learned in under 2 s, and the
+benchmark's 100,000 tables in under 3 s. It's slower where many long tables have copies. For tables
+of 10 forms, 100,000 Tagalog-like verbs take 8 s. Words that copy their stems in 100 different
+patterns take 6 s for 20,000, and 50 s and 1.5 GB for 100,000. The time also grows with the number
+of groups times the number of mergers, and can grow exponentially with the number of a word's
+letters that could be copies: 13 s for 2,000 unrelated pairs of some 14 letters, all "a" or "b".
+A form with an accent takes the slower search for marks, below, for each pattern with copies.
+
 ## How it works
 The longest sequence of letters that all of a word's forms share, perhaps in several pieces, is
 its stem: "s" and "ng" in sing, sang, sung. What's left is its pattern, and words that one pattern
 spells are merged. A new word is tried against each pattern. It's only an analogy, so show people
-the model word, and ask the question when the answer matters. A pattern can't copy part of a stem,
-so doubling (stop, stopped) is learned one letter at a time, and doubling a whole word isn't learned.
+the model word, and ask the question when the answer matters.
 
 If a word is guessed wrong, add an example of its own kind. From machen, machte alone, wandern gets
 "wandetr", since the "e" of both endings counts as stem, and ändern, änderte mends that. A piece of
@@ -94,8 +137,9 @@ and remove the same letters: 10 s for 16,000 words that are each paired with the
 app's users can add examples, limit their length and their number.
 
 ## What's proved
-These hold for any text at all, as long as memory lasts. "Spells" means from a stem whose pieces each
-have a letter.
+These hold for any text at all, with or without copying, as long as memory lasts. "Spells" means
+from a stem whose pieces each have a letter, and that has each letter that the pattern copies. Every
+copy is then spelled with exactly the letters that it copies.
 - No call panics, and every call ends. `learn` and `inflect` fail exactly for the reasons above, and
   the slot or example that an error names has the fault that it says.
 - Given one or more of the forms that an example has, that example's exact table is among the
@@ -111,26 +155,35 @@ have a letter.
   and the count is that pattern's.
 - Each example is listed under exactly one pattern, which spells it. No pattern spells all the words
   of another, so no two are kept where one of them would do.
+- Copying only merges. Words that share a pattern without it share one with it. If there are as many
+  patterns, they're the very same, with the same words and stems, and a model learns nothing else.
 - There's a question exactly when two proposals differ by more than how an accent is encoded. It's
   about a form that you didn't supply, and on which they differ in that way.
 
 The proofs stop in two places. They're about letters, and take the conversion from text to letters
 and back as given. And they're about the patterns that were learned, and don't say that those are
-good ones: a pattern for each word, which fits no other, would meet them all. Both are tested.
+good ones: a pattern for each word, which fits no other, would meet them all, and so would copying
+that merged nothing. Both are tested.
 
+The search for mergers only suggests patterns, and proved code finds the words that each one spells.
 Nothing else is left to a check at run time. The lemmas are in proofs/ and core/proofs/.
 
 ## What's only tested
 - Text and letters: accents in any encoding match, a guess never repeats another table in a
   different encoding, and Korean syllables are split and joined again. That's on generated languages
-  in six scripts, in which any form may be missing, against a slow version that tries every stem.
+  in six scripts, with and without copies, in which any form may be missing, against a slow version
+  that tries every stem.
   Those tests also try the rules above through the public calls, and the `templates` that `patterns`
   shows.
-- A pattern's mark is found where it was joined or moved, and a form to which a pattern adds no mark
-  only fits it letter for letter. A pattern still fits when you confirm any of its table's forms.
-  Those are on the same languages.
+- A pattern's mark is found where it was joined or moved, and a form to which a pattern adds no mark,
+  fixed or copied, only fits it letter for letter. A pattern still fits when you confirm any of its
+  table's forms. Those are on the same languages.
+- Which groups copying merges, and by which pattern: the merger with the most words goes first, none
+  is left that could be made, only a merged group has copies, a letter that all its words share
+  stays fixed, and the preferred copy is chosen. That's on generated languages, against a list of
+  every reading of every pattern.
 - Where a change goes if it fits in several places, against a list of all of them, on generated
-  languages with infixes and tone marks.
+  languages with infixes, tone marks and copies.
 - Words that were made by one rule share a pattern, in any order, if one of them shows the rule
   clearly. And no word's own pattern is passed over for one that merges fewer. Both are on generated
   languages.
@@ -140,4 +193,5 @@ Nothing else is left to a check at run time. The lemmas are in proofs/ and core/
   generated languages.
 - On chosen cases: the ties that the ranking leaves, the order of `patterns`, and the guesses for
   real words in ten languages.
-- test/large.stet checks the answers for 100,000 tables, and for words of 300,000 letters.
+- test/large.stet checks the answers for 100,000 tables, with and without copying, for 20,000 doubled
+  words, and for words of 300,000 letters.

@@ -373,7 +373,8 @@ fn texts_of(table: [Letters]) -> List<Text> {
 
 // A way of inflecting, and the example words that follow it.
 pub data Pattern {
-  // One for each slot, with numbers for the letters that stay constant, as in "ge{1}u{2}en".
+  // One for each slot, with numbers for the letters that stay constant, as in "ge{1}u{2}en", and
+  // names for any copies of them, as in "{1}-{stem}".
   templates: List<Text>,
   words: List<Text>,
   indexes: List<Size>,  // Each word's position in the list of examples.

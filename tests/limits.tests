@@ -22,3 +22,13 @@ test "without copying, a doubled word is no model for another" {
   indonesian = learned(["one many", "buku buku-buku", "anak anak-anak"])
   expect proposed(indonesian, "one=rumah")[0] == "rumah rumah-buku like buku"
 }
+
+test "it takes two examples that copy different letters" {
+  model = learned(["base past", "stop stopped", "drop dropped"], copying: true)
+  expect proposed(model, "base=plan") == ["plan planped like stop"]
+}
+
+test "a letter that's learned before its piece isn't read as doubled" {
+  lines: List<Text> = ["plain intense present", "kasara kassara yaksiru", "qatala qattala yaqtilu"]
+  expect learned(lines, copying: true).patterns().size == 2
+}
