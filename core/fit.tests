@@ -73,6 +73,9 @@ test "a word that can be cut in countless ways is still quick to fit" {
 
 // Every piece after the first wants to start as late as it can.
 fn copied_stem(templates: Str, forms: Str) -> Text {
+  require templates.words().count() == forms.words().count()
+  require forms.words().any(form => form != "?" and form != "-")
+
   pattern = pattern_of(templates) else return "no pattern"
   found = fit(pattern, known_in(forms)) else return "no fit"
   found.stem_near(List.filled(pattern.piece_count, 99)).map(piece => text_of(piece)).join("+")

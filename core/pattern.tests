@@ -26,7 +26,13 @@ test "a table's pattern and stem spell that table" (words: List<Word?>) {
 
 fn spelled_by(templates: Str, stem: Str) -> Text {
   pattern = pattern_of(templates) else return "no pattern"
-  pattern.spell(letter_row(stem)).map(form => text_of(form)).join(" ")
+  pieces = letter_row(stem)
+  if pieces.size != pattern.piece_count or pieces.any(piece => piece.is_empty()) {
+    return "no stem"
+  }
+
+  if pieces.sum(piece => piece.size) < pattern.min_stem_size { return "no stem" }
+  pattern.spell(pieces).map(form => text_of(form)).join(" ")
 }
 
 test "a copy is spelled with the letters that it copies" {
