@@ -172,12 +172,11 @@ Nothing else is left to a check at run time. The lemmas are in proofs/ and core/
 - Text and letters: accents in any encoding match, a guess never repeats another table in a
   different encoding, and Korean syllables are split and joined again. That's on generated languages
   in six scripts, with and without copies, in which any form may be missing, against a slow version
-  that tries every stem.
-  Those tests also try the rules above through the public calls, and the `templates` that `patterns`
-  shows.
-- A pattern's mark is found where it was joined or moved, and a form to which a pattern adds no mark,
-  fixed or copied, only fits it letter for letter. A pattern still fits when you confirm any of its
-  table's forms. Those are on the same languages.
+  that tries every stem. Those tests also try the rules above through the public calls, and the
+  `templates` that `patterns` shows.
+- A pattern's mark is found where it was joined or moved, and a form to which a pattern adds no
+  mark, fixed or copied, only fits it letter for letter. A pattern still fits when you confirm any
+  of its table's forms. Those are on the same languages.
 - Which groups copying merges, and by which pattern: the merger with the most words goes first, none
   is left that could be made, only a merged group has copies, a letter that all its words share
   stays fixed, and the preferred copy is chosen. That's on generated languages, against a list of
