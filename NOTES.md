@@ -1,10 +1,11 @@
 # Notes
 
 ## Open questions about the spec
-- **May cutting a stem elsewhere also move a pattern's added letters?** I took it that it may not:
-  the pattern stays as it's listed, but for its copies. That's enough for maan, manen, and for
-  kasara, kassara. But with yaksiru as a third form, the stem is k, s, r, and the extra "s" is
-  learned before its piece, where it can't be {double}. So such verbs stay apart.
+- **With capitals, should a pattern that only fits the word as it was typed still be proposed?** The
+  ticket gives a capitalized word the tables of its small spelling. But Mswahili, Waswahili fits
+  "Mkenya" and not "mkenya", and rule 4 leaves out no pattern that fits. So I add such tables.
+- **With capitals, which is first if "Turkey" and "turkey" are both examples?** I took it that rule
+  1 puts the one that was typed first, even if the other's pattern has more examples.
 
 ## Rules that must always hold
 1. Every example table comes back exactly as I gave it. If I ask about one of its forms, it comes
@@ -20,9 +21,14 @@
 8. Learning and queries on the benchmark get no slower.
 9. Copying only merges. Words that share a pattern without it share one with it, and if nothing is
    merged, every answer is the same.
-10. In every proposed table, each copy has exactly the letters that it copies.
+10. In every proposed table, each copy has exactly the letters that it copies, before any capital is
+    put on.
 11. All of these rules hold with copying too. With it, 20,000 different words that each double
     themselves make one pattern, and they and the benchmark's 100,000 tables each learn in seconds.
+12. Without the option of capitals, or when no supplied form is capitalized, every answer is the
+    same as if there were no such option.
+13. With it, typing my word with a capital never loses me a table that I'd get in small letters. The
+    rules above hold with it too.
 
 ## Other rules
 - A letter is a Unicode code point in NFC, so a vowel sign is a letter of its own. A Korean syllable
@@ -86,8 +92,8 @@
   {second} and {third} are those letters of the stem, anywhere before its first piece.
 - Words are first grouped as without copying. Groups are then merged, whole, when one group's
   pattern, with some of its added letters read as copies, spells every word of the others too. Its
-  stem may be cut at other places for that. No two groups are left that could still be merged, and
-  only a merged group has copies.
+  stem may be cut at other places for that, but its added letters don't move. No two groups are left
+  that could still be merged, and only a merged group has copies.
 - The merger with the most words is made first, then the one with the most among the groups that are
   left, and so on. Of two with as many, the one with the earliest example that the other lacks wins.
 - An added letter that's the same in all the merged words stays fixed. Where several copies would
@@ -100,3 +106,20 @@
   ones, or the earliest if it now has another number of pieces.
 - A mark that's copied counts as one that the pattern adds, so it's found where Unicode has joined
   it to the letter before it.
+
+## Other rules, with capitals
+- A supplied form is capitalized if it starts with a capital and has no other. It's inflected like
+  the same word with a small first letter, and gets that word's tables, with their model words,
+  evidence, ranking and question. So "Kitabu" counts as the example kitabu.
+- If any supplied form is capitalized, each form that's filled in starts with a capital, which is
+  put on last. An empty form stays empty, and one whose first letter has no capital is left as it's
+  spelled. Supplied forms come back as they were typed, even those in small letters.
+- A capital is a letter for which Unicode has a small one. Its accents stay on it, so ǰ gets "J̌",
+  though that's two code points. A digraph such as ǆ gets "ǅ", and Georgian gets its capitals too.
+- Tables that are the same once they have their capitals are listed once.
+- An example that has the forms just as they were typed comes first, with no capital put on it
+  (rule 1). The tables of the small spelling follow it.
+- A pattern that doesn't fit the small spelling is still proposed if it fits the forms as they were
+  typed (rule 4), and is ranked like any other.
+- So is one that fits one form, small or as typed, and spells each of the others but for the capital
+  at its start (rule 7). So "Foo" can be confirmed by "Foo-X", and "Kız" by "Iz".
