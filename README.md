@@ -96,6 +96,9 @@ goes first. A pattern with copies works from any of its forms, and is ranked lik
 - A few examples may share a letter by chance, which then stays fixed. Sulat, susulat and tulong,
   tutulong give "bubili" for bili, until there's an example such as basa, babasa.
 - Copies go by position and not by syllable, so trabaho gets "trtrabaho".
+- A pattern's added letters don't move when groups are merged. In kasara, kassara, yaksiru, the
+  extra "s" is learned before its piece, where it can't be `{double}`, so that verb stays apart from
+  qatala, qattala, yaqtilu.
 
 With copying, 20,000 different words that each double themselves are learned in under 2 s, and the
 benchmark's 100,000 tables in under 3 s. It's slower where many long tables have copies. For tables
