@@ -1,0 +1,53 @@
+// Takes the capital off the start of a form, and puts one on.
+//
+// Capitals are Unicode's, one letter for one, with no rules for a particular language.
+import unicode
+import ./letters { text_of }
+import ./marks { is_mark, parts_of }
+
+// Whether it starts with a capital and has no other, unlike "DVD" and "iPod".
+pub fn is_capitalized(form: Str) -> Bool {
+  letters = form.char_list()
+  letters.size > 0 and is_capital(letters[0]) and not letters[1..].any(is_capital)
+}
+
+// The form with a small first letter if it's capitalized, and otherwise as it is.
+pub fn uncapitalized(form: Str) -> Text {
+  if is_capitalized(form) { with_small_start(form) } else { "{form}" }
+}
+
+fn with_small_start(form: Str) -> Text {
+  // In NFC the dot of "İ" is part of the capital, so it's "i" in either encoding.
+  var letters = unicode.nfc(form).char_list()
+  if letters.size > 0 { letters[0] = unicode.lower_char(letters[0]) }
+  text_of(letters)
+}
+
+// The form with a capital first letter, if that letter has one. It stays in NFC if it was, and
+// otherwise the rest keeps its encoding.
+pub fn capitalized(form: Str) -> Text {
+  letters = form.char_list()
+
+  // Some letters, such as "ǰ", only have a capital once their accent is split off.
+  var first = parts_of(letters.first_items(1))
+  if first.is_empty() or capital_of(first[0]) == first[0] { return form }
+  first[0] = capital_of(first[0])
+
+  var text = text_of(first)
+  for at, letter in letters {
+    if at > 0 { text.push_char(letter) }
+  }
+
+  if unicode.nfc(form) == form { unicode.nfc(text) } else { text }
+}
+
+fn is_capital(letter: Char) -> Bool { unicode.lower_char(letter) != letter }
+
+// Returns the letter itself if it's a capital or has none.
+fn capital_of(letter: Char) -> Char {
+  if is_capital(letter) or is_mark(letter) { return letter }
+
+  // Title case is right for a digraph such as "ǆ", but it leaves Georgian small.
+  title = unicode.title_char(letter)
+  if title != letter { title } else { unicode.upper_char(letter) }
+}
