@@ -10,6 +10,7 @@ must not panic
 
 part proofs/analogy
 
+import ./core/capitals { capitalized, is_capitalized, uncapitalized }
 import ./core/fit { KnownForm, are_usable, gives }
 import ./core/grouping { Group, are_all_apart, are_spelled, group_tables, lists }
 import ./core/guess { agrees, guess, has_letters, has_readings, longest_ending, shares_ending }
@@ -18,7 +19,7 @@ import ./core/loose_fit { tangles_in }
 import ./core/merging { merge_groups, only_merges }
 import ./core/pattern { Table }
 import ./core/question { best_question, is_disputed }
-import ./core/ranking { has_no_repeats, is_ranked, may_precede, rank }
+import ./core/ranking { has_no_repeats, is_ranked, may_precede, rank, without_echoes }
 import ./core/stem { Stem }
 
 // What was learned from a set of example tables.
@@ -151,8 +152,13 @@ pub InflectError is Shown {
   }
 }
 
-// Proposes tables for a word, given some of its forms as `(slot, form)` pairs.
-pub fn Model.inflect(self, known: [(Text, Text)]) -> Inflection fails InflectError {
+// Proposes tables for a word, given some of its forms as `(slot, form)` pairs. With `capitals`, a
+// form such as "Kikombe" is inflected like "kikombe", and the forms that are filled in get a
+// capital.
+pub fn Model.inflect(self, known: [(Text, Text)], capitals: Bool = false) -> Inflection
+    fails InflectError {
+  spec is_read_as_typed = not capitals or every pair in known { not is_capitalized(pair.1) }
+
   // No table contradicts the caller.
   claim if succeeds {
     every proposal in result.proposals { @has_forms(proposal.forms, known) }
@@ -163,22 +169,16 @@ pub fn Model.inflect(self, known: [(Text, Text)]) -> Inflection fails InflectErr
   }
 
   // Each table follows its model word's pattern, and the evidence that it's ranked by is true.
-  claim if succeeds {
+  claim if succeeds and is_read_as_typed {
     every proposal in result.proposals { @is_sound(proposal, @read_known(known)) }
   }
 
   // No pattern that fits is left out, or ranked lower than its own examples would put it.
-  claim if succeeds { @leaves_none_out(result.proposals, @read_known(known)) }
+  claim if succeeds and is_read_as_typed { @leaves_none_out(result.proposals, @read_known(known)) }
 
   // Every example is reproduced from any of its forms, and no guess comes ahead of it.
-  claim if succeeds { examples_come_first(result.proposals) }
-  claim if succeeds {
-    every example in @examples {
-      if @has_forms(example, known) {
-        any proposal in result.proposals { proposal.forms == example and proposal.is_example }
-      }
-    }
-  }
+  claim if succeeds and is_read_as_typed { examples_come_first(result.proposals) }
+  claim if succeeds and is_read_as_typed { @reproduces_examples(result.proposals, known) }
 
   // There's a question whenever a reader has a choice, and it's about a form that shows the choice.
   claim if succeeds and result.question is none {
@@ -195,13 +195,49 @@ pub fn Model.inflect(self, known: [(Text, Text)]) -> Inflection fails InflectErr
   claim terminates
 
   forms = @read_known(known)
+  proposals = if capitals and known.any(pair => is_capitalized(pair.1)) {
+    @capitalized_proposals(known)
+  } else {
+    @proposals_for(known, forms)
+  }
+
+  question = best_question(proposals, @slots.size).map(slot => @slots[slot])
+  Inflection { proposals, question }
+}
+
+// The proposals for the forms just as they were typed.
+fn Model.proposals_for(self, known: [(Text, Text)], forms: [KnownForm]) -> List<Proposal> {
+  proved require @is_consistent(known)
+    and @are_read_from(forms, known)
+    and are_usable(forms, @slots.size)
+  claim every each in result { @is_sound(each, forms) and @has_forms(each.forms, known) }
+  claim is_ranked(result) and has_no_repeats(result) and examples_come_first(result)
+  claim @leaves_none_out(result, forms) and @reproduces_examples(result, known)
+
   candidates = @typed_candidates(known, forms)
   spec unranked = candidates
   proposals = rank(candidates)
   proof ranking_keeps_all(self, unranked, proposals, forms)
   proof examples_rank_first(self, unranked, proposals, forms)
-  question = best_question(proposals, @slots.size).map(slot => @slots[slot])
-  Inflection { proposals, question }
+  proposals
+}
+
+// The proposals for a word that was typed with a capital.
+fn Model.capitalized_proposals(self, known: [(Text, Text)]) -> List<Proposal> fails InflectError {
+  small = in_small_letters(known)
+  found = @proposals_for(small, @read_known(small))
+  rank(without_echoes(found.map(each => @with_capitals(each, known))))
+}
+
+fn in_small_letters(known: [(Text, Text)]) -> List<(Text, Text)> {
+  known.map(pair => (pair.0, uncapitalized(pair.1)))
+}
+
+// Puts a capital on each form that's filled in, and the caller's own text in the known slots.
+fn Model.with_capitals(self, proposal: Proposal, known: [(Text, Text)]) -> Proposal {
+  proved require proposal.forms.size == @slots.size
+
+  Proposal { ..proposal, forms: @as_typed(proposal.forms.map(form => capitalized(form)), known) }
 }
 
 fn Model.read_known(self, known: [(Text, Text)]) -> List<KnownForm> fails InflectError {
@@ -228,11 +264,7 @@ fn Model.typed_candidates(self, known: [(Text, Text)], forms: [KnownForm]) -> Li
     and are_usable(forms, @slots.size)
   claim every each in result { @is_sound(each, forms) and @has_forms(each.forms, known) }
   claim @leaves_none_out(result, forms)
-  claim every example in @examples {
-    if @has_forms(example, known) {
-      any each in result { each.forms == example and each.is_example }
-    }
-  }
+  claim @reproduces_examples(result, known)
 
   candidates = @candidates(forms)
   var typed = List<Proposal>()
@@ -434,6 +466,15 @@ spec fn Model.leaves_none_out(self, proposals: [Proposal], known: [KnownForm]) -
   every group in @groups {
     if fits(group, known) {
       any proposal in proposals { @stands_for(proposal, group, known) }
+    }
+  }
+}
+
+// Whether each example that has the known forms is proposed just as it was given.
+spec fn Model.reproduces_examples(self, proposals: [Proposal], known: [(Text, Text)]) -> Bool {
+  every example in @examples {
+    if @has_forms(example, known) {
+      any proposal in proposals { proposal.forms == example and proposal.is_example }
     }
   }
 }

@@ -1,4 +1,5 @@
 // Puts proposed tables in order.
+import unicode
 
 // A table that a word might have, with the evidence for it.
 pub data Proposal {
@@ -28,6 +29,15 @@ pub fn rank(take candidates: List<Proposal>) -> List<Proposal> {
 
   ranked
 }
+
+// Leaves out each guess that reads the same as one of the examples.
+pub fn without_echoes(candidates: [Proposal]) -> List<Proposal> {
+  examples = Set.of(candidates.filter(each => each.is_example).map(each => as_read(each.forms)))
+  candidates.filter(each => each.is_example or not examples.has(as_read(each.forms)))
+}
+
+// An example keeps the encoding that it was given in, which may not be a guess's.
+pub fn as_read(forms: [Text]) -> List<Text> { forms.map(form => unicode.nfc(form)) }
 
 // An example shares its whole self with the known forms, but so does any longer word that ends in
 // it. It has to win that tie, or "ring" could be inflected like "bring".

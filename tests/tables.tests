@@ -21,6 +21,7 @@ pub fn known(forms: Str) -> List<(Text, Text)> {
 }
 
 // Each proposal as its forms and its model word, as in "ring rang like sing".
-pub fn proposed(model: Model, forms: Str) -> List<Text> {
-  model.inflect(known(forms)).proposals.map(each => "{each.forms.join(" ")} like {each.model_word}")
+pub fn proposed(model: Model, forms: Str, capitals: Bool = false) -> List<Text> {
+  proposals = model.inflect(known(forms), capitals).proposals
+  proposals.map(each => "{each.forms.join(" ")} like {each.model_word}")
 }

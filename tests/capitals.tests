@@ -1,0 +1,112 @@
+// Words that were typed with a capital.
+import analogy { Model }
+import ./tables { known, learned, proposed }
+
+fn tables(model: Model, forms: Str) -> List<Text> { proposed(model, forms, capitals: true) }
+
+fn question(model: Model, forms: Str) -> Text? {
+  model.inflect(known(forms), capitals: true).question
+}
+
+fn swahili() -> Model {
+  learned(["one many", "kitabu vitabu", "kiti viti", "gari magari"], copying: each(false, true))
+}
+
+test "a capitalized word gets the tables of its small spelling, from any slot" {
+  model = swahili()
+  expect tables(model, "one=Kikombe")
+    == ["Kikombe Vikombe like kitabu", "Kikombe Makikombe like gari"]
+  expect model.inflect(known("one=Kikombe"), capitals: true).proposals[0].example_count == 2
+  expect question(model, "one=Kikombe") == "many"
+  expect tables(model, each("many=Vikombe", "one=Kikombe many=Vikombe"))
+    == ["Kikombe Vikombe like kitabu"]
+}
+
+test "other words, and all words without the option, are read as they were typed" {
+  model = swahili()
+  expect tables(model, "one=kikombe")
+    == ["kikombe vikombe like kitabu", "kikombe makikombe like gari"]
+  expect tables(model, "one=DVD") == ["DVD maDVD like gari"]
+  expect tables(model, "one=iPod") == ["iPod maiPod like gari"]
+  expect proposed(model, "one=Kikombe") == ["Kikombe maKikombe like gari"]
+  expect proposed(model, "many=Vikombe").is_empty()
+}
+
+test "an accented capital is read in any encoding" {
+  model = learned(["infinitive participle", "machen gemacht", "sagen gesagt"])
+  typed = each("\u{dc}ben", "U\u{308}ben")
+  expect tables(model, "infinitive={typed}") == ["{typed} Ge\u{fc}bt like machen"]
+  expect tables(model, "participle=Geübt") == ["\u{dc}ben Geübt like machen"]
+}
+
+test "another script has capitals too" {
+  model = learned(["imperfective perfective", "делать сделать", "петь спеть"])
+  expect tables(model, "imperfective=Жечь") == ["Жечь Сжечь like делать"]
+}
+
+test "first letters are copied small" {
+  model = learned(
+    [
+      "root past present future",
+      "sulat sumulat sumusulat susulat",
+      "bili bumili bumibili bibili",
+      "takbo tumakbo tumatakbo tatakbo",
+    ],
+    copying: true,
+  )
+
+  expect tables(model, "root=Kain") == ["Kain Kumain Kumakain Kakain like sulat"]
+  expect tables(model, "future=Lalakad") == ["Lakad Lumakad Lumalakad Lalakad like sulat"]
+}
+
+test "a doubled word has one capital" {
+  model = learned(["one many", "buku buku-buku", "anak anak-anak"], copying: true)
+  expect tables(model, "one=Rumah") == ["Rumah Rumah-rumah like buku"]
+  expect tables(model, "many=Meja-meja") == ["Meja Meja-meja like buku"]
+}
+
+test "an empty form stays empty" {
+  model = learned(["one many", "cat cats", "dog dogs", "- scissors"])
+  expect tables(model, "many=Pants") == ["Pant Pants like cat", " Pants like scissors"]
+  expect question(model, "many=Pants") == "one"
+  expect tables(model, "one= many=Pants") == [" Pants like scissors"]
+}
+
+test "a form that starts with something that has no capital is left as it's spelled" {
+  model = analogy.learn(["noun", "adverb"], [["avond", "'s avonds"], ["ochtend", "'s ochtends"]])
+  [proposal] = model.inflect(known("noun=Middag"), capitals: true).proposals else panic("not one")
+  expect proposal.forms == ["Middag", "'s middags"]
+  expect model.inflect([("noun", "Middag"), ("adverb", "'s middags")], capitals: true).proposals
+      .map(each => each.forms)
+    == [proposal.forms]
+}
+
+test "one capitalized form is enough, and the others come back as they were typed" {
+  model = learned(["base past participle", "sing sang sung"])
+  expect tables(model, "base=ring past=Rang") == ["ring Rang Rung like sing"]
+}
+
+test "an example is found under its capital" {
+  model = learned(["base past", "go went", "forgo forgoed", "undergo undergoed"])
+  expect tables(model, "base=Go") == ["Go Went like go", "Go Goed like forgo"]
+  expect model.inflect(known("base=Go"), capitals: true).proposals[0].is_example
+}
+
+test "tables that are the same with their capitals are listed once, with no question" {
+  model = learned(["verb noun", "sagen gesagte", "machen Gemachte"])
+  expect proposed(model, "verb=üben").size == 2
+  expect tables(model, "verb=Üben") == ["Üben Geübte like sagen"]
+  expect question(model, "verb=Üben") is none
+}
+
+test "a guess doesn't repeat an example in another encoding once both have capitals" {
+  model = learned(["verb noun", "üben geu\u{308}bte", "machen Gemachte"])
+  expect tables(model, "verb=Üben") == ["Üben Geu\u{308}bte like üben"]
+}
+
+test "the forms are refused as they were typed" {
+  model = swahili()
+  expect model.inflect(known("one=Kiti one=kiti"), capitals: true) fails :conflicting_forms("one")
+  expect model.inflect(known("few=Kiti"), capitals: true) fails :unknown_slot("few")
+  expect model.inflect(known("one="), capitals: true) fails :no_known_form
+}
