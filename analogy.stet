@@ -19,7 +19,7 @@ import ./core/loose_fit { tangles_in }
 import ./core/merging { merge_groups, only_merges }
 import ./core/pattern { Table }
 import ./core/question { best_question, is_disputed }
-import ./core/ranking { has_no_repeats, is_ranked, may_precede, rank, without_echoes }
+import ./core/ranking { has_no_repeats, is_ranked, may_precede, rank, rank_after }
 import ./core/stem { Stem }
 
 // What was learned from a set of example tables.
@@ -164,9 +164,8 @@ pub fn Model.inflect(self, known: [(Text, Text)], capitals: Bool = false) -> Inf
     every proposal in result.proposals { @has_forms(proposal.forms, known) }
   }
 
-  claim if succeeds {
-    is_ranked(result.proposals) and has_no_repeats(result.proposals)
-  }
+  claim if succeeds { has_no_repeats(result.proposals) }
+  claim if succeeds and is_read_as_typed { is_ranked(result.proposals) }
 
   // Each table follows its model word's pattern, and the evidence that it's ranked by is true.
   claim if succeeds and is_read_as_typed {
@@ -178,7 +177,7 @@ pub fn Model.inflect(self, known: [(Text, Text)], capitals: Bool = false) -> Inf
 
   // Every example is reproduced from any of its forms, and no guess comes ahead of it.
   claim if succeeds and is_read_as_typed { examples_come_first(result.proposals) }
-  claim if succeeds and is_read_as_typed { @reproduces_examples(result.proposals, known) }
+  claim if succeeds { @reproduces_examples(result.proposals, known) }
 
   // There's a question whenever a reader has a choice, and it's about a form that shows the choice.
   claim if succeeds and result.question is none {
@@ -196,7 +195,7 @@ pub fn Model.inflect(self, known: [(Text, Text)], capitals: Bool = false) -> Inf
 
   forms = @read_known(known)
   proposals = if capitals and known.any(pair => is_capitalized(pair.1)) {
-    @capitalized_proposals(known)
+    @capitalized_proposals(known, forms)
   } else {
     @proposals_for(known, forms)
   }
@@ -223,10 +222,17 @@ fn Model.proposals_for(self, known: [(Text, Text)], forms: [KnownForm]) -> List<
 }
 
 // The proposals for a word that was typed with a capital.
-fn Model.capitalized_proposals(self, known: [(Text, Text)]) -> List<Proposal> fails InflectError {
+fn Model.capitalized_proposals(self, known: [(Text, Text)], forms: [KnownForm]) -> List<Proposal>
+    fails InflectError {
+  proved require @is_consistent(known)
+    and @are_read_from(forms, known)
+    and are_usable(forms, @slots.size)
+
+  // An example may have a capital of its own, and then it comes back as it was given.
+  examples = @proposals_for(known, forms).filter(each => each.is_example)
   small = in_small_letters(known)
   found = @proposals_for(small, @read_known(small))
-  rank(without_echoes(found.map(each => @with_capitals(each, known))))
+  rank_after(examples, found.map(each => @with_capitals(each, known)))
 }
 
 fn in_small_letters(known: [(Text, Text)]) -> List<(Text, Text)> {

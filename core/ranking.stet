@@ -30,10 +30,15 @@ pub fn rank(take candidates: List<Proposal>) -> List<Proposal> {
   ranked
 }
 
-// Leaves out each guess that reads the same as one of the examples.
-pub fn without_echoes(candidates: [Proposal]) -> List<Proposal> {
-  examples = Set.of(candidates.filter(each => each.is_example).map(each => as_read(each.forms)))
-  candidates.filter(each => each.is_example or not examples.has(as_read(each.forms)))
+// Ranks the candidates after `examples`, which keep their order. It leaves out a candidate that's
+// one of those, and a guess that reads the same as any example.
+pub fn rank_after(examples: [Proposal], candidates: [Proposal]) -> List<Proposal> {
+  listed = Set.of(examples.map(each => each.forms))
+  all_examples = examples + candidates.filter(each => each.is_example)
+  readings = Set.of(all_examples.map(each => as_read(each.forms)))
+  examples + rank(candidates.filter(each => {
+    if each.is_example { not listed.has(each.forms) } else { not readings.has(as_read(each.forms)) }
+  }))
 }
 
 // An example keeps the encoding that it was given in, which may not be a guess's.

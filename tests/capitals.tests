@@ -110,3 +110,27 @@ test "the forms are refused as they were typed" {
   expect model.inflect(known("few=Kiti"), capitals: true) fails :unknown_slot("few")
   expect model.inflect(known("one="), capitals: true) fails :no_known_form
 }
+
+test "an example with a capital of its own comes back as it was given, ahead of any guess" {
+  german = learned(["one many", "Apfel Äpfel", "Tag Tage", "Hund Hunde"])
+  expect tables(german, "one=Apfel") == ["Apfel Äpfel like Apfel", "Apfel Apfele like Tag"]
+  expect tables(german, each("many=Äpfel", "one=Apfel many=Äpfel")) == ["Apfel Äpfel like Apfel"]
+  expect tables(german, "many=Tage") == ["Tag Tage like Tag"]
+
+  // No capital is put on it.
+  french = learned(["land adjective", "France français", "lune lunaire"])
+  expect tables(french, "land=France")
+    == ["France français like France", "France Francaire like lune"]
+}
+
+test "a word that's an example both with its capital and without gets both tables" {
+  model = learned(["one many", "turkey turkeys", "cat cats", "Turkey -", "Cat Cats"])
+  expect tables(model, "one=Turkey") == ["Turkey  like Turkey", "Turkey Turkeys like turkey"]
+  expect question(model, "one=Turkey") == "many"
+  expect tables(model, "one=Cat") == ["Cat Cats like Cat", "Cat  like Turkey"]
+}
+
+test "a guess doesn't repeat an example that was typed, in another encoding" {
+  model = learned(["one many", "Hand Ha\u{308}nde"])
+  expect tables(model, "one=Hand") == ["Hand Ha\u{308}nde like Hand"]
+}
