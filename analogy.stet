@@ -20,6 +20,7 @@ import ./core/merging { merge_groups, only_merges }
 import ./core/pattern { Table }
 import ./core/question { best_question, is_disputed }
 import ./core/ranking { has_no_repeats, is_ranked, may_precede, rank, rank_after }
+import ./core/reading { other_readings }
 import ./core/stem { Stem }
 
 // What was learned from a set of example tables.
@@ -231,8 +232,31 @@ fn Model.capitalized_proposals(self, known: [(Text, Text)], forms: [KnownForm]) 
   // An example may have a capital of its own, and then it comes back as it was given.
   examples = @proposals_for(known, forms).filter(each => each.is_example)
   small = in_small_letters(known)
-  found = @proposals_for(small, @read_known(small))
+  small_forms = @read_known(small)
+  found = @proposals_for(small, small_forms) + @other_candidates(forms, small_forms)
   rank_after(examples, found.map(each => @with_capitals(each, known)))
+}
+
+// The candidates of the patterns that don't fit the small spelling, but do fit what was typed.
+fn Model.other_candidates(self, typed: [KnownForm], small: [KnownForm]) -> List<Proposal> {
+  proved require are_usable(typed, @slots.size) and are_usable(small, @slots.size)
+  claim every each in result { each.forms.size == @slots.size }
+
+  var others = List<Proposal>()
+  for reading, groups in other_readings(@groups, @tables, typed, small) {
+    for each in @candidates(reading) {
+      // An example may stand for another group's guess. One that was typed gets no capitals.
+      is_wanted = if each.is_example {
+        not agrees(@tables[each.model_index], typed)
+      } else {
+        groups.has(@group_of[each.model_index])
+      }
+
+      if is_wanted { others.push(each) }
+    }
+  }
+
+  others
 }
 
 fn in_small_letters(known: [(Text, Text)]) -> List<(Text, Text)> {

@@ -41,6 +41,24 @@ pub fn capitalized(form: Str) -> Text {
   if unicode.nfc(form) == form { unicode.nfc(text) } else { text }
 }
 
+// The small letters that aren't what their capital is read as. That goes for "i" if a dot follows.
+const odd_letters = "iıſµςϐϑϕϖϰϱϵᲀᲁᲂᲃᲄᲅᲆᲇᲈ"
+
+// The form, and all that a pattern may have spelled to be shown as it, once a capital was put on.
+pub fn spellings_of(form: Str) -> List<Text> {
+  var spellings: List<Text> = [with_small_start(form)]
+  spellings.push_unique(unicode.nfc(form))
+  var parts = unicode.nfd(form).char_list()
+  if parts.is_empty() { return spellings }
+  first = parts[0]
+  for letter in odd_letters.chars {
+    parts[0] = letter
+    if capital_of(letter) == first { spellings.push_unique(text_of(parts)) }
+  }
+
+  spellings
+}
+
 fn is_capital(letter: Char) -> Bool { unicode.lower_char(letter) != letter }
 
 // Returns the letter itself if it's a capital or has none.

@@ -70,3 +70,18 @@ test "a capital changes only the first letter, and only once" (form: Text) {
   expect capitalized("b{unicode.nfd(form)}x\u{301}e\u{301}")
     == "B{unicode.nfd(form)}x\u{301}e\u{301}"
 }
+
+test "every form is among the spellings of itself with a capital" {
+  for letter in all_letters() {
+    if capitalized("{letter}") == "{letter}" and not is_capital(letter) { continue }
+    for accents in ["", "\u{301}", "\u{307}", "\u{307}\u{323}"] {
+      form = unicode.nfc("{letter}{accents}X")
+      expect spellings_of(capitalized(form)).has(form)
+    }
+  }
+}
+
+test "a form that doesn't start with a capital has one spelling" {
+  form = each("", "iPod", "ılık", "'S avonds")
+  expect spellings_of(form) == [form]
+}

@@ -134,3 +134,38 @@ test "a guess doesn't repeat an example that was typed, in another encoding" {
   model = learned(["one many", "Hand Ha\u{308}nde"])
   expect tables(model, "one=Hand") == ["Hand Ha\u{308}nde like Hand"]
 }
+
+test "a pattern with a capital of its own still fits the word as it was typed" {
+  model = learned(["one many", "Mswahili Waswahili", "gari magari", "jina majina"])
+  expect tables(model, "one=Mkenya")
+    == ["Mkenya Mamkenya like jina", "Mkenya Wakenya like Mswahili"]
+  expect tables(model, each("many=Wakenya", "one=Mkenya many=Wakenya"))
+    == ["Mkenya Wakenya like Mswahili"]
+  expect tables(model, "one=Kikombe many=maKikombe") == ["Kikombe maKikombe like gari"]
+}
+
+test "a guess can be confirmed where the capital is the pattern's" {
+  model = learned(["verb noun past", "sagen Gesagte sagt", "holen Geholte holt"])
+  expect tables(model, each("verb=Üben", "verb=Üben noun=Geübte", "noun=Geübte past=Übt"))
+    == ["Üben Geübte Übt like sagen"]
+  expect tables(model, "verb=üben noun=Geübte") == ["üben Geübte Übt like sagen"]
+
+  [example] =
+    model.inflect(known("verb=Holen noun=Geholte"), capitals: true).proposals else panic("not one")
+
+  expect example.forms == ["Holen", "Geholte", "Holt"] and example.is_example
+}
+
+test "a guess can be confirmed though it has a second capital" {
+  model = learned(["one many", "cat cat-X", "dog dog-X"])
+  expect tables(model, each("one=Foo", "one=Foo many=Foo-X")) == ["Foo Foo-X like cat"]
+
+  irish = learned(["bare possessed", "athair hAthair"])
+  expect tables(irish, each("bare=Aintín", "bare=Aintín possessed=HAintín"))
+    == ["Aintín HAintín like athair"]
+}
+
+test "a guess can be confirmed though its capital has another small letter" {
+  model = learned(["long short", "kedi edi", "kol ol"])
+  expect tables(model, each("long=Kız", "long=Kız short=Iz")) == ["Kız Iz like kedi"]
+}

@@ -1,0 +1,61 @@
+// Finds how to read forms that were typed with capitals, for a pattern that doesn't fit them small.
+//
+// A capital may be the pattern's own, as in Mswahili, Waswahili, or may have been put on a proposed
+// form that's now confirmed. So one pattern may need some forms small and others as they were
+// typed.
+import ./capitals { spellings_of }
+import ./fit { KnownForm, are_usable }
+import ./grouping { Group, are_spelled }
+import ./guess { guess }
+import ./letters { letters_of, text_of }
+import ./loose_fit { tangles_in }
+import ./pattern { Table }
+
+// One spelling of each known form.
+pub type Reading = List<KnownForm>
+
+// Returns the readings that are needed besides `small`, each with the positions of its groups.
+pub fn other_readings(
+  groups: [Group],
+  tables: [Table],
+  typed: [KnownForm],
+  small: [KnownForm],
+) -> Map<Reading, Set<Size>> {
+  choices = typed.map(form => {
+    spellings_of(text_of(form.letters)).map(text => KnownForm { ..form, letters: letters_of(text) })
+  })
+
+  anchors = Set.of(small + typed).keys()
+  var readings = Map<Reading, Set<Size>>()
+  for at, group in groups {
+    if can_guess(group, tables, small) { continue }
+    for anchor in anchors {
+      reading = reading_from(anchor, choices, group, tables) else continue
+      readings.get_or_insert(reading, Set()).add(at)
+      break
+    }
+  }
+
+  readings
+}
+
+// Reads each form in the way that goes with `anchor`. One form is enough to show how the stem
+// starts, so the choices needn't be tried in every combination.
+fn reading_from(
+  anchor: KnownForm,
+  choices: [List<KnownForm>],
+  group: Group,
+  tables: [Table],
+) -> Reading? {
+  if anchor.letters.is_empty() or not can_guess(group, tables, [anchor]) { return none }
+  var reading = Reading()
+  for spellings in choices {
+    reading.push(try spellings.first_where(form => can_guess(group, tables, [copy anchor, form])))
+  }
+
+  if can_guess(group, tables, reading) { reading } else { none }
+}
+
+fn can_guess(group: Group, tables: [Table], known: [KnownForm]) -> Bool {
+  guess(group, tables, known, tangles_in(known)) is not none
+}
