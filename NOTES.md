@@ -121,5 +121,5 @@
   (rule 1). The tables of the small spelling follow it.
 - A pattern that doesn't fit the small spelling is still proposed if it fits the forms as they were
   typed (rule 4), and is ranked like any other.
-- So is one that fits one form, small or as typed, and spells each of the others but for the capital
-  at its start (rule 7). So "Foo" can be confirmed by "Foo-X", and "Kız" by "Iz".
+- So is one that spells each form but for the capital at its start (rule 7). So "Foo" can be
+  confirmed by "Foo-X", and "Kız" by "Iz".

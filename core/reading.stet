@@ -25,7 +25,7 @@ pub fn other_readings(
     spellings_of(text_of(form.letters)).map(text => KnownForm { ..form, letters: letters_of(text) })
   })
 
-  anchors = Set.of(small + typed).keys()
+  anchors = choices.flat_map(spellings => spellings)
   var readings = Map<Reading, Set<Size>>()
   for at, group in groups {
     if can_guess(group, tables, small) { continue }

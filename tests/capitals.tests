@@ -169,3 +169,12 @@ test "a guess can be confirmed though its capital has another small letter" {
   model = learned(["long short", "kedi edi", "kol ol"])
   expect tables(model, each("long=Kız", "long=Kız short=Iz")) == ["Kız Iz like kedi"]
 }
+
+test "a guess can be confirmed where only a form with two capitals shows the stem's letters" {
+  model = learned(["bare long inner", "ab 'aab oaxb", "cd 'ccd ocxd"], copying: true)
+
+  // The stem is "E" and two accents, which only the inner form keeps apart.
+  given = "bare=\u{c9}\u{301} inner=OEx\u{301}\u{301}"
+  expect tables(model, each(given, "{given} long='E\u{c9}\u{301}"))
+    == ["\u{c9}\u{301} 'E\u{c9}\u{301} OEx\u{301}\u{301} like ab"]
+}
