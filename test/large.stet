@@ -29,6 +29,7 @@ fn main() {
   long = table_of("xyz".repeat(100_000), 42)
   guessed = model.inflect([(slots[0], long[0]), (slots[1], long[1])]).proposals
   check(guessed.size == 1 and guessed[0].forms == long, "a long word")
+  check_capitals(model, long)
 
   // The accent could be taken off any of 100,000 letters, and has joined them all.
   tones = analogy.learn(["mid", "high"], [["k\u{1ecd}n", "k\u{1ecd}\u{301}n"]])
@@ -39,6 +40,20 @@ fn main() {
   check(tones.inflect([("mid", mid), ("high", high)]).proposals == alone, "its confirmed guess")
 
   check_doubled_words()
+}
+
+fn with_capital(form: Str) -> Text { "{form[..1].upper_ascii()}{form[1..]}" }
+
+fn check_capitals(model: analogy.Model, long: [Text]) {
+  for table in [table_of(stem(99_999), 99), copy long] {
+    typed = table.map(form => with_capital(form))
+    alone = model.inflect([(model.slots[0], typed[0])], capitals: true).proposals
+    check(alone.size == 100 and alone.any(each => each.forms == typed), "a word with a capital")
+
+    known = List.filled_by(10, slot => (model.slots[slot], typed[slot]))
+    confirmed = model.inflect(known, capitals: true).proposals
+    check(confirmed.size == 1 and confirmed[0].forms == typed, "all its forms")
+  }
 }
 
 fn doubled(word: Str) -> List<Text> { ["{word}", "{word}-{word}"] }
