@@ -10,6 +10,7 @@ must not panic
 
 part proofs/analogy
 
+import unicode
 import ./core/capitals { capitalized, is_capitalized, uncapitalized }
 import ./core/fit { KnownForm, are_usable, gives }
 import ./core/grouping { Group, are_all_apart, are_spelled, group_tables, lists }
@@ -19,7 +20,7 @@ import ./core/loose_fit { tangles_in }
 import ./core/merging { merge_groups, only_merges }
 import ./core/pattern { Table }
 import ./core/question { best_question, is_disputed }
-import ./core/ranking { has_no_repeats, is_ranked, may_precede, rank, rank_after }
+import ./core/ranking { has_no_repeats, is_ranked, is_ranked_after, may_precede, rank, rank_after }
 import ./core/reading { other_readings }
 import ./core/stem { Stem }
 
@@ -180,6 +181,20 @@ pub fn Model.inflect(self, known: [(Text, Text)], capitals: Bool = false) -> Inf
   claim if succeeds and is_read_as_typed { examples_come_first(result.proposals) }
   claim if succeeds { @reproduces_examples(result.proposals, known) }
 
+  // The option changes nothing unless a form is capitalized. Then the examples that were typed come
+  // first, the other tables are in order, and none that the small spelling gets is lost.
+  claim if succeeds and is_read_as_typed {
+    result.proposals == @proposals_for(known, @read_known(known))
+  }
+
+  claim if succeeds and not is_read_as_typed {
+    is_ranked_after(result.proposals, @typed_examples(known, @read_known(known)))
+  }
+
+  claim if succeeds and not is_read_as_typed {
+    @has_with_capitals(result.proposals, @small_proposals(known), known)
+  }
+
   // There's a question whenever a reader has a choice, and it's about a form that shows the choice.
   claim if succeeds and result.question is none {
     every slot in 0..@slots.size { not is_disputed(result.proposals, slot) }
@@ -228,13 +243,39 @@ fn Model.capitalized_proposals(self, known: [(Text, Text)], forms: [KnownForm]) 
   proved require @is_consistent(known)
     and @are_read_from(forms, known)
     and are_usable(forms, @slots.size)
+  claim succeeds and every each in result { @has_forms(each.forms, known) }
+  claim succeeds and has_no_repeats(result) and @reproduces_examples(result, known)
+  claim succeeds and is_ranked_after(result, @typed_examples(known, forms))
+  claim succeeds and @has_with_capitals(result, @small_proposals(known), known)
 
-  // An example may have a capital of its own, and then it comes back as it was given.
-  examples = @proposals_for(known, forms).filter(each => each.is_example)
+  found = @small_proposals(known) + @other_candidates(forms, @read_known(in_small_letters(known)))
+  rank_after(@typed_examples(known, forms), found.map(each => @with_capitals(each, known)))
+}
+
+// An example may have a capital of its own, and then it comes back as it was given.
+fn Model.typed_examples(self, known: [(Text, Text)], forms: [KnownForm]) -> List<Proposal> {
+  proved require @is_consistent(known)
+    and @are_read_from(forms, known)
+    and are_usable(forms, @slots.size)
+  claim every each in result {
+    each.is_example and @is_sound(each, forms) and @has_forms(each.forms, known)
+  }
+
+  claim has_no_repeats(result) and is_ranked(result) and @reproduces_examples(result, known)
+
+  @proposals_for(known, forms).filter(each => each.is_example)
+}
+
+// What's proposed for the same word with a small first letter.
+fn Model.small_proposals(self, known: [(Text, Text)]) -> List<Proposal> fails InflectError {
+  claim succeeds
+    == (@is_consistent(in_small_letters(known)) and known.any(pair => not pair.1.is_empty()))
+  claim if succeeds {
+    every each in result { each.forms.size == @slots.size }
+  }
+
   small = in_small_letters(known)
-  small_forms = @read_known(small)
-  found = @proposals_for(small, small_forms) + @other_candidates(forms, small_forms)
-  rank_after(examples, found.map(each => @with_capitals(each, known)))
+  @proposals_for(small, @read_known(small))
 }
 
 // The candidates of the patterns that don't fit the small spelling, but do fit what was typed.
@@ -265,7 +306,8 @@ fn in_small_letters(known: [(Text, Text)]) -> List<(Text, Text)> {
 
 // Puts a capital on each form that's filled in, and the caller's own text in the known slots.
 fn Model.with_capitals(self, proposal: Proposal, known: [(Text, Text)]) -> Proposal {
-  proved require proposal.forms.size == @slots.size
+  proved require proposal.forms.size == @slots.size and @is_consistent(known)
+  claim @has_forms(result.forms, known) and @shows_capitals(result.forms, proposal.forms, known)
 
   Proposal { ..proposal, forms: @as_typed(proposal.forms.map(form => capitalized(form)), known) }
 }
@@ -506,6 +548,26 @@ spec fn Model.reproduces_examples(self, proposals: [Proposal], known: [(Text, Te
     if @has_forms(example, known) {
       any proposal in proposals { proposal.forms == example and proposal.is_example }
     }
+  }
+}
+
+// Whether each of the small spelling's tables is proposed, with capitals.
+spec fn Model.has_with_capitals(
+  self,
+  proposals: [Proposal],
+  small: [Proposal],
+  known: [(Text, Text)],
+) -> Bool {
+  every each in small {
+    any proposal in proposals { @shows_capitals(proposal.forms, each.forms, known) }
+  }
+}
+
+// Whether each form that isn't known reads as the small one does with a capital.
+spec fn Model.shows_capitals(self, forms: [Text], small: [Text], known: [(Text, Text)]) -> Bool {
+  forms.size == @slots.size and small.size == @slots.size and every slot, name in @slots {
+    (any pair in known { pair.0 == name })
+      or unicode.nfc(forms[slot]) == unicode.nfc(capitalized(small[slot]))
   }
 }
 

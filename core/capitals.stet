@@ -2,7 +2,7 @@
 //
 // Capitals are Unicode's, one letter for one, with no rules for a particular language.
 import unicode
-import ./letters { text_of }
+import ./letters { letters_of, text_of }
 import ./marks { is_mark, parts_of }
 
 // Whether it starts with a capital and has no other, unlike "DVD" and "iPod".
@@ -13,12 +13,16 @@ pub fn is_capitalized(form: Str) -> Bool {
 
 // The form with a small first letter if it's capitalized, and otherwise as it is.
 pub fn uncapitalized(form: Str) -> Text {
+  claim result.is_empty() == form.is_empty()
+
   if is_capitalized(form) { with_small_start(form) } else { "{form}" }
 }
 
 fn with_small_start(form: Str) -> Text {
+  claim result.is_empty() == form.is_empty()
+
   // In NFC the dot of "İ" is part of the capital, so it's "i" in either encoding.
-  var letters = unicode.nfc(form).char_list()
+  var letters = letters_of(form)
   if letters.size > 0 { letters[0] = unicode.lower_char(letters[0]) }
   text_of(letters)
 }

@@ -34,8 +34,11 @@ fn is_hangul_syllable(letter: Char) -> Bool { letter is '\u{ac00}'..='\u{d7a3}' 
 
 // The text is in NFC.
 pub fn text_of(letters: [Char]) -> Text {
+  claim result.is_empty() == letters.is_empty()
+
   var text = ""
   for letter in letters { text.push_char(letter) }
+  proof keeps_a_letter(text)
   unicode.nfc(text)
 }
 

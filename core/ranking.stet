@@ -33,16 +33,47 @@ pub fn rank(take candidates: List<Proposal>) -> List<Proposal> {
 // Ranks the candidates after `examples`, which keep their order. It leaves out a candidate that's
 // one of those, and a guess that reads the same as any example.
 pub fn rank_after(examples: [Proposal], candidates: [Proposal]) -> List<Proposal> {
+  claim is_ranked_after(result, examples)
+  claim if has_no_repeats(examples) { has_no_repeats(result) }
+  claim every kept in result { examples.has(kept) or candidates.has(kept) }
+  claim every candidate in candidates {
+    any kept in result { read_alike(kept.forms, candidate.forms) }
+  }
+
   listed = Set.of(examples.map(each => each.forms))
   all_examples = examples + candidates.filter(each => each.is_example)
   readings = Set.of(all_examples.map(each => as_read(each.forms)))
-  examples + rank(candidates.filter(each => {
+  fresh = candidates.filter(each => {
     if each.is_example { not listed.has(each.forms) } else { not readings.has(as_read(each.forms)) }
-  }))
+  })
+
+  spec unranked = fresh
+  ranked = rank(fresh)
+  spec all = examples + ranked
+  prove every each in examples { all.has(each) }
+  prove every each in ranked { all.has(each) }
+  prove every each in unranked {
+    any kept in all { kept.forms == each.forms }
+  }
+
+  prove every each in all_examples {
+    any kept in all { kept.forms == each.forms }
+  }
+
+  prove every each in candidates {
+    unranked.has(each) or any example in all_examples { read_alike(example.forms, each.forms) }
+  }
+
+  examples + ranked
 }
 
 // An example keeps the encoding that it was given in, which may not be a guess's.
-pub fn as_read(forms: [Text]) -> List<Text> { forms.map(form => unicode.nfc(form)) }
+fn as_read(forms: [Text]) -> List<Text> {
+  claim result.size == forms.size
+    and every slot, form in forms { result[slot] == unicode.nfc(form) }
+
+  forms.map(form => unicode.nfc(form))
+}
 
 // An example shares its whole self with the known forms, but so does any longer word that ends in
 // it. It has to win that tie, or "ring" could be inflected like "bring".
@@ -68,4 +99,14 @@ pub spec fn has_no_repeats(proposals: [Proposal]) -> Bool {
   every j in 0..proposals.size {
     every i in 0..j { proposals[i].forms != proposals[j].forms }
   }
+}
+
+pub spec fn is_ranked_after(proposals: [Proposal], examples: [Proposal]) -> Bool {
+  examples.size <= proposals.size
+    and proposals[..examples.size] == examples
+    and is_ranked(proposals[examples.size..])
+}
+
+pub spec fn read_alike(a: [Text], b: [Text]) -> Bool {
+  a.size == b.size and every slot, form in a { unicode.nfc(form) == unicode.nfc(b[slot]) }
 }

@@ -4,7 +4,7 @@
 // form that's now confirmed. So one pattern may need some forms small and others as they were
 // typed.
 import ./capitals { spellings_of }
-import ./fit { KnownForm, are_usable }
+import ./fit { KnownForm }
 import ./grouping { Group, are_spelled }
 import ./guess { guess }
 import ./letters { letters_of, text_of }
@@ -21,6 +21,12 @@ pub fn other_readings(
   typed: [KnownForm],
   small: [KnownForm],
 ) -> Map<Reading, Set<Size>> {
+  proved require every group in groups {
+    can_try(group, tables, typed) and can_try(group, tables, small)
+  }
+
+  claim every reading, _ in result { is_reading_of(reading, typed) }
+
   choices = typed.map(form => {
     spellings_of(text_of(form.letters)).map(text => KnownForm { ..form, letters: letters_of(text) })
   })
@@ -47,7 +53,15 @@ fn reading_from(
   group: Group,
   tables: [Table],
 ) -> Reading? {
-  if anchor.letters.is_empty() or not can_guess(group, tables, [anchor]) { return none }
+  proved require can_try(group, tables, [anchor])
+    and every spellings in choices { can_try(group, tables, spellings) }
+  claim if result is some(reading) {
+    reading.size == choices.size
+      and (every at, form in reading { choices[at].has(form) })
+      and any form in reading { form.letters.size > 0 }
+  }
+
+  if not can_guess(group, tables, [anchor]) { return none }
   var reading = Reading()
   for spellings in choices {
     reading.push(try spellings.first_where(form => can_guess(group, tables, [copy anchor, form])))
@@ -57,5 +71,19 @@ fn reading_from(
 }
 
 fn can_guess(group: Group, tables: [Table], known: [KnownForm]) -> Bool {
-  guess(group, tables, known, tangles_in(known)) is not none
+  proved require can_try(group, tables, known)
+
+  known.any(form => not form.letters.is_empty())
+    and guess(group, tables, known, tangles_in(known)) is not none
+}
+
+spec fn can_try(group: Group, tables: [Table], known: [KnownForm]) -> Bool {
+  are_spelled(group.members, group.pattern, tables)
+    and every form in known { form.slot < group.pattern.templates.size }
+}
+
+spec fn is_reading_of(reading: [KnownForm], typed: [KnownForm]) -> Bool {
+  reading.size == typed.size
+    and (every at, form in reading { form.slot == typed[at].slot })
+    and any form in reading { form.letters.size > 0 }
 }
