@@ -43,6 +43,7 @@ demo/main.stet is a longer program, which reads its examples from a CSV file.
 | `learn(slots, examples)` | Returns a `Model`. `slots` names the forms, and each example lists one word's forms in that order. Use one model for each part of speech. |
 | `learn(slots, examples, copying: true)` | The same, but a pattern may repeat letters of the word. See Copying, below. |
 | `model.inflect(known)` | Takes one or more `(slot, form)` pairs. Returns `proposals`, best first, and `question`, the slot most worth asking about. There are no proposals if no pattern fits, and no question unless some of them read differently. |
+| `model.inflect(known, capitals: true)` | The same, but a word that was typed with a capital is inflected like its small spelling. See Capitals, below. |
 | `model.patterns()` | Lists what was learned: each pattern's `templates`, such as `{1}i{2}` and `{1}a{2}`, its example `words` and their `indexes`. |
 
 An empty form means that the word has no such form, as "scissors" has no singular. That holds in an
@@ -108,6 +109,43 @@ of groups times the number of mergers, and can grow exponentially with the numbe
 letters that could be copies: 13 s for 2,000 unrelated pairs of some 14 letters, all "a" or "b".
 A form with an accent takes the slower search for marks, below, for each pattern with copies.
 
+## Capitals
+Use `capitals` for words that people type, since they and their keyboards start a term with a
+capital. Without it, "K" and "k" are different letters, so "Kikombe" only gets "maKikombe". It works
+with and without copying, and learning is the same.
+
+```stet
+model = analogy.learn(["one", "many"], [
+  ["kitabu", "vitabu"],
+  ["kiti", "viti"],
+  ["gari", "magari"],
+])
+
+for proposal in model.inflect([("one", "Kikombe")], capitals: true).proposals {
+  Console.print("{proposal.forms.join(" ")}, like {proposal.model_word}")
+}
+```
+```text
+Kikombe Vikombe, like kitabu
+Kikombe Makikombe, like gari
+```
+
+A form is capitalized if it starts with a capital and has no other, unlike "DVD" and "iPod". It gets
+the tables, ranking and question of the same word with a small first letter. Each form that's filled
+in then gets a capital, after anything that the pattern adds or copies, as in "Rumah-rumah". One
+that's empty, or starts with something that has no capital, is left as it is: "'s middags".
+
+Examples may have capitals of their own. One that has your forms just as you typed them comes first,
+exactly as it was given, whatever the others' `example_count`. And a pattern that needs the capital
+still fits, so Mswahili, Waswahili gives "Mkenya" Wakenya, beside the tables of "mkenya".
+
+- It works in every script that has capitals, and for an accented capital in any encoding. But
+  capitals are Unicode's, one letter for one, with no rules for a particular language. Dutch ij gets
+  "Ij", Turkish "I" is read as "i" and not "ı", the forms of "İp" start with "I", and "ß" stays
+  small.
+- A capitalized query takes about three times as long: 7 ms on the benchmark's 100,000 tables, and
+  under 5 s for a word of 300,000 letters that 100 patterns fit.
+
 ## How it works
 The longest sequence of letters that all of a word's forms share, perhaps in several pieces, is
 its stem: "s" and "ng" in sing, sang, sung. What's left is its pattern, and words that one pattern
@@ -142,7 +180,8 @@ app's users can add examples, limit their length and their number.
 ## What's proved
 These hold for any text at all, with or without copying, as long as memory lasts. "Spells" means
 from a stem whose pieces each have a letter, and that has each letter that the pattern copies. Every
-copy is then spelled with exactly the letters that it copies.
+copy is then spelled with exactly the letters that it copies. The last point says what holds for a
+capitalized form with `capitals`.
 - No call panics, and every call ends. `learn` and `inflect` fail exactly for the reasons above, and
   the slot or example that an error names has the fault that it says.
 - Given one or more of the forms that an example has, that example's exact table is among the
@@ -162,6 +201,12 @@ copy is then spelled with exactly the letters that it copies.
   patterns, they're the very same, with the same words and stems, and a model learns nothing else.
 - There's a question exactly when two proposals differ by more than how an accent is encoded. It's
   about a form that you didn't supply, and on which they differ in that way.
+- `capitals` changes no proposal unless a form is capitalized. If one is, the points on panics,
+  failures and the question still hold, each table has your forms byte for byte, and none is listed
+  twice. The examples that have your forms come first, exactly as they were given, and the other
+  proposals are in order. Each table of the small spelling is proposed with its capitals, though
+  perhaps in another encoding. Which forms are capitalized, and a letter's capital or small letter,
+  are only tested.
 
 The proofs stop in two places. They're about letters, and take the conversion from text to letters
 and back as given. And they're about the patterns that were learned, and don't say that those are
@@ -193,7 +238,12 @@ Nothing else is left to a check at run time. The lemmas are in proofs/ and core/
   very many ways it may settle for a shorter one.
 - The question is the one that's expected to rule out the most, against exact arithmetic on
   generated languages.
+- With `capitals`, on generated languages: where the examples are in small letters, a capitalized
+  word gets exactly the tables, model words, evidence and question of its small spelling. Where they
+  have capitals or a dotless "ı" too, each table is its pattern's but for its capitals, a pattern
+  that fits without the option fits with it, and it still fits when you confirm a form. Taking a
+  capital off and putting it on are tried on every letter that has one, in two encodings.
 - On chosen cases: the ties that the ranking leaves, the order of `patterns`, and the guesses for
   real words in ten languages.
 - test/large.stet checks the answers for 100,000 tables, with and without copying, for 20,000 doubled
-  words, and for words of 300,000 letters.
+  words, and for words of 300,000 letters, with and without a capital.
