@@ -340,8 +340,7 @@ fn Model.typed_candidates(self, known: [(Text, Text)], forms: [KnownForm]) -> Li
 
   candidates = @candidates(forms)
   var typed = List<Proposal>()
-  for at, each in candidates {
-    invariant typed.size == at
+  for each in candidates {
     invariant every done, proposal in typed {
       is_typed_from(proposal, candidates[done], forms)
         and @has_forms(proposal.forms, known)
@@ -351,14 +350,10 @@ fn Model.typed_candidates(self, known: [(Text, Text)], forms: [KnownForm]) -> Li
     }
 
     proposal = Proposal { ..each, forms: @as_typed(each.forms, known) }
-    prove is_retyped(proposal.forms, each.forms, forms)
     typed.push(proposal)
   }
 
   proof typing_keeps_all(self, candidates, typed, forms)
-  prove every at, example in @examples {
-    if @has_forms(example, known) { has_letters(@tables[at], forms) }
-  }
 
   typed
 }

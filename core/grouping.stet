@@ -52,7 +52,6 @@ pub fn group_tables(tables: [Table]) -> List<Group> {
     }
 
     invariant are_all_apart(groups, tables)
-    invariant every group in groups { group.pattern.is_plain() }
 
     found = group_batch(tables, batch)
     prove every earlier in groups {
@@ -142,16 +141,12 @@ fn suggest_patterns(tables: [Table], batch: [Size]) -> List<Suggestion> {
 
     forms = all_forms(tables[example])
     for at, (pattern, model) in separated {
-      invariant rivals.size == separated.size
-      invariant every k, rival in rivals { rival.pattern == separated[k].0 }
-      invariant every k in 0..at { has_all_it_spells(rivals[k], batch[..done + 1], tables) }
       invariant every k in at..rivals.size { has_all_it_spells(rivals[k], batch[..done], tables) }
 
       spec before = rivals[at]
       if fit(pattern, forms) is some(found) {
         stem = found.stem_near(cuts_like(model, found.stem_size))
         prove gives(pattern, stem, forms)
-        prove pattern.spells(stem, tables[example])
         rivals[at].members.push(Member { example, stem })
         proof adds_one(before, rivals[at], batch, done, tables)
       } else {
@@ -181,12 +176,6 @@ fn separate_some(tables: [Table], batch: [Size]) -> List<(Pattern, Stem)> {
 
   var separated = List<(Pattern, Stem)>()
   for example in batch {
-    invariant every each in separated {
-      is_short_stem(each.0, each.1)
-        and each.0.templates.size == tables[0].size
-        and each.0.is_plain()
-    }
-
     (pattern, stem) = separate(tables[example])
     proof stem_is_short(pattern, stem, tables[example])
     if separated.any(each => each.0 == pattern) { continue }

@@ -77,7 +77,5 @@ proof fn keeps_a_letter(text: Str) {
 
   forms.form_matches_spec(:nfd, text)
   forms.form_matches_spec(:nfc, text)
-  forms.same_form_iff_equivalent(:nfc, text, "")
-  forms.same_form_iff_equivalent(:nfd, text, "")
   prove (forms.normalize_spec(:nfd, utf8_chars(text)).size == 0) == (text.size == 0)
 }

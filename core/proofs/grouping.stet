@@ -235,6 +235,7 @@ proof fn unlike_groups_are_apart(a: Group, b: Group, tables: [Table]) {
   prove every stem: Stem {
     if b.pattern.spells(stem, tables[one.example]) { false }
   } by {
+    // Two tables of one pattern differ only by their stems.
     stems_cancel_out(b.pattern, tables[one.example], stem, tables[other.example], other.stem)
   }
 }
