@@ -178,43 +178,44 @@ and remove the same letters: 10 s for 16,000 words that are each paired with the
 app's users can add examples, limit their length and their number.
 
 ## What's proved
-These hold for any text at all, with or without copying, as long as memory lasts. "Spells" means
-from a stem whose pieces each have a letter, and that has each letter that the pattern copies. Every
-copy is then spelled with exactly the letters that it copies. The last point says what holds for a
-capitalized form with `capitals`.
-- No call panics, and every call ends. `learn` and `inflect` fail exactly for the reasons above, and
-  the slot or example that an error names has the fault that it says.
-- Given one or more of the forms that an example has, that example's exact table is among the
-  proposals, ahead of every guess.
-- Every proposed table has each form that you supplied, byte for byte. The rest of it belongs with
-  them: its model word's pattern spells the whole table, your forms included, from one stem. Where
-  that took the slower search for marks, it holds because the answer is checked on every call.
-- Every learned pattern that can spell your forms, letter for letter in NFC, has one of its tables
-  proposed, with evidence at least as good as the pattern's own. Finding a mark that NFC has joined
-  or moved is only tested. No table is listed twice, byte for byte.
-- Proposals are in order of `shared_ending`, `is_example` and `example_count`, and those are true.
-  The model word shares exactly that ending, no other example of its pattern shares a longer one,
-  and the count is that pattern's.
-- Each example is listed under exactly one pattern, which spells it. No pattern spells all the words
-  of another, so no two are kept where one of them would do.
-- Copying only merges. Words that share a pattern without it share one with it. If there are as many
-  patterns, they're the very same, with the same words and stems, and a model learns nothing else.
+These hold for any text, with or without copying, as long as memory lasts. A pattern "spells" a
+table if it makes all its forms from one stem, with no piece empty and every copy exact.
+- No call panics, and every call ends, though no limit on its time is proved. `learn` and `inflect`
+  fail exactly for the reasons above, and an error names a slot or example that has that fault.
+- Every proposed table has each form that you supplied, byte for byte.
+- If you supply forms of an example, its exact table is proposed, ahead of every guess.
+- No table is listed twice, byte for byte.
 - There's a question exactly when two proposals differ by more than how an accent is encoded. It's
-  about a form that you didn't supply, and on which they differ in that way.
-- `capitals` changes no proposal unless a form is capitalized. If one is, the points on panics,
-  failures and the question still hold, each table has your forms byte for byte, and none is listed
-  twice. The examples that have your forms come first, exactly as they were given, and the other
-  proposals are in order. Each table of the small spelling is proposed with its capitals, though
-  perhaps in another encoding. Which forms are capitalized, and a letter's capital or small letter,
-  are only tested.
+  about a form on which they differ, and never one that you supplied.
+- Each example is listed under exactly one pattern, which spells it. No pattern spells all the words
+  of another.
+- Copying only merges. Words that share a pattern without it share one with it, and if nothing is
+  merged, the model is the same.
+- `capitals` changes no proposal unless a form is capitalized.
 
-The proofs stop in two places. They're about letters, and take the conversion from text to letters
-and back as given. And they're about the patterns that were learned, and don't say that those are
-good ones: a pattern for each word, which fits no other, would meet them all, and so would copying
-that merged nothing. Both are tested.
+These three are proved unless you use `capitals` and supply a capitalized form:
+- Each proposed table is one that its model word's pattern spells. Where that took the slower search
+  for marks, it holds because the answer is checked on every call.
+- Every pattern that can spell your forms, letter for letter in NFC, has one of its tables proposed,
+  with evidence at least as good as its own. Finding a mark that NFC has joined or moved is only
+  tested.
+- Proposals are in order of `shared_ending`, `is_example` and `example_count`, and those fields are
+  true. No other example of the pattern shares a longer ending than the model word does.
 
-The search for mergers only suggests patterns, and proved code finds the words that each one spells.
-Nothing else is left to a check at run time. The lemmas are in proofs/ and core/proofs/.
+For a capitalized form, less is proved. The examples that have your forms as you typed them come
+first. The other proposals are in order of those three fields, and each table of the small spelling
+is proposed, with capitals. It's only tested that their model words and fields are true, that they
+keep the small spelling's order and question, and that any further table follows a pattern.
+
+The proofs stop in three places, and tests take over there:
+- They trust the conversion of text to letters and back.
+- They trust the code that tells which forms are capitalized, takes a capital off and puts one on.
+  Its small spelling may not be the one that you meant, so Turkish "Issız" is read as "issız", and
+  can miss a table that "ıssız" gets.
+- They don't say that the learned patterns are good ones. A pattern for each word, which fits no
+  other, would meet them all, and so would copying that merged nothing.
+
+The lemmas are in proofs/ and core/proofs/.
 
 ## What's only tested
 - Text and letters: accents in any encoding match, a guess never repeats another table in a
