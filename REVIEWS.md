@@ -62,3 +62,73 @@ README.md or NOTES.md names each of these. None comes with a question or any oth
    sagte, "handeln" gets only "handtel". From sulat, sumulat and bili, bumili, "alis" gets only
    "aumlis". With copying, sulat, susulat and tulong, tutulong give "bili" only "bubili", and
    supplying the right "bibili" too leaves no proposal.
+
+## 2027-01-09, of 8bb1e2c
+Two bugs, both in what's learned from correct, regular examples. No code has changed since the
+review above, so its bug and its limits still stand. I found no panic.
+
+### What I tried
+That review mostly checked answers against the patterns that were learned. So I started from a
+language's own rule, and checked that it's learned, through a caller that isn't committed.
+- Some 25 classes of Arabic, Hebrew and Maltese words, a few of them in Arabic script with vowel
+  signs, and real Tagalog and Zulu lists, with each word tried against the rest.
+- The same examples in another order, with their slots swapped, and with one more example.
+- Terms of several words, and nouns with their articles.
+- Answering each question until none was left, for 1,122 proposed tables, some of odd text such as
+  emoji, NUL, braces and a leading mark. The table that I meant was never lost.
+- Times with and without copying, on up to 10,000 invented tables like those of Finnish (120 forms),
+  Swahili, Greek, Arabic, Tagalog, Indonesian phrases and English idioms. The slowest was 6 s, for
+  5,000 Arabic verbs of 45 forms with copying. The rest took under 1 s.
+
+### Bug 1: a regular class of Arabic verbs is never merged, and a new verb gets no table
+**Input.** Slots past, present. The examples are fahima, yafhamu; rakiba, yarkabu; and labisa,
+yalbasu. Inflect past "nadima".
+
+**The right answer** is one pattern, `{1}a{2}i{3}a` and `ya{1}{2}a{3}u`, and the table nadima,
+yandamu. SPEC.md promises to merge words that behave alike, "including vowels inside the stem", and
+so does rule 6 in NOTES.md. The limit about the longest stem doesn't excuse it, since no stem is
+longer than f, h, m, or as long in fewer pieces. Nor does the one on kasara, which is about copies.
+
+**What it did.** It learned three patterns of one word each, such as `{1}{2}hi{3}a` and
+`ya{1}h{2}{3}u`, and made no proposal. That's so with copying too, and in any order of the examples.
+- Supplying both right forms, hazina and yahzanu, finds nothing either.
+- README's remedy, an example of the word's own kind, only helps verbs with the same middle
+  consonant. Eight real verbs make eight patterns, and none gets its table from the other seven.
+- It's the same in Arabic script: فَهِمَ, يَفْهَمُ; رَكِبَ, يَرْكَبُ; and لَبِسَ, يَلْبَسُ give نَدِمَ nothing.
+- Comparatives have it too: كَبِير, أَكْبَر; صَغِير, أَصْغَر; and جَمِيل, أَجْمَل give قَدِيم nothing.
+- The order of the slots can bring it on. Kataba, yaktubu; darasa, yadrusu; and sakana, yaskunu make
+  one pattern, and give nasara its yansuru. With the present as the first slot, the same words make
+  three patterns, and "nasara" gets nothing.
+
+### Bug 2: one more regular example makes Tagalog infixes land in the wrong place
+**Input.** Slots root, past. The examples are sulat, sumulat; bili, bumili; takbo, tumakbo; and
+sumbong, sumumbong. Inflect root "langoy", and root "halakhak".
+
+**The right answer** is lumangoy and humalakhak. All four examples have "um" after their first
+letter, and NOTES.md counts an infix from the start when they all agree on that place. Those are the
+answers without sumbong, and also when it's listed first. NOTES.md does say, of the letter after an
+infix, that an example "counts as it was learned". But no owner would want a correct example of the
+very same rule to spoil other words, depending on where it is in the list.
+
+**What it did.** It gave only "laumngoy" and only "halaumkhak", with no question, with or without
+copying.
+- More examples don't mend it. Of 71 real verbs, each tried against the rest, all get their table.
+  With sumbong added at the end, 15 of the 72 have no right table among their proposals.
+- Other ordinary verbs do the same to "in". From sulat, sinulat; bili, binili; and basa, binasa,
+  "tanggap" gets tinanggap. Add hintay, hinintay, and it gets only "taninggap".
+
+### Known limits that could hurt a user, for the owner to decide
+Each follows a rule in NOTES.md, and gives one wrong table with no question. README.md warns of
+none, and its advice to add an example doesn't mend the first two.
+1. **A change that isn't an infix is counted from the end**, even if every example has it at the
+   same place from the start. From Zulu isitsha, izitsha; isikole, izikole; isihlalo, izihlalo; and
+   isifiso, izifiso, "isibusiso" gets "isibuziso" and not izibusiso. From das Kind, des Kindes and
+   three more like it, "das Fahrrad" gets "das Fehrrades".
+2. **One exception moves an infix for every word.** With the loan gradweyt, grumadweyt added to
+   those 71 verbs, 16 of the 72 get no right table, and "langoy" gets "laumngoy".
+3. **In a term of several words, a plural can land in the wrong word, or inside one.** From casa de
+   campo, casas de campo and two more like it, "máquina de escribir" gets "máquina des escribir".
+   From attorney general, attorneys general and mother-in-law, mothers-in-law, "notary public" gets
+   "notarsy public".
+4. **`capitals` takes the capital off a German noun that follows its article.** From Hund, der Hund
+   and Tag, der Tag, "Berg" gets "Der berg". Without the option it gets the right "der Berg".
