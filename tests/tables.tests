@@ -7,6 +7,13 @@ pub fn learned(lines: [Text], copying: Bool = false) -> Model {
   analogy.learn(row(lines[0]), lines[1..].map(line => row(line)), copying)
 }
 
+// The same, in a run of the test for each order of the examples, with and without copying.
+pub fn learned_in_any_order(lines: [Text]) -> Model {
+  var left = copy lines[1..], ordered = copy lines[..1]
+  while not left.is_empty() { ordered.push(left.remove(each(0..left.size))) }
+  learned(ordered, copying: each(false, true))
+}
+
 // Each pattern as its templates and its words, as in "{1} {1}s: cat dog".
 pub fn listed(model: Model) -> List<Text> {
   model.patterns().map(each => "{each.templates.join(" ")}: {each.words.join(" ")}")
@@ -24,4 +31,9 @@ pub fn known(forms: Str) -> List<(Text, Text)> {
 pub fn proposed(model: Model, forms: Str, capitals: Bool = false) -> List<Text> {
   proposals = model.inflect(known(forms), capitals).proposals
   proposals.map(each => "{each.forms.join(" ")} like {each.model_word}")
+}
+
+// Each proposal as its forms alone, as in "ring rang".
+pub fn guessed(model: Model, forms: Str) -> List<Text> {
+  model.inflect(known(forms)).proposals.map(each => each.forms.join(" "))
 }
