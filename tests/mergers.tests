@@ -3,7 +3,7 @@
 import analogy { Pattern }
 import random
 import ./invented { Script, choices, invent_tables, known_from, slots, sounds }
-import ./plain { Word, affixes_of, copied, copy_signs, stems_for, words }
+import ./plain { Word, affixes_of, combinations, copied, copy_signs, stems_for, words }
 
 // A pattern, as the affixes of each slot.
 type Reading = List<List<Word>>
@@ -12,16 +12,6 @@ fn reading_of(pattern: Pattern) -> Reading { pattern.templates.map(each => affix
 
 fn stems_of(reading: Reading, table: [Word]) -> List<List<Word>> {
   stems_for(reading, table, List.filled_by(table.size, slot => Size(slot)))
-}
-
-// Every list that takes one item from each of the others.
-fn combinations<T: Copy + Owned>(options: [List<T>]) -> List<List<T>> {
-  var found: List<List<T>> = [[]]
-  for items in options {
-    found = found.flat_map(start => items.map(item => start + [item]))
-  }
-
-  found
 }
 
 // Every way to read what's left of an affix.

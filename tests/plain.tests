@@ -203,3 +203,13 @@ pub fn support(
   is_example = pattern.indexes.any(index => given.all(slot => examples[index][slot] == table[slot]))
   (longest, is_example, pattern.indexes.size)
 }
+
+// Every list that takes one item from each of the others.
+pub fn combinations<T: Copy + Owned>(options: [List<T>]) -> List<List<T>> {
+  var found: List<List<T>> = [[]]
+  for items in options {
+    found = found.flat_map(start => items.map(item => start + [item]))
+  }
+
+  found
+}
