@@ -29,6 +29,9 @@
     same as if there were no such option.
 13. With it, typing my word with a capital never loses me a table that I'd get in small letters. The
     rules above hold with it too.
+14. If one pattern spells all my examples, each by a longest stem in the fewest pieces, they make
+    one pattern, in any order of the examples and slots. Only the bound on searching long forms
+    excuses that.
 
 ## Other rules
 - A letter is a Unicode code point in NFC, so a vowel sign is a letter of its own. A Korean syllable
@@ -73,11 +76,13 @@
   ending.
 - Given several forms, the shared ending is the longest that any one of them shares with the same
   form of an example. The lengths aren't added up.
-- Each example suggests one pattern, by its longest stem. The pattern that spells the most words
-  takes them, then the one that spells the most of the rest, and so on. So zurückholen, "holt
-  zurück" and zurücksagen, "sagt zurück" stay apart until a verb that's longer than its prefix shows
-  the rule.
-- A word that two equally large patterns spell joins the one that was suggested first.
+- Each example suggests a pattern for each of its longest stems in the fewest pieces, wherever its
+  forms have that stem. The pattern that spells the most words takes them, by whatever stem, then
+  the one that spells the most of the rest, and so on. So zurückholen, "holt zurück" and
+  zurücksagen, "sagt zurück" stay apart until a verb that's longer than its prefix shows the rule.
+- A word that two equally large patterns spell joins the one that was suggested first. The patterns
+  that the examples have alone come before all their others, so a word that shares no pattern isn't
+  learned by another of its stems.
 - A brace in a word isn't escaped in `templates`, so they're for showing and not for parsing.
 - An example that's listed twice counts twice.
 - A table that several patterns give is listed once, with the evidence of the best of them.

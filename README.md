@@ -149,8 +149,10 @@ still fits, so Mswahili, Waswahili gives "Mkenya" Wakenya, beside the tables of 
 ## How it works
 The longest sequence of letters that all of a word's forms share, perhaps in several pieces, is
 its stem: "s" and "ng" in sing, sang, sung. What's left is its pattern, and words that one pattern
-spells are merged. A new word is tried against each pattern. It's only an analogy, so show people
-the model word, and ask the question when the answer matters.
+spells are merged. If a word has several stems that are as long, and in as few pieces, it can share
+a pattern by any of them, as Arabic fahima, yafhamu does with rakiba, yarkabu. A new word is tried
+against each pattern. It's only an analogy, so show people the model word, and ask the question when
+the answer matters.
 
 If a word is guessed wrong, add an example of its own kind. From machen, machte alone, wandern gets
 "wandetr", since the "e" of both endings counts as stem, and ändern, änderte mends that. A piece of
@@ -233,10 +235,10 @@ The lemmas are in proofs/ and core/proofs/.
 - Where a change goes if it fits in several places, against a list of all of them, on generated
   languages with infixes, tone marks and copies.
 - Words that were made by one rule share a pattern, in any order, if one of them shows the rule
-  clearly. And no word's own pattern is passed over for one that merges fewer. Both are on generated
-  languages.
+  clearly, or if each one's stem is a longest in the fewest pieces. And no pattern of such a stem is
+  passed over for one that merges fewer. Those are on generated languages.
 - The stem is the longest, for short words. The search is bounded, so for long forms that overlap in
-  very many ways it may settle for a shorter one.
+  very many ways it may settle for a shorter one, or miss one that's as long.
 - The question is the one that's expected to rule out the most, against exact arithmetic on
   generated languages.
 - With `capitals`, on generated languages: where the examples are in small letters, a capitalized

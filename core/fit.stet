@@ -153,6 +153,27 @@ pub fn Fit.stem_near(self, wanted: [Int]) -> Stem {
   stem
 }
 
+// Lists the fitting stems, or as many of them as `limit`.
+pub fn Fit.stems(self, limit: Size) -> List<Stem> {
+  clue = @clues[0]
+  var endings: List<(Size, Stem)> = [(@stem_size, [])]
+  for piece in reverse 0..@piece_count {
+    invariant every each in endings { each.0 <= @stem_size and @can_start[piece][each.0] }
+
+    var longer = List<(Size, Stem)>()
+    for (end, pieces) in endings {
+      for start in @starts_of(piece, end).first_items(limit - longer.size) {
+        shift = clue.shifts[piece]
+        longer.push((start, [copy clue.form[start + shift..end + shift]] + pieces))
+      }
+    }
+
+    endings = longer
+  }
+
+  endings.map(each => each.1)
+}
+
 // The offsets at which a piece can start if it ends at `end`, from the latest back.
 fn Fit.starts_of(self, piece: Size, end: Size) -> List<Size> {
   proved require piece < @piece_count and end <= @stem_size and @can_start[piece + 1][end]

@@ -2,8 +2,8 @@
 //
 // A table can often be separated in several ways. Sulat and sumulat differ by "um" after "s", or by
 // "mu" after "su", and only other words can show which. So each table suggests a pattern of its
-// own. Then the suggestion that spells the most tables takes them, and so on with the tables that
-// are left.
+// own, and after those come the patterns of its other stems that are as good. Then the suggestion
+// that spells the most tables takes them, and so on with the tables that are left.
 
 part proofs/grouping
 
@@ -12,6 +12,7 @@ import ./letters { Letters }
 import ./marks { is_mark }
 import ./pattern { Pattern, Table, Template, all_filled, joined, plain_fills_alike, separate }
 import ./placing { Habit }
+import ./sharing { shared_patterns }
 import ./stem { Stem, cuts_like, size_of, total_size }
 
 // `example` is the word's position among the tables.
@@ -131,7 +132,26 @@ fn suggest_patterns(tables: [Table], batch: [Size]) -> List<Suggestion> {
     any rival in result { lists(rival.members, example) }
   }
 
-  separated = separate_some(tables, batch)
+  (separated, stems) = separate_some(tables, batch)
+  own = with_members(separated, tables, batch)
+  if own.any(rival => rival.members.size == batch.size) { return own }
+
+  spelled = own.map(rival => rival.members.map(member => member.example))
+  shared = shared_patterns(tables, batch, stems, spelled)
+  own + with_members(shared, tables, batch).filter(rival => not rival.members.is_empty())
+}
+
+// Gives each pattern the tables that it spells, which are cut as much like its stem as they can be.
+fn with_members(separated: [(Pattern, Stem)], tables: [Table], batch: [Size]) -> List<Suggestion> {
+  proved require are_words(tables) and is_batch(batch, tables)
+  proved require every each in separated {
+    is_short_stem(each.0, each.1) and each.0.templates.size == tables[0].size and each.0.is_plain()
+  }
+
+  claim result.size == separated.size and every at, rival in result {
+    rival.pattern == separated[at].0 and has_all_it_spells(rival, batch, tables)
+  }
+
   var rivals = separated.map(((pattern, _)) => Suggestion { pattern, members: [] })
   for done, example in batch {
     invariant rivals.size == separated.size
@@ -159,25 +179,28 @@ fn suggest_patterns(tables: [Table], batch: [Size]) -> List<Suggestion> {
   rivals
 }
 
-// Lists the tables' own patterns, each once, up to the first that spells them all.
-fn separate_some(tables: [Table], batch: [Size]) -> List<(Pattern, Stem)> {
+// Lists the tables' own patterns, each once, up to the first that spells them all. It also
+// returns the stem of each table that it came to.
+fn separate_some(tables: [Table], batch: [Size]) -> (List<(Pattern, Stem)>, List<Stem>) {
   proved require are_words(tables) and is_batch(batch, tables)
-  claim every each in result {
+  claim result.1.size <= batch.size
+  claim every each in result.0 {
     is_short_stem(each.0, each.1) and each.0.templates.size == tables[0].size and each.0.is_plain()
   }
 
-  claim every each in result {
+  claim every each in result.0 {
     any example in batch { each.0.can_spell(tables[example]) }
   }
 
   claim every example in batch {
-    any each in result { each.0.can_spell(tables[example]) }
+    any each in result.0 { each.0.can_spell(tables[example]) }
   }
 
-  var separated = List<(Pattern, Stem)>()
+  var separated = List<(Pattern, Stem)>(), stems = List<Stem>()
   for example in batch {
     (pattern, stem) = separate(tables[example])
     proof stem_is_short(pattern, stem, tables[example])
+    stems.push(stem)
     if separated.any(each => each.0 == pattern) { continue }
     separated.push((pattern, stem))
 
@@ -185,7 +208,7 @@ fn separate_some(tables: [Table], batch: [Size]) -> List<(Pattern, Stem)> {
     if spells_all(pattern, tables, batch) { break }
   }
 
-  separated
+  (separated, stems)
 }
 
 fn spells_all(pattern: Pattern, tables: [Table], batch: [Size]) -> Bool {
