@@ -1,5 +1,5 @@
 // Where an infix goes, when a new word has several places for it.
-import ./tables { learned, proposed }
+import ./tables { guessed, learned, learned_in_any_order, proposed }
 
 test "an infix goes before the letter that follows it in every example" {
   verbs = learned(["infinitive yo", "pensar pienso", "negar niego"])
@@ -72,4 +72,23 @@ test "so is an infix in a pattern with copies" {
     == ["bilang bilumang babilang like kain"]
   expect proposed(learned(lines + ["sulat sumulat susulat"], copying: true), "root=bilang")
     == ["bilang bumilang bibilang like kain"]
+}
+
+test "an example that can have its infix in two places doesn't move it for other words" {
+  lines: List<Text> = ["root past", "sulat sumulat", "takbo tumakbo", "sumbong sumumbong"]
+  verbs = learned_in_any_order(each(lines, lines + ["bili bumili"]))
+  expect guessed(verbs, "root=langoy") == ["langoy lumangoy"]
+  expect guessed(verbs, "root=halakhak") == ["halakhak humalakhak"]
+}
+
+test "nor does one that has the infix's letters in its stem" {
+  verbs = learned_in_any_order([
+    "root past",
+    "sulat sinulat",
+    "bili binili",
+    "basa binasa",
+    "hintay hinintay",
+  ])
+
+  expect guessed(verbs, "root=tanggap") == ["tanggap tinanggap"]
 }
