@@ -32,47 +32,68 @@ fn invent_words(seed: u32, kinds: [List<Text>], letters: [Text], count: Size) ->
   tables + [tables[0].map(form => prefix + form)]
 }
 
-fn letters_before(stem: [Word], piece: Int) -> Int { stem[..piece].sum(each => each.size) }
+// A stem's letters before one of its pieces, and those from there on.
+data Cut { before: Word, after: Word }
 
-fn letters_from(stem: [Word], piece: Int) -> Int { stem[piece..].sum(each => each.size) }
+fn cut_of(stem: [Word], piece: Int) -> Cut {
+  Cut { before: stem[..piece].join([]), after: stem[piece..].join([]) }
+}
 
-// The stem that the rules choose from those that fit. `examples` are the stems of the pattern's.
+fn is_infix(pattern: Pattern, piece: Int) -> Bool {
+  piece > 0 and pattern.templates.any(template => affixes_of(template)[piece].is_empty())
+}
+
+// Where each example counts as being cut before the piece, given all the stems that it has. Returns
+// none if that depends on which of them was learned, which callers can't see.
+fn cuts_before(piece: Int, pattern: Pattern, stems: [List<List<Word>>]) -> List<Cut>? {
+  var cuts = stems.map(each => Set.of(each.map(stem => cut_of(stem, piece))).keys())
+  shared = cuts[0]
+    .map(cut => cut.before.size)
+    .filter(place => cuts.all(each => each.any(cut => cut.before.size == place)))
+
+  if is_infix(pattern, piece) and shared.min() is some(earliest) {
+    for edit each in cuts { each.retain(cut => cut.before.size == earliest) }
+  }
+
+  if cuts.all(each => each.size == 1) { cuts.map(each => each[0]) } else { none }
+}
+
+// The stem that the rules choose from those that fit. For each piece, `cuts` has those of the
+// pattern's examples, of which the one at `model` is the model word.
 fn chosen(
   take fitting: List<List<Word>>,
   pattern: Pattern,
-  examples: [List<Word>],
-  model: [Word],
+  cuts: [List<Cut>],
+  model: Int,
   ends_in_model: Bool,
 ) -> List<Word> {
-  is_infix = List.filled_by(model.size, piece => {
-    pattern.templates.any(template => affixes_of(template)[piece].is_empty())
-  })
-
-  for piece in reverse 1..model.size {
-    letter = model[piece][0]
+  are_different = cuts.any(each => Set.of(each).size >= 2)
+  for piece in reverse 1..cuts.size {
+    letter = cuts[piece][model].after[0]
     before_letter = fitting.filter(stem => stem[piece][0] == letter)
-    if is_infix[piece]
-        and Set.of(examples).size >= 2
-        and examples.all(stem => stem[piece][0] == letter)
+    if is_infix(pattern, piece)
+        and are_different
+        and cuts[piece].all(cut => cut.after[0] == letter)
         and not before_letter.is_empty() {
       fitting = before_letter
     }
   }
 
-  for piece in reverse 1..model.size {
-    is_from_start = is_infix[piece]
+  for piece in reverse 1..cuts.size {
+    is_from_start = is_infix(pattern, piece)
       and not ends_in_model
-      and Set.of(examples.map(stem => letters_before(stem, piece))).size == 1
-      and Set.of(examples.map(stem => letters_from(stem, piece))).size > 1
+      and Set.of(cuts[piece].map(cut => cut.before.size)).size == 1
+      and Set.of(cuts[piece].map(cut => cut.after.size)).size > 1
 
     misses = fitting.map(stem => {
+      (cut, like) = (cut_of(stem, piece), cuts[piece][model])
       miss = if is_from_start {
-        letters_before(stem, piece) - letters_before(model, piece)
+        cut.before.size - like.before.size
       } else {
-        letters_from(stem, piece) - letters_from(model, piece)
+        cut.after.size - like.after.size
       }
 
-      (miss.abs(), letters_from(stem, piece))
+      (miss.abs(), cut.after.size)
     })
 
     fitting = List
@@ -87,9 +108,10 @@ fn chosen(
 fn expect_placed(examples: [List<Text>], asked: [List<Text>], copying: Bool = false) {
   model = analogy.learn(slots, examples, copying)
   for pattern in model.patterns() {
-    // Callers can't see which stem was learned for an example that has several.
     stems = pattern.indexes.map(at => fitting_stems(pattern, words(examples[at]), [0, 1, 2]))
-    if stems.any(each => each.size > 1) { continue }
+    known = List.filled_by(stems[0][0].size, piece => cuts_before(piece, pattern, stems))
+    cuts = known.filter_map(each => each)
+    if cuts.size < known.size { continue }
     for table in asked {
       for given in choices(table) {
         for proposal in model.inflect(known_from(table, given)).proposals {
@@ -101,8 +123,8 @@ fn expect_placed(examples: [List<Text>], asked: [List<Text>], copying: Bool = fa
           stem = chosen(
             evident_stems(possible, pattern, forms, given),
             pattern,
-            stems.map(each => each[0]),
-            stems[at][0],
+            cuts,
+            at,
             given.any(slot => forms[slot].last_items(like[slot].size) == like[slot]),
           )
 
@@ -116,6 +138,18 @@ fn expect_placed(examples: [List<Text>], asked: [List<Text>], copying: Bool = fa
 test "a change goes where the rules put it, of all the places that fit" (seed: u32) {
   tables = invent_words(seed, changes, ["a", "b"], 8)
   expect_placed(tables[..each(1, 2, 3)], tables[3..])
+}
+
+// These are made of the stems' own letters, so an example can often be cut in several places.
+const hidden_changes: List<List<Text>> = [["", "a", "a"], ["", "ab", ""], ["ba", "", "ba"]]
+
+test "so does an infix that the examples can have in several places, in any order" (seed: u32) {
+  tables = invent_words(seed, hidden_changes, ["a", "b", "a", "c"], 7)
+  var examples = copy tables[..each(1, 2, 3)], rng = random.new(seed)
+  for _ in 0..examples.size {
+    rng.shuffle(edit examples)
+    expect_placed(examples, tables[3..])
+  }
 }
 
 test "so does a mark, whether or not it has joined its letter" (seed: u32) {
