@@ -32,6 +32,8 @@
 14. If one pattern spells all my examples, each by a longest stem in the fewest pieces, they make
     one pattern, in any order of the examples and slots. Only the bound on searching long forms
     excuses that.
+15. Whether a pattern's examples agree on an infix's place from the start doesn't depend on their
+    order.
 
 ## Other rules
 - A letter is a Unicode code point in NFC, so a vowel sign is a letter of its own. A Korean syllable
@@ -62,8 +64,10 @@
 - An infix is letters inside the stem, where another form has none. If a pattern has two different
   examples or more, and all have the same stem letter right after an infix, then only the places
   before that letter are considered, if one of them fits. If two infixes can't both have their
-  letters, the later one does. An example that can be cut in several places counts as it was
-  learned.
+  letters, the later one does.
+- If all of a pattern's examples can have an infix at the same place from the start, they count as
+  having it there, or at the earliest of several such places. That's decided for each infix by
+  itself. Otherwise an example that can be cut in several places counts as it was learned.
 - An infix is counted from the start if all the pattern's examples agree on that place, and don't
   agree on its distance from the end. But it's counted from the end if a supplied form ends in the
   whole of the model word's form for that slot, and that isn't empty.

@@ -174,6 +174,22 @@ pub fn Fit.stems(self, limit: Size) -> List<Stem> {
   endings.map(each => each.1)
 }
 
+// For each piece, the offsets at which a fitting stem has it, each with its first letter there.
+pub fn Fit.all_starts(self) -> List<Map<Size, Char?>> {
+  claim result.size == @piece_count
+
+  clue = @clues[0]
+  var all = List.filled(@piece_count, Map<Size, Char?>()), ends: List<Size> = [@stem_size]
+  for piece in reverse 0..@piece_count {
+    invariant every end in ends { end <= @stem_size and @can_start[piece][end] }
+
+    ends = Set.of(ends.flat_map(end => @starts_of(piece, end))).keys()
+    all[piece] = Map.of(ends, start => (start, clue.form.get(start + clue.shifts[piece])))
+  }
+
+  all
+}
+
 // The offsets at which a piece can start if it ends at `end`, from the latest back.
 fn Fit.starts_of(self, piece: Size, end: Size) -> List<Size> {
   proved require piece < @piece_count and end <= @stem_size and @can_start[piece + 1][end]

@@ -8,12 +8,13 @@
 part proofs/grouping
 
 import ./fit { KnownForm, fit, gives }
+import ./habits { are_stems_of, habits_of }
 import ./letters { Letters }
 import ./marks { is_mark }
 import ./pattern { Pattern, Table, Template, all_filled, joined, plain_fills_alike, separate }
 import ./placing { Habit }
 import ./sharing { shared_patterns }
-import ./stem { Stem, cuts_like, size_of, total_size }
+import ./stem { Stem, cuts_like, total_size }
 
 // `example` is the word's position among the tables.
 pub data Member { example: Size, stem: Stem }
@@ -260,11 +261,10 @@ fn without_members(take rivals: List<Suggestion>, members: [Member]) -> List<Sug
 }
 
 pub fn Group.new(take pattern: Pattern, take members: List<Member>) -> Group {
-  proved require members.size > 0
-    and every member in members { is_short_stem(pattern, member.stem) }
+  proved require members.size > 0 and are_stems_of(pattern, members)
   claim result.pattern == old pattern and result.members == old members
 
-  habits = List.filled_by(pattern.piece_count, piece => habit_before(pattern, members, piece))
+  habits = habits_of(pattern, members)
   adds_marks = pattern.templates.map(each => each is some(form) and may_add_mark(form))
   Group { pattern, members, habits, adds_marks }
 }
@@ -275,32 +275,6 @@ fn may_add_mark(template: Template) -> Bool {
     or template.affixes.any(
       affix => affix.any(added => added is :letter(letter) and is_mark(letter))
     )
-}
-
-fn habit_before(pattern: Pattern, members: [Member], piece: Size) -> Habit {
-  proved require members.size > 0
-    and every member in members { is_short_stem(pattern, member.stem) }
-  proved require piece < pattern.piece_count
-
-  is_infix = piece > 0
-    and pattern.templates.any(each => each is some(form) and form.affixes[piece].is_empty())
-
-  // One word shows nothing in common, however often it's listed.
-  first = members[0].stem
-  if not is_infix or members.all(member => member.stem == first) {
-    return Habit { start: none, letter: none }
-  }
-
-  start = size_of(first[..piece])
-  rest = size_of(first[piece..])
-  letter = first[piece].first()
-  starts_agree = members.all(member => size_of(member.stem[..piece]) == start)
-  ends_agree = members.all(member => size_of(member.stem[piece..]) == rest)
-  letters_agree = members.all(member => member.stem[piece].first() == letter)
-  Habit {
-    start: if starts_agree and not ends_agree { start } else { none },
-    letter: if letters_agree { letter } else { none },
-  }
 }
 
 pub fn all_forms(table: [Letters]) -> List<KnownForm> {

@@ -4,22 +4,23 @@ import ./letters { Letters }
 import ./stem { size_of, total_size }
 
 // What all of a pattern's examples have in common about the infix before one piece of the stem.
-// Both are none if the piece doesn't follow an infix.
+// It's empty if the piece doesn't follow an infix.
 pub data Habit {
-  start: Size?,   // How many of the stem's letters come before it, if those after it vary.
-  letter: Char?,  // The stem's letter right after it.
+  start: Size? = none,  // The fewest of the stem's letters that they can all have before it.
+  is_from_start: Bool = false,  // Whether the number of letters after it then varies.
+  letter: Char? = none,  // The stem's letter right after it.
 }
 
 // Where one piece of a new stem should start.
 pub data Aim { place: Place, letter: Char? }
 
-// A count of the stem's letters.
-pub type Place = from_start(Size) | from_end(Size)
+// After so many of the stem's letters, or as far from the end as that is in the model word's stem.
+pub type Place = from_start(Size) | from_end(start: Size, model_size: Size)
 
 pub fn Aim.offset(self, stem_size: Size) -> Int {
   match @place {
-    :from_start(count) => count
-    :from_end(count) => stem_size - count
+    :from_start(start) => start
+    :from_end(start, model_size) => stem_size - (model_size - start)
   }
 }
 
@@ -30,12 +31,16 @@ pub fn aims_for(habits: [Habit], model: [Letters], ends_in_model: Bool) -> List<
   proved require habits.size == model.size and total_size(model) <= 1 << 48
   claim result.size == model.size
 
-  List.filled_by(model.size, piece => Aim {
-    place: if habits[piece].start is some(start) and not ends_in_model {
-      :from_start(start)
-    } else {
-      :from_end(size_of(model[piece..]))
-    },
-    letter: habits[piece].letter,
+  List.filled_by(model.size, piece => {
+    habit = habits[piece]
+    start = habit.start else size_of(model[..piece])
+    Aim {
+      place: if habit.is_from_start and not ends_in_model {
+        :from_start(start)
+      } else {
+        :from_end(start, size_of(model))
+      },
+      letter: habit.letter,
+    }
   })
 }

@@ -89,8 +89,11 @@ test "an infix is counted from the end if the examples don't agree on its start"
 }
 
 test "an example that can be cut in several places is cut like the others" {
-  model = learned(["one many", "pt pat", "kaad kaaad"])
-  expect proposed(model, "one=mold") == ["mold molad like kaad"]
+  lines: List<Text> = ["one many", "pt pat", "kaad kaaad"]
+  expect proposed(learned(lines), "one=mold") == ["mold maold like kaad"]
+
+  // If they can't all have the infix at one place from the start, that's counted from the end.
+  expect proposed(learned(lines + ["brt brat"]), "one=mold") == ["mold molad like kaad"]
 }
 
 test "a tie that's left goes to what was given first" {
