@@ -9,9 +9,12 @@ pub fn learned(lines: [Text], copying: Bool = false) -> Model {
 
 // The same, in a run of the test for each order of the examples, with and without copying.
 pub fn learned_in_any_order(lines: [Text]) -> Model {
-  var left = copy lines[1..], ordered = copy lines[..1]
-  while not left.is_empty() { ordered.push(left.remove(each(0..left.size))) }
-  learned(ordered, copying: each(false, true))
+  learned(lines[..1] + in_any_order(lines[1..]), copying: each(false, true))
+}
+
+pub fn in_any_order(items: [Text]) -> List<Text> {
+  var left = copy items
+  List.filled_by(items.size, _ => left.remove(each(0..left.size)))
 }
 
 // Each pattern as its templates and its words, as in "{1} {1}s: cat dog".
