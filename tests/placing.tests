@@ -69,6 +69,18 @@ fn chosen(
 ) -> List<Word> {
   are_different = cuts.any(each => Set.of(each).size >= 2)
   for piece in reverse 1..cuts.size {
+    lead = cuts[piece][model].before
+    after_lead = fitting.filter(stem => cut_of(stem, piece).before == lead)
+    if not is_infix(pattern, piece)
+        and are_different
+        and not ends_in_model
+        and cuts[piece].all(cut => cut.before == lead)
+        and not after_lead.is_empty() {
+      fitting = after_lead
+    }
+  }
+
+  for piece in reverse 1..cuts.size {
     letter = cuts[piece][model].after[0]
     before_letter = fitting.filter(stem => stem[piece][0] == letter)
     if is_infix(pattern, piece)
@@ -184,4 +196,45 @@ test "so does a doubled letter, and an infix in a pattern with copies" (seed: u3
   examples = invent_words(seed, copy_changes, ["x", "q"], 4).map(table => with_copies(table))
   asked = invent_words(seed, copy_changes, ["x", "o"], 4).map(table => with_copies(table))
   expect_placed(examples[..each(2, 3, 4)], asked, copying: true)
+}
+
+// No change here is an infix but the last, and the acute joins an "o".
+const lead_changes: List<List<Text>> = [
+  ["a", "U", "a"],
+  ["x", "Y", "\u{301}"],
+  ["\u{301}", "Z", "Z"],
+  ["", "a", "W"],
+]
+
+// Words of one rule with up to three changes. They all have the same first pieces, though in the
+// words after the first `count` a letter of those is sometimes another.
+fn invent_like_words(seed: u32, letters: [Text], count: Size) -> List<List<Text>> {
+  var rng = random.new(seed)
+  rule = List.filled_by(1 + rng.below(3), _ => lead_changes[rng.below(lead_changes.size)])
+  shared = List.filled_by(1 + rng.below(rule.size), _ => sounds(edit rng, letters, 1, 2))
+  List.filled_by(count + 4, at => {
+    var stem = shared + rule[shared.size - 1..].map(_ => sounds(edit rng, letters, 1, 2))
+    if at >= count {
+      if rng.below(3) == 0 {
+        stem[rng.below(shared.size)] = sounds(edit rng, letters, 1, 2)
+      }
+
+      // The ending repeats the changes, so that they fit there too.
+      slot = rng.below(slots.size)
+      for change in rule {
+        stem[rule.size].add(change[slot] + sounds(edit rng, letters, 1, 1))
+      }
+    }
+
+    List.filled_by(slots.size, slot => {
+      stem[0] + List.filled_by(rule.size, gap => rule[gap][slot] + stem[gap + 1]).join("")
+    })
+  })
+}
+
+test "so does a change that has the same letters before it in every example" (seed: u32) {
+  count = each(1, 2, 3)
+  tables = invent_like_words(seed, ["x", each("a", "o")], count)
+  endings = tables[0].map(form => tables[count][0] + form)
+  expect_placed(tables[..count], tables[count..] + [endings])
 }
