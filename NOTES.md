@@ -71,6 +71,10 @@
 - An infix is counted from the start if all the pattern's examples agree on that place, and don't
   agree on its distance from the end. But it's counted from the end if a supplied form ends in the
   whole of the model word's form for that slot, and that isn't empty.
+- A change that isn't an infix has a lead if the pattern has two different examples or more, and all
+  have the very same stem letters before it. A word that fits with just those letters before the
+  change has it there, unless a supplied form ends in the whole of the model word's, as above. Leads
+  come before the rules for infixes, and if two can't both be met, the later one is.
 - If several examples have the known forms, as lie, lay and lie, lied do, each of them is proposed.
 - Examples that differ only in how an accent is encoded are each proposed as they were given, with
   no question to tell them apart.

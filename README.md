@@ -159,6 +159,11 @@ If a word is guessed wrong, add an example of its own kind. From machen, machte 
 a stem is never empty, so Tagalog alis only gets umalis from an example such as inom, uminom. The
 right table is then among the proposals, and is ranked like any other.
 
+If a change fits in several places, it goes as far from the end as the model word's. But if it isn't
+an infix, and two examples or more all have the same letters before it, it follows those letters in
+a word that starts with them. So Zulu isitsha, izitsha and isifiso, izifiso give "isibusiso"
+izibusiso. A word that ends in its model word still changes like that word.
+
 If all of a pattern's examples can have an infix at the same place from the start, they count as
 having it there. So sumbong, sumumbong agrees with sulat, sumulat, and "langoy" gets lumangoy.
 
@@ -236,7 +241,8 @@ The lemmas are in proofs/ and core/proofs/.
   stays fixed, and the preferred copy is chosen. That's on generated languages, against a list of
   every reading of every pattern.
 - Where a change goes if it fits in several places, against a list of all of them, on generated
-  languages with infixes, tone marks and copies, and with examples that can be cut in several places.
+  languages with infixes, tone marks and copies, and with examples that start alike or can be cut in
+  several places.
 - Words that were made by one rule share a pattern, in any order, if one of them shows the rule
   clearly, or if each one's stem is a longest in the fewest pieces. And no pattern of such a stem is
   passed over for one that merges fewer. Those are on generated languages.

@@ -21,6 +21,7 @@ pub type Fit {
   pub readonly stem_size: Size,
   clues: List<Clue>,
   can_start: List<List<Bool>>,  // By piece and offset: whether all that comes before it matches.
+  lead: Letters = [],  // What the stem starts with, if the table has been narrowed to that.
 }
   claim line_up(@clues, @piece_count, @stem_size)
   claim is_traceable(@can_start, @clues, @piece_count, @stem_size)
@@ -90,39 +91,85 @@ fn next_row(clues: [Clue], piece: Size, row: [Bool]) -> List<Bool> {
   next
 }
 
-// Returns the fitting stem that best meets the aims, one for each piece. Their letters count for
-// more than their places, and if two letters can't both be met, the later piece's is.
+// Returns the fitting stem that best meets the aims, one for each piece. Their leads count most,
+// then their letters and then their places. If two can't both be met, the later piece's is.
 pub fn Fit.stem_for(take self, aims: [Aim]) -> Stem {
   proved require aims.size == @piece_count
   claim (old self).allows(result)
 
   for piece, aim in reverse aims {
-    if aim.letter is some(letter) { @narrow(piece, letter) }
+    lead = aim.lead else continue
+
+    // A later piece's lead starts with this one.
+    starts = List.filled_by(@stem_size + 1, offset => offset == lead.size)
+    @narrow(piece, starts, if @lead.is_empty() { lead } else { @lead })
+  }
+
+  for piece, aim in reverse aims {
+    letter = aim.letter else continue
+    starts = List.filled_by(@stem_size + 1, offset => @letter_in(piece, offset) == letter)
+    @narrow(piece, starts, @lead)
   }
 
   @stem_near(aims.map(aim => aim.offset(@stem_size)))
 }
 
-// Keeps just the stems in which the piece starts with the letter, unless there are none.
-fn Fit.narrow(edit self, piece: Size, letter: Char) {
-  proved require piece < @piece_count
-  claim identical(self, Fit { ..old self, can_start: @can_start })
+// Keeps just the stems that start with `lead`, and have the piece at one of the offsets that
+// `starts` marks, unless there are none.
+fn Fit.narrow(edit self, piece: Size, starts: [Bool], take lead: Letters) {
+  proved require piece < @piece_count and starts.size == @stem_size + 1
+  claim identical(self, Fit { ..old self, can_start: @can_start, lead: @lead })
 
-  clue = @clues[0]
   var rows = copy @can_start
-  rows[piece] = List.filled_by(@stem_size + 1, offset => {
-    rows[piece][offset] and clue.form.get(offset + clue.shifts[piece]) == letter
-  })
-
-  for later in piece..@piece_count {
+  rows[piece] = both(rows[piece], starts)
+  for at in 0..@piece_count {
     invariant rows.size == @piece_count + 1 and every row in rows { row.size == @stem_size + 1 }
-    invariant every done in 0..later { is_led_to(rows[done + 1], rows[done], @clues, done) }
+    invariant every offset, can in rows[0] { not can or offset == 0 }
+    invariant every done in 0..at { is_led_to(rows[done + 1], rows[done], @clues, done) }
 
-    next = next_row(@clues, later, rows[later])
-    rows[later + 1] = List.filled_by(next.size, offset => next[offset] and rows[later + 1][offset])
+    next = both(next_row(@clues, at, rows[at]), @ends_within(lead, at, rows[at]))
+    rows[at + 1] = both(next, rows[at + 1])
   }
 
-  if rows[@piece_count][@stem_size] { @can_start = rows }
+  if rows[@piece_count][@stem_size] {
+    @can_start = rows
+    @lead = lead
+  }
+}
+
+fn both(a: [Bool], b: [Bool]) -> List<Bool> {
+  proved require a.size == b.size
+  claim result.size == a.size and every at, is_both in result { is_both == (a[at] and b[at]) }
+
+  List.filled_by(a.size, at => a[at] and b[at])
+}
+
+// Given the offsets at which a piece can start, marks those that it reaches by the lead's letters.
+fn Fit.ends_within(self, lead: [Char], piece: Size, row: [Bool]) -> List<Bool> {
+  proved require piece < @piece_count
+  claim result.size == row.size
+
+  var ends = List.filled(row.size, false), is_in_piece = false
+  for offset in 0..row.size - 1 {
+    is_in_piece = (is_in_piece or row[offset]) and @keeps_to(lead, piece, offset)
+    ends[offset + 1] = is_in_piece
+  }
+
+  ends
+}
+
+// Whether the piece has the lead's letter at this offset, or the lead has ended.
+fn Fit.keeps_to(self, lead: [Char], piece: Size, offset: Size) -> Bool {
+  proved require piece < @piece_count
+
+  offset >= lead.size or @letter_in(piece, offset) == lead[offset]
+}
+
+// The stem's letter at this offset, if it belongs to this piece.
+fn Fit.letter_in(self, piece: Size, offset: Size) -> Char? {
+  proved require piece < @piece_count
+
+  @clues[0].form.get(offset + @clues[0].shifts[piece])
 }
 
 // Returns the fitting stem whose pieces start nearest to the wanted offsets, one for each piece.
@@ -139,7 +186,9 @@ pub fn Fit.stem_near(self, wanted: [Int]) -> Stem {
       is_piece(@clues, done, cuts[done], cuts[done + 1])
     }
 
-    cuts[piece] = @starts_of(piece, cuts[piece + 1]).min_by(offset => (i128(offset) - target).abs())
+    earliest = @earliest_start(piece, cuts[piece + 1])
+    cuts[piece] = @starts_of(piece, cuts[piece + 1])
+        .min_by(offset => (offset < earliest, (i128(offset) - target).abs()))
       else panic("a place that can be reached has a piece that leads to it")
   }
 
@@ -151,6 +200,18 @@ pub fn Fit.stem_near(self, wanted: [Int]) -> Stem {
   prove every each in @clues { is_solved(each, stem) } by { cuts_solve(@clues, each, cuts, stem) }
 
   stem
+}
+
+// How far back a piece that ends at `end` has the lead's letters. The table may mark an offset
+// before that, for a piece that ends sooner.
+fn Fit.earliest_start(self, piece: Size, end: Size) -> Size {
+  proved require piece < @piece_count
+
+  for offset in reverse 0..min(end, @lead.size) {
+    if not @keeps_to(@lead, piece, offset) { return offset + 1 }
+  }
+
+  0
 }
 
 // Lists the fitting stems, or as many of them as `limit`.
@@ -178,13 +239,12 @@ pub fn Fit.stems(self, limit: Size) -> List<Stem> {
 pub fn Fit.all_starts(self) -> List<Map<Size, Char?>> {
   claim result.size == @piece_count
 
-  clue = @clues[0]
   var all = List.filled(@piece_count, Map<Size, Char?>()), ends: List<Size> = [@stem_size]
   for piece in reverse 0..@piece_count {
     invariant every end in ends { end <= @stem_size and @can_start[piece][end] }
 
     ends = Set.of(ends.flat_map(end => @starts_of(piece, end))).keys()
-    all[piece] = Map.of(ends, start => (start, clue.form.get(start + clue.shifts[piece])))
+    all[piece] = Map.of(ends, start => (start, @letter_in(piece, start)))
   }
 
   all

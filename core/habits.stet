@@ -5,7 +5,7 @@ import ./grouping { Member, all_forms }
 import ./letters { Letters }
 import ./pattern { Pattern }
 import ./placing { Habit }
-import ./stem { size_of, total_size }
+import ./stem { size_of, total_size, whole_of }
 
 // The offsets at which a piece can start, each with the letter that it then starts with, unless
 // that differs from one example to another.
@@ -22,7 +22,11 @@ pub fn habits_of(pattern: Pattern, members: [Member]) -> List<Habit> {
   sizes_differ = members.any(member => size_of(member.stem) != size_of(first))
   starts = starts_in(pattern, first)
   List.filled_by(pattern.piece_count, piece => {
-    if not follows_infix(pattern, piece) { return Habit {} }
+    if piece == 0 { return Habit {} }
+    if not follows_infix(pattern, piece) {
+      return Habit { lead: if are_different { shared_lead(members, piece) } else { none } }
+    }
+
     shared = shared_starts(starts[piece], pattern, members, piece)
     start = shared.keys().min()
     letter = if start is some(offset) {
@@ -42,7 +46,7 @@ pub fn habits_of(pattern: Pattern, members: [Member]) -> List<Habit> {
 fn follows_infix(pattern: Pattern, piece: Size) -> Bool {
   proved require piece < pattern.piece_count
 
-  piece > 0 and pattern.templates.any(each => each is some(form) and form.affixes[piece].is_empty())
+  pattern.templates.any(each => each is some(form) and form.affixes[piece].is_empty())
 }
 
 // Keeps the starts that every example can have, whichever of its stems it was learned with.
@@ -83,6 +87,14 @@ fn learned_letter(members: [Member], piece: Size) -> Char? {
 
   letter = members[0].stem[piece].first()
   if members.all(member => member.stem[piece].first() == letter) { letter } else { none }
+}
+
+// The stem's letters before the piece, if they're the same in every example.
+fn shared_lead(members: [Member], piece: Size) -> Letters? {
+  proved require members.size > 0 and every member in members { piece < member.stem.size }
+
+  lead = whole_of(members[0].stem[..piece])
+  if members.all(member => whole_of(member.stem[..piece]) == lead) { lead } else { none }
 }
 
 pub spec fn are_stems_of(pattern: Pattern, members: [Member]) -> Bool {

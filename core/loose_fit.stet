@@ -209,7 +209,7 @@ fn whole_stems(guide: Clue, copier: Clue, pattern: Pattern) -> List<Letters> {
     }
   }
 
-  aims = List.filled(piece_count, Aim { place: :from_start(0), letter: none })
+  aims = List.filled(piece_count, Aim { place: :from_start(0) })
   stems = found.finishes
     .filter(finish => parts.get(finish.point) is some(count) and least <= count <= most)
     .filter_map(finish => found.best_way(finish, aims))
@@ -361,6 +361,18 @@ Misses is Ordered
 
 // Returns the stem that best meets the aims, by the same rules as `Fit.stem_for`.
 pub fn LooseFit.stem_for(self, aims: [Aim]) -> Stem? {
+  var met = aims.map(aim => Aim { ..aim, lead: none })
+  for piece, aim in reverse aims {
+    if aim.lead is none { continue }
+    met[piece].lead = aim.lead
+    if @best_stem(met) is none { met[piece].lead = none }
+  }
+
+  @best_stem(met)
+}
+
+// Returns none unless a stem has the lead of every aim.
+fn LooseFit.best_stem(self, aims: [Aim]) -> Stem? {
   stems = @finishes.filter_map(finish => @best_way(finish, aims))
   (try stems.min_by(each => each.0)).1
 }
@@ -369,11 +381,14 @@ fn LooseFit.best_way(self, finish: Finish, aims: [Aim]) -> (Misses, Stem)? {
   // For each point, the least misses of a way there, and which step that way ends with.
   var best = Map<Size, (Misses, Size?)>()
   best[0] = (Misses { letters: [], places: [] }, none)
+  longest_lead = aims.filter_map(aim => aim.lead).last() else []
   for at, step in @steps {
-    var misses = copy (try best.get(step.from)).0
+    offset = finish.stem_size - step.letters_read - 1
+    if longest_lead.get(offset) is some(letter) and letter != step.letter { continue }
+    var misses = copy (best.get(step.from) else continue).0
     if step.is_first {
       aim = try aims.get(step.piece)
-      offset = finish.stem_size - step.letters_read - 1
+      if aim.lead is some(lead) and lead.size != offset { continue }
       misses.letters.push(aim.letter is some(letter) and letter != step.letter)
       misses.places.push(((offset - aim.offset(finish.stem_size)).abs(), step.letters_read))
     }

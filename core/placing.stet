@@ -3,16 +3,19 @@
 import ./letters { Letters }
 import ./stem { size_of, total_size }
 
-// What all of a pattern's examples have in common about the infix before one piece of the stem.
-// It's empty if the piece doesn't follow an infix.
+// What all of a pattern's examples have in common about the change before one piece of the stem.
 pub data Habit {
+  // These are for an infix.
   start: Size? = none,  // The fewest of the stem's letters that they can all have before it.
   is_from_start: Bool = false,  // Whether the number of letters after it then varies.
   letter: Char? = none,  // The stem's letter right after it.
+
+  // This is for any other change.
+  lead: Letters? = none,  // All of the stem's letters before it.
 }
 
 // Where one piece of a new stem should start.
-pub data Aim { place: Place, letter: Char? }
+pub data Aim { place: Place, letter: Char? = none, lead: Letters? = none }
 
 // After so many of the stem's letters, or as far from the end as that is in the model word's stem.
 pub type Place = from_start(Size) | from_end(start: Size, model_size: Size)
@@ -26,7 +29,8 @@ pub fn Aim.offset(self, stem_size: Size) -> Int {
 
 // A change is as far from the end as the model's is, so Nachklang follows Hang in changing its last
 // "a". But an infix, like "um" in sumulat and bumili, is counted from the start if that's what the
-// examples have in common, unless the word ends in its model, as repensar does in pensar.
+// examples have in common, and another change follows their lead, like the "i" of izitsha and
+// izikole. Neither holds if the word ends in its model, as repensar does in pensar.
 pub fn aims_for(habits: [Habit], model: [Letters], ends_in_model: Bool) -> List<Aim> {
   proved require habits.size == model.size and total_size(model) <= 1 << 48
   claim result.size == model.size
@@ -41,6 +45,7 @@ pub fn aims_for(habits: [Habit], model: [Letters], ends_in_model: Bool) -> List<
         :from_end(start, size_of(model))
       },
       letter: habit.letter,
+      lead: if ends_in_model { none } else { habit.lead },
     }
   })
 }
