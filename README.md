@@ -102,12 +102,17 @@ goes first. A pattern with copies works from any of its forms, and is ranked lik
   qatala, qattala, yaqtilu.
 
 With copying, 20,000 different words that each double themselves are learned in under 2 s, and the
-benchmark's 100,000 tables in under 3 s. It's slower where many long tables have copies. For tables
-of 10 forms, 100,000 Tagalog-like verbs take 8 s. Words that copy their stems in 100 different
-patterns take 6 s for 20,000, and 50 s and 1.5 GB for 100,000. The time also grows with the number
-of groups times the number of mergers, and can grow exponentially with the number of a word's
-letters that could be copies: 13 s for 2,000 unrelated pairs of some 14 letters, all "a" or "b".
-A form with an accent takes the slower search for marks, below, for each pattern with copies.
+benchmark's 100,000 tables in under 3 s. Whole conjugations, with their pronouns and auxiliaries,
+take 2 to 4 s: that's for 6,113 English verbs of 85 forms (test/conjugations.stet), or for some 3,000
+English ones of 169 forms or German ones of 79.
+
+A large list is still slow if most of its words have copies, since each starts as a group of its
+own. Tagalog-like verbs of 10 forms, six of which have copies, take under 2 s for 10,000, but 35 s for
+100,000. Words that copy their stems in 100 different patterns take 6 s for 20,000, and 50 s and 1.5
+GB for 100,000. The time also grows with the number of groups times the number of mergers, and can
+grow exponentially with the number of a word's letters that could be copies: 10 s for 2,000
+unrelated pairs of some 14 letters, all "a" or "b". A form with an accent takes the slower search
+for marks, below, for each pattern with copies.
 
 ## Capitals
 Use `capitals` for words that people type, since they and their keyboards start a term with a
@@ -259,3 +264,5 @@ The lemmas are in proofs/ and core/proofs/.
   real words in ten languages.
 - test/large.stet checks the answers for 100,000 tables, with and without copying, for 20,000 doubled
   words, and for words of 300,000 letters, with and without a capital.
+- test/conjugations.stet and test/helper_words.stet time copying where the forms have pronouns and
+  auxiliaries.

@@ -13,7 +13,6 @@ import ./grouping { Group }
 import ./party { Examples, Party }
 import ./pattern { Pattern, Table, Template }
 import ./reader { Place }
-import ./stem_tree { StemTree }
 
 // All that matters to the rest of a draft.
 data Progress {
@@ -39,7 +38,7 @@ type Search {
 // Returns the pattern of the merger with the most words, then that of the best among the groups
 // that are left, and so on. A tie goes to the earlier groups, and then to the cheaper pattern.
 pub fn best_patterns(groups: [Group], tables: [Table]) -> List<Pattern> {
-  var search = Search { examples: Examples { groups, tables, stems: StemTree.new() } }
+  var search = Search { examples: Examples.new(groups, tables) }
   for progress in take first_drafts(groups) { search.offer(progress, []) }
 
   var patterns = List<Pattern>()

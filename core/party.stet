@@ -2,6 +2,7 @@
 
 import ./affix { Added }
 import ./grouping { Group }
+import ./letters { Letters }
 import ./pattern { Table }
 import ./reader { Place, Reader, Step, past_piece, steps_to_try }
 import ./stem { whole_of }
@@ -14,7 +15,20 @@ pub type Party { pub readonly group: Size, words: List<Word>, own: Word }
 data Word { example: Size, readers: List<Reader> }
 
 // What the positions in a party refer to.
-pub data Examples { groups: [Group], tables: [Table], stems: StemTree }
+pub type Examples {
+  groups: [Group],
+  tables: [Table],
+  stems: StemTree,
+
+  // The tables again, by slot. A step reads one form of every word, and those lie together here.
+  columns: List<List<Letters>>,
+}
+
+pub fn Examples.new(groups: [Group], tables: [Table]) -> Examples {
+  columns =
+    List.filled_by(tables.first()?.size else 0, slot => tables.filter_map(table => table.get(slot)))
+  Examples { groups, tables, stems: StemTree.new(), columns }
+}
 
 // The group at this position, before a draft with so many pieces has taken a step.
 pub fn Party.new(position: Size, group: Group, piece_count: Size) -> Party {
@@ -37,11 +51,14 @@ pub fn Examples.past_piece(edit self, parties: [Party], shifts: [Size?]) -> List
 
 // Returns each step that an owner may take, with the parties that can take it.
 pub fn Examples.past_steps(self, parties: [Party], place: Place) -> Map<Step, List<Party>> {
+  // If the words all have one letter here, as in a pronoun, that spells whatever a copy of it
+  // would, and is preferred. Trying both would multiply the drafts at every such letter.
+  is_fixed = @have_one_letter(parties, place)
   var steps = Map<Step, List<Party>>()
   for party in parties {
     form = @form(party.own, place) else continue
     for step in steps_to_try(party.own.readers, form, place) {
-      if steps.has(step) { continue }
+      if steps.has(step) or (is_fixed and step is :add(:double) | :add(:nth(_))) { continue }
       own = @own_word(party, step, place)
       if own.readers.any(reader => reader.past(step, form, place, @stems) is not none) {
         steps[step] = []
@@ -59,6 +76,23 @@ pub fn Examples.past_steps(self, parties: [Party], place: Place) -> Map<Step, Li
   }
 
   steps
+}
+
+// Whether no two readers have different letters next.
+fn Examples.have_one_letter(self, parties: [Party], place: Place) -> Bool {
+  var shared: Char? = none
+  for party in parties {
+    for word in party.words {
+      form = @form(word, place) else continue
+      for reader in word.readers {
+        letter = form.get(reader.position(place)) else continue
+        if shared is some(other) and other != letter { return false }
+        shared = letter
+      }
+    }
+  }
+
+  true
 }
 
 fn Examples.past_step(self, party: Party, step: Step, place: Place) -> Party? {
@@ -100,5 +134,5 @@ fn Examples.is_own(self, party: Party, reader: Reader, step: Step, place: Place)
 }
 
 fn Examples.form(self, word: Word, place: Place) -> [Char]? {
-  try (try @tables.get(word.example)).get(place.slot)
+  try (try @columns.get(place.slot)).get(word.example)
 }
