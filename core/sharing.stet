@@ -7,9 +7,9 @@
 
 import ./affix { affix_of }
 import ./fit { KnownForm, are_usable, fit }
-import ./letters { Letters }
+import ./letters { Letters, occurs_at }
 import ./pattern { Pattern, Table, Template }
-import ./stem { Stem }
+import ./stem { Stem, find_from }
 import ./ties { Layout, layouts_of, tied_stems, width_for }
 
 // A layout for each slot, and the examples that it spells in the slots that are settled.
@@ -27,6 +27,7 @@ pub fn shared_patterns(
   spelled: [List<Size>],
 ) -> List<(Pattern, Stem)> {
   proved require stems.size <= batch.size and are_among(batch, tables)
+  proved require every table in tables { table.size == tables[0].size }
 
   var suggested = Suggested {}
   for examples in spelled { suggested.add(examples) }
@@ -41,6 +42,8 @@ pub fn shared_patterns(
       if not tried.add(choices) { continue }
       layouts = choices.filter_map(each => each.first())
       examples = with_letters(letter_bits(layouts.flat_map(layout => layout)), batch, letters)
+        .filter(example => may_fit(tables[example], choices))
+
       for draft in finished(Draft { layouts, examples }, choices, tables, suggested, width) {
         if suggested.covers(draft.examples) { continue }
         found.push((pattern_of(draft.layouts) else continue, stem))
@@ -74,6 +77,26 @@ fn with_letters(needed: u64, batch: [Size], letters: [u64]) -> List<Size> {
   }
 
   found
+}
+
+// Whether each form has the affixes of one of its slot's layouts. That's far less work than a
+// fit, and rules out most of the words that are left.
+fn may_fit(table: [Letters], choices: [List<Layout>]) -> Bool {
+  proved require table.size == choices.size
+
+  for slot, form in table {
+    if not choices[slot].any(layout => has_affixes(form, layout)) { return false }
+  }
+
+  true
+}
+
+fn has_affixes(form: [Char], layout: [Letters]) -> Bool {
+  prefix = layout.first() else return form.is_empty()
+  suffix = layout[layout.size - 1]
+  occurs_at(form, prefix, 0)
+    and occurs_at(form, suffix, form.size - suffix.size)
+    and layout.all(affix => find_from(form, affix, 0) is not none)
 }
 
 // Chooses a layout for each slot that has several. The drafts with the most words come first.
