@@ -178,3 +178,33 @@ test "a guess can be confirmed where only a form with two capitals shows the ste
   expect tables(model, each(given, "{given} long='E\u{c9}\u{301}"))
     == ["\u{c9}\u{301} 'E\u{c9}\u{301} OEx\u{301}\u{301} like ab"]
 }
+
+fn turkish() -> Model {
+  learned(["one many", "ev evler", "iş işler"], copying: each(false, true))
+}
+
+test "a form that starts with the same small letter gets the capital that was typed" {
+  model = turkish()
+  typed = each("\u{130}nek", "I\u{307}nek")
+  expect tables(model, "one={typed}") == ["{typed} \u{130}nekler like ev"]
+  expect tables(model, "many=İnekler") == ["İnek İnekler like ev"]
+  expect tables(model, "one=Inek") == ["Inek Inekler like ev"]
+}
+
+test "so does an example's" {
+  expect tables(turkish(), "one=İş") == ["İş İşler like iş"]
+  expect turkish().inflect(known("one=İş"), capitals: true).proposals[0].is_example
+}
+
+test "of two capitals for one small letter, the earlier slot's counts" {
+  model = learned(["one many from", "ev evler evden"])
+  expect tables(model, each("one=İnek many=Inekler", "many=Inekler one=İnek"))
+    == ["İnek Inekler İnekden like ev"]
+  expect tables(model, each("one=Inek many=İnekler", "many=İnekler one=Inek"))
+    == ["Inek İnekler Inekden like ev"]
+}
+
+test "a form that starts with another letter gets its usual capital" {
+  model = learned(["long short other", "aba ba ıaba"])
+  expect tables(model, "long=Ainek short=İnek") == ["Ainek İnek Iainek like aba"]
+}
