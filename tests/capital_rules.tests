@@ -168,3 +168,20 @@ test "each table is one that its model word's pattern spells, but for its capita
     }
   }
 }
+
+// Unicode has no capitals past these code points.
+fn all_capitals() -> List<Char> {
+  letters = List.filled_by(0x20000, code => Char.of(u32(code))).filter_map(letter => letter)
+  letters.filter(letter => unicode.lower_char(letter) != letter)
+}
+
+test "where only the ending changes, the option changes no letter, whatever the capital" {
+  set_time_limit(120s)  // It tries every capital there is.
+  model = analogy.learn(slots, [["x", "xy", "xz"]])
+  accents = each("", "\u{301}", "\u{307}", "\u{307}\u{301}", "\u{30c}\u{323}", "\u{342}")
+  for capital in all_capitals() {
+    for word in [unicode.nfc("{capital}{accents}n"), unicode.nfd("{capital}{accents}n")] {
+      expect inflected(model, [word], [0]) == model.inflect([(slots[0], word)])
+    }
+  }
+}
