@@ -127,6 +127,9 @@
 - If any supplied form is capitalized, each form that's filled in starts with a capital, which is
   put on last. An empty form stays empty, and one whose first letter has no capital is left as it's
   spelled. Supplied forms come back as they were typed, even those in small letters.
+- A filled form that starts with the same small letter as a capitalized form that I supplied gets
+  the capital that I typed, in NFC. If I typed two different ones, the earlier slot's counts. An
+  accented letter is another letter, so "İ" isn't put on "í".
 - A capital is a letter for which Unicode has a small one. Its accents stay on it, so ǰ gets "J̌",
   though that's two code points. A digraph such as ǆ gets "ǅ", and Georgian gets its capitals too.
 - Tables that are the same once they have their capitals are listed once.

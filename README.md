@@ -138,7 +138,9 @@ Kikombe Makikombe, like gari
 A form is capitalized if it starts with a capital and has no other, unlike "DVD" and "iPod". It gets
 the tables, ranking and question of the same word with a small first letter. Each form that's filled
 in then gets a capital, after anything that the pattern adds or copies, as in "Rumah-rumah". One
-that's empty, or starts with something that has no capital, is left as it is: "'s middags".
+that's empty, or starts with something that has no capital, is left as it is: "'s middags". One
+that starts with the same small letter as yours gets the capital that you typed, so Turkish "İnek"
+gets "İnekler". If you typed two capitals for one letter, the earlier slot's counts.
 
 Examples may have capitals of their own. One that has your forms just as you typed them comes first,
 exactly as it was given, whatever the others' `example_count`. And a pattern that needs the capital
@@ -146,8 +148,7 @@ still fits, so Mswahili, Waswahili gives "Mkenya" Wakenya, beside the tables of 
 
 - It works in every script that has capitals, and for an accented capital in any encoding. But
   capitals are Unicode's, one letter for one, with no rules for a particular language. Dutch ij gets
-  "Ij", Turkish "I" is read as "i" and not "ı", the forms of "İp" start with "I", and "ß" stays
-  small.
+  "Ij", Turkish "I" is read as "i" and not "ı", and "ß" stays small unless you typed its capital.
 - A capitalized query takes about three times as long: 7 ms on the benchmark's 100,000 tables, and
   under 5 s for a word of 300,000 letters that 100 patterns fit.
 
@@ -259,7 +260,8 @@ The lemmas are in proofs/ and core/proofs/.
   word gets exactly the tables, model words, evidence and question of its small spelling. Where they
   have capitals or a dotless "ı" too, each table is its pattern's but for its capitals, a pattern
   that fits without the option fits with it, and it still fits when you confirm a form. Taking a
-  capital off and putting it on are tried on every letter that has one, in two encodings.
+  capital off and putting it on are tried on every letter that has one, in two encodings, and so is
+  keeping the one that was typed.
 - On chosen cases: the ties that the ranking leaves, the order of `patterns`, and the guesses for
   real words in ten languages.
 - test/large.stet checks the answers for 100,000 tables, with and without copying, for 20,000 doubled

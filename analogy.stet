@@ -11,7 +11,7 @@ must not panic
 part proofs/analogy
 
 import unicode
-import ./core/capitals { capitalized, is_capitalized, uncapitalized }
+import ./core/capitals { TypedCapital, capitalized_as, capitals_of, is_capitalized, uncapitalized }
 import ./core/fit { KnownForm, are_usable, gives }
 import ./core/grouping { Group, are_all_apart, are_spelled, group_tables, lists }
 import ./core/guess { agrees, guess, has_letters, has_readings, longest_ending, shares_ending }
@@ -249,7 +249,11 @@ fn Model.capitalized_proposals(self, known: [(Text, Text)], forms: [KnownForm]) 
   claim succeeds and @has_with_capitals(result, @small_proposals(known), known)
 
   found = @small_proposals(known) + @other_candidates(forms, @read_known(in_small_letters(known)))
-  rank_after(@typed_examples(known, forms), found.map(each => @with_capitals(each, known)))
+  capitals = @typed_capitals(known)
+  rank_after(
+    @typed_examples(known, forms),
+    found.map(each => @with_capitals(each, known, capitals)),
+  )
 }
 
 // An example may have a capital of its own, and then it comes back as it was given.
@@ -304,12 +308,24 @@ fn in_small_letters(known: [(Text, Text)]) -> List<(Text, Text)> {
   known.map(pair => (pair.0, uncapitalized(pair.1)))
 }
 
+// They're in the order of their slots, since the earlier of two for one small letter counts.
+fn Model.typed_capitals(self, known: [(Text, Text)]) -> List<TypedCapital> {
+  capitals_of(@slots.filter_map(name => known.first_where(pair => pair.0 == name)?.1))
+}
+
 // Puts a capital on each form that's filled in, and the caller's own text in the known slots.
-fn Model.with_capitals(self, proposal: Proposal, known: [(Text, Text)]) -> Proposal {
+fn Model.with_capitals(
+  self,
+  proposal: Proposal,
+  known: [(Text, Text)],
+  capitals: [TypedCapital],
+) -> Proposal {
   proved require proposal.forms.size == @slots.size and @is_consistent(known)
+  proved require capitals == @typed_capitals(known)
   claim @has_forms(result.forms, known) and @shows_capitals(result.forms, proposal.forms, known)
 
-  Proposal { ..proposal, forms: @as_typed(proposal.forms.map(form => capitalized(form)), known) }
+  forms = proposal.forms.map(form => capitalized_as(form, capitals))
+  Proposal { ..proposal, forms: @as_typed(forms, known) }
 }
 
 fn Model.read_known(self, known: [(Text, Text)]) -> List<KnownForm> fails InflectError {
@@ -562,7 +578,8 @@ spec fn Model.has_with_capitals(
 spec fn Model.shows_capitals(self, forms: [Text], small: [Text], known: [(Text, Text)]) -> Bool {
   forms.size == @slots.size and small.size == @slots.size and every slot, name in @slots {
     (any pair in known { pair.0 == name })
-      or unicode.nfc(forms[slot]) == unicode.nfc(capitalized(small[slot]))
+      or unicode.nfc(forms[slot])
+        == unicode.nfc(capitalized_as(small[slot], @typed_capitals(known)))
   }
 }
 

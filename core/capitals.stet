@@ -1,8 +1,9 @@
 // Takes the capital off the start of a form, and puts one on.
 //
-// Capitals are Unicode's, one letter for one, with no rules for a particular language.
+// Capitals are Unicode's, one letter for one, with no rules for a particular language. But several
+// can have one small letter, as "I" and "İ" do, so the one that was typed is preferred.
 import unicode
-import ./letters { letters_of, text_of }
+import ./letters { Letters, letters_of, occurs_at, text_of }
 import ./marks { is_mark, parts_of }
 
 // Whether it starts with a capital and has no other, unlike "DVD" and "iPod".
@@ -25,6 +26,48 @@ fn with_small_start(form: Str) -> Text {
   var letters = letters_of(form)
   if letters.size > 0 { letters[0] = unicode.lower_char(letters[0]) }
   text_of(letters)
+}
+
+// How a form starts in its small spelling, and how that was typed.
+pub type TypedCapital { small: Letters, typed: Letters }
+
+// Lists the capitals of the forms that are capitalized, in their order.
+pub fn capitals_of(forms: [Text]) -> List<TypedCapital> {
+  var found = List<TypedCapital>()
+  for form in forms.filter(each => is_capitalized(each)) {
+    typed = first_cluster(form).0
+    capital = typed.first() else continue
+    found.push(TypedCapital { small: [unicode.lower_char(capital)], typed: [capital] })
+
+    // An accent may join the small letter, though it didn't join the capital.
+    found.push(TypedCapital { small: letters_of(with_small_start(text_of(typed))), typed })
+  }
+
+  found
+}
+
+// The form with the first of these capitals whose small letter it starts with, in NFC, or else with
+// its usual capital. The rest keeps its encoding.
+pub fn capitalized_as(form: Str, capitals: [TypedCapital]) -> Text {
+  (start, rest) = first_cluster(form)
+  capital =
+    capitals.first_where(each => occurs_at(start, each.small, 0)) else return capitalized(form)
+
+  text_of(capital.typed + start[capital.small.size..]) + rest
+}
+
+// Returns the form's first letter with its marks, in NFC, and the text after them.
+fn first_cluster(form: Str) -> (Letters, Text) {
+  var start = "", rest = ""
+  for letter in form.chars {
+    if rest.is_empty() and (start.is_empty() or is_mark(letter)) {
+      start.push_char(letter)
+    } else {
+      rest.push_char(letter)
+    }
+  }
+
+  (letters_of(start), rest)
 }
 
 // The form with a capital first letter, if that letter has one. It stays in NFC if it was, and

@@ -1,4 +1,5 @@
 import unicode
+import ./samples { row }
 
 test is_capitalized {
   "Kikombe"     => true
@@ -84,4 +85,21 @@ test "every form is among the spellings of itself with a capital" {
 test "a form that doesn't start with a capital has one spelling" {
   form = each("", "iPod", "ılık", "'S avonds")
   expect spellings_of(form) == [form]
+}
+
+fn as_typed(form: Str, typed: Str) -> Text { capitalized_as(form, capitals_of(row(typed))) }
+
+test as_typed {
+  "ip", "\u{130}x"               => "\u{130}p"
+  "ipe\u{301}", "I\u{307}x"      => "\u{130}pe\u{301}"
+  "u\u{308}be\u{301}", "\u{dc}x" => "\u{dc}be\u{301}"
+  "ip", "Ax \u{130}x Ix"         => "\u{130}p"
+  "ip", "\u{130}X"               => "Ip"
+  "Ip", "\u{130}x"               => "Ip"
+  "ıp", "\u{130}x"               => "Ip"
+  "\u{ed}p", "\u{130}x"          => "\u{cd}p"
+  "\u{ed}p", "\u{130}\u{301}x"   => "\u{130}\u{301}p"
+  "ßa", "ẞx"                     => "ẞa"
+  "\u{1c6}ep", "\u{1c4}x"        => "\u{1c4}ep"
+  "", "Ax"                       => ""
 }

@@ -37,6 +37,19 @@ fn with_capital(form: Str) -> Text {
 
 fn with_capitals(forms: [Text]) -> List<Text> { forms.map(form => with_capital(form)) }
 
+// The form with the capital of the first capitalized form that starts with its letter, if one does.
+fn with_typed_capital(form: Str, supplied: [Text]) -> Text {
+  letters = unicode.nfc(form).char_list().map(letter => "{letter}")
+  for typed in supplied.filter(each => is_capitalized(each)) {
+    capital = "{typed.char_list()[0]}"
+    if letters.first() == unicode.lower_simple(capital) {
+      return unicode.nfc(capital + letters[1..].join(""))
+    }
+  }
+
+  with_capital(form)
+}
+
 fn is_capitalized(form: Str) -> Bool {
   capitals = form.char_list().map(unicode.is_upper)
   capitals.first() == true and capitals.count(each => each) == 1
@@ -91,8 +104,9 @@ test "no table is lost or repeated, and those that weren't typed are in order" (
     small = typed.map(form => if is_capitalized(form) { unicode.lower_simple(form) } else { form })
     for given in choices(table).filter(each => each.any(slot => is_capitalized(typed[slot]))) {
       proposals = inflected(model, typed, given).proposals
+      supplied = given.sorted().map(slot => typed[slot])
       for proposal in model.inflect(known_from(small, given)).proposals {
-        var expected = with_capitals(proposal.forms)
+        var expected = proposal.forms.map(form => with_typed_capital(form, supplied))
         for slot in given { expected[slot] = typed[slot] }
         expect proposals.any(each => as_read(each.forms) == expected)
       }
