@@ -1,11 +1,7 @@
 # Notes
 
 ## Open questions about the spec
-- **With capitals, should a pattern that only fits the word as it was typed still be proposed?** The
-  ticket gives a capitalized word the tables of its small spelling. But Mswahili, Waswahili fits
-  "Mkenya" and not "mkenya", and rule 4 leaves out no pattern that fits. So I add such tables.
-- **With capitals, which is first if "Turkey" and "turkey" are both examples?** I took it that rule
-  1 puts the one that was typed first, even if the other's pattern has more examples.
+None.
 
 ## Rules that must always hold
 1. Every example table comes back exactly as I gave it. If I ask about one of its forms, it comes
@@ -27,8 +23,8 @@
     themselves make one pattern, and they and the benchmark's 100,000 tables each learn in seconds.
 12. Without the option of capitals, or when no supplied form is capitalized, every answer is the
     same as if there were no such option.
-13. With it, typing my word with a capital never loses me a table that I'd get in small letters. The
-    rules above hold with it too.
+13. With it, typing my word with a capital never loses me a table that I'd get in small letters,
+    which are Unicode's. All of these rules hold with it too.
 14. If one pattern spells all my examples, each by a longest stem in the fewest pieces, they make
     one pattern, in any order of the examples and slots. Only the bound on searching long forms
     excuses that.
@@ -134,8 +130,9 @@
   though that's two code points. A digraph such as ǆ gets "ǅ", and Georgian gets its capitals too.
 - Tables that are the same once they have their capitals are listed once.
 - An example that has the forms just as they were typed comes first, with no capital put on it
-  (rule 1). The tables of the small spelling follow it.
+  (rule 1). The tables of the small spelling follow it, so "Turkey" is ahead of the example
+  "turkey", even if that one's pattern has more examples.
 - A pattern that doesn't fit the small spelling is still proposed if it fits the forms as they were
-  typed (rule 4), and is ranked like any other.
+  typed (rule 4), and is ranked like any other. So Mswahili, Waswahili is a model for "Mkenya".
 - So is one that spells each form but for the capital at its start (rule 7). So "Foo" can be
   confirmed by "Foo-X", and "Kız" by "Iz".

@@ -147,8 +147,11 @@ exactly as it was given, whatever the others' `example_count`. And a pattern tha
 still fits, so Mswahili, Waswahili gives "Mkenya" Wakenya, beside the tables of "mkenya".
 
 - It works in every script that has capitals, and for an accented capital in any encoding. But
-  capitals are Unicode's, one letter for one, with no rules for a particular language. Dutch ij gets
-  "Ij", Turkish "I" is read as "i" and not "ı", and "ß" stays small unless you typed its capital.
+  capitals and small letters are Unicode's, one letter for one, with no rules for a particular
+  language. Dutch ij gets "Ij", and "IJveren" has two capitals, so it doesn't count as capitalized.
+  Turkish "Issız" is read as "issız", and not "ıssız". "ß" stays small unless you typed its capital.
+- The capital goes to the start of each form, so Hund, der Hund gives "Berg" "Der berg". Leave the
+  option off for such examples, and it gets "der Berg".
 - A capitalized query takes about three times as long: 7 ms on the benchmark's 100,000 tables, and
   under 5 s for a word of 300,000 letters that 100 patterns fit.
 
@@ -177,6 +180,14 @@ If all of a pattern's examples put an infix before the same letter, so does a ne
 pensar, pienso and negar, niego give empezar, empiezo. A few examples may agree on a letter by
 chance, and mislead. Tagalog kain, kumain and takbo, tumakbo give "bilumang" for bilang, until an
 example such as sulat, sumulat shows that the "a" doesn't matter.
+
+These limits can give a wrong table with no question:
+- One exception, such as gradweyt, grumadweyt, moves an infix for the whole pattern. It's then
+  counted from the end, and "langoy" gets "laumngoy".
+- In a term of several words, a change can land in the wrong one, or inside one. From attorney
+  general, attorneys general and mother-in-law, mothers-in-law, "notary public" gets "notarsy
+  public".
+- A Korean guess can hold a sound that makes no syllable: 가다, 갑니다 gives 읽다 "읽ᆸ니다".
 
 A mark that a pattern adds is found in your forms even where Unicode has joined it to its letter or
 moved it past another mark, so lọ, lọ́ is a model for "ló". That takes a slower search, of some 10

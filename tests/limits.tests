@@ -1,5 +1,6 @@
-// Words that the package is known to get wrong, as NOTES.md says, and the examples that mend them.
-import ./tables { learned, proposed }
+// Words that the package is known to get wrong, as README.md says, and the examples that mend them.
+import analogy
+import ./tables { guessed, learned, proposed }
 
 test "a letter that two endings share is taken for part of the stem" {
   lines: List<Text> = ["infinitive past", "machen machte", "sagen sagte"]
@@ -31,4 +32,36 @@ test "it takes two examples that copy different letters" {
 test "a letter that's learned before its piece isn't read as doubled" {
   lines: List<Text> = ["plain intense present", "kasara kassara yaksiru", "qatala qattala yaqtilu"]
   expect learned(lines, copying: true).patterns().size == 2
+}
+
+test "one exception moves an infix for the whole pattern" {
+  lines: List<Text> = ["root past", "sulat sumulat", "bili bumili", "takbo tumakbo"]
+  expect guessed(learned(lines), "root=langoy") == ["langoy lumangoy"]
+  expect guessed(learned(lines + ["gradweyt grumadweyt"]), "root=langoy") == ["langoy laumngoy"]
+}
+
+test "a change can land in the wrong word of a term" {
+  model = analogy.learn(
+    ["one", "many"],
+    [["attorney general", "attorneys general"], ["mother-in-law", "mothers-in-law"]],
+  )
+
+  expect model.inflect([("one", "notary public")]).proposals[0].forms[1] == "notarsy public"
+}
+
+test "with capitals, a noun loses its capital to its article" {
+  model = analogy.learn(["bare", "definite"], [["Hund", "der Hund"], ["Tag", "der Tag"]])
+  expect proposed(model, "bare=Berg", capitals: true) == ["Berg Der berg like Tag"]
+  expect proposed(model, "bare=Berg") == ["Berg der Berg like Tag"]
+}
+
+test "capitals have no rules for Dutch or Turkish" {
+  dutch = learned(["verb participle", "ijken geijkt", "werken gewerkt"])
+  expect proposed(dutch, "verb=IJveren", capitals: true) == ["IJveren geIJvert like ijken"]
+  turkish = learned(["plain very", "ıslak ıpıslak", "ılık ıpılık"])
+  expect proposed(turkish, "plain=Issız", capitals: true) == ["Issız Ipissız like ıslak"]
+}
+
+test "a Korean guess can hold a sound that makes no syllable" {
+  expect guessed(learned(["plain polite", "가다 갑니다"]), "plain=읽다") == ["읽다 읽\u{11b8}니다"]
 }
