@@ -8,7 +8,7 @@
 part proofs/grouping
 
 import ./fit { KnownForm, fit, gives }
-import ./habits { are_stems_of, habits_of }
+import ./habits { are_examples_of, habits_of }
 import ./letters { Letters }
 import ./marks { is_mark }
 import ./pattern { Pattern, Table, Template, all_filled, joined, plain_fills_alike, separate }
@@ -100,7 +100,7 @@ fn group_batch(tables: [Table], batch: [Size]) -> List<Group> {
       stem_is_short(pattern, member.stem, tables[member.example])
     }
 
-    group = Group.new(pattern, members)
+    group = Group.new(pattern, members, tables)
     prove every earlier in groups { are_apart(earlier, group, tables) } by {
       rival_is_apart(before[best], group, groups, earlier, batch, tables)
     }
@@ -139,16 +139,36 @@ fn suggest_patterns(tables: [Table], batch: [Size]) -> List<Suggestion> {
 
   spelled = own.map(rival => rival.members.map(member => member.example))
   shared = shared_patterns(tables, batch, stems, spelled)
-  own + with_members(shared, tables, batch).filter(rival => not rival.members.is_empty())
+  own + with_members(with_stems(shared, tables, batch), tables, batch)
+}
+
+// Gives each pattern the stem of the first table that it spells.
+fn with_stems(patterns: [Pattern], tables: [Table], batch: [Size]) -> List<(Pattern, Stem)> {
+  proved require are_words(tables) and is_batch(batch, tables)
+  proved require every pattern in patterns { pattern.is_plain() }
+  claim every each in result { is_suggestible(each.0, each.1, batch, tables) }
+
+  var separated = List<(Pattern, Stem)>()
+  for pattern in patterns {
+    for example in batch {
+      if pattern.templates.size != tables[example].size { continue }
+      forms = all_forms(tables[example])
+      found = fit(pattern, forms) else continue
+      stem = found.stem_near(List.filled(pattern.piece_count, 0))
+      prove gives(pattern, stem, forms) and pattern.spells(stem, tables[example])
+      proof stem_is_short(pattern, stem, tables[example])
+      separated.push((pattern, stem))
+      break
+    }
+  }
+
+  separated
 }
 
 // Gives each pattern the tables that it spells, which are cut as much like its stem as they can be.
 fn with_members(separated: [(Pattern, Stem)], tables: [Table], batch: [Size]) -> List<Suggestion> {
   proved require are_words(tables) and is_batch(batch, tables)
-  proved require every each in separated {
-    is_short_stem(each.0, each.1) and each.0.templates.size == tables[0].size and each.0.is_plain()
-  }
-
+  proved require every each in separated { is_suggestible(each.0, each.1, batch, tables) }
   claim result.size == separated.size and every at, rival in result {
     rival.pattern == separated[at].0 and has_all_it_spells(rival, batch, tables)
   }
@@ -185,14 +205,7 @@ fn with_members(separated: [(Pattern, Stem)], tables: [Table], batch: [Size]) ->
 fn separate_some(tables: [Table], batch: [Size]) -> (List<(Pattern, Stem)>, List<Stem>) {
   proved require are_words(tables) and is_batch(batch, tables)
   claim result.1.size <= batch.size
-  claim every each in result.0 {
-    is_short_stem(each.0, each.1) and each.0.templates.size == tables[0].size and each.0.is_plain()
-  }
-
-  claim every each in result.0 {
-    any example in batch { each.0.can_spell(tables[example]) }
-  }
-
+  claim every each in result.0 { is_suggestible(each.0, each.1, batch, tables) }
   claim every example in batch {
     any each in result.0 { each.0.can_spell(tables[example]) }
   }
@@ -260,11 +273,11 @@ fn without_members(take rivals: List<Suggestion>, members: [Member]) -> List<Sug
   left
 }
 
-pub fn Group.new(take pattern: Pattern, take members: List<Member>) -> Group {
-  proved require members.size > 0 and are_stems_of(pattern, members)
+pub fn Group.new(take pattern: Pattern, take members: List<Member>, tables: [Table]) -> Group {
+  proved require members.size > 0 and are_examples_of(pattern, members, tables)
   claim result.pattern == old pattern and result.members == old members
 
-  habits = habits_of(pattern, members)
+  habits = habits_of(pattern, members, tables)
   adds_marks = pattern.templates.map(each => each is some(form) and may_add_mark(form))
   Group { pattern, members, habits, adds_marks }
 }

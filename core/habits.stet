@@ -1,33 +1,33 @@
 // Finds what all of a pattern's examples have in common about the place of each change.
 
-import ./fit { fit }
-import ./grouping { Member, all_forms }
+import ./fit { fit, gives }
+import ./grouping { Member, all_forms, is_short_stem, is_word }
 import ./letters { Letters }
-import ./pattern { Pattern }
+import ./pattern { Pattern, Table }
 import ./placing { Habit }
-import ./stem { size_of, total_size, whole_of }
+import ./stem { size_of, whole_of }
 
 // The offsets at which a piece can start, each with the letter that it then starts with, unless
 // that differs from one example to another.
 type Starts = Map<Size, Char?>
 
 // Returns a habit for each piece.
-pub fn habits_of(pattern: Pattern, members: [Member]) -> List<Habit> {
-  proved require members.size > 0 and are_stems_of(pattern, members)
+pub fn habits_of(pattern: Pattern, members: [Member], tables: [Table]) -> List<Habit> {
+  proved require members.size > 0 and are_examples_of(pattern, members, tables)
   claim result.size == pattern.piece_count
 
   // One word shows nothing in common, however often it's listed.
   first = members[0].stem
   are_different = members.any(member => member.stem != first)
   sizes_differ = members.any(member => size_of(member.stem) != size_of(first))
-  starts = starts_in(pattern, first)
+  starts = starts_in(members[0], pattern, tables)
   List.filled_by(pattern.piece_count, piece => {
     if piece == 0 { return Habit {} }
     if not follows_infix(pattern, piece) {
       return Habit { lead: if are_different { shared_lead(members, piece) } else { none } }
     }
 
-    shared = shared_starts(starts[piece], pattern, members, piece)
+    shared = shared_starts(starts[piece], piece, pattern, members, tables)
     start = shared.keys().min()
     letter = if start is some(offset) {
       shared.get(offset) else none
@@ -50,8 +50,14 @@ fn follows_infix(pattern: Pattern, piece: Size) -> Bool {
 }
 
 // Keeps the starts that every example can have, whichever of its stems it was learned with.
-fn shared_starts(take shared: Starts, pattern: Pattern, members: [Member], piece: Size) -> Starts {
-  proved require are_stems_of(pattern, members) and piece < pattern.piece_count
+fn shared_starts(
+  take shared: Starts,
+  piece: Size,
+  pattern: Pattern,
+  members: [Member],
+  tables: [Table],
+) -> Starts {
+  proved require are_examples_of(pattern, members, tables) and piece < pattern.piece_count
 
   for member in members {
     learned = size_of(member.stem[..piece])
@@ -60,7 +66,7 @@ fn shared_starts(take shared: Starts, pattern: Pattern, members: [Member], piece
     own = if shared.all((offset, _) => offset == learned) {
       Map.of_pairs([(learned, member.stem[piece].first())])
     } else {
-      copy starts_in(pattern, member.stem)[piece]
+      copy starts_in(member, pattern, tables)[piece]
     }
 
     shared.retain((offset, _) => own.has(offset))
@@ -72,12 +78,13 @@ fn shared_starts(take shared: Starts, pattern: Pattern, members: [Member], piece
   shared
 }
 
-// Where each piece can start in the word that has this stem.
-fn starts_in(pattern: Pattern, stem: [Letters]) -> List<Starts> {
-  proved require pattern.takes(stem)
+// Where each piece can start in the example.
+fn starts_in(member: Member, pattern: Pattern, tables: [Table]) -> List<Starts> {
+  proved require is_example_of(pattern, member, tables)
   claim result.size == pattern.piece_count
 
-  forms = all_forms(pattern.spell(stem))
+  forms = all_forms(tables[member.example])
+  prove gives(pattern, member.stem, forms)
   (fit(pattern, forms) else panic("a pattern fits what it spells")).all_starts()
 }
 
@@ -97,8 +104,13 @@ fn shared_lead(members: [Member], piece: Size) -> Letters? {
   if members.all(member => whole_of(member.stem[..piece]) == lead) { lead } else { none }
 }
 
-pub spec fn are_stems_of(pattern: Pattern, members: [Member]) -> Bool {
-  every member in members {
-    pattern.takes(member.stem) and total_size(member.stem) <= 1 << 48
-  }
+pub spec fn are_examples_of(pattern: Pattern, members: [Member], tables: [Table]) -> Bool {
+  every member in members { is_example_of(pattern, member, tables) }
+}
+
+spec fn is_example_of(pattern: Pattern, member: Member, tables: [Table]) -> Bool {
+  member.example < tables.size
+    and is_word(tables[member.example])
+    and pattern.spells(member.stem, tables[member.example])
+    and is_short_stem(pattern, member.stem)
 }

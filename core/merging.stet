@@ -65,7 +65,7 @@ fn merge_by(
   prove are_in_order(members)
   prove are_taken(members, found, found.size)
   proof are_merged(members, before, found, pattern, tables)
-  merged = Group.new(pattern, members)
+  merged = Group.new(pattern, members, tables)
   proof stays_a_grouping(apart, merged, before, found, tables)
   apart + [merged]
 }

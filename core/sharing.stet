@@ -6,51 +6,70 @@
 // is dropped as soon as an earlier suggestion has all the words that it may still spell.
 
 import ./affix { affix_of }
-import ./fit { KnownForm, are_usable, fit }
+import ./fit { KnownForm, fit }
 import ./letters { Letters, occurs_at }
 import ./pattern { Pattern, Table, Template }
 import ./stem { Stem, find_from }
 import ./ties { Layout, layouts_of, tied_stems, width_for }
 
-// A layout for each slot, and the examples that it spells in the slots that are settled.
+// A layout for each slot, which is empty until it's chosen, and the examples that those spell.
 data Draft { layouts: List<Layout>, examples: List<Size> }
 
-// For each example, the numbers of the suggestions that spell it.
-type Suggested { numbers: Map<Size, Set<Size>> = Map(), count: Size = 0 }
+// For each example, all the examples of each suggestion that spells it.
+type Suggested { by_example: Map<Size, List<Frozen<Set<Size>>>> = Map() }
 
-// Returns more patterns to suggest, each with its word's stem. The examples of `batch` have their
-// own `stems`, and `spelled` has the examples of each pattern that's been suggested already.
+// Returns more patterns to suggest. The examples of `batch` have their own `stems`, and `spelled`
+// has the examples of each pattern that's been suggested already.
 pub fn shared_patterns(
   tables: [Table],
   batch: [Size],
   stems: [Stem],
   spelled: [List<Size>],
-) -> List<(Pattern, Stem)> {
+) -> List<Pattern> {
   proved require stems.size <= batch.size and are_among(batch, tables)
   proved require every table in tables { table.size == tables[0].size }
+  claim every pattern in result { pattern.is_plain() }
 
   var suggested = Suggested {}
   for examples in spelled { suggested.add(examples) }
 
   letters = batch.map(example => letter_bits(tables[example]))
-  var tried = Set<List<List<Layout>>>(), found = List<(Pattern, Stem)>()
+  var tried = Set<List<List<Layout>>>(), found = List<Pattern>()
   for at, own in stems {
     table = tables[batch[at]]
     width = width_for(table)
     for stem in tied_stems(table, own, width) {
       choices = table.map(form => layouts_of(form, stem, width))
       if not tried.add(choices) { continue }
-      layouts = choices.filter_map(each => each.first())
-      examples = with_letters(letter_bits(layouts.flat_map(layout => layout)), batch, letters)
-        .filter(example => may_fit(tables[example], choices))
-
-      for draft in finished(Draft { layouts, examples }, choices, tables, suggested, width) {
+      examples = candidates(choices, tables, batch, letters)
+      for draft in finished(choices, examples, tables, suggested, width) {
         if suggested.covers(draft.examples) { continue }
-        found.push((pattern_of(draft.layouts) else continue, stem))
+        found.push(pattern_of(draft.layouts) else continue)
         if draft.examples.size == batch.size { return found }
         suggested.add(draft.examples)
       }
     }
+  }
+
+  found
+}
+
+// Rules out most examples for far less work than a fit. `letters` has the bits of each one's.
+fn candidates(
+  choices: [List<Layout>],
+  tables: [Table],
+  batch: [Size],
+  letters: [u64],
+) -> List<Size> {
+  proved require letters.size == batch.size and are_among(batch, tables)
+  proved require every table in tables { table.size == choices.size }
+  claim are_among(result, tables)
+
+  // All the layouts of a form add the same letters.
+  added = letter_bits(choices.flat_map(layouts => layouts.first_items(1).join([])))
+  var found = List<Size>()
+  for at, bits in letters {
+    if (bits & added) == added and may_fit(tables[batch[at]], choices) { found.push(batch[at]) }
   }
 
   found
@@ -66,21 +85,7 @@ fn letter_bits(parts: [Letters]) -> u64 {
   bits
 }
 
-// A word needs every letter that a pattern adds, which rules out most words for very little work.
-fn with_letters(needed: u64, batch: [Size], letters: [u64]) -> List<Size> {
-  proved require letters.size == batch.size
-  claim every example in result { batch.has(example) }
-
-  var found = List<Size>()
-  for at, bits in letters {
-    if (bits & needed) == needed { found.push(batch[at]) }
-  }
-
-  found
-}
-
-// Whether each form has the affixes of one of its slot's layouts. That's far less work than a
-// fit, and rules out most of the words that are left.
+// Whether each form has the affixes of one of its slot's layouts.
 fn may_fit(table: [Letters], choices: [List<Layout>]) -> Bool {
   proved require table.size == choices.size
 
@@ -101,97 +106,120 @@ fn has_affixes(form: [Char], layout: [Letters]) -> Bool {
 
 // Chooses a layout for each slot that has several. The drafts with the most words come first.
 fn finished(
-  take first: Draft,
   choices: [List<Layout>],
+  examples: [Size],
   tables: [Table],
   suggested: Suggested,
   width: Size,
 ) -> List<Draft> {
-  proved require first.layouts.size == choices.size and are_among(first.examples, tables)
+  proved require are_among(examples, tables)
 
-  if suggested.covers(first.examples) { return [] }
-  var is_settled = choices.map(layouts => layouts.size == 1)
-  first.narrow(tables, is_settled)
-  var drafts: List<Draft> = [first]
+  if suggested.covers(examples) { return [] }
+  settled = choices.map(layouts => if layouts.size == 1 { layouts[0] } else { Layout() })
+  var drafts: List<Draft> = [Draft.new(settled, examples, tables)]
   for slot, layouts in choices {
-    if layouts.size == 1 { continue }
-    is_settled[slot] = true
-    var next = List<Draft>()
-    for draft in drafts.filter(each => not suggested.covers(each.examples)) {
-      for layout in layouts {
-        var chosen = copy draft
-        chosen.layouts[slot] = layout
-        chosen.narrow(tables, is_settled)
-        if not suggested.covers(chosen.examples) { next.push(chosen) }
-      }
+    invariant every draft in drafts {
+      draft.layouts.size == choices.size and are_among(draft.examples, tables)
     }
 
-    next.sort_by(draft => -draft.examples.size)
-    drafts = without_repeats(next, tables, is_settled, width)
+    if layouts.size == 1 { continue }
+    drafts = drafts.flat_map(draft => draft.with_each(layouts, slot, tables, suggested))
+    drafts.sort_by(draft => -draft.examples.size)
+    drafts = without_repeats(drafts, tables, width)
   }
 
   drafts
 }
 
-fn Draft.narrow(edit self, tables: [Table], is_settled: [Bool]) {
-  pattern = pattern_of(@layouts) else return
-  @examples.retain(example => {
-    known = settled_forms(tables[example], is_settled)
-    known.is_empty() or fit(pattern, known) is not none
-  })
+// Keeps the examples that the layouts spell. That's all of them if none has been chosen.
+fn Draft.new(layouts: [Layout], examples: [Size], tables: [Table]) -> Draft {
+  proved require are_among(examples, tables)
+  claim result.layouts.size == layouts.size and are_among(result.examples, tables)
+
+  pattern = pattern_of(layouts) else return Draft { layouts, examples }
+  spelled = examples.filter(example => not stems_of(tables[example], pattern, 1).is_empty())
+  Draft { layouts, examples: spelled }
+}
+
+// Returns a draft for each of the slot's layouts that may still lead to a new suggestion.
+fn Draft.with_each(
+  self,
+  layouts: [Layout],
+  slot: Size,
+  tables: [Table],
+  suggested: Suggested,
+) -> List<Draft> {
+  proved require slot < @layouts.size and are_among(@examples, tables)
+  claim every draft in result {
+    draft.layouts.size == @layouts.size and are_among(draft.examples, tables)
+  }
+
+  if suggested.covers(@examples) { return [] }
+  var chosen = copy @layouts, found = List<Draft>()
+  for layout in layouts {
+    chosen[slot] = layout
+    draft = Draft.new(chosen, @examples, tables)
+    if not suggested.covers(draft.examples) { found.push(draft) }
+  }
+
+  found
 }
 
 // Drafts that spell the same words from the same stems can go on in the same ways.
-fn without_repeats(
-  take drafts: List<Draft>,
-  tables: [Table],
-  is_settled: [Bool],
-  width: Size,
-) -> List<Draft> {
+fn without_repeats(take drafts: List<Draft>, tables: [Table], width: Size) -> List<Draft> {
+  proved require every draft in drafts { are_among(draft.examples, tables) }
+  claim every kept in result { (old drafts).has(kept) }
+
   if drafts.size < 2 { return drafts }
   var seen = Set<List<(Size, List<Stem>)>>(), kept = List<Draft>()
   for draft in take drafts {
     if kept.size == width { break }
     pattern = pattern_of(draft.layouts) else continue
-    stems = draft.examples.filter_map(example => {
-      known = settled_forms(tables[example], is_settled)
-      (example, (try fit(pattern, known)).stems(width))
-    })
-
+    stems = draft.examples.map(example => (example, stems_of(tables[example], pattern, width)))
     if seen.add(stems) { kept.push(draft) }
   }
 
   kept
 }
 
-// Leaves out the forms that the word lacks, since every word of a batch lacks the same ones.
-fn settled_forms(table: [Letters], is_settled: [Bool]) -> List<KnownForm> {
+// The stems from which the pattern spells the table, in the slots that it has a template for.
+fn stems_of(table: [Letters], pattern: Pattern, limit: Size) -> List<Stem> {
   var known = List<KnownForm>()
-  for slot, letters in table {
-    if is_settled[slot] and not letters.is_empty() { known.push(KnownForm { slot, letters }) }
+  for slot, template in pattern.templates {
+    if template is not none and table.get(slot) is some(letters) {
+      known.push(KnownForm { slot, letters })
+    }
   }
 
-  known
+  if known.all(form => form.letters.is_empty()) { return [] }
+  found = fit(pattern, known) else return []
+  found.stems(limit)
 }
 
+// Returns none if no layout has a piece.
 fn pattern_of(layouts: [Layout]) -> Pattern? {
-  templates = layouts.map(layout => {
-    if layout.is_empty() { none } else { some(Template.new(layout.map(each => affix_of(each)))) }
-  })
+  claim if result is some(pattern) { pattern.is_plain() }
 
-  Pattern.of((try layouts.first_where(layout => not layout.is_empty())).size - 1, templates)
+  gap_count = layouts.map(layout => layout.size).max() else return none
+  Pattern.of(try Size.of(gap_count - 1), layouts.map(layout => template_of(layout)))
+}
+
+fn template_of(layout: [Letters]) -> Template? {
+  claim if result is some(template) { not template.has_copies }
+
+  if layout.is_empty() { none } else { Template.new(layout.map(letters => affix_of(letters))) }
 }
 
 fn Suggested.add(edit self, examples: [Size]) {
-  for example in examples { @numbers.get_or_insert(example, Set()).add(@count) }
-  @count += 1
+  all = Frozen.of(Set.of(examples))
+  for example in examples { @by_example.get_or_insert(example, []).push(all) }
 }
 
 // Whether one suggestion spells all the examples.
 fn Suggested.covers(self, examples: [Size]) -> Bool {
   first = examples.first() else return true
-  numbers = @numbers.get(first) else return false
-  numbers.any(number => examples.all(example => @numbers.get(example)?.has(number) == true))
+  sets = @by_example.get(first) else return false
+  sets.any(set => examples.all(example => set.has(example)))
 }
 
 spec fn are_among(examples: [Size], tables: [Table]) -> Bool {
