@@ -11,7 +11,8 @@ pub type Layout = List<Letters>
 // The work for each item grows with the forms' length, so longer forms get fewer. Real words need
 // far fewer than they get.
 pub fn width_for(table: [Letters]) -> Size {
-  max(16, 4096 / (1 + (table.map(form => form.size).max() else 0)))
+  size = 1 + (table.map(form => form.size).max() else 0)
+  max(16, (1 << 20) / size / size)
 }
 
 // A stem's first pieces.

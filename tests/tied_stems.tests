@@ -44,3 +44,9 @@ test "a word that shares none of its stems keeps the one that it has alone" {
   expect listed(learned(lines))
     == [`{1}{2}hi{3}a ya{1}h{2}{3}u: fahima fahima`, `{1}a{2}a{3}a ya{1}{2}u{3}u: kataba`]
 }
+
+test "a form of ordinary length may have the stem in hundreds of places" {
+  prefix = "ab".repeat(10)
+  model = learned(["bare split long", "aaa axaxa {prefix}aaa", "bbb bxbxb {prefix}bbb"])
+  expect guessed(model, "bare=cde") == ["cde cxdxe {prefix}cde"]
+}
