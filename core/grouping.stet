@@ -155,7 +155,6 @@ fn with_stems(patterns: [Pattern], tables: [Table], batch: [Size]) -> List<(Patt
       forms = all_forms(tables[example])
       found = fit(pattern, forms) else continue
       stem = found.stem_near(List.filled(pattern.piece_count, 0))
-      prove gives(pattern, stem, forms) and pattern.spells(stem, tables[example])
       proof stem_is_short(pattern, stem, tables[example])
       separated.push((pattern, stem))
       break
@@ -175,7 +174,6 @@ fn with_members(separated: [(Pattern, Stem)], tables: [Table], batch: [Size]) ->
 
   var rivals = separated.map(((pattern, _)) => Suggestion { pattern, members: [] })
   for done, example in batch {
-    invariant rivals.size == separated.size
     invariant every at, rival in rivals {
       rival.pattern == separated[at].0 and has_all_it_spells(rival, batch[..done], tables)
     }

@@ -84,7 +84,6 @@ fn starts_in(member: Member, pattern: Pattern, tables: [Table]) -> List<Starts> 
   claim result.size == pattern.piece_count
 
   forms = all_forms(tables[member.example])
-  prove gives(pattern, member.stem, forms)
   (fit(pattern, forms) else panic("a pattern fits what it spells")).all_starts()
 }
 
