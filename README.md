@@ -103,14 +103,14 @@ goes first. A pattern with copies works from any of its forms, and is ranked lik
 
 With copying, 20,000 different words that each double themselves are learned in under 2 s, and the
 benchmark's 100,000 tables in under 3 s. Whole conjugations, with their pronouns and auxiliaries,
-take 2 to 4 s: that's for 6,113 English verbs of 85 forms (test/conjugations.stet), or for some 3,000
-English ones of 169 forms or German ones of 79.
+take 2 to 4 s: that's for 6,113 English verbs of 85 forms (test/conjugations.stet), or for some
+3,000 English ones of 169 forms or German ones of 79.
 
 A large list is still slow if most of its words have copies, since each starts as a group of its
-own. Tagalog-like verbs of 10 forms, six of which have copies, take under 2 s for 10,000, but 35 s for
-100,000. Words that copy their stems in 100 different patterns take 6 s for 20,000, and 50 s and 1.5
-GB for 100,000. The time also grows with the number of groups times the number of mergers, and can
-grow exponentially with the number of a word's letters that could be copies: 10 s for 2,000
+own. Tagalog-like verbs of 10 forms, six of which have copies, take under 2 s for 10,000, but 35 s
+for 100,000. Words that copy their stems in 100 different patterns take 6 s for 20,000, and 50 s and
+1.5 GB for 100,000. The time also grows with the number of groups times the number of mergers, and
+can grow exponentially with the number of a word's letters that could be copies: 10 s for 2,000
 unrelated pairs of some 14 letters, all "a" or "b". A form with an accent takes the slower search
 for marks, below, for each pattern with copies.
 
@@ -138,9 +138,9 @@ Kikombe Makikombe, like gari
 A form is capitalized if it starts with a capital and has no other, unlike "DVD" and "iPod". It gets
 the tables, ranking and question of the same word with a small first letter. Each form that's filled
 in then gets a capital, after anything that the pattern adds or copies, as in "Rumah-rumah". One
-that's empty, or starts with something that has no capital, is left as it is: "'s middags". One
-that starts with the same small letter as yours gets the capital that you typed, so Turkish "İnek"
-gets "İnekler". If you typed two capitals for one letter, the earlier slot's counts.
+that's empty, or starts with something that has no capital, is left as it is: "'s middags". One that
+starts with the same small letter as yours gets the capital that you typed, so Turkish "İnek" gets
+"İnekler". If you typed two capitals for one letter, the earlier slot's counts.
 
 Examples may have capitals of their own. One that has your forms just as you typed them comes first,
 exactly as it was given, whatever the others' `example_count`. And a pattern that needs the capital
@@ -196,8 +196,9 @@ of the number of marks on one letter: 0.1 s for 3,000.
 
 Learning 100,000 tables of 10 forms in 100 patterns takes under 2 s, and a query on them about 4 ms
 (bench/main.stet). It takes some ten times as long if each pattern has a rival that adds the same
-letters in other places, since then every word's stem has to be searched for. A model isn't saved,
-so keep the examples and learn them again.
+letters in other places, since then every word's stem has to be searched for. Words that have their
+stems in very many places are slower still: 1.5 s for 200 unrelated pairs of 30 letters, all "a" or
+"b". A model isn't saved, so keep the examples and learn them again.
 
 Learning an example takes time that grows with the square of its length or faster: 2 s for two
 unrelated forms of 3,000 letters. It also grows with the square of the number of patterns that add
@@ -275,7 +276,8 @@ The lemmas are in proofs/ and core/proofs/.
   keeping the one that was typed.
 - On chosen cases: the ties that the ranking leaves, the order of `patterns`, and the guesses for
   real words in ten languages.
-- test/large.stet checks the answers for 100,000 tables, with and without copying, for 20,000 doubled
-  words, and for words of 300,000 letters, with and without a capital.
+- test/large.stet checks the answers for 100,000 tables, with and without copying, for 100,000 verbs
+  with tied stems, for 20,000 doubled words, and for words of 300,000 letters, with and without a
+  capital.
 - test/conjugations.stet and test/helper_words.stet time copying where the forms have pronouns and
   auxiliaries.

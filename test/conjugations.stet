@@ -45,11 +45,13 @@ fn irregular_verb(entry: Str) -> Verb {
   Verb { base, third, past, participle, gerund }
 }
 
+const onsets = "b bl br ch cl cr d dr f fl g gr h j k l m n p pl r s sh sl st t tr w wh y"
+
 // These 6,000 stand in for the regular verbs. The 1,800 that end in one consonant double it.
 fn regular_verbs() -> List<Verb> {
   var verbs = List<Verb>()
   for prefix in ["", "re"] {
-    for onset in "b bl br ch cl cr d dr f fl g gr h j k l m n p pl r s sh sl st t tr w wh y".words() {
+    for onset in onsets.words() {
       for vowel in "aeiou".chars {
         for coda in "b d g m n p ck lk mp nd nt rk rn sk st lt ft rl nk ll".words() {
           base = "{prefix}{onset}{vowel}{coda}"

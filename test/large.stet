@@ -40,6 +40,8 @@ fn main() {
   check(tones.inflect([("mid", mid), ("high", high)]).proposals == alone, "its confirmed guess")
 
   check_doubled_words()
+  check_tied_stems()
+  check_long_lead()
 }
 
 fn with_capital(form: Str) -> Text { "{form[..1].upper_ascii()}{form[1..]}" }
@@ -69,4 +71,26 @@ fn check_doubled_words() {
     guessed = model.inflect([("many", long[1])]).proposals
     check(guessed.size == 1 and guessed[0].forms == long, "a long doubled word")
   }
+}
+
+// No verb's own pattern spells those with another middle consonant.
+fn check_tied_stems() {
+  examples = List.filled_by(100_000, at => {
+    (first, middle, last) = ("bdfgh"[at % 5..][..1], "klmnpqr"[at % 7..][..1], stem(at))
+    List.filled(1, "{first}a{middle}i{last}a") + ["ya{first}{middle}a{last}u"]
+  })
+
+  patterns = analogy.learn(["past", "present"], examples).patterns()
+  check(patterns.size == 1, "one pattern by a tied stem")
+}
+
+// The change fits in 100,000 places, and the accent makes that the slower search for marks too.
+fn check_long_lead() {
+  model = analogy.learn(["one", "many"], [["isiti", "iz\u{301}iti"], ["isiko", "iz\u{301}iko"]])
+  rest = "isa".repeat(100_000)
+  table: List<Text> = ["is{rest}", "i\u{17a}{rest}"]
+  check(model.inflect([("one", table[0])]).proposals[0].forms == table, "a long word's start")
+  many = "i\u{17a}" + "a\u{17a}i".repeat(100_000)
+  one = model.inflect([("many", many)]).proposals[0].forms[0]
+  check(one == "is" + "a\u{17a}i".repeat(100_000), "a long word's start, with marks")
 }
