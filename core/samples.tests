@@ -9,9 +9,10 @@ pub type Word = List<Sound> where 1 <= it.size <= 7
 
 pub fn spelled(word: [Sound]) -> Text { word.map(sound => "{sound.name}").join("") }
 
-// Reads forms that have a space between them. A dash is a form that the word lacks.
+// Reads forms that have a space between them. A dash is a form that the word lacks, and an
+// underscore is a space inside a form, as in "der_Hund".
 pub fn row(forms: Str) -> List<Text> {
-  forms.words().map(form => if form == "-" { "" } else { "{form}" })
+  forms.words().map(form => if form == "-" { "" } else { form.replace("_", " ") })
 }
 
 pub fn letter_row(forms: Str) -> List<Letters> { row(forms).map(form => letters_of(form)) }

@@ -1,9 +1,9 @@
 import analogy
 import ./invented { Script, choices, invent_tables, known_from, slots }
 import ./plain { as_read }
-import ./tables { known, learned, proposed }
+import ./tables { asked, learned, proposed }
 
-fn question(lines: [Text], forms: Text) -> Text? { learned(lines).inflect(known(forms)).question }
+fn question(lines: [Text], forms: Text) -> Text? { asked(learned(lines), forms).question }
 
 const verbs: List<Text> = [
   "base third participle past",
@@ -102,12 +102,12 @@ test "the question is the slot that's expected to rule out the most" (seed: u32)
       inflection = model.inflect(known_from(table, given))
       proposals = inflection.proposals.map(each => as_read(each.forms))
       expect (inflection.question is none) == (Set.of(proposals).size <= 1)
-      asked = slots.find(inflection.question else continue) else panic("it's one of the slots")
+      chosen = slots.find(inflection.question else continue) else panic("it's one of the slots")
       for slot in 0..slots.size {
-        expect (agreement(proposals, asked), asked) <= (agreement(proposals, slot), slot)
+        expect (agreement(proposals, chosen), chosen) <= (agreement(proposals, slot), slot)
 
         // Whatever the weights, no other question may tell all that this one does, and more.
-        expect tells_as_much(proposals, asked, slot) or not tells_as_much(proposals, slot, asked)
+        expect tells_as_much(proposals, chosen, slot) or not tells_as_much(proposals, slot, chosen)
       }
     }
   }

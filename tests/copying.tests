@@ -1,6 +1,6 @@
 // Patterns that copy letters of the word.
 import analogy { Model }
-import ./tables { known, learned, listed, proposed }
+import ./tables { asked, learned, listed, proposed }
 
 fn copying(lines: [Text]) -> Model { learned(lines, copying: true) }
 
@@ -9,7 +9,7 @@ test "a whole word is doubled" {
   model = copying(lines)
   expect listed(model) == [`{1} {1}-{stem}: buku anak`]
   expect proposed(model, "one=rumah") == ["rumah rumah-rumah like buku"]
-  rumah = model.inflect(known("one=rumah"))
+  rumah = asked(model, "one=rumah")
   expect rumah.proposals[0].example_count == 2 and rumah.question is none
   expect proposed(model, "many=meja-meja") == ["meja meja-meja like buku"]
   expect proposed(model, each("many=rumah-buku", "many=rumah-tanah")).is_empty()
@@ -29,7 +29,7 @@ test "a last letter is doubled" {
 
   expect listed(model) == [`{1} {1}ed: walk jump land`, `{1} {1}{double}ed: stop grab`]
   expect proposed(model, "base=plan") == ["plan planed like walk", "plan planned like stop"]
-  expect model.inflect(known("base=plan")).question == "past"
+  expect asked(model, "base=plan").question == "past"
   expect proposed(model, "base=plan past=planned") == ["plan planned like stop"]
   expect proposed(model, "base=drop") == ["drop dropped like stop", "drop droped like jump"]
   expect proposed(model, "past=called") == ["call called like walk", "cal called like stop"]
@@ -50,7 +50,7 @@ test "first letters are copied around an infix" {
   expect proposed(model, "future=lilakad").is_empty()
 
   // Copies go by position, and not by syllable.
-  expect model.inflect(known("root=trabaho")).proposals[0].forms[3] == "trtrabaho"
+  expect asked(model, "root=trabaho").proposals[0].forms[3] == "trtrabaho"
 }
 
 test "a letter that all the examples share stays fixed" {

@@ -1,5 +1,5 @@
 import analogy { Model, Proposal }
-import ./tables { known, learned, proposed }
+import ./tables { asked, learned, proposed }
 
 fn verbs() -> Model {
   learned([
@@ -136,14 +136,14 @@ test "accents match however they're encoded, and come back as they were given" {
 test "a guess that reads the same as an example isn't listed beside it" {
   model = learned(["plain stressed", "x x\u{301}", "e e\u{301}"])
   expect proposed(model, "plain=e") == ["e e\u{301} like e"]
-  expect model.inflect(known("plain=e")).question is none
+  expect asked(model, "plain=e").question is none
 }
 
 test "a query that can't be understood is refused" {
   expect verbs().inflect([]) fails :no_known_form
-  expect verbs().inflect(known("base=")) fails :no_known_form
-  expect verbs().inflect(known("base=cry future=cry")) fails :unknown_slot("future")
-  expect verbs().inflect(known("base=cry base=fry")) fails :conflicting_forms("base")
+  expect asked(verbs(), "base=") fails :no_known_form
+  expect asked(verbs(), "base=cry future=cry") fails :unknown_slot("future")
+  expect asked(verbs(), "base=cry base=fry") fails :conflicting_forms("base")
   expect proposed(verbs(), "base=cry base=cry") == proposed(verbs(), "base=cry")
 }
 

@@ -1,5 +1,4 @@
 // Words that the package is known to get wrong, as README.md says, and the examples that mend them.
-import analogy
 import ./tables { guessed, learned, proposed }
 
 test "a letter that two endings share is taken for part of the stem" {
@@ -41,18 +40,15 @@ test "one exception moves an infix for the whole pattern" {
 }
 
 test "a change can land in the wrong word of a term" {
-  model = analogy.learn(
-    ["one", "many"],
-    [["attorney general", "attorneys general"], ["mother-in-law", "mothers-in-law"]],
-  )
-
-  expect model.inflect([("one", "notary public")]).proposals[0].forms[1] == "notarsy public"
+  model =
+    learned(["one many", "attorney_general attorneys_general", "mother-in-law mothers-in-law"])
+  expect guessed(model, "one=notary_public")[0] == "notary_public notarsy_public"
 }
 
 test "with capitals, a noun loses its capital to its article" {
-  model = analogy.learn(["bare", "definite"], [["Hund", "der Hund"], ["Tag", "der Tag"]])
-  expect proposed(model, "bare=Berg", capitals: true) == ["Berg Der berg like Tag"]
-  expect proposed(model, "bare=Berg") == ["Berg der Berg like Tag"]
+  model = learned(["bare definite", "Hund der_Hund", "Tag der_Tag"])
+  expect proposed(model, "bare=Berg", capitals: true) == ["Berg Der_berg like Tag"]
+  expect proposed(model, "bare=Berg") == ["Berg der_Berg like Tag"]
 }
 
 test "capitals have no rules for Dutch or Turkish" {

@@ -1,13 +1,13 @@
 // Supplied forms in which Unicode has joined a pattern's mark to its letter, or moved it.
 import analogy { Model }
-import ./tables { known, learned, proposed }
+import ./tables { asked, learned, proposed }
 
 fn yoruba() -> Model { learned(["mid high", "l\u{1ecd} l\u{1ecd}\u{301}"]) }
 
 test "a guess whose accent joins its letter can be confirmed" {
   expect proposed(yoruba(), "mid=lo") == ["lo l\u{f3} like l\u{1ecd}"]
   expect proposed(yoruba(), "mid=lo high=l\u{f3}") == ["lo l\u{f3} like l\u{1ecd}"]
-  expect yoruba().inflect(known("mid=lo high=l\u{f3}")).question is none
+  expect asked(yoruba(), "mid=lo high=l\u{f3}").question is none
 }
 
 test "a joined accent is found in a form that's supplied alone" {
@@ -51,10 +51,9 @@ test "a mark is found among others on its letter, unless it's in the wrong order
 
 test "a joined mark is as good a place for a change as one that stands alone" {
   model = learned(["mid high", "k\u{1ecd}n k\u{1ecd}\u{301}n"])
-  expect model.inflect(known("high=b\u{1ecd}\u{301}l\u{f3}n")).proposals[0].forms[0]
+  expect asked(model, "high=b\u{1ecd}\u{301}l\u{f3}n").proposals[0].forms[0]
     == "b\u{1ecd}\u{301}lon"
-  expect model.inflect(known("high=b\u{f3}l\u{1ecd}\u{301}n")).proposals[0].forms[0]
-    == "b\u{f3}l\u{1ecd}n"
+  expect asked(model, "high=b\u{f3}l\u{1ecd}\u{301}n").proposals[0].forms[0] == "b\u{f3}l\u{1ecd}n"
 }
 
 test "a guess can be confirmed where the stem's own mark has joined the pattern's letter" {
@@ -69,9 +68,9 @@ test "marks that can be put in countless orders are still quick to find" {
   codes = List.filled_by(14, at => 0x5b0 + at) + List.filled_by(8, at => 0x64b + at)
   marks = codes.map(code => "{Char.of(u32(code)) else panic("it's a character")}").join("")
   model = learned(["plain marked", "xy x{marks}y"])
-  guess = model.inflect(known("plain=\u{e9}{marks}")).proposals[0].forms
-  expect model.inflect(known("marked={guess[1]}")).proposals[0].forms == guess
-  expect model.inflect(known("plain={guess[0]} marked={guess[1]}")).proposals[0].forms == guess
+  guess = asked(model, "plain=\u{e9}{marks}").proposals[0].forms
+  expect asked(model, "marked={guess[1]}").proposals[0].forms == guess
+  expect asked(model, "plain={guess[0]} marked={guess[1]}").proposals[0].forms == guess
 }
 
 test "a mark is found where it has joined a copy" {
@@ -105,7 +104,7 @@ test "a mark that's copied is found where it has joined the pattern's letter" {
 
 test "a guess can be confirmed where a copy of the stem has joined the letter before it" {
   model = learned(["one many", "bcd bcdabcd", "fgh fghafgh"], copying: true)
-  guess = model.inflect(known("one=\u{301}x")).proposals[0].forms
+  guess = asked(model, "one=\u{301}x").proposals[0].forms
   expect guess[1] == "\u{301}x\u{e1}x"
-  expect model.inflect(known("one={guess[0]} many={guess[1]}")).proposals[0].forms == guess
+  expect asked(model, "one={guess[0]} many={guess[1]}").proposals[0].forms == guess
 }

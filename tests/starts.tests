@@ -1,6 +1,5 @@
 // Where a change that isn't an infix goes, when a new word has several places for it.
-import analogy
-import ./tables { guessed, in_any_order, learned, learned_in_any_order }
+import ./tables { guessed, learned, learned_in_any_order }
 
 test "a change goes after the letters that every example has before it" {
   zulu = learned_in_any_order([
@@ -15,11 +14,15 @@ test "a change goes after the letters that every example has before it" {
 }
 
 test "so an article changes, and not its noun" {
-  nouns = in_any_order(["Kind", "Buch", "Bild", "Dorf"])
-  examples = nouns.map(noun => List.filled(1, "das {noun}") + ["des {noun}es"])
-  german = analogy.learn(["plain", "genitive"], examples, copying: each(false, true))
-  expect german.inflect([("plain", "das Fahrrad")]).proposals.map(each => each.forms)
-    == [["das Fahrrad", "des Fahrrades"]]
+  german = learned_in_any_order([
+    "plain genitive",
+    "das_Kind des_Kindes",
+    "das_Buch des_Buches",
+    "das_Bild des_Bildes",
+    "das_Dorf des_Dorfes",
+  ])
+
+  expect guessed(german, "plain=das_Fahrrad") == ["das_Fahrrad des_Fahrrades"]
 }
 
 test "it's counted from the end if the examples start differently" {

@@ -1,5 +1,5 @@
 // Words that have several stems which are equally long, and in equally few pieces.
-import ./tables { guessed, known, learned, learned_in_any_order, listed }
+import ./tables { asked, guessed, learned, learned_in_any_order, listed }
 
 test "verbs share a pattern by a stem that none of them would have alone" {
   model =
@@ -7,7 +7,7 @@ test "verbs share a pattern by a stem that none of them would have alone" {
   expect model.patterns().map(each => each.templates) == [[`{1}a{2}i{3}a`, `ya{1}{2}a{3}u`]]
   for forms in ["past=nadima", "present=yandamu"] {
     expect guessed(model, forms) == ["nadima yandamu"]
-    expect model.inflect(known(forms)).proposals[0].example_count == 3
+    expect asked(model, forms).proposals[0].example_count == 3
   }
 
   expect guessed(model, "past=hazina present=yahzanu") == ["hazina yahzanu"]
