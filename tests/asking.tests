@@ -1,7 +1,8 @@
 import analogy
-import ./invented { Script, choices, invent_tables, known_from, slots }
+import ./invented { Script, choices, invent_tables, slots }
 import ./plain { as_read }
 import ./tables { asked, learned, proposed }
+import ./trials { inflected }
 
 fn question(lines: [Text], forms: Text) -> Text? { asked(learned(lines), forms).question }
 
@@ -99,7 +100,7 @@ test "the question is the slot that's expected to rule out the most" (seed: u32)
   model = analogy.learn(slots, tables[..20])
   for table in tables[16..] {
     for given in choices(table) {
-      inflection = model.inflect(known_from(table, given))
+      inflection = inflected(model, table, given)
       proposals = inflection.proposals.map(each => as_read(each.forms))
       expect (inflection.question is none) == (Set.of(proposals).size <= 1)
       chosen = slots.find(inflection.question else continue) else panic("it's one of the slots")

@@ -1,14 +1,15 @@
 // Tries the rules with capitals on generated languages, some with capitals of their own.
-import analogy { Inflection, Model, Proposal }
+import analogy
 import unicode
-import ./invented { Script, choices, invent_tables, known_from, slots }
+import ./invented { Script, choices, invent_tables, slots }
 import ./plain { as_read, spells, words }
+import ./trials { Language, evidence, example_count, expect_confirmed, inflected }
 
 // What's done to an invented language's letters.
-type Casing = small | own_capitals | odd_letters
+type Recasing = small | own_capitals | odd_letters
 
-fn recased(form: Str, casing: Casing) -> Text {
-  match casing {
+fn recased(form: Str, recasing: Recasing) -> Text {
+  match recasing {
     :small => "{form}"
     :own_capitals =>
       form.replace("b", "A").replace("t", "\u{c9}").replace("x", "E").replace("n", "O")
@@ -24,8 +25,11 @@ fn recased(form: Str, casing: Casing) -> Text {
 
 const scripts: List<Script> = [:plain, :accents, :loose_marks, :stacked_marks]
 
-fn language(seed: u32, script: Script, casing: Casing, copying: Bool) -> List<List<Text>> {
-  invent_tables(seed, script, 15, copying).map(forms => forms.map(form => recased(form, casing)))
+// The test runs once with copying and once without.
+fn recased_language(seed: u32, script: Script, recasing: Recasing) -> Language {
+  copying = each(false, true)
+  tables = invent_tables(seed, script, 15, copying)
+  Language.new(tables.map(forms => forms.map(form => recased(form, recasing))), copying)
 }
 
 // For these alphabets, in NFC.
@@ -55,38 +59,28 @@ fn is_capitalized(form: Str) -> Bool {
   capitals.first() == true and capitals.count(each => each) == 1
 }
 
-fn inflected(model: Model, table: [Text], given: [Size]) -> Inflection {
-  model.inflect(known_from(table, given), capitals: true)
-}
-
-fn evidence(proposal: Proposal) -> (Int, Bool, Int) {
-  (proposal.shared_ending, proposal.is_example, proposal.example_count)
-}
-
 test "in a language of small letters, a capital changes nothing but the capitals" (seed: u32) {
-  copying = each(false, true)
-  tables = language(seed, each(scripts), :small, copying).map(forms => as_read(forms))
-  model = analogy.learn(slots, tables[..12], copying)
+  language = recased_language(seed, each(scripts), :small)
+  Language { tables, model, .. } = language.rewritten(form => unicode.nfc(form))
   for table in tables[9..] {
     typed = with_capitals(table)
     for given in choices(table) {
-      var expected = model.inflect(known_from(table, given))
-      expect inflected(model, table, given) == expected
+      var expected = inflected(model, table, given)
+      expect inflected(model, table, given, capitals: true) == expected
       if not given.any(slot => is_capitalized(typed[slot])) { continue }
 
       for edit proposal in expected.proposals { proposal.forms = with_capitals(proposal.forms) }
-      expect inflected(model, typed, given) == expected
+      expect inflected(model, typed, given, capitals: true) == expected
     }
   }
 }
 
 test "every example comes back as it was given, ahead of any other table" (seed: u32) {
-  copying = each(false, true)
-  examples = language(seed, each(scripts), :own_capitals, copying)
+  Language { tables: examples, copying, .. } = recased_language(seed, each(scripts), :own_capitals)
   model = analogy.learn(slots, examples, copying)
   for table in examples {
     for given in choices(table) {
-      proposals = inflected(model, table, given).proposals
+      proposals = inflected(model, table, given, capitals: true).proposals
       at = proposals.find_where(each => each.forms == table) else panic("an example was lost")
       for proposal in proposals[..at + 1] {
         expect as_read(proposal.forms) == as_read(examples[proposal.model_index])
@@ -96,16 +90,14 @@ test "every example comes back as it was given, ahead of any other table" (seed:
 }
 
 test "no table is lost or repeated, and those that weren't typed are in order" (seed: u32) {
-  copying = each(false, true)
-  tables = language(seed, each(scripts), each(Casing.all), copying)
-  model = analogy.learn(slots, tables[..12], copying)
+  Language { tables, model, .. } = recased_language(seed, each(scripts), each(Recasing.all))
   for table in tables[10..] {
     typed = with_capitals(table)
     small = typed.map(form => if is_capitalized(form) { unicode.lower_simple(form) } else { form })
     for given in choices(table).filter(each => each.any(slot => is_capitalized(typed[slot]))) {
-      proposals = inflected(model, typed, given).proposals
+      proposals = inflected(model, typed, given, capitals: true).proposals
       supplied = given.sorted().map(slot => typed[slot])
-      for proposal in model.inflect(known_from(small, given)).proposals {
+      for proposal in inflected(model, small, given).proposals {
         var expected = proposal.forms.map(form => with_typed_capital(form, supplied))
         for slot in given { expected[slot] = typed[slot] }
         expect proposals.any(each => as_read(each.forms) == expected)
@@ -115,7 +107,7 @@ test "no table is lost or repeated, and those that weren't typed are in order" (
         expect proposals.count(each => as_read(each.forms) == as_read(guess.forms)) == 1
       }
 
-      examples = model.inflect(known_from(typed, given)).proposals.filter(each => each.is_example)
+      examples = inflected(model, typed, given).proposals.filter(each => each.is_example)
       expect proposals[..examples.size] == examples
       rest = proposals[examples.size..]
       expect rest.map(evidence).reversed().is_sorted()
@@ -130,27 +122,16 @@ test "no table is lost or repeated, and those that weren't typed are in order" (
 
 test "a pattern fits whatever it fits without the option, and can be confirmed" (seed: u32) {
   set_time_limit(120s)  // It confirms the forms of every table in every order.
-  copying = each(false, true)
-  tables = language(seed, each(scripts), each(Casing.all), copying)
-  for pattern in analogy.learn(slots, tables[..12], copying).patterns() {
-    // Alone, the pattern can't be hidden by another that gives the same table.
-    alone = analogy.learn(slots, pattern.indexes.map(at => tables[at]), copying)
-    for table in tables[12..] + tables[12..].map(forms => with_capitals(forms)) {
+  language = recased_language(seed, each(scripts), each(Recasing.all))
+  new_words = language.tables[example_count..]
+  for pattern in language.model.patterns() {
+    alone = language.model_of_one(pattern)
+    for table in new_words + new_words.map(forms => with_capitals(forms)) {
       for given in choices(table) {
-        expect alone.inflect(known_from(table, given)).proposals.is_empty()
-          or not inflected(alone, table, given).proposals.is_empty()
-        expect_confirmed(alone, table, given)
+        expect inflected(alone, table, given).proposals.is_empty()
+          or not inflected(alone, table, given, capitals: true).proposals.is_empty()
+        expect_confirmed(alone, table, given, capitals: true)
       }
-    }
-  }
-}
-
-fn expect_confirmed(model: Model, table: [Text], given: [Size]) {
-  for proposal in inflected(model, table, given).proposals {
-    for slot in 0..slots.size {
-      if given.has(slot) { continue }
-      expect not inflected(model, proposal.forms, [Size(slot)] + given).proposals.is_empty()
-      expect_confirmed(model, proposal.forms, [Size(slot)] + given)
     }
   }
 }
@@ -165,13 +146,11 @@ fn readings(form: Str) -> List<Text> {
 }
 
 test "each table is one that its model word's pattern spells, but for its capitals" (seed: u32) {
-  copying = each(false, true)
-  tables = language(seed, :plain, each(Casing.all), copying)
-  model = analogy.learn(slots, tables[..12], copying)
+  Language { tables, model, .. } = recased_language(seed, :plain, each(Recasing.all))
   patterns = model.patterns()
   for table in tables[11..] {
     for given in choices(table) {
-      for proposal in inflected(model, with_capitals(table), given).proposals {
+      for proposal in inflected(model, with_capitals(table), given, capitals: true).proposals {
         pattern = patterns.first_where(each => each.indexes.has(proposal.model_index))
           else panic("the model word has no pattern")
 
@@ -195,7 +174,7 @@ test "where only the ending changes, the option changes no letter, whatever the 
   accents = each("", "\u{301}", "\u{307}", "\u{307}\u{301}", "\u{30c}\u{323}", "\u{342}")
   for capital in all_capitals() {
     for word in [unicode.nfc("{capital}{accents}n"), unicode.nfd("{capital}{accents}n")] {
-      expect inflected(model, [word], [0]) == model.inflect([(slots[0], word)])
+      expect inflected(model, [word], [0], capitals: true) == model.inflect([(slots[0], word)])
     }
   }
 }

@@ -1,24 +1,16 @@
 // Tries the spec's rules on generated languages, against the slow version in plain.tests.
-import analogy { Model, Proposal }
+import analogy
 import unicode
-import ./invented { Script, choices, invent_tables, known_from, slots }
+import ./invented { choices, slots }
 import ./plain {
   affixes_of, as_read, copy_signs, ending, evident_stems, fitting_stems, is_mark, possible_stems,
   spellings, spells, support, table_of, words, written,
 }
-
-fn evidence(proposal: Proposal) -> (Int, Bool, Int) {
-  (proposal.shared_ending, proposal.is_example, proposal.example_count)
-}
-
-fn inflected(model: Model, table: [Text], given: [Size]) -> analogy.Inflection {
-  model.inflect(known_from(table, given))
-}
+import ./trials { Language, each_language, evidence, example_count, expect_confirmed, inflected }
 
 test "every example follows one pattern, which spells it" (seed: u32) {
-  copying = each(false, true)
-  examples = invent_tables(seed, each(Script.all), 12, copying)
-  patterns = analogy.learn(slots, examples, copying).patterns()
+  Language { tables: examples, model, .. } = each_language(seed, example_count)
+  patterns = model.patterns()
   for index, table in examples {
     [pattern] = patterns.filter(each => each.indexes.has(index)) else panic("not in one pattern")
     expect spells(pattern, words(table))
@@ -26,9 +18,7 @@ test "every example follows one pattern, which spells it" (seed: u32) {
 }
 
 test "every example is reproduced, ahead of any guess" (seed: u32) {
-  copying = each(false, true)
-  examples = invent_tables(seed, each(Script.all), 12, copying)
-  model = analogy.learn(slots, examples, copying)
+  Language { tables: examples, model, .. } = each_language(seed, example_count)
   for table in examples {
     for given in choices(table) {
       proposals = inflected(model, table, given).proposals
@@ -45,10 +35,8 @@ test "every example is reproduced, ahead of any guess" (seed: u32) {
 
 test "proposals are the patterns that fit, in the spec's order" (seed: u32) {
   set_time_limit(120s)  // The slow version tries every spelling of every form.
-  copying = each(false, true)
-  tables = invent_tables(seed, each(Script.all), 15, copying)
-  model = analogy.learn(slots, tables[..12], copying)
-  examples = tables[..12].map(forms => words(forms))
+  Language { tables, model, .. } = each_language(seed)
+  examples = tables[..example_count].map(forms => words(forms))
   patterns = model.patterns()
   for table in tables[11..] {
     asked = words(table)
@@ -83,33 +71,18 @@ test "proposals are the patterns that fit, in the spec's order" (seed: u32) {
 }
 
 test "a pattern still fits when one form of its table after another is confirmed" (seed: u32) {
-  copying = each(false, true)
-  tables = invent_tables(seed, each(Script.all), 15, copying)
-  model = analogy.learn(slots, tables[..12], copying)
-  for pattern in model.patterns() {
-    // Alone, the pattern can't be hidden by another that gives the same table.
-    alone = analogy.learn(slots, pattern.indexes.map(at => tables[at]), copying)
-    for table in tables[11..] {
+  language = each_language(seed)
+  for pattern in language.model.patterns() {
+    alone = language.model_of_one(pattern)
+    for table in language.tables[11..] {
       for given in choices(table) { expect_confirmed(alone, table, given) }
     }
   }
 }
 
-fn expect_confirmed(model: Model, table: [Text], given: [Size]) {
-  for proposal in inflected(model, table, given).proposals {
-    for slot in 0..slots.size {
-      if given.has(slot) { continue }
-      expect not inflected(model, proposal.forms, [Size(slot)] + given).proposals.is_empty()
-      expect_confirmed(model, proposal.forms, [Size(slot)] + given)
-    }
-  }
-}
-
 test "one form fits only letter for letter, unless the pattern adds a mark to it" (seed: u32) {
-  copying = each(false, true)
-  tables = invent_tables(seed, each(Script.all), 20, copying)
-  model = analogy.learn(slots, tables[..12], copying)
-  for table in tables[12..] {
+  Language { tables, model, .. } = each_language(seed, 20)
+  for table in tables[example_count..] {
     for given in choices(table).filter(each => each.size == 1) {
       proposals = inflected(model, table, given).proposals
       for pattern in model.patterns() {
@@ -125,9 +98,7 @@ test "one form fits only letter for letter, unless the pattern adds a mark to it
 }
 
 test "a guess never repeats another table in a different encoding" (seed: u32) {
-  copying = each(false, true)
-  tables = invent_tables(seed, each(Script.all), 15, copying)
-  model = analogy.learn(slots, tables[..12], copying)
+  Language { tables, model, .. } = each_language(seed)
   for table in tables {
     for given in choices(table) {
       proposals = inflected(model, table, given).proposals
@@ -139,9 +110,7 @@ test "a guess never repeats another table in a different encoding" (seed: u32) {
 }
 
 test "how the known forms are encoded changes nothing but their own slots" (seed: u32) {
-  copying = each(false, true)
-  tables = invent_tables(seed, each(Script.all), 15, copying)
-  model = analogy.learn(slots, tables[..12], copying)
+  Language { tables, model, .. } = each_language(seed)
   for table in tables[9..] {
     decomposed = table.map(form => unicode.nfd(form))
     for given in choices(table) {
@@ -156,11 +125,9 @@ test "how the known forms are encoded changes nothing but their own slots" (seed
 }
 
 test "how the examples are encoded changes nothing that a reader sees" (seed: u32) {
-  copying = each(false, true)
-  tables = invent_tables(seed, each(Script.all), 15, copying).map(forms => as_read(forms))
-  composed = analogy.learn(slots, tables[..12], copying)
-  decomposed =
-    analogy.learn(slots, tables[..12].map(forms => forms.map(form => unicode.nfd(form))), copying)
+  language = each_language(seed)
+  Language { tables, model: composed, .. } = language.rewritten(form => unicode.nfc(form))
+  decomposed = language.rewritten(form => unicode.nfd(form)).model
   for table in tables[6..] {
     for given in choices(table) {
       var found = inflected(decomposed, table, given)
@@ -175,9 +142,7 @@ test "how the examples are encoded changes nothing that a reader sees" (seed: u3
 }
 
 test "answering the questions ends in at most one table" (seed: u32) {
-  copying = each(false, true)
-  tables = invent_tables(seed, each(Script.all), 15, copying)
-  model = analogy.learn(slots, tables[..12], copying)
+  Language { tables, model, .. } = each_language(seed)
   for table in tables {
     var given = copy choices(table)[0]
     while inflected(model, table, given).question is some(name) {
