@@ -67,35 +67,6 @@ test "a table that two patterns give is listed once" {
   expect proposed(model, "one=boss") == ["boss bosss like cat"]
 }
 
-test "the change falls where the model word has it" {
-  model = learned(["one many", "Hang Hänge"])
-  expect proposed(model, "one=Nachklang") == ["Nachklang Nachklänge like Hang"]
-  expect proposed(model, "one=Nachklang many=Nächklange") == ["Nachklang Nächklange like Hang"]
-}
-
-test "the model word places the change, and not the pattern's first example" {
-  model = learned(["base past", "drinks dranks", "sit sat"])
-  expect proposed(model, "base=pikit") == ["pikit pikat like sit"]
-  expect proposed(model, "base=pikis") == ["pikis pakis like drinks"]
-}
-
-test "of two places that are as near, the change takes the later" {
-  expect proposed(learned(["base past", "sing sang"]), "base=pikit") == ["pikit pikat like sing"]
-}
-
-test "an infix is counted from the end if the examples don't agree on its start" {
-  model = learned(["root past", "sulat sumulat", "trabaho trumabaho"])
-  expect proposed(model, "root=planeho") == ["planeho plumaneho like trabaho"]
-}
-
-test "an example that can be cut in several places is cut like the others" {
-  lines: List<Text> = ["one many", "pt pat", "kaad kaaad"]
-  expect proposed(learned(lines), "one=mold") == ["mold maold like kaad"]
-
-  // If they can't all have the infix at one place from the start, that's counted from the end.
-  expect proposed(learned(lines + ["brt brat"]), "one=mold") == ["mold molad like kaad"]
-}
-
 test "a tie that's left goes to what was given first" {
   expect proposed(learned(["one many", "cat cats", "ox oxen", "dog sdog"]), "one=emu")
     == ["emu emus like cat", "emu emuen like ox", "emu semu like dog"]

@@ -1,5 +1,26 @@
-// Where an infix goes, when a new word has several places for it.
+// Where a change goes, when a new word has several places for it. placing_rules.tests tries the
+// same rules on generated languages.
 import ./tables { guessed, learned, learned_in_any_order, proposed }
+
+// Any change.
+
+test "the change falls where the model word has it" {
+  model = learned(["one many", "Hang Hänge"])
+  expect proposed(model, "one=Nachklang") == ["Nachklang Nachklänge like Hang"]
+  expect proposed(model, "one=Nachklang many=Nächklange") == ["Nachklang Nächklange like Hang"]
+}
+
+test "the model word places the change, and not the pattern's first example" {
+  model = learned(["base past", "drinks dranks", "sit sat"])
+  expect proposed(model, "base=pikit") == ["pikit pikat like sit"]
+  expect proposed(model, "base=pikis") == ["pikis pakis like drinks"]
+}
+
+test "of two places that are as near, the change takes the later" {
+  expect proposed(learned(["base past", "sing sang"]), "base=pikit") == ["pikit pikat like sing"]
+}
+
+// An infix.
 
 test "an infix goes before the letter that follows it in every example" {
   verbs = learned(["infinitive yo", "pensar pienso", "negar niego"])
@@ -34,6 +55,19 @@ test "an infix that's followed by different letters is still counted from the st
   verbs = learned(["root past", "sulat sumulat", "bili bumili", "takbo tumakbo"])
   expect proposed(verbs, "root=halakhak") == ["halakhak humalakhak like sulat"]
   expect proposed(verbs, "root=sarili") == ["sarili sumarili like bili"]
+}
+
+test "an infix is counted from the end if the examples don't agree on its start" {
+  model = learned(["root past", "sulat sumulat", "trabaho trumabaho"])
+  expect proposed(model, "root=planeho") == ["planeho plumaneho like trabaho"]
+}
+
+test "an example that can be cut in several places is cut like the others" {
+  lines: List<Text> = ["one many", "pt pat", "kaad kaaad"]
+  expect proposed(learned(lines), "one=mold") == ["mold maold like kaad"]
+
+  // If they can't all have the infix at one place from the start, that's counted from the end.
+  expect proposed(learned(lines + ["brt brat"]), "one=mold") == ["mold molad like kaad"]
 }
 
 test "a few examples may agree on a letter by chance, until another shows otherwise" {
@@ -91,4 +125,46 @@ test "nor does one that has the infix's letters in its stem" {
   ])
 
   expect guessed(verbs, "root=tanggap") == ["tanggap tinanggap"]
+}
+
+// A change that isn't an infix.
+
+test "a change goes after the letters that every example has before it" {
+  zulu = learned_in_any_order([
+    "one many",
+    "isitsha izitsha",
+    "isikole izikole",
+    "isihlalo izihlalo",
+    "isifiso izifiso",
+  ])
+
+  expect guessed(zulu, "one=isibusiso") == ["isibusiso izibusiso"]
+}
+
+test "so an article changes, and not its noun" {
+  german = learned_in_any_order([
+    "plain genitive",
+    "das_Kind des_Kindes",
+    "das_Buch des_Buches",
+    "das_Bild des_Bildes",
+    "das_Dorf des_Dorfes",
+  ])
+
+  expect guessed(german, "plain=das_Fahrrad") == ["das_Fahrrad des_Fahrrades"]
+}
+
+test "it's counted from the end if the examples start differently" {
+  german = learned_in_any_order(["one many", "Hand Hände", "Wand Wände", "Nacht Nächte"])
+  expect guessed(german, "one=Hauptstadt") == ["Hauptstadt Hauptstädte"]
+}
+
+test "and if the word doesn't start as they do, or ends in its model word" {
+  english = learned_in_any_order(["base past", "sing sang", "sink sank"])
+  expect guessed(english, "base=spring") == ["spring sprang"]
+  expect guessed(english, "base=sightsing") == ["sightsing sightsang"]
+}
+
+test "one example settles no start, even if it's listed twice" {
+  zulu = learned(["one many", "isifiso izifiso", "isifiso izifiso"])
+  expect guessed(zulu, "one=isibusiso") == ["isibusiso isibuziso"]
 }
