@@ -102,6 +102,11 @@ test "a group that could join two mergers joins the one with more words" {
     == [`{1} {first}{second}{1}: ab fgh fgi`, `{1} {1}cde: cde`]
 }
 
+test "of two mergers that are as large, the one with the earlier example is made" {
+  expect listed(copying(["one many", "ab abab", "fgh fgfgh", "cde cdecde"]))
+    == [`{1} {first}{second}{1}: ab fgh`, `{1} {1}cde: cde`]
+}
+
 test "a merger needs one of its own groups to show the pattern" {
   lines: List<Text> = ["one many", "ab abab", "cdcd cdcdcd", "eef eeeef"]
   expect listed(copying(lines)) == [`{1} {first}{second}{1}: ab cdcd eef`]

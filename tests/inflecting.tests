@@ -36,6 +36,13 @@ test "the number of examples settles a tie" {
     == ["yak yaken like ox", "yak yaks like cat"]
 }
 
+test "the shared ending of several forms is the longest, and not their sum" {
+  model = learned(["base past", "walk walked", "jump jumped"])
+  (forms, ending) = each(("base=talk", 3), ("base=talk past=talked", 5))
+  expect proposed(model, forms) == ["talk talked like walk"]
+  expect asked(model, forms).proposals[0].shared_ending == ending
+}
+
 test "any form can be the known one" {
   expect proposed(verbs(), "participle=swum") == ["swim swam swum like sing"]
 }
@@ -116,6 +123,11 @@ test "a query that can't be understood is refused" {
   expect asked(verbs(), "base=cry future=cry") fails :unknown_slot("future")
   expect asked(verbs(), "base=cry base=fry") fails :conflicting_forms("base")
   expect proposed(verbs(), "base=cry base=cry") == proposed(verbs(), "base=cry")
+}
+
+test "two encodings of one form are refused as two different forms" {
+  model = learned(["one many", "cat cats", "dog dogs"])
+  expect asked(model, "one=caf\u{e9} one=cafe\u{301}") fails :conflicting_forms("one")
 }
 
 test "a refusal says what's wrong" {

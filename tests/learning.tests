@@ -1,5 +1,5 @@
 import analogy
-import ./tables { learned, listed }
+import ./tables { asked, guessed, learned, listed }
 
 fn patterns_of(lines: [Text]) -> List<Text> { listed(learned(lines)) }
 
@@ -45,6 +45,17 @@ test "words stay apart if none of them shows what they have in common" {
     == [`{1}ab ab{1}: xab yab plumab`]
 }
 
+test "verbs with one prefix stay apart until one is longer than that prefix" {
+  lines: List<Text> = ["infinitive third", "zurückholen holt_zurück", "zurücksagen sagt_zurück"]
+  expect patterns_of(lines).size == 2
+  expect guessed(learned(lines), "infinitive=zurückgehen").is_empty()
+
+  model = learned(lines + ["zurückschreiben schreibt_zurück"])
+  expect listed(model) == [`zurück{1}en {1}t_zurück: zurückholen zurücksagen zurückschreiben`]
+  expect guessed(model, "infinitive=zurückgehen") == ["zurückgehen geht_zurück"]
+  expect asked(model, "infinitive=zurückgehen").proposals[0].example_count == 3
+}
+
 // The first word's pattern moves a "b", and spells the second word too. But the second's own
 // pattern moves an "a", and spells all three.
 test "a word shows what others have in common even if an earlier pattern spells it" {
@@ -56,6 +67,13 @@ test "a word shows what others have in common even if an earlier pattern spells 
 
 test "a word that lacks a form is named by its next one" {
   expect patterns_of(["one many", "- scissors", "- pants"]) == [` {1}: scissors pants`]
+}
+
+test "a brace in a word is a letter, though a template doesn't escape it" {
+  model = learned(["one many", `cat cat{2}`, `dog dog{2}`])
+  expect listed(model) == [`{1} {1}{2}: cat dog`]
+  expect guessed(model, "one=fox") == [`fox fox{2}`]
+  expect guessed(model, "many=foxfox").is_empty()
 }
 
 test "there's nothing to learn from no examples" { expect patterns_of(["one many"]).is_empty() }

@@ -15,6 +15,18 @@ test "a joined accent is found in a form that's supplied alone" {
   expect proposed(yoruba(), "high={high}") == ["lo {high} like l\u{1ecd}"]
 }
 
+test "examples are grouped by whole letters" {
+  model = learned(["mid high", "lo l\u{f3}", "l\u{1ecd} l\u{1ecd}\u{301}"])
+  expect model.patterns().size == 2
+  expect proposed(model, "mid=ba") == ["ba b\u{e1} like l\u{1ecd}"]
+  expect asked(model, "mid=ba").proposals[0].example_count == 1
+}
+
+test "a joined accent is no part of a shared ending" {
+  expect proposed(yoruba(), "high=l\u{f3}") == ["lo l\u{f3} like l\u{1ecd}"]
+  expect asked(yoruba(), "high=l\u{f3}").proposals[0].shared_ending == 0
+}
+
 test "a form without that accent still doesn't fit" {
   expect proposed(yoruba(), "high=lo").is_empty()
   expect proposed(yoruba(), "high=l\u{f2}").is_empty()

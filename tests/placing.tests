@@ -129,16 +129,23 @@ test "nor does one that has the infix's letters in its stem" {
 
 // A change that isn't an infix.
 
-test "a change goes after the letters that every example has before it" {
-  zulu = learned_in_any_order([
-    "one many",
-    "isitsha izitsha",
-    "isikole izikole",
-    "isihlalo izihlalo",
-    "isifiso izifiso",
-  ])
+const zulu: List<Text> = [
+  "one many",
+  "isitsha izitsha",
+  "isikole izikole",
+  "isihlalo izihlalo",
+  "isifiso izifiso",
+]
 
-  expect guessed(zulu, "one=isibusiso") == ["isibusiso izibusiso"]
+test "a change goes after the letters that every example has before it" {
+  expect guessed(learned_in_any_order(zulu), "one=isibusiso") == ["isibusiso izibusiso"]
+}
+
+test "it does so from any form and with a capital, unless the supplied forms have it elsewhere" {
+  model = learned(zulu)
+  expect guessed(model, "many=izibuziso") == ["isibuziso izibuziso"]
+  expect guessed(model, "one=Isibusiso", capitals: true) == ["Isibusiso Izibusiso"]
+  expect guessed(model, "one=isibusiso many=isibuziso") == ["isibusiso isibuziso"]
 }
 
 test "so an article changes, and not its noun" {
@@ -165,6 +172,6 @@ test "and if the word doesn't start as they do, or ends in its model word" {
 }
 
 test "one example settles no start, even if it's listed twice" {
-  zulu = learned(["one many", "isifiso izifiso", "isifiso izifiso"])
-  expect guessed(zulu, "one=isibusiso") == ["isibusiso isibuziso"]
+  model = learned(["one many", "isifiso izifiso", "isifiso izifiso"])
+  expect guessed(model, "one=isibusiso") == ["isibusiso isibuziso"]
 }
