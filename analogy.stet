@@ -11,17 +11,19 @@ must not panic
 part proofs/analogy
 
 import unicode
-import ./core/capitals { TypedCapital, capitalized_as, capitals_of, is_capitalized, uncapitalized }
+import ./core/capitals {
+  TypedCapital, capitalized_as, capitals_typed_in, is_capitalized, uncapitalized,
+}
+import ./core/casings { other_casings }
+import ./core/copying/merging { merge_groups, only_merges }
 import ./core/fit { KnownForm, are_usable, gives }
 import ./core/grouping { Group, are_all_apart, are_spelled, group_tables, lists }
-import ./core/guess { agrees, guess, has_letters, has_readings, longest_ending, shares_ending }
+import ./core/guess { agrees, agrees_in_nfc, guess, has_letters, longest_ending, shares_ending }
 import ./core/letters { Letters, letters_of, text_of }
 import ./core/loose_fit { tangles_in }
-import ./core/merging { merge_groups, only_merges }
 import ./core/pattern { Table }
 import ./core/question { best_question, is_disputed }
 import ./core/ranking { has_no_repeats, is_ranked, is_ranked_after, may_precede, rank, rank_after }
-import ./core/reading { other_readings }
 import ./core/stem { Stem }
 
 // What was learned from a set of example tables.
@@ -288,8 +290,8 @@ fn Model.other_candidates(self, typed: [KnownForm], small: [KnownForm]) -> List<
   claim every each in result { each.forms.size == @slots.size }
 
   var others = List<Proposal>()
-  for reading, groups in other_readings(@groups, @tables, typed, small) {
-    for each in @candidates(reading) {
+  for casing, groups in other_casings(@groups, @tables, typed, small) {
+    for each in @candidates(casing) {
       // An example may stand for another group's guess. One that was typed gets no capitals.
       is_wanted = if each.is_example {
         not agrees(@tables[each.model_index], typed)
@@ -310,7 +312,7 @@ fn in_small_letters(known: [(Text, Text)]) -> List<(Text, Text)> {
 
 // They're in the order of their slots, since the earlier of two for one small letter counts.
 fn Model.typed_capitals(self, known: [(Text, Text)]) -> List<TypedCapital> {
-  capitals_of(@slots.filter_map(name => known.first_where(pair => pair.0 == name)?.1))
+  capitals_typed_in(@slots.filter_map(name => known.first_where(pair => pair.0 == name)?.1))
 }
 
 // Puts a capital on each form that's filled in, and the caller's own text in the known slots.
@@ -613,7 +615,7 @@ spec fn fits(group: Group, known: [KnownForm]) -> Bool {
 // Whether the group's pattern makes all of these forms, and the known ones, from one stem.
 spec fn is_made_by(forms: [Text], group: Group, known: [KnownForm]) -> Bool {
   any table: Table {
-    group.pattern.can_spell(table) and has_readings(table, known) and reads_as(forms, table)
+    group.pattern.can_spell(table) and agrees_in_nfc(table, known) and reads_as(forms, table)
   }
 }
 

@@ -32,7 +32,7 @@ fn with_small_start(form: Str) -> Text {
 pub type TypedCapital { small: Letters, typed: Letters }
 
 // Lists the capitals of the forms that are capitalized, in their order.
-pub fn capitals_of(forms: [Text]) -> List<TypedCapital> {
+pub fn capitals_typed_in(forms: [Text]) -> List<TypedCapital> {
   var found = List<TypedCapital>()
   for form in forms.filter(each => is_capitalized(each)) {
     typed = first_cluster(form).0
@@ -77,8 +77,8 @@ pub fn capitalized(form: Str) -> Text {
 
   // Some letters, such as "ǰ", only have a capital once their accent is split off.
   var first = parts_of(letters.first_items(1))
-  if first.is_empty() or capital_of(first[0]) == first[0] { return form }
-  first[0] = capital_of(first[0])
+  if first.is_empty() or usual_capital(first[0]) == first[0] { return form }
+  first[0] = usual_capital(first[0])
 
   var text = text_of(first)
   for at, letter in letters {
@@ -100,7 +100,7 @@ pub fn spellings_of(form: Str) -> List<Text> {
   first = parts[0]
   for letter in odd_letters.chars {
     parts[0] = letter
-    if capital_of(letter) == first { spellings.push_unique(text_of(parts)) }
+    if usual_capital(letter) == first { spellings.push_unique(text_of(parts)) }
   }
 
   spellings
@@ -109,7 +109,7 @@ pub fn spellings_of(form: Str) -> List<Text> {
 fn is_capital(letter: Char) -> Bool { unicode.lower_char(letter) != letter }
 
 // Returns the letter itself if it's a capital or has none.
-fn capital_of(letter: Char) -> Char {
+fn usual_capital(letter: Char) -> Char {
   if is_capital(letter) or is_mark(letter) { return letter }
 
   // Title case is right for a digraph such as "ǆ", but it leaves Georgian small.

@@ -87,7 +87,7 @@ test "a form that doesn't start with a capital has one spelling" {
   expect spellings_of(form) == [form]
 }
 
-fn as_typed(form: Str, typed: Str) -> Text { capitalized_as(form, capitals_of(row(typed))) }
+fn as_typed(form: Str, typed: Str) -> Text { capitalized_as(form, capitals_typed_in(row(typed))) }
 
 test as_typed {
   "ip", "\u{130}x"               => "\u{130}p"

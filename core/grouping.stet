@@ -13,8 +13,8 @@ import ./letters { Letters }
 import ./marks { is_mark }
 import ./pattern { Pattern, Table, Template, all_filled, joined, plain_fills_alike, separate }
 import ./placing { Habit }
-import ./sharing { shared_patterns }
 import ./stem { Stem, cuts_like, total_size }
+import ./tied_stems/shared_patterns { shared_patterns }
 
 // `example` is the word's position among the tables.
 pub data Member { example: Size, stem: Stem }

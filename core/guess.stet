@@ -19,7 +19,7 @@ pub inline fn guess(group: Group, tables: [Table], known: [KnownForm], tangles: 
   // There's a guess whenever a stem fits, and its whole table comes from one stem.
   claim result is not none or every stem: Stem { not gives(group.pattern, stem, known) }
   claim if result is some(best) {
-    group.pattern.can_spell(best.table) and has_readings(best.table, known)
+    group.pattern.can_spell(best.table) and agrees_in_nfc(best.table, known)
   }
 
   // No example in the group shares a longer ending than the model does.
@@ -88,7 +88,7 @@ pub spec fn has_letters(table: [Letters], known: [KnownForm]) -> Bool {
 }
 
 // Whether the table's forms read the same as the known ones, though their letters may differ.
-pub spec fn has_readings(table: [Letters], known: [KnownForm]) -> Bool {
+pub spec fn agrees_in_nfc(table: [Letters], known: [KnownForm]) -> Bool {
   every form in known {
     form.slot < table.size and text_of(table[form.slot]) == text_of(form.letters)
   }

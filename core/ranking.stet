@@ -42,9 +42,13 @@ pub fn rank_after(examples: [Proposal], candidates: [Proposal]) -> List<Proposal
 
   listed = Set.of(examples.map(each => each.forms))
   all_examples = examples + candidates.filter(each => each.is_example)
-  readings = Set.of(all_examples.map(each => as_read(each.forms)))
+  examples_in_nfc = Set.of(all_examples.map(each => as_read(each.forms)))
   fresh = candidates.filter(each => {
-    if each.is_example { not listed.has(each.forms) } else { not readings.has(as_read(each.forms)) }
+    if each.is_example {
+      not listed.has(each.forms)
+    } else {
+      not examples_in_nfc.has(as_read(each.forms))
+    }
   })
 
   spec unranked = fresh

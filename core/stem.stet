@@ -8,7 +8,7 @@ pub type Stem = List<Letters>
 
 // Finding the longest stem of many forms is NP-hard, so the search keeps only this many drafts at a
 // time. Real words need far fewer. If it does miss the longest, it still finds a true stem.
-const search_width = 64
+const wide_search_drafts = 64
 
 // A stem so far.
 data Draft {
@@ -30,22 +30,22 @@ pub fn find_stem(forms: [Letters]) -> Stem {
   // A quick pass finds a size to beat, which lets the wide one drop most drafts early.
   quick = search(forms, shared, 1, 0) else panic("every draft reaches a size of 0")
   if quick.size == shared.size and quick.pieces.size <= 1 { return quick.pieces }
-  wide = search(forms, shared, search_width, quick.size) else return quick.pieces
+  wide = search(forms, shared, wide_search_drafts, quick.size) else return quick.pieces
   if cost(wide) <= cost(quick) { wide.pieces } else { quick.pieces }
 }
 
 // Each of `letters` in turn is left out of a draft, added to its last piece or made a new piece.
-fn search(forms: [Letters], letters: [Char], width: Size, min_size: Int) -> Draft? {
+fn search(forms: [Letters], letters: [Char], max_drafts: Size, min_size: Int) -> Draft? {
   proved require forms.size > 0
   claim if result is some(draft) { is_sound(forms, draft, letters.size) }
-  claim if width > 0 and min_size <= 0 { result is not none }
+  claim if max_drafts > 0 and min_size <= 0 { result is not none }
 
   ends = List.filled(forms.size, 0)
   empty = Draft { pieces: [], size: 0, starts: [], ends, room: room_after(forms, ends) }
   var drafts: List<Draft> = [empty]
   for step, letter in letters {
     invariant every draft in drafts { is_sound(forms, draft, step) }
-    invariant if width > 0 and min_size <= 0 { drafts.size > 0 }
+    invariant if max_drafts > 0 and min_size <= 0 { drafts.size > 0 }
 
     var next = List<Draft>()
     for at, draft in take drafts {
@@ -57,7 +57,7 @@ fn search(forms: [Letters], letters: [Char], width: Size, min_size: Int) -> Draf
     }
 
     drafts = most_promising(next, letters.size - step - 1, min_size)
-    drafts.truncate(width)
+    drafts.truncate(max_drafts)
   }
 
   try drafts.min_by(cost)

@@ -74,7 +74,7 @@ proof fn match_stands_in(
   known: [KnownForm],
 ) {
   require example.is_example and model.is_candidate(example, known)
-  require group.pattern.can_spell(table) and has_readings(table, known)
+  require group.pattern.can_spell(table) and agrees_in_nfc(table, known)
   require is_text_of(forms, table) and is_text_of(forms, model.tables[example.model_index])
   claim model.stands_for(example, group, known)
 

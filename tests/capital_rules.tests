@@ -137,7 +137,7 @@ test "a pattern fits whatever it fits without the option, and can be confirmed" 
 }
 
 // The form, and the same with each letter of these alphabets whose capital it starts with.
-fn readings(form: Str) -> List<Text> {
+fn spellings(form: Str) -> List<Text> {
   starts = ["a", "b", "c", "i", "ı"].filter_map(letter => {
     form.strip_prefix(unicode.upper(letter)).map(rest => "{letter}{rest}")
   })
@@ -154,7 +154,7 @@ test "each table is one that its model word's pattern spells, but for its capita
         pattern = patterns.first_where(each => each.indexes.has(proposal.model_index))
           else panic("the model word has no pattern")
 
-        [first, second, third] = proposal.forms.map(form => readings(form)) else panic("not three")
+        [first, second, third] = proposal.forms.map(form => spellings(form)) else panic("not three")
         expect proposal.example_count == pattern.indexes.size
         expect first.any(a => second.any(b => third.any(c => spells(pattern, words([a, b, c])))))
       }

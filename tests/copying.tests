@@ -119,7 +119,7 @@ test "words that lack a form are merged only with others that lack it" {
   expect listed(model) == [`{1} {1}-{stem} : ab ef`, `{1} {1}-cd {1}: cd`]
 }
 
-test "patterns with countless readings are still quick to merge" {
+test "patterns with countless variants are still quick to merge" {
   runs = copying(["one many", "a {"a".repeat(60)}", "bc {"bc".repeat(60)}"])
   expect proposed(runs, "one=xyz") == ["xyz {"xyz".repeat(60)} like a"]
 

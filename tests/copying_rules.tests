@@ -1,21 +1,21 @@
-// Tries the rules for copying on generated languages, against a list of every reading of every
+// Tries the rules for copying on generated languages, against a list of every variant of every
 // pattern.
 import analogy { Pattern }
 import random
 import ./invented { Script, choices, invent_tables, known_from, slots, sounds }
 import ./plain { Word, affixes_of, combinations, copied, copy_signs, stems_for, words }
 
-// A pattern, as the affixes of each slot.
-type Reading = List<List<Word>>
+// A pattern with any of its added letters as copies, as the affixes of each slot.
+type Variant = List<List<Word>>
 
-fn reading_of(pattern: Pattern) -> Reading { pattern.templates.map(each => affixes_of(each)) }
+fn variant_of(pattern: Pattern) -> Variant { pattern.templates.map(each => affixes_of(each)) }
 
-fn stems_of(reading: Reading, table: [Word]) -> List<List<Word>> {
-  stems_for(reading, table, List.filled_by(table.size, slot => Size(slot)))
+fn stems_of(variant: Variant, table: [Word]) -> List<List<Word>> {
+  stems_for(variant, table, List.filled_by(table.size, slot => Size(slot)))
 }
 
 // Every way to read what's left of an affix.
-fn affix_readings(left: [Char], is_start: Bool, gap: Int, stem: [Word]) -> List<Word> {
+fn affix_variants(left: [Char], is_start: Bool, gap: Int, stem: [Word]) -> List<Word> {
   letter = left.first() else return [[]]
   var signs: Word = [letter]
   if gap == 0 { signs += ['③', '④', '⑤'] }
@@ -26,39 +26,39 @@ fn affix_readings(left: [Char], is_start: Bool, gap: Int, stem: [Word]) -> List<
   for sign in signs {
     letters = copied(sign, stem, gap) else continue
     if left.first_items(letters.size) != letters { continue }
-    for rest in affix_readings(left[letters.size..], false, gap, stem) { found.push([sign] + rest) }
+    for rest in affix_variants(left[letters.size..], false, gap, stem) { found.push([sign] + rest) }
   }
 
   found
 }
 
 // Every way to read a pattern's added letters as copies, wherever its word's stem is cut.
-fn readings(own: Reading, table: [Word]) -> List<Reading> {
+fn variants(own: Variant, table: [Word]) -> List<Variant> {
   Set.of(stems_of(own, table).flat_map(stem => combinations(own.map(affixes => {
-    combinations(List.filled_by(affixes.size, gap => affix_readings(affixes[gap], true, gap, stem)))
+    combinations(List.filled_by(affixes.size, gap => affix_variants(affixes[gap], true, gap, stem)))
   })))).keys()
 }
 
-// The least preferred copy first. The lesser list is the preferred reading.
-fn copies_in(reading: Reading) -> Word {
-  reading
+// The least preferred copy first. The lesser list is the preferred variant.
+fn copies_in(variant: Variant) -> Word {
+  variant
     .flat_map(affixes => affixes.join([]))
     .filter(sign => copy_signs.has(sign))
     .sorted()
     .reversed()
 }
 
-// A reading of the pattern of `owner`, and the words of the groups that it spells.
-data Merger { owner: Pattern, reading: Reading, words: List<Size> }
+// A variant of the pattern of `owner`, and the words of the groups that it spells.
+data Merger { owner: Pattern, variant: Variant, words: List<Size> }
 
 fn mergers(groups: [Pattern], tables: [List<Word>]) -> List<Merger> {
-  groups.flat_map(owner => readings(reading_of(owner), tables[owner.indexes[0]]).map(reading => {
-    spelled = groups.filter(group => group.indexes.all(at => spells(reading, tables[at])))
-    Merger { owner, reading, words: spelled.flat_map(group => group.indexes).sorted() }
+  groups.flat_map(owner => variants(variant_of(owner), tables[owner.indexes[0]]).map(variant => {
+    spelled = groups.filter(group => group.indexes.all(at => spells(variant, tables[at])))
+    Merger { owner, variant, words: spelled.flat_map(group => group.indexes).sorted() }
   }))
 }
 
-fn spells(reading: Reading, table: [Word]) -> Bool { not stems_of(reading, table).is_empty() }
+fn spells(variant: Variant, table: [Word]) -> Bool { not stems_of(variant, table).is_empty() }
 
 fn Merger.is_possible(self) -> Bool {
   @words.has(@owner.indexes[0]) and @words.size > @owner.indexes.size
@@ -72,12 +72,12 @@ fn expect_merged(examples: [List<Text>]) {
   var possible = mergers(left, tables)
   loop {
     possible.retain(each => each.is_possible())
-    best = copy possible.min_by(each => (-each.words.size, each.words, copies_in(each.reading)))
+    best = copy possible.min_by(each => (-each.words.size, each.words, copies_in(each.variant)))
       else break
     pattern = learned.first_where(each => each.indexes == best.words) else panic("not merged")
-    expect possible.any(each => each.words == best.words and each.reading == reading_of(pattern))
-    expect copies_in(reading_of(pattern)) == copies_in(best.reading)
-    expect_no_constant_copy(reading_of(pattern), best.words.map(at => tables[at]))
+    expect possible.any(each => each.words == best.words and each.variant == variant_of(pattern))
+    expect copies_in(variant_of(pattern)) == copies_in(best.variant)
+    expect_no_constant_copy(variant_of(pattern), best.words.map(at => tables[at]))
     left.retain(group => not best.words.has(group.indexes[0]))
     for edit merger in possible { merger.words.retain(at => not best.words.has(at)) }
     made += 1
@@ -89,9 +89,9 @@ fn expect_merged(examples: [List<Text>]) {
   expect made == 0 or not mergers(learned, tables).any(each => each.is_possible())
 }
 
-fn expect_no_constant_copy(reading: Reading, tables: [List<Word>]) {
-  stems = tables.map(table => stems_of(reading, table)[0])
-  for affixes in reading {
+fn expect_no_constant_copy(variant: Variant, tables: [List<Word>]) {
+  stems = tables.map(table => stems_of(variant, table)[0])
+  for affixes in variant {
     for gap, affix in affixes {
       for sign in affix.filter(sign => copy_signs.has(sign)) {
         expect Set.of(stems.map(stem => copied(sign, stem, gap))).size > 1
@@ -101,7 +101,7 @@ fn expect_no_constant_copy(reading: Reading, tables: [List<Word>]) {
 }
 
 test "groups are merged as the rules say, of all the ways in which they could be" (seed: u32) {
-  set_time_limit(120s)  // The slow version tries every reading on every word.
+  set_time_limit(120s)  // The slow version tries every variant on every word.
   expect_merged(invent_tables(seed, each(Script.plain, :accents), 8, copying: true))
 }
 

@@ -1,18 +1,19 @@
 // Chooses the patterns with copies by which groups are merged.
 //
-// A pattern has exponentially many readings, and there may be a group for every word, so neither
-// readings nor pairs of groups are listed. Instead all the patterns are drafted together, one added
-// letter at a time, and each draft keeps the groups that it may still spell. A draft is dropped as
-// soon as it has only one group, or is no longer a reading of any of their patterns.
+// A variant of a pattern has copies in place of some of its added letters. There are exponentially
+// many, and there may be a group for every word, so neither variants nor pairs of groups are
+// listed. Instead all the patterns are drafted together, one added letter at a time, and each draft
+// keeps the groups that it may still spell. A draft is dropped as soon as it has only one group, or
+// is no longer a variant of any of their patterns.
 //
 // A step can only lose words, and the drafts with the most words go first. So the first to be
 // finished is the best merger, and most of the others have lost their groups before their turn.
 
-import ./affix { Added }
-import ./grouping { Group }
+import ../affix { Added }
+import ../grouping { Group }
+import ../pattern { Pattern, Table, Template }
 import ./party { Examples, Party }
-import ./pattern { Pattern, Table, Template }
-import ./reader { Place }
+import ./reader { Site }
 
 // All that matters to the rest of a draft.
 data Progress {
@@ -108,7 +109,7 @@ fn Search.add_to_affix(edit self, take progress: Progress, entries: [Entry]) {
   shift = shifts[slot]
     else return @offer(Progress { piece_count, gap, slot: slot + 1, shifts, parties }, entries)
 
-  steps = @examples.past_steps(parties, Place { gap, piece_count, slot, shift })
+  steps = @examples.past_steps(parties, Site { gap, piece_count, slot, shift })
   for (step, able) in take steps.into_list() {
     var next = Progress { piece_count, gap, slot, shifts: copy shifts, parties: able }
     if step is :add(added) {

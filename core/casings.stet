@@ -1,4 +1,4 @@
-// Finds how to read forms that were typed with capitals, for a pattern that doesn't fit them small.
+// Finds which capitals to keep in the typed forms, for a pattern that doesn't fit them small.
 //
 // A capital may be the pattern's own, as in Mswahili, Waswahili, or may have been put on a proposed
 // form that's now confirmed. So one pattern may need some forms small and others as they were
@@ -11,63 +11,63 @@ import ./letters { letters_of, text_of }
 import ./loose_fit { tangles_in }
 import ./pattern { Table }
 
-// One spelling of each known form.
-pub type Reading = List<KnownForm>
+// One spelling of each known form, with its capital or without.
+pub type Casing = List<KnownForm>
 
-// Returns the readings that are needed besides `small`, each with the positions of its groups.
-pub fn other_readings(
+// Returns the casings that are needed besides `small`, each with the positions of its groups.
+pub fn other_casings(
   groups: [Group],
   tables: [Table],
   typed: [KnownForm],
   small: [KnownForm],
-) -> Map<Reading, Set<Size>> {
+) -> Map<Casing, Set<Size>> {
   proved require every group in groups {
     can_try(group, tables, typed) and can_try(group, tables, small)
   }
 
-  claim every reading, _ in result { is_reading_of(reading, typed) }
+  claim every casing, _ in result { is_casing_of(casing, typed) }
 
   choices = typed.map(form => {
     spellings_of(text_of(form.letters)).map(text => KnownForm { ..form, letters: letters_of(text) })
   })
 
   anchors = choices.flat_map(spellings => spellings)
-  var readings = Map<Reading, Set<Size>>()
+  var casings = Map<Casing, Set<Size>>()
   for at, group in groups {
     if can_guess(group, tables, small) { continue }
     for anchor in anchors {
-      reading = reading_from(anchor, choices, group, tables) else continue
-      readings.get_or_insert(reading, Set()).add(at)
+      casing = casing_from(anchor, choices, group, tables) else continue
+      casings.get_or_insert(casing, Set()).add(at)
       break
     }
   }
 
-  readings
+  casings
 }
 
-// Reads each form in the way that goes with `anchor`. One form is enough to show how the stem
+// Spells each form in the way that goes with `anchor`. One form is enough to show how the stem
 // starts, so the choices needn't be tried in every combination.
-fn reading_from(
+fn casing_from(
   anchor: KnownForm,
   choices: [List<KnownForm>],
   group: Group,
   tables: [Table],
-) -> Reading? {
+) -> Casing? {
   proved require can_try(group, tables, [anchor])
     and every spellings in choices { can_try(group, tables, spellings) }
-  claim if result is some(reading) {
-    reading.size == choices.size
-      and (every at, form in reading { choices[at].has(form) })
-      and any form in reading { form.letters.size > 0 }
+  claim if result is some(casing) {
+    casing.size == choices.size
+      and (every at, form in casing { choices[at].has(form) })
+      and any form in casing { form.letters.size > 0 }
   }
 
   if not can_guess(group, tables, [anchor]) { return none }
-  var reading = Reading()
+  var casing = Casing()
   for spellings in choices {
-    reading.push(try spellings.first_where(form => can_guess(group, tables, [copy anchor, form])))
+    casing.push(try spellings.first_where(form => can_guess(group, tables, [copy anchor, form])))
   }
 
-  if can_guess(group, tables, reading) { reading } else { none }
+  if can_guess(group, tables, casing) { casing } else { none }
 }
 
 fn can_guess(group: Group, tables: [Table], known: [KnownForm]) -> Bool {
@@ -82,8 +82,8 @@ spec fn can_try(group: Group, tables: [Table], known: [KnownForm]) -> Bool {
     and every form in known { form.slot < group.pattern.templates.size }
 }
 
-spec fn is_reading_of(reading: [KnownForm], typed: [KnownForm]) -> Bool {
-  reading.size == typed.size
-    and (every at, form in reading { form.slot == typed[at].slot })
-    and any form in reading { form.letters.size > 0 }
+spec fn is_casing_of(casing: [KnownForm], typed: [KnownForm]) -> Bool {
+  casing.size == typed.size
+    and (every at, form in casing { form.slot == typed[at].slot })
+    and any form in casing { form.letters.size > 0 }
 }

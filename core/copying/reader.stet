@@ -1,10 +1,10 @@
-// Follows a pattern through a word's forms while the pattern is still being drafted.
+// Follows a pattern with copies through a word's forms while it's still being drafted.
 //
 // A draft goes through the gaps of the stem in order. In each it adds an affix to every form, and
 // then all the forms have the stem's next piece.
 
-import ./affix { Added }
-import ./letters { Letters }
+import ../affix { Added }
+import ../letters { Letters }
 import ./stem_tree { StemTree }
 
 // One way in which a draft spells the start of each form.
@@ -18,33 +18,31 @@ pub data Reader {
 pub type Step = add(Added) | end_affix
 
 // The affix that a step belongs to, which follows `shift` letters of the form's earlier ones.
-pub data Place { gap: Size, piece_count: Size, slot: Size, shift: Size }
+pub data Site { gap: Size, piece_count: Size, slot: Size, shift: Size }
 
 // The steps that a word's readers may be able to take. Most of the copies won't be there.
-pub fn steps_to_try(readers: [Reader], form: [Char], place: Place) -> List<Step> {
+pub fn steps_to_try(readers: [Reader], form: [Char], site: Site) -> List<Step> {
   first = readers.first() else return []
   var steps: List<Step> = [:end_affix]
   for copied in [Added.stem, :double, :nth(0), :nth(1), :nth(2)] {
-    if copied.is_allowed(place.gap, first.affix_size, place.piece_count) {
-      steps.push(:add(copied))
-    }
+    if copied.is_allowed(site.gap, first.affix_size, site.piece_count) { steps.push(:add(copied)) }
   }
 
   for reader in readers {
-    if form.get(reader.position(place)) is some(letter) { steps.push_unique(:add(:letter(letter))) }
+    if form.get(reader.position(site)) is some(letter) { steps.push_unique(:add(:letter(letter))) }
   }
 
   steps
 }
 
-pub fn Reader.position(self, place: Place) -> Int { place.shift + @stem_size + @affix_size }
+pub fn Reader.position(self, site: Site) -> Int { site.shift + @stem_size + @affix_size }
 
 // Returns none if the form doesn't go on as the step does.
-pub fn Reader.past(self, step: Step, form: [Char], place: Place, stems: StemTree) -> Reader? {
-  at = @position(place)
+pub fn Reader.past(self, step: Step, form: [Char], site: Site, stems: StemTree) -> Reader? {
+  at = @position(site)
   :add(added) = step else {
     is_done = at == form.size and @owed.all(letter => letter is none)
-    return if place.gap < place.piece_count or is_done {
+    return if site.gap < site.piece_count or is_done {
       Reader { ..self, affix_size: 0 }
     } else {
       none

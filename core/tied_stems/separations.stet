@@ -1,16 +1,16 @@
 // Lists the ways to separate a table that are as good as the one that `separate` chooses.
 //
-// There can be exponentially many, so each list is cut off at a `width`.
+// There can be exponentially many, so each list is cut off at a `limit`.
 
-import ./letters { Letters }
-import ./stem { Stem, find_from }
+import ../letters { Letters }
+import ../stem { Stem, find_from }
 
 // What one form has before, between and after the pieces of a stem. It's empty if there's no form.
 pub type Layout = List<Letters>
 
 // The work for each item grows with the forms' length, so longer forms get fewer. Real words need
 // far fewer than they get.
-pub fn width_for(table: [Letters]) -> Size {
+pub fn limit_for(table: [Letters]) -> Size {
   size = 1 + (table.map(form => form.size).max() else 0)
   max(16, (1 << 20) / size / size)
 }
@@ -25,7 +25,7 @@ data Draft {
 }
 
 // Returns the stems that are as long as `best`, and in as many pieces. No stem may be better.
-pub fn tied_stems(table: [Letters], best: [Letters], width: Size) -> List<Stem> {
+pub fn tied_stems(table: [Letters], best: [Letters], limit: Size) -> List<Stem> {
   forms = table.filter(form => not form.is_empty()).sorted_by(form => form.size)
   if forms.is_empty() { return [] }
   missing = best.flat_map(piece => piece).size
@@ -36,9 +36,9 @@ pub fn tied_stems(table: [Letters], best: [Letters], width: Size) -> List<Stem> 
   for left in reverse 0..best.size {
     invariant every draft in drafts { draft.ends.size == forms.size }
 
-    next = drafts.flat_map(draft => with_next_piece(forms, draft, left == 0, width))
+    next = drafts.flat_map(draft => with_next_piece(forms, draft, left == 0, limit))
     drafts = most_promising(next)
-    drafts.truncate(width)
+    drafts.truncate(limit)
   }
 
   drafts.map(draft => draft.pieces())
@@ -48,14 +48,14 @@ fn Draft.pieces(self) -> Stem {
   if @last.is_empty() { [] } else { @earlier[..] + [@last] }
 }
 
-fn with_next_piece(forms: [Letters], draft: Draft, is_last: Bool, width: Size) -> List<Draft> {
+fn with_next_piece(forms: [Letters], draft: Draft, is_last: Bool, limit: Size) -> List<Draft> {
   proved require 0 < forms.size == draft.ends.size
   claim every longer in result { longer.ends.size == forms.size }
 
   earlier = Frozen.of(draft.pieces())
   var found = List<Draft>()
   for start in draft.ends[0]..=forms[0].size - draft.missing {
-    if found.size >= width { break }
+    if found.size >= limit { break }
     var starts = copy draft.ends
     for size in 1..=draft.missing {
       piece = forms[0][start..start + size]
@@ -112,26 +112,26 @@ fn most_promising(take drafts: List<Draft>) -> List<Draft> {
 }
 
 // Returns a layout for each way in which the form has the stem.
-pub fn layouts_of(form: [Char], stem: [Letters], width: Size) -> List<Layout> {
+pub fn layouts_of(form: [Char], stem: [Letters], limit: Size) -> List<Layout> {
   if form.is_empty() { return [[]] }
 
   // Each draft ends in the rest of the form. Those that are cut off have the least of it left, so
   // they can't be the only ones with room for the other pieces.
   var drafts: List<Layout> = [[copy form]]
   for piece in stem {
-    drafts = drafts.flat_map(draft => cut_at(piece, draft, width))
+    drafts = drafts.flat_map(draft => cut_at(piece, draft, limit))
     drafts.sort_by(draft => -(draft.last()?.size else 0))
-    drafts.truncate(width)
+    drafts.truncate(limit)
   }
 
   drafts
 }
 
 // Takes the piece out of the layout's last affix, at each of the first places that have it.
-fn cut_at(piece: [Char], layout: [Letters], width: Size) -> List<Layout> {
+fn cut_at(piece: [Char], layout: [Letters], limit: Size) -> List<Layout> {
   rest = layout.last() else return []
   var found = List<Layout>(), from: Size = 0
-  for _ in 0..width {
+  for _ in 0..limit {
     at = find_from(rest, piece, from) else break
     found.push(layout[..layout.size - 1] + [copy rest[..at], copy rest[at + piece.size..]])
     from = at + 1

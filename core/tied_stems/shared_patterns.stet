@@ -5,12 +5,12 @@
 // exponentially many patterns. Those aren't listed. They're drafted one slot at a time, and a draft
 // is dropped as soon as an earlier suggestion has all the words that it may still spell.
 
-import ./affix { affix_of }
-import ./fit { KnownForm, fit }
-import ./letters { Letters, occurs_at }
-import ./pattern { Pattern, Table, Template }
-import ./stem { Stem, find_from }
-import ./ties { Layout, layouts_of, tied_stems, width_for }
+import ../affix { affix_of }
+import ../fit { KnownForm, fit }
+import ../letters { Letters, occurs_at }
+import ../pattern { Pattern, Table, Template }
+import ../stem { Stem, find_from }
+import ./separations { Layout, layouts_of, limit_for, tied_stems }
 
 // A layout for each slot, which is empty until it's chosen, and the examples that those spell.
 data Draft { layouts: List<Layout>, examples: List<Size> }
@@ -37,12 +37,12 @@ pub fn shared_patterns(
   var tried = Set<List<List<Layout>>>(), found = List<Pattern>()
   for at, own in stems {
     table = tables[batch[at]]
-    width = width_for(table)
-    for stem in tied_stems(table, own, width) {
-      choices = table.map(form => layouts_of(form, stem, width))
+    limit = limit_for(table)
+    for stem in tied_stems(table, own, limit) {
+      choices = table.map(form => layouts_of(form, stem, limit))
       if not tried.add(choices) { continue }
       examples = candidates(choices, tables, batch, letters)
-      for draft in finished(choices, examples, tables, suggested, width) {
+      for draft in finished(choices, examples, tables, suggested, limit) {
         if suggested.covers(draft.examples) { continue }
         found.push(pattern_of(draft.layouts) else continue)
         if draft.examples.size == batch.size { return found }
@@ -110,7 +110,7 @@ fn finished(
   examples: [Size],
   tables: [Table],
   suggested: Suggested,
-  width: Size,
+  limit: Size,
 ) -> List<Draft> {
   proved require are_among(examples, tables)
 
@@ -125,7 +125,7 @@ fn finished(
     if layouts.size == 1 { continue }
     drafts = drafts.flat_map(draft => draft.with_each(layouts, slot, tables, suggested))
     drafts.sort_by(draft => -draft.examples.size)
-    drafts = without_repeats(drafts, tables, width)
+    drafts = without_repeats(drafts, tables, limit)
   }
 
   drafts
@@ -166,16 +166,16 @@ fn Draft.with_each(
 }
 
 // Drafts that spell the same words from the same stems can go on in the same ways.
-fn without_repeats(take drafts: List<Draft>, tables: [Table], width: Size) -> List<Draft> {
+fn without_repeats(take drafts: List<Draft>, tables: [Table], limit: Size) -> List<Draft> {
   proved require every draft in drafts { are_among(draft.examples, tables) }
   claim every kept in result { (old drafts).has(kept) }
 
   if drafts.size < 2 { return drafts }
   var seen = Set<List<(Size, List<Stem>)>>(), kept = List<Draft>()
   for draft in take drafts {
-    if kept.size == width { break }
+    if kept.size == limit { break }
     pattern = pattern_of(draft.layouts) else continue
-    stems = draft.examples.map(example => (example, stems_of(tables[example], pattern, width)))
+    stems = draft.examples.map(example => (example, stems_of(tables[example], pattern, limit)))
     if seen.add(stems) { kept.push(draft) }
   }
 

@@ -2,14 +2,14 @@
 
 part proofs/merging
 
-import ./fit { KnownForm, fit, gives }
-import ./grouping {
+import ../fit { KnownForm, fit, gives }
+import ../grouping {
   Group, Member, all_forms, are_all_apart, are_apart, are_in_order, are_spelled, are_words,
   has_misfit, is_placed, is_short_stem, is_word, lists, stem_is_short,
 }
-import ./mergers { best_patterns }
-import ./pattern { Pattern, Table }
-import ./stem { Stem, size_of }
+import ../pattern { Pattern, Table }
+import ../stem { Stem, size_of }
+import ./merger_search { best_patterns }
 
 // Groups stay in the order of their first words.
 pub fn merge_groups(take groups: List<Group>, tables: [Table]) -> List<Group> {

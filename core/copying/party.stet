@@ -1,15 +1,15 @@
-// Follows a draft of a pattern through whole groups.
+// Follows a draft of a pattern with copies through whole groups, for the search for mergers.
 
-import ./affix { Added }
-import ./grouping { Group }
-import ./letters { Letters }
-import ./pattern { Table }
-import ./reader { Place, Reader, Step, past_piece, steps_to_try }
-import ./stem { whole_of }
+import ../affix { Added }
+import ../grouping { Group }
+import ../letters { Letters }
+import ../pattern { Table }
+import ../stem { whole_of }
+import ./reader { Reader, Site, Step, past_piece, steps_to_try }
 import ./stem_tree { StemTree }
 
 // A group of which every word has a reader. `own` is its first word again, with just the readers
-// for which the draft is a reading of the group's own pattern.
+// for which the draft is a variant of the group's own pattern.
 pub type Party { pub readonly group: Size, words: List<Word>, own: Word }
 
 data Word { example: Size, readers: List<Reader> }
@@ -50,17 +50,17 @@ pub fn Examples.past_piece(edit self, parties: [Party], shifts: [Size?]) -> List
 }
 
 // Returns each step that an owner may take, with the parties that can take it.
-pub fn Examples.past_steps(self, parties: [Party], place: Place) -> Map<Step, List<Party>> {
+pub fn Examples.past_steps(self, parties: [Party], site: Site) -> Map<Step, List<Party>> {
   // If the words all have one letter here, as in a pronoun, that spells whatever a copy of it
   // would, and is preferred. Trying both would multiply the drafts at every such letter.
-  is_fixed = @have_one_letter(parties, place)
+  is_fixed = @have_one_letter(parties, site)
   var steps = Map<Step, List<Party>>()
   for party in parties {
-    form = @form(party.own, place) else continue
-    for step in steps_to_try(party.own.readers, form, place) {
+    form = @form(party.own, site) else continue
+    for step in steps_to_try(party.own.readers, form, site) {
       if steps.has(step) or (is_fixed and step is :add(:double) | :add(:nth(_))) { continue }
-      own = @own_word(party, step, place)
-      if own.readers.any(reader => reader.past(step, form, place, @stems) is not none) {
+      own = @own_word(party, step, site)
+      if own.readers.any(reader => reader.past(step, form, site, @stems) is not none) {
         steps[step] = []
       }
     }
@@ -68,10 +68,10 @@ pub fn Examples.past_steps(self, parties: [Party], place: Place) -> Map<Step, Li
 
   for party in parties {
     first = party.words.first() else continue
-    form = @form(first, place) else continue
-    for step in steps_to_try(first.readers, form, place) {
+    form = @form(first, site) else continue
+    for step in steps_to_try(first.readers, form, site) {
       edit able = steps.get(step) else continue
-      able.push(@past_step(party, step, place) else continue)
+      able.push(@past_step(party, step, site) else continue)
     }
   }
 
@@ -79,13 +79,13 @@ pub fn Examples.past_steps(self, parties: [Party], place: Place) -> Map<Step, Li
 }
 
 // Whether no two readers have different letters next.
-fn Examples.have_one_letter(self, parties: [Party], place: Place) -> Bool {
+fn Examples.have_one_letter(self, parties: [Party], site: Site) -> Bool {
   var shared: Char? = none
   for party in parties {
     for word in party.words {
-      form = @form(word, place) else continue
+      form = @form(word, site) else continue
       for reader in word.readers {
-        letter = form.get(reader.position(place)) else continue
+        letter = form.get(reader.position(site)) else continue
         if shared is some(other) and other != letter { return false }
         shared = letter
       }
@@ -95,10 +95,10 @@ fn Examples.have_one_letter(self, parties: [Party], place: Place) -> Bool {
   true
 }
 
-fn Examples.past_step(self, party: Party, step: Step, place: Place) -> Party? {
-  party.moved(@own_word(party, step, place), word => {
-    form = try @form(word, place)
-    word.readers.filter_map(reader => reader.past(step, form, place, @stems))
+fn Examples.past_step(self, party: Party, step: Step, site: Site) -> Party? {
+  party.moved(@own_word(party, step, site), word => {
+    form = try @form(word, site)
+    word.readers.filter_map(reader => reader.past(step, form, site, @stems))
   })
 }
 
@@ -114,18 +114,18 @@ fn Party.moved(self, own: Word, move: fn(Word) -> List<Reader>?) -> Party? {
   Party { group: @group, words, own: Word { example: own.example, readers: try move(own) } }
 }
 
-// The party's own word, with the readers for which the step is still a reading of its pattern.
-fn Examples.own_word(self, party: Party, step: Step, place: Place) -> Word {
-  readers = party.own.readers.filter(reader => @is_own(party, reader, step, place) == true)
+// The party's own word, with the readers for which the step is still a variant of its pattern.
+fn Examples.own_word(self, party: Party, step: Step, site: Site) -> Word {
+  readers = party.own.readers.filter(reader => @is_own(party, reader, step, site) == true)
   Word { example: party.own.example, readers }
 }
 
-fn Examples.is_own(self, party: Party, reader: Reader, step: Step, place: Place) -> Bool? {
+fn Examples.is_own(self, party: Party, reader: Reader, step: Step, site: Site) -> Bool? {
   group = try @groups.get(party.group)
-  template = try (try group.pattern.templates.get(place.slot))
-  affix = try template.affixes.get(place.gap)
+  template = try (try group.pattern.templates.get(site.slot))
+  affix = try template.affixes.get(site.gap)
   :add(added) = step else return reader.affix_size == affix.size
-  letter = try (try @form(party.own, place)).get(reader.position(place))
+  letter = try (try @form(party.own, site)).get(reader.position(site))
   if affix.get(reader.affix_size) != Added.letter(letter) { return false }
 
   // The reader has yet to meet the stem, but the group knows it.
@@ -133,6 +133,6 @@ fn Examples.is_own(self, party: Party, reader: Reader, step: Step, place: Place)
   whole_of(group.members[0].stem).get(ordinal) == letter
 }
 
-fn Examples.form(self, word: Word, place: Place) -> [Char]? {
-  try (try @columns.get(place.slot)).get(word.example)
+fn Examples.form(self, word: Word, site: Site) -> [Char]? {
+  try (try @columns.get(site.slot)).get(word.example)
 }
