@@ -17,10 +17,12 @@ import ./core/capitals {
 import ./core/casings { other_casings }
 import ./core/copying/merging { merge_groups, only_merges }
 import ./core/fit { KnownForm, are_usable, gives }
-import ./core/grouping { Group, are_all_apart, are_spelled, group_tables, lists }
+import ./core/grouping { group_tables }
+import ./core/groups { Group, are_all_apart }
 import ./core/guess { agrees, agrees_in_nfc, guess, has_letters, longest_ending, shares_ending }
 import ./core/letters { Letters, letters_of, text_of }
 import ./core/loose_fit { tangles_in }
+import ./core/members { are_spelled, lists }
 import ./core/pattern { Table }
 import ./core/question { best_question, is_disputed }
 import ./core/ranking { has_no_repeats, is_ranked, is_ranked_after, may_precede, rank, rank_after }

@@ -5,10 +5,11 @@
 // typed.
 import ./capitals { spellings_of }
 import ./fit { KnownForm }
-import ./grouping { Group, are_spelled }
+import ./groups { Group }
 import ./guess { guess }
 import ./letters { letters_of, text_of }
 import ./loose_fit { tangles_in }
+import ./members { are_spelled }
 import ./pattern { Table }
 
 // One spelling of each known form, with its capital or without.

@@ -14,6 +14,13 @@ import ./stem { Stem, total_size, whole, whole_has_piece }
 // One form of a word. It has no letters if the word is known to lack that form.
 pub data KnownForm { slot: Size, letters: Letters }
 
+pub fn all_forms(table: [Letters]) -> List<KnownForm> {
+  claim result.size == table.size
+    and every slot, form in table { result[slot].slot == slot and result[slot].letters == form }
+
+  List.filled_by(table.size, slot => KnownForm { slot, letters: table[slot] })
+}
+
 // All the ways in which a pattern can spell the known forms. There can be exponentially many, so
 // they're kept as a table and never listed. An offset counts the letters of the stem alone.
 pub type Fit {

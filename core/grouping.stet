@@ -7,27 +7,17 @@
 
 part proofs/grouping
 
-import ./fit { KnownForm, fit, gives }
-import ./habits { are_examples_of, habits_of }
+import ./fit { all_forms, fit, gives }
+import ./groups { Group, are_all_apart, are_apart, is_placed }
 import ./letters { Letters }
-import ./marks { is_mark }
-import ./pattern { Pattern, Table, Template, all_filled, joined, plain_fills_alike, separate }
-import ./placing { Habit }
-import ./stem { Stem, cuts_like, total_size }
-import ./tied_stems/shared_patterns { shared_patterns }
-
-// `example` is the word's position among the tables.
-pub data Member { example: Size, stem: Stem }
-
-pub type Group {
-  pub readonly pattern: Pattern,
-  pub readonly members: List<Member>,
-  pub readonly habits: List<Habit>,     // One for each piece.
-  pub readonly adds_marks: List<Bool>,  // One for each slot.
+import ./members {
+  Member, are_in_order, are_spelled, has_misfit, is_short_stem, lists, stem_is_short,
 }
-  claim @members.size > 0 and @habits.size == @pattern.piece_count
-  claim @adds_marks.size == @pattern.templates.size
-  claim every member in @members { is_short_stem(@pattern, member.stem) }
+import ./pattern {
+  Pattern, Table, all_filled, are_words, is_word, joined, plain_fills_alike, separate,
+}
+import ./stem { Stem, cuts_like }
+import ./tied_stems/shared_patterns { shared_patterns }
 
 // A pattern, with the tables that it spells and that no other has taken.
 type Suggestion { pattern: Pattern, members: List<Member> }
@@ -271,30 +261,6 @@ fn without_members(take rivals: List<Suggestion>, members: [Member]) -> List<Sug
   left
 }
 
-pub fn Group.new(take pattern: Pattern, take members: List<Member>, tables: [Table]) -> Group {
-  proved require members.size > 0 and are_examples_of(pattern, members, tables)
-  claim result.pattern == old pattern and result.members == old members
-
-  habits = habits_of(pattern, members, tables)
-  adds_marks = pattern.templates.map(each => each is some(form) and may_add_mark(form))
-  Group { pattern, members, habits, adds_marks }
-}
-
-// A letter that's copied may be a mark.
-fn may_add_mark(template: Template) -> Bool {
-  template.has_copies
-    or template.affixes.any(
-      affix => affix.any(added => added is :letter(letter) and is_mark(letter))
-    )
-}
-
-pub fn all_forms(table: [Letters]) -> List<KnownForm> {
-  claim result.size == table.size
-    and every slot, form in table { result[slot].slot == slot and result[slot].letters == form }
-
-  List.filled_by(table.size, slot => KnownForm { slot, letters: table[slot] })
-}
-
 // Sorts the tables' positions into batches, so that no pattern spells tables from two of them. That
 // saves trying every pattern on every table.
 fn batches_of(tables: [Table]) -> List<List<Size>> {
@@ -357,60 +323,4 @@ fn code_sum(form: [Char]) -> i128 {
   claim result == weight(form) and 0 <= result <= form.size << 21
 
   form.sum(letter => i128(Int(letter)))
-}
-
-// The tables are the same size, and each has a form.
-pub spec fn are_words(tables: [Table]) -> Bool {
-  every table in tables { table.size == tables[0].size and is_word(table) }
-}
-
-pub spec fn is_word(table: [Letters]) -> Bool {
-  any form in table { form.size > 0 }
-}
-
-pub spec fn is_short_stem(pattern: Pattern, stem: [Letters]) -> Bool {
-  stem.size == pattern.piece_count and total_size(stem) <= 1 << 48
-}
-
-pub spec fn lists(members: [Member], example: Int) -> Bool {
-  any member in members { member.example == example }
-}
-
-pub spec fn is_placed(groups: [Group], example: Int) -> Bool {
-  any group in groups { lists(group.members, example) }
-}
-
-// No table is listed twice.
-pub spec fn are_in_order(members: [Member]) -> Bool {
-  every j in 0..members.size {
-    every i in 0..j { members[i].example < members[j].example }
-  }
-}
-
-pub spec fn are_spelled(members: [Member], pattern: Pattern, tables: [Table]) -> Bool {
-  are_in_order(members) and every member in members {
-    member.example < tables.size and pattern.spells(member.stem, tables[member.example])
-  }
-}
-
-// Whether one of the words doesn't change as the pattern does.
-pub spec fn has_misfit(members: [Member], pattern: Pattern, tables: [Table]) -> Bool {
-  any member in members {
-    member.example < tables.size and not pattern.can_spell(tables[member.example])
-  }
-}
-
-// The groups have no word in common, and neither's pattern would do for both.
-pub spec fn are_apart(a: Group, b: Group, tables: [Table]) -> Bool {
-  (every one in a.members {
-    every other in b.members { one.example != other.example }
-  })
-    and has_misfit(a.members, b.pattern, tables)
-    and has_misfit(b.members, a.pattern, tables)
-}
-
-pub spec fn are_all_apart(groups: [Group], tables: [Table]) -> Bool {
-  every i, a in groups {
-    every j, b in groups { i == j or are_apart(a, b, tables) }
-  }
 }

@@ -1,8 +1,9 @@
 // Inflects a new word by analogy with one group of examples.
 import ./fit { KnownForm, are_usable, fit, gives }
-import ./grouping { Group, are_spelled }
+import ./groups { Group }
 import ./letters { Letters, end_alike, shared_ending, text_of }
 import ./loose_fit { LooseFit, Tangles, loose_fit }
+import ./members { are_spelled }
 import ./pattern { Pattern, Table }
 import ./placing { Aim, aims_for }
 import ./stem { Stem, whole_of }

@@ -1,8 +1,8 @@
 // Finds what all of a pattern's examples have in common about the place of each change.
 
-import ./fit { fit, gives }
-import ./grouping { Member, all_forms, is_short_stem, is_word }
+import ./fit { all_forms, fit }
 import ./letters { Letters }
+import ./members { Member, are_examples_of, is_example_of }
 import ./pattern { Pattern, Table }
 import ./placing { Habit }
 import ./stem { size_of, whole_of }
@@ -101,15 +101,4 @@ fn shared_lead(members: [Member], piece: Size) -> Letters? {
 
   lead = whole_of(members[0].stem[..piece])
   if members.all(member => whole_of(member.stem[..piece]) == lead) { lead } else { none }
-}
-
-pub spec fn are_examples_of(pattern: Pattern, members: [Member], tables: [Table]) -> Bool {
-  every member in members { is_example_of(pattern, member, tables) }
-}
-
-spec fn is_example_of(pattern: Pattern, member: Member, tables: [Table]) -> Bool {
-  member.example < tables.size
-    and is_word(tables[member.example])
-    and pattern.spells(member.stem, tables[member.example])
-    and is_short_stem(pattern, member.stem)
 }

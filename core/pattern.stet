@@ -297,3 +297,12 @@ pub spec fn Pattern.is_plain(self) -> Bool {
     if each is some(template) { not template.has_copies }
   }
 }
+
+// The tables are the same size, and each has a form.
+pub spec fn are_words(tables: [Table]) -> Bool {
+  every table in tables { table.size == tables[0].size and is_word(table) }
+}
+
+pub spec fn is_word(table: [Letters]) -> Bool {
+  any form in table { form.size > 0 }
+}

@@ -10,7 +10,7 @@
 // finished is the best merger, and most of the others have lost their groups before their turn.
 
 import ../affix { Added }
-import ../grouping { Group }
+import ../groups { Group }
 import ../pattern { Pattern, Table, Template }
 import ./party { Examples, Party }
 import ./reader { Site }

@@ -2,12 +2,12 @@
 
 part proofs/merging
 
-import ../fit { KnownForm, fit, gives }
-import ../grouping {
-  Group, Member, all_forms, are_all_apart, are_apart, are_in_order, are_spelled, are_words,
-  has_misfit, is_placed, is_short_stem, is_word, lists, stem_is_short,
+import ../fit { KnownForm, all_forms, fit, gives }
+import ../groups { Group, are_all_apart, are_apart, is_placed }
+import ../members {
+  Member, are_in_order, are_spelled, has_misfit, is_short_stem, lists, stem_is_short,
 }
-import ../pattern { Pattern, Table }
+import ../pattern { Pattern, Table, are_words, is_word }
 import ../stem { Stem, size_of }
 import ./merger_search { best_patterns }
 

@@ -1,7 +1,7 @@
 // Follows a draft of a pattern with copies through whole groups, for the search for mergers.
 
 import ../affix { Added }
-import ../grouping { Group }
+import ../groups { Group }
 import ../letters { Letters }
 import ../pattern { Table }
 import ../stem { whole_of }

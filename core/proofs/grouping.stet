@@ -57,11 +57,6 @@ spec fn is_rest_of(rest: Suggestion, whole: Suggestion, taken: [Member]) -> Bool
     }
 }
 
-pub proof fn stem_is_short(pattern: Pattern, stem: [Letters], table: Table) {
-  require pattern.spells(stem, table) and is_word(table)
-  claim is_short_stem(pattern, stem)
-}
-
 proof fn adds_one(
   before: Suggestion,
   after: Suggestion,
