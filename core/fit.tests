@@ -18,7 +18,7 @@ fn fitted_stem(example: Str, forms: Str, offset: Int) -> Text {
   require example.words().count() == forms.words().count()
   require forms.words().any(form => form != "?" and form != "-")
 
-  (pattern, _) = separate(letter_row(example))
+  pattern = separate(letter_row(example)).pattern
   found = fit(pattern, known_in(forms)) else return "no fit"
   stem = found.stem_near(List.filled(pattern.piece_count, offset))
   stem.map(piece => text_of(piece)).join("+")
@@ -49,7 +49,7 @@ test "a pattern fits exactly when some stem spells the known forms" (
   pick: u8,
   offset: i8,
 ) {
-  (pattern, _) = separate([letters_of(spelled(base)), letters_of(spelled(inflected))])
+  pattern = separate([letters_of(spelled(base)), letters_of(spelled(inflected))]).pattern
   word = letters_of(spelled(new_base))
   stems = every_stem(word).filter(stem => stem.size == pattern.piece_count)
   other = if stems.is_empty() { word } else { pattern.spell(stems[Int(pick) % stems.size])[1] }
@@ -65,7 +65,7 @@ test "a pattern fits exactly when some stem spells the known forms" (
 }
 
 test "a word that can be cut in countless ways is still quick to fit" {
-  (pattern, _) = separate([letters_of("xa".repeat(20)), letters_of("xo".repeat(20))])
+  pattern = separate([letters_of("xa".repeat(20)), letters_of("xo".repeat(20))]).pattern
   expect pattern.piece_count == 20
   found = fit(pattern, known_in("a".repeat(200))) else panic("it fits")
   expect pattern.spell(found.stem_near(List.filled(20, 90)))[0] == letters_of("a".repeat(200))

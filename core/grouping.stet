@@ -11,10 +11,11 @@ import ./fit { all_forms, fit, gives }
 import ./groups { Group, are_all_apart, are_apart, is_placed }
 import ./letters { Letters }
 import ./members {
-  Member, are_in_order, are_spelled, has_misfit, is_short_stem, lists, stem_is_short,
+  Member, are_in_order, are_spelled, has_misfit, is_short_stem, is_suggestible, lists,
+  stem_is_short,
 }
 import ./pattern {
-  Pattern, Table, all_filled, are_words, is_word, joined, plain_fills_alike, separate,
+  Pattern, Separation, Table, all_filled, are_words, is_word, joined, plain_fills_alike, separate,
 }
 import ./stem { Stem, cuts_like }
 import ./tied_stems/shared_patterns { shared_patterns }
@@ -123,63 +124,40 @@ fn suggest_patterns(tables: [Table], batch: [Size]) -> List<Suggestion> {
     any rival in result { lists(rival.members, example) }
   }
 
-  (separated, stems) = separate_some(tables, batch)
-  own = with_members(separated, tables, batch)
+  alone = separate_alone(tables, batch)
+  own = with_members(alone.patterns, tables, batch)
   if own.any(rival => rival.members.size == batch.size) { return own }
 
   spelled = own.map(rival => rival.members.map(member => member.example))
-  shared = shared_patterns(tables, batch, stems, spelled)
-  own + with_members(with_stems(shared, tables, batch), tables, batch)
-}
-
-// Gives each pattern the stem of the first table that it spells.
-fn with_stems(patterns: [Pattern], tables: [Table], batch: [Size]) -> List<(Pattern, Stem)> {
-  proved require are_words(tables) and is_batch(batch, tables)
-  proved require every pattern in patterns { pattern.is_plain() }
-  claim every each in result { is_suggestible(each.0, each.1, batch, tables) }
-
-  var separated = List<(Pattern, Stem)>()
-  for pattern in patterns {
-    for example in batch {
-      if pattern.templates.size != tables[example].size { continue }
-      forms = all_forms(tables[example])
-      found = fit(pattern, forms) else continue
-      stem = found.stem_near(List.filled(pattern.piece_count, 0))
-      proof stem_is_short(pattern, stem, tables[example])
-      separated.push((pattern, stem))
-      break
-    }
-  }
-
-  separated
+  own + with_members(shared_patterns(tables, batch, alone.words, spelled), tables, batch)
 }
 
 // Gives each pattern the tables that it spells, which are cut as much like its stem as they can be.
-fn with_members(separated: [(Pattern, Stem)], tables: [Table], batch: [Size]) -> List<Suggestion> {
+fn with_members(separated: [Separation], tables: [Table], batch: [Size]) -> List<Suggestion> {
   proved require are_words(tables) and is_batch(batch, tables)
-  proved require every each in separated { is_suggestible(each.0, each.1, batch, tables) }
+  proved require every each in separated { is_suggestible(each, batch, tables) }
   claim result.size == separated.size and every at, rival in result {
-    rival.pattern == separated[at].0 and has_all_it_spells(rival, batch, tables)
+    rival.pattern == separated[at].pattern and has_all_it_spells(rival, batch, tables)
   }
 
-  var rivals = separated.map(((pattern, _)) => Suggestion { pattern, members: [] })
+  var rivals = separated.map(each => Suggestion { pattern: each.pattern, members: [] })
   for done, example in batch {
     invariant every at, rival in rivals {
-      rival.pattern == separated[at].0 and has_all_it_spells(rival, batch[..done], tables)
+      rival.pattern == separated[at].pattern and has_all_it_spells(rival, batch[..done], tables)
     }
 
     forms = all_forms(tables[example])
-    for at, (pattern, model) in separated {
+    for at, model in separated {
       invariant every k in at..rivals.size { has_all_it_spells(rivals[k], batch[..done], tables) }
 
       spec before = rivals[at]
-      if fit(pattern, forms) is some(found) {
-        stem = found.stem_near(cuts_like(model, found.stem_size))
-        prove gives(pattern, stem, forms)
+      if fit(model.pattern, forms) is some(found) {
+        stem = found.stem_near(cuts_like(model.stem, found.stem_size))
+        prove gives(model.pattern, stem, forms)
         rivals[at].members.push(Member { example, stem })
         proof adds_one(before, rivals[at], batch, done, tables)
       } else {
-        prove not pattern.can_spell(tables[example])
+        prove not model.pattern.can_spell(tables[example])
         proof adds_one(before, before, batch, done, tables)
       }
     }
@@ -188,29 +166,34 @@ fn with_members(separated: [(Pattern, Stem)], tables: [Table], batch: [Size]) ->
   rivals
 }
 
-// Lists the tables' own patterns, each once, up to the first that spells them all. It also
-// returns the stem of each table that it came to.
-fn separate_some(tables: [Table], batch: [Size]) -> (List<(Pattern, Stem)>, List<Stem>) {
+// What the tables suggest when each is separated by itself.
+data Alone {
+  patterns: List<Separation>,  // Each pattern once, with the stem of the first table that has it.
+  words: List<Member>,         // Each table that was separated, with its own stem.
+}
+
+// Separates the tables in turn, until one's pattern spells them all.
+fn separate_alone(tables: [Table], batch: [Size]) -> Alone {
   proved require are_words(tables) and is_batch(batch, tables)
-  claim result.1.size <= batch.size
-  claim every each in result.0 { is_suggestible(each.0, each.1, batch, tables) }
+  claim come_from(result.words, batch)
+  claim every each in result.patterns { is_suggestible(each, batch, tables) }
   claim every example in batch {
-    any each in result.0 { each.0.can_spell(tables[example]) }
+    any each in result.patterns { each.pattern.can_spell(tables[example]) }
   }
 
-  var separated = List<(Pattern, Stem)>(), stems = List<Stem>()
+  var patterns = List<Separation>(), words = List<Member>()
   for example in batch {
-    (pattern, stem) = separate(tables[example])
-    proof stem_is_short(pattern, stem, tables[example])
-    stems.push(stem)
-    if separated.any(each => each.0 == pattern) { continue }
-    separated.push((pattern, stem))
+    own = separate(tables[example])
+    proof stem_is_short(own.pattern, own.stem, tables[example])
+    words.push(Member { example, stem: own.stem })
+    if patterns.any(each => each.pattern == own.pattern) { continue }
+    patterns.push(own)
 
     // No later pattern could do better, and searching for a stem is by far the slowest step.
-    if spells_all(pattern, tables, batch) { break }
+    if spells_all(own.pattern, tables, batch) { break }
   }
 
-  (separated, stems)
+  Alone { patterns, words }
 }
 
 fn spells_all(pattern: Pattern, tables: [Table], batch: [Size]) -> Bool {

@@ -1,7 +1,7 @@
 // An example as a member of a pattern, and the terms in which claims speak of members.
 
 import ./letters { Letters }
-import ./pattern { Pattern, Table, is_word }
+import ./pattern { Pattern, Separation, Table, is_word }
 import ./stem { Stem, total_size }
 
 // `example` is the word's position among the tables.
@@ -49,4 +49,11 @@ pub spec fn is_example_of(pattern: Pattern, member: Member, tables: [Table]) -> 
     and is_word(tables[member.example])
     and pattern.spells(member.stem, tables[member.example])
     and is_short_stem(pattern, member.stem)
+}
+
+// A plain pattern that spells one of the batch's tables, with a stem to cut the others like.
+pub spec fn is_suggestible(model: Separation, batch: [Size], tables: [Table]) -> Bool {
+  is_short_stem(model.pattern, model.stem) and model.pattern.is_plain() and any example in batch {
+    example < tables.size and model.pattern.can_spell(tables[example])
+  }
 }

@@ -87,13 +87,16 @@ pub fn Pattern.of(piece_count: Size, take templates: List<Template?>) -> Pattern
   Pattern { piece_count, templates, min_stem_size }
 }
 
-// Separates a table into the letters that change and those that stay.
-pub fn separate(table: [Letters]) -> (Pattern, Stem) {
-  claim result.0.spells(result.1, table) and result.0.is_plain()
+// A table, split into the letters that change and those that stay.
+pub data Separation { pattern: Pattern, stem: Stem }
+
+// Separates a table by the stem that it has alone.
+pub fn separate(table: [Letters]) -> Separation {
+  claim result.pattern.spells(result.stem, table) and result.pattern.is_plain()
 
   stem = find_stem(table.filter(form => not form.is_empty()))
   templates = table.map(form => if form.is_empty() { none } else { some(template_of(form, stem)) })
-  (Pattern { piece_count: stem.size, templates, min_stem_size: 0 }, stem)
+  Separation { pattern: Pattern { piece_count: stem.size, templates, min_stem_size: 0 }, stem }
 }
 
 fn template_of(form: [Char], stem: [Letters]) -> Template {

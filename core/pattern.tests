@@ -1,7 +1,9 @@
 import ./letters { letters_of, text_of }
 import ./samples { Word, letter_row, pattern_of, spelled }
 
-fn templates_of(forms: Str) -> Text { separate(letter_row(forms)).0.template_texts().join(" ") }
+fn templates_of(forms: Str) -> Text {
+  separate(letter_row(forms)).pattern.template_texts().join(" ")
+}
 
 test templates_of {
   "walk walked"          => `{1} {1}ed`
@@ -14,13 +16,13 @@ test templates_of {
 }
 
 test "a pattern spells other words from their stems" {
-  (pattern, _) = separate(letter_row("singen sang gesungen"))
+  pattern = separate(letter_row("singen sang gesungen")).pattern
   expect pattern.spell(letter_row("tr nk")) == letter_row("trinken trank getrunken")
 }
 
 test "a table's pattern and stem spell that table" (words: List<Word?>) {
   table = words.map(word => if word is some(sounds) { letters_of(spelled(sounds)) } else { [] })
-  (pattern, stem) = separate(table)
+  Separation { pattern, stem } = separate(table)
   expect pattern.spell(stem) == table
 }
 

@@ -11,13 +11,6 @@ spec fn come_from(members: [Member], batch: [Size]) -> Bool {
   every member in members { batch.has(member.example) }
 }
 
-// A plain pattern that spells one of the batch's tables, with a stem to cut the others like.
-spec fn is_suggestible(pattern: Pattern, stem: [Letters], batch: [Size], tables: [Table]) -> Bool {
-  is_short_stem(pattern, stem)
-    and pattern.is_plain()
-    and any example in batch { example < tables.size and pattern.can_spell(tables[example]) }
-}
-
 spec fn has_all_it_spells(rival: Suggestion, batch: [Size], tables: [Table]) -> Bool {
   are_spelled(rival.members, rival.pattern, tables)
     and come_from(rival.members, batch)

@@ -6,9 +6,10 @@
 // is dropped as soon as an earlier suggestion has all the words that it may still spell.
 
 import ../affix { affix_of }
-import ../fit { KnownForm, fit }
+import ../fit { KnownForm, all_forms, fit }
 import ../letters { Letters, occurs_at }
-import ../pattern { Pattern, Table, Template }
+import ../members { Member, is_suggestible, stem_is_short }
+import ../pattern { Pattern, Separation, Table, Template, are_words }
 import ../stem { Stem, find_from }
 import ./separations { Layout, layouts_of, limit_for, tied_stems }
 
@@ -18,33 +19,36 @@ data Draft { layouts: List<Layout>, examples: List<Size> }
 // For each example, all the examples of each suggestion that spells it.
 type Suggested { by_example: Map<Size, List<Frozen<Set<Size>>>> = Map() }
 
-// Returns more patterns to suggest. The examples of `batch` have their own `stems`, and `spelled`
-// has the examples of each pattern that's been suggested already.
+// An example, with what `letter_bits` gives for its forms.
+data Word { example: Size, bits: u64 }
+
+// Returns more patterns to suggest, each with the stem of the first example that it spells. `own`
+// has the examples of `batch` with the stems that they have alone, and `spelled` has the examples
+// of each pattern that's been suggested already.
 pub fn shared_patterns(
   tables: [Table],
   batch: [Size],
-  stems: [Stem],
+  own: [Member],
   spelled: [List<Size>],
-) -> List<Pattern> {
-  proved require stems.size <= batch.size and are_among(batch, tables)
-  proved require every table in tables { table.size == tables[0].size }
-  claim every pattern in result { pattern.is_plain() }
+) -> List<Separation> {
+  proved require are_words(tables) and are_among(batch, tables)
+  proved require every member in own { member.example < tables.size }
+  claim every each in result { is_suggestible(each, batch, tables) }
 
   var suggested = Suggested {}
   for examples in spelled { suggested.add(examples) }
 
-  letters = batch.map(example => letter_bits(tables[example]))
-  var tried = Set<List<List<Layout>>>(), found = List<Pattern>()
-  for at, own in stems {
-    table = tables[batch[at]]
+  words = batch.map(example => Word { example, bits: letter_bits(tables[example]) })
+  var tried = Set<List<List<Layout>>>(), found = List<Separation>()
+  for member in own {
+    table = tables[member.example]
     limit = limit_for(table)
-    for stem in tied_stems(table, own, limit) {
+    for stem in tied_stems(table, member.stem, limit) {
       choices = table.map(form => layouts_of(form, stem, limit))
       if not tried.add(choices) { continue }
-      examples = candidates(choices, tables, batch, letters)
-      for draft in finished(choices, examples, tables, suggested, limit) {
+      for draft in finished(choices, candidates(choices, words, tables), tables, suggested, limit) {
         if suggested.covers(draft.examples) { continue }
-        found.push(pattern_of(draft.layouts) else continue)
+        found.push(draft.separation(tables) else continue)
         if draft.examples.size == batch.size { return found }
         suggested.add(draft.examples)
       }
@@ -54,22 +58,34 @@ pub fn shared_patterns(
   found
 }
 
-// Rules out most examples for far less work than a fit. `letters` has the bits of each one's.
-fn candidates(
-  choices: [List<Layout>],
-  tables: [Table],
-  batch: [Size],
-  letters: [u64],
-) -> List<Size> {
-  proved require letters.size == batch.size and are_among(batch, tables)
+// A finished draft's pattern, with its first example cut as early as it can be.
+fn Draft.separation(self, tables: [Table]) -> Separation? {
+  proved require are_words(tables) and are_among(@examples, tables)
+  proved require every table in tables { table.size == @layouts.size }
+  claim if result is some(first) { is_suggestible(first, @examples, tables) }
+
+  pattern = try pattern_of(@layouts)
+  table = tables[try @examples.first()]
+  stem = (try fit(pattern, all_forms(table))).stem_near(List.filled(pattern.piece_count, 0))
+  proof stem_is_short(pattern, stem, table)
+  Separation { pattern, stem }
+}
+
+// Rules out most examples for far less work than a fit.
+fn candidates(choices: [List<Layout>], words: [Word], tables: [Table]) -> List<Size> {
+  proved require every word in words { word.example < tables.size }
   proved require every table in tables { table.size == choices.size }
-  claim are_among(result, tables)
+  claim every example in result {
+    any word in words { word.example == example }
+  }
 
   // All the layouts of a form add the same letters.
   added = letter_bits(choices.flat_map(layouts => layouts.first_items(1).join([])))
   var found = List<Size>()
-  for at, bits in letters {
-    if (bits & added) == added and may_fit(tables[batch[at]], choices) { found.push(batch[at]) }
+  for word in words {
+    if (word.bits & added) == added and may_fit(tables[word.example], choices) {
+      found.push(word.example)
+    }
   }
 
   found
