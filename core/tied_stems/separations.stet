@@ -5,14 +5,22 @@
 import ../letters { Letters }
 import ../stem { Stem, find_from }
 
-// What one form has before, between and after the pieces of a stem. It's empty if there's no form.
-pub type Layout = List<Letters>
+// What one form has before, between and after the pieces of a stem.
+pub type Layout = List<Letters> where it.size > 0
 
-// The work for each item grows with the forms' length, so longer forms get fewer. Real words need
-// far fewer than they get.
+// The work for each item of a list grows with the square of the forms' length, and a list gets
+// about this much work. That's some 2,400 items for forms of 20 letters, which can have their stem
+// in hundreds of places. Real words need far fewer.
+const work_per_list = 1 << 20
+
+// From 256 letters on, that work would buy fewer items than this, and in the end none. A few are
+// enough for a long form whose stems seldom tie, and only multiply its time by a constant.
+const least_limit = 16
+
+// How many items each list may have for this table.
 pub fn limit_for(table: [Letters]) -> Size {
   size = 1 + (table.map(form => form.size).max() else 0)
-  max(16, (1 << 20) / size / size)
+  max(least_limit, work_per_list / size / size)
 }
 
 // A stem's first pieces.
@@ -113,14 +121,12 @@ fn most_promising(take drafts: List<Draft>) -> List<Draft> {
 
 // Returns a layout for each way in which the form has the stem.
 pub fn layouts_of(form: [Char], stem: [Letters], limit: Size) -> List<Layout> {
-  if form.is_empty() { return [[]] }
-
   // Each draft ends in the rest of the form. Those that are cut off have the least of it left, so
   // they can't be the only ones with room for the other pieces.
   var drafts: List<Layout> = [[copy form]]
   for piece in stem {
     drafts = drafts.flat_map(draft => cut_at(piece, draft, limit))
-    drafts.sort_by(draft => -(draft.last()?.size else 0))
+    drafts.sort_by(draft => -draft[draft.size - 1].size)
     drafts.truncate(limit)
   }
 
@@ -128,8 +134,8 @@ pub fn layouts_of(form: [Char], stem: [Letters], limit: Size) -> List<Layout> {
 }
 
 // Takes the piece out of the layout's last affix, at each of the first places that have it.
-fn cut_at(piece: [Char], layout: [Letters], limit: Size) -> List<Layout> {
-  rest = layout.last() else return []
+fn cut_at(piece: [Char], layout: Layout, limit: Size) -> List<Layout> {
+  rest = layout[layout.size - 1]
   var found = List<Layout>(), from: Size = 0
   for _ in 0..limit {
     at = find_from(rest, piece, from) else break

@@ -13,8 +13,13 @@ import ../pattern { Pattern, Separation, Table, Template, are_words }
 import ../stem { Stem, find_from }
 import ./separations { Layout, layouts_of, limit_for, tied_stems }
 
-// A layout for each slot, which is empty until it's chosen, and the examples that those spell.
-data Draft { layouts: List<Layout>, examples: List<Size> }
+// The layouts that a slot's form may have. It's none if the word has no such form.
+type Options = List<Layout>?
+
+type Choice = no_form | not_yet | chosen(Layout)
+
+// A choice for each slot, and the examples that the chosen layouts spell.
+data Draft { choices: List<Choice>, examples: List<Size> }
 
 // For each example, all the examples of each suggestion that spells it.
 type Suggested { by_example: Map<Size, List<Frozen<Set<Size>>>> = Map() }
@@ -39,14 +44,14 @@ pub fn shared_patterns(
   for examples in spelled { suggested.add(examples) }
 
   words = batch.map(example => Word { example, bits: letter_bits(tables[example]) })
-  var tried = Set<List<List<Layout>>>(), found = List<Separation>()
+  var tried = Set<List<Options>>(), found = List<Separation>()
   for member in own {
     table = tables[member.example]
     limit = limit_for(table)
     for stem in tied_stems(table, member.stem, limit) {
-      choices = table.map(form => layouts_of(form, stem, limit))
-      if not tried.add(choices) { continue }
-      for draft in finished(choices, candidates(choices, words, tables), tables, suggested, limit) {
+      options = table.map(form => options_for(form, stem, limit))
+      if not tried.add(options) { continue }
+      for draft in finished(options, candidates(options, words, tables), tables, suggested, limit) {
         if suggested.covers(draft.examples) { continue }
         found.push(draft.separation(tables) else continue)
         if draft.examples.size == batch.size { return found }
@@ -58,13 +63,17 @@ pub fn shared_patterns(
   found
 }
 
+fn options_for(form: [Char], stem: [Letters], limit: Size) -> Options {
+  if form.is_empty() { none } else { layouts_of(form, stem, limit) }
+}
+
 // A finished draft's pattern, with its first example cut as early as it can be.
 fn Draft.separation(self, tables: [Table]) -> Separation? {
   proved require are_words(tables) and are_among(@examples, tables)
-  proved require every table in tables { table.size == @layouts.size }
+  proved require every table in tables { table.size == @choices.size }
   claim if result is some(first) { is_suggestible(first, @examples, tables) }
 
-  pattern = try pattern_of(@layouts)
+  pattern = try pattern_of(@choices)
   table = tables[try @examples.first()]
   stem = (try fit(pattern, all_forms(table))).stem_near(List.filled(pattern.piece_count, 0))
   proof stem_is_short(pattern, stem, table)
@@ -72,18 +81,18 @@ fn Draft.separation(self, tables: [Table]) -> Separation? {
 }
 
 // Rules out most examples for far less work than a fit.
-fn candidates(choices: [List<Layout>], words: [Word], tables: [Table]) -> List<Size> {
+fn candidates(options: [Options], words: [Word], tables: [Table]) -> List<Size> {
   proved require every word in words { word.example < tables.size }
-  proved require every table in tables { table.size == choices.size }
+  proved require every table in tables { table.size == options.size }
   claim every example in result {
     any word in words { word.example == example }
   }
 
   // All the layouts of a form add the same letters.
-  added = letter_bits(choices.flat_map(layouts => layouts.first_items(1).join([])))
+  added = letter_bits(options.flat_map(each => copy each?.first() else List<Letters>()))
   var found = List<Size>()
   for word in words {
-    if (word.bits & added) == added and may_fit(tables[word.example], choices) {
+    if (word.bits & added) == added and may_fit(tables[word.example], options) {
       found.push(word.example)
     }
   }
@@ -102,42 +111,46 @@ fn letter_bits(parts: [Letters]) -> u64 {
 }
 
 // Whether each form has the affixes of one of its slot's layouts.
-fn may_fit(table: [Letters], choices: [List<Layout>]) -> Bool {
-  proved require table.size == choices.size
+fn may_fit(table: [Letters], options: [Options]) -> Bool {
+  proved require table.size == options.size
 
   for slot, form in table {
-    if not choices[slot].any(layout => has_affixes(form, layout)) { return false }
+    may_match = match options[slot] {
+      some(layouts) => layouts.any(layout => has_affixes(form, layout))
+      none => form.is_empty()
+    }
+
+    if not may_match { return false }
   }
 
   true
 }
 
-fn has_affixes(form: [Char], layout: [Letters]) -> Bool {
-  prefix = layout.first() else return form.is_empty()
+fn has_affixes(form: [Char], layout: Layout) -> Bool {
   suffix = layout[layout.size - 1]
-  occurs_at(form, prefix, 0)
+  occurs_at(form, layout[0], 0)
     and occurs_at(form, suffix, form.size - suffix.size)
     and layout.all(affix => find_from(form, affix, 0) is not none)
 }
 
 // Chooses a layout for each slot that has several. The drafts with the most words come first.
 fn finished(
-  choices: [List<Layout>],
+  options: [Options],
   examples: [Size],
   tables: [Table],
   suggested: Suggested,
   limit: Size,
 ) -> List<Draft> {
   proved require are_among(examples, tables)
+  claim every draft in result { draft.is_within(options.size, examples) }
 
   if suggested.covers(examples) { return [] }
-  settled = choices.map(layouts => if layouts.size == 1 { layouts[0] } else { Layout() })
+  settled = options.map(each => first_choice(each))
   var drafts: List<Draft> = [Draft.new(settled, examples, tables)]
-  for slot, layouts in choices {
-    invariant every draft in drafts {
-      draft.layouts.size == choices.size and are_among(draft.examples, tables)
-    }
+  for slot, each in options {
+    invariant every draft in drafts { draft.is_within(options.size, examples) }
 
+    layouts = each else continue
     if layouts.size == 1 { continue }
     drafts = drafts.flat_map(draft => draft.with_each(layouts, slot, tables, suggested))
     drafts.sort_by(draft => -draft.examples.size)
@@ -147,14 +160,20 @@ fn finished(
   drafts
 }
 
-// Keeps the examples that the layouts spell. That's all of them if none has been chosen.
-fn Draft.new(layouts: [Layout], examples: [Size], tables: [Table]) -> Draft {
-  proved require are_among(examples, tables)
-  claim result.layouts.size == layouts.size and are_among(result.examples, tables)
+// A slot is settled from the start unless it has several layouts.
+fn first_choice(options: Options) -> Choice {
+  layouts = options else return :no_form
+  if layouts.size == 1 { :chosen(layouts[0]) } else { :not_yet }
+}
 
-  pattern = pattern_of(layouts) else return Draft { layouts, examples }
+// Keeps the examples that the chosen layouts spell. That's all of them if none has been chosen.
+fn Draft.new(take choices: List<Choice>, examples: [Size], tables: [Table]) -> Draft {
+  proved require are_among(examples, tables)
+  claim result.is_within((old choices).size, examples)
+
+  pattern = pattern_of(choices) else return Draft { choices, examples }
   spelled = examples.filter(example => not stems_of(tables[example], pattern, 1).is_empty())
-  Draft { layouts, examples: spelled }
+  Draft { choices, examples: spelled }
 }
 
 // Returns a draft for each of the slot's layouts that may still lead to a new suggestion.
@@ -165,16 +184,15 @@ fn Draft.with_each(
   tables: [Table],
   suggested: Suggested,
 ) -> List<Draft> {
-  proved require slot < @layouts.size and are_among(@examples, tables)
-  claim every draft in result {
-    draft.layouts.size == @layouts.size and are_among(draft.examples, tables)
-  }
+  proved require slot < @choices.size and are_among(@examples, tables)
+  claim every draft in result { draft.is_within(@choices.size, @examples) }
 
   if suggested.covers(@examples) { return [] }
-  var chosen = copy @layouts, found = List<Draft>()
+  var found = List<Draft>()
   for layout in layouts {
-    chosen[slot] = layout
-    draft = Draft.new(chosen, @examples, tables)
+    var choices = copy @choices
+    choices[slot] = :chosen(layout)
+    draft = Draft.new(choices, @examples, tables)
     if not suggested.covers(draft.examples) { found.push(draft) }
   }
 
@@ -190,7 +208,7 @@ fn without_repeats(take drafts: List<Draft>, tables: [Table], limit: Size) -> Li
   var seen = Set<List<(Size, List<Stem>)>>(), kept = List<Draft>()
   for draft in take drafts {
     if kept.size == limit { break }
-    pattern = pattern_of(draft.layouts) else continue
+    pattern = pattern_of(draft.choices) else continue
     stems = draft.examples.map(example => (example, stems_of(tables[example], pattern, limit)))
     if seen.add(stems) { kept.push(draft) }
   }
@@ -212,18 +230,22 @@ fn stems_of(table: [Letters], pattern: Pattern, limit: Size) -> List<Stem> {
   found.stems(limit)
 }
 
-// Returns none if no layout has a piece.
-fn pattern_of(layouts: [Layout]) -> Pattern? {
-  claim if result is some(pattern) { pattern.is_plain() }
+// The pattern has a template for each layout that's been chosen. Returns none if none has a piece.
+fn pattern_of(choices: [Choice]) -> Pattern? {
+  claim if result is some(pattern) {
+    pattern.is_plain() and pattern.templates.size == choices.size
+  }
 
-  gap_count = layouts.map(layout => layout.size).max() else return none
-  Pattern.of(try Size.of(gap_count - 1), layouts.map(layout => template_of(layout)))
+  templates = choices.map(choice => template_of(choice))
+  gap_count = try templates.filter_map(each => each?.affixes.size).first()
+  Pattern.of(gap_count - 1, templates)
 }
 
-fn template_of(layout: [Letters]) -> Template? {
+fn template_of(choice: Choice) -> Template? {
   claim if result is some(template) { not template.has_copies }
 
-  if layout.is_empty() { none } else { Template.new(layout.map(letters => affix_of(letters))) }
+  :chosen(layout) = choice else return none
+  Template.new(layout.map(letters => affix_of(letters)))
 }
 
 fn Suggested.add(edit self, examples: [Size]) {
@@ -240,4 +262,9 @@ fn Suggested.covers(self, examples: [Size]) -> Bool {
 
 spec fn are_among(examples: [Size], tables: [Table]) -> Bool {
   every example in examples { example < tables.size }
+}
+
+// Whether it has a choice for each slot, and none but these examples.
+spec fn Draft.is_within(self, slot_count: Int, examples: [Size]) -> Bool {
+  @choices.size == slot_count and every example in @examples { examples.has(example) }
 }
