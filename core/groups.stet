@@ -1,11 +1,10 @@
 // A group is a pattern with the examples that follow it. grouping.stet finds the groups, and
 // copying/ merges them.
 
-import ./habits { habits_of }
+import ./habits { Habit, habits_of }
 import ./marks { is_mark }
 import ./members { Member, are_examples_of, has_misfit, is_short_stem, lists }
 import ./pattern { Pattern, Table, Template }
-import ./placing { Habit }
 
 pub type Group {
   pub readonly pattern: Pattern,

@@ -1,21 +1,19 @@
-// Works out from the examples where a new word's changes should go, if they fit in several places.
+// Chooses where a new word's changes go, if its pattern fits in several places.
+//
+// habits.stet has found what the examples have in common, and fit.stet all the stems that fit. Here
+// `aims_for` turns the habits and the model word into an aim for each piece, and `Fit.stem_for`
+// chooses the stem that best meets the aims.
 
+import ./habits { Habit }
 import ./letters { Letters }
 import ./stem { size_of, total_size }
 
-// What all of a pattern's examples have in common about the change before one piece of the stem.
-pub data Habit {
-  // These are for an infix.
-  start: Size? = none,  // The fewest of the stem's letters that they can all have before it.
-  is_from_start: Bool = false,  // Whether the number of letters after it then varies.
-  letter: Char? = none,  // The stem's letter right after it.
-
-  // This is for any other change.
+// What's wanted of one piece of a new stem. Leads count most, then letters and then places.
+pub data Aim {
   lead: Letters? = none,  // All of the stem's letters before it.
+  letter: Char? = none,   // Its own first letter.
+  place: Place,
 }
-
-// Where one piece of a new stem should start.
-pub data Aim { place: Place, letter: Char? = none, lead: Letters? = none }
 
 // After so many of the stem's letters, or as far from the end as that is in the model word's stem.
 pub type Place = from_start(Size) | from_end(start: Size, model_size: Size)
@@ -35,17 +33,20 @@ pub fn aims_for(habits: [Habit], model: [Letters], ends_in_model: Bool) -> List<
   proved require habits.size == model.size and total_size(model) <= 1 << 48
   claim result.size == model.size
 
+  model_size = size_of(model)
   List.filled_by(model.size, piece => {
-    habit = habits[piece]
-    start = habit.start else size_of(model[..piece])
-    Aim {
-      place: if habit.is_from_start and not ends_in_model {
-        :from_start(start)
-      } else {
-        :from_end(start, size_of(model))
-      },
-      letter: habit.letter,
-      lead: if ends_in_model { none } else { habit.lead },
+    like_model = Place.from_end(size_of(model[..piece]), model_size)
+    match habits[piece] {
+      :lead(lead) if not ends_in_model => Aim { lead, place: like_model }
+      :lead(_) | :nothing => Aim { place: like_model }
+      :infix(start, letter) => Aim {
+        letter,
+        place: match start {
+          :not_shared => like_model
+          :from_start(offset) if not ends_in_model => :from_start(offset)
+          :from_start(offset) | :from_both_ends(offset) => :from_end(offset, model_size)
+        },
+      }
     }
   })
 }
