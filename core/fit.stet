@@ -8,7 +8,6 @@ import ./pattern {
   Pattern, Template, ends_with_suffix, has_affix_at, has_form_size, has_piece_at, spelling,
   spelling_has_affix, spelling_has_piece, starts_with_spelling,
 }
-import ./placing { Aim }
 import ./stem { Stem, total_size, whole, whole_has_piece }
 
 // One form of a word. It has no letters if the word is known to lack that form.
@@ -27,8 +26,9 @@ pub type Fit {
   pub readonly piece_count: Size,
   pub readonly stem_size: Size,
   clues: List<Clue>,
-  can_start: List<List<Bool>>,  // By piece and offset: whether all that comes before it matches.
-  lead: Letters = [],  // What the stem starts with, if the table has been narrowed to that.
+
+  // By piece and offset: whether all that comes before it matches. The last row is the word's end.
+  pub readonly can_start: List<List<Bool>>,
 }
   claim line_up(@clues, @piece_count, @stem_size)
   claim is_traceable(@can_start, @clues, @piece_count, @stem_size)
@@ -58,7 +58,6 @@ pub fn fit(pattern: Pattern, known: [KnownForm]) -> Fit? {
   stem_size = clues[0].stem_size
   if clues.any(clue => clue.stem_size != stem_size) { return none }
 
-  // The last row is for the end of the word.
   var can_start = List.filled(1, List.filled_by(stem_size + 1, offset => offset == 0))
   for piece in 0..pattern.piece_count {
     invariant is_filled(can_start, clues, piece, stem_size)
@@ -98,82 +97,16 @@ fn next_row(clues: [Clue], piece: Size, row: [Bool]) -> List<Bool> {
   next
 }
 
-// Returns the fitting stem that best meets the aims, one for each piece. Their leads count most,
-// then their letters and then their places. If two can't both be met, the later piece's is.
-pub fn Fit.stem_for(take self, aims: [Aim]) -> Stem {
-  proved require aims.size == @piece_count
-  claim (old self).allows(result)
-
-  for piece, aim in reverse aims {
-    lead = aim.lead else continue
-
-    // A later piece's lead starts with this one.
-    starts = List.filled_by(@stem_size + 1, offset => offset == lead.size)
-    @narrow(piece, starts, if @lead.is_empty() { lead } else { @lead })
-  }
-
-  for piece, aim in reverse aims {
-    letter = aim.letter else continue
-    starts = List.filled_by(@stem_size + 1, offset => @letter_in(piece, offset) == letter)
-    @narrow(piece, starts, @lead)
-  }
-
-  @stem_near(aims.map(aim => aim.offset(@stem_size)))
-}
-
-// Keeps just the stems that start with `lead`, and have the piece at one of the offsets that
-// `starts` marks, unless there are none.
-fn Fit.narrow(edit self, piece: Size, starts: [Bool], take lead: Letters) {
+// Given the offsets at which a piece starts, marks those at which it can end.
+pub fn Fit.ends_of(self, piece: Size, starts: [Bool]) -> List<Bool> {
   proved require piece < @piece_count and starts.size == @stem_size + 1
-  claim identical(self, Fit { ..old self, can_start: @can_start, lead: @lead })
+  claim result.size == starts.size
 
-  var rows = copy @can_start
-  rows[piece] = both(rows[piece], starts)
-  for at in 0..@piece_count {
-    invariant rows.size == @piece_count + 1 and every row in rows { row.size == @stem_size + 1 }
-    invariant every offset, can in rows[0] { not can or offset == 0 }
-    invariant every done in 0..at { is_led_to(rows[done + 1], rows[done], @clues, done) }
-
-    next = both(next_row(@clues, at, rows[at]), @ends_within(lead, at, rows[at]))
-    rows[at + 1] = both(next, rows[at + 1])
-  }
-
-  if rows[@piece_count][@stem_size] {
-    @can_start = rows
-    @lead = lead
-  }
-}
-
-fn both(a: [Bool], b: [Bool]) -> List<Bool> {
-  proved require a.size == b.size
-  claim result.size == a.size and every at, is_both in result { is_both == (a[at] and b[at]) }
-
-  List.filled_by(a.size, at => a[at] and b[at])
-}
-
-// Given the offsets at which a piece can start, marks those that it reaches by the lead's letters.
-fn Fit.ends_within(self, lead: [Char], piece: Size, row: [Bool]) -> List<Bool> {
-  proved require piece < @piece_count
-  claim result.size == row.size
-
-  var ends = List.filled(row.size, false), is_in_piece = false
-  for offset in 0..row.size - 1 {
-    is_in_piece = (is_in_piece or row[offset]) and @keeps_to(lead, piece, offset)
-    ends[offset + 1] = is_in_piece
-  }
-
-  ends
-}
-
-// Whether the piece has the lead's letter at this offset, or the lead has ended.
-fn Fit.keeps_to(self, lead: [Char], piece: Size, offset: Size) -> Bool {
-  proved require piece < @piece_count
-
-  offset >= lead.size or @letter_in(piece, offset) == lead[offset]
+  next_row(@clues, piece, starts)
 }
 
 // The stem's letter at this offset, if it belongs to this piece.
-fn Fit.letter_in(self, piece: Size, offset: Size) -> Char? {
+pub fn Fit.letter_in(self, piece: Size, offset: Size) -> Char? {
   proved require piece < @piece_count
 
   @clues[0].form.get(offset + @clues[0].shifts[piece])
@@ -187,17 +120,21 @@ pub fn Fit.stem_near(self, wanted: [Int]) -> Stem {
 
   var cuts = List.filled(@piece_count + 1, @stem_size)
   for piece, target in reverse wanted {
-    // Each cut is at a place that the table marks, so the piece before it can start somewhere.
-    invariant @can_start[piece][cuts[piece]]
-    invariant every done in piece..@piece_count {
-      is_piece(@clues, done, cuts[done], cuts[done + 1])
-    }
+    invariant @is_cut_from(piece, cuts)
 
-    earliest = @earliest_start(piece, cuts[piece + 1])
-    cuts[piece] = @starts_of(piece, cuts[piece + 1])
-        .min_by(offset => (offset < earliest, (i128(offset) - target).abs()))
+    cuts[piece] = @starts_of(piece, cuts[piece + 1]).min_by(offset => distance(offset, target))
       else panic("a place that can be reached has a piece that leads to it")
   }
+
+  @stem_at(cuts)
+}
+
+pub fn distance(offset: Size, target: Int) -> i128 { (i128(offset) - target).abs() }
+
+// Returns the stem whose pieces lie between the cuts.
+pub fn Fit.stem_at(self, cuts: [Size]) -> Stem {
+  proved require @is_cut_from(0, cuts)
+  claim @allows(result)
 
   clue = @clues[0]
   stem = List.filled_by(@piece_count, piece => {
@@ -207,18 +144,6 @@ pub fn Fit.stem_near(self, wanted: [Int]) -> Stem {
   prove every each in @clues { is_solved(each, stem) } by { cuts_solve(@clues, each, cuts, stem) }
 
   stem
-}
-
-// How far back a piece that ends at `end` has the lead's letters. The table may mark an offset
-// before that, for a piece that ends sooner.
-fn Fit.earliest_start(self, piece: Size, end: Size) -> Size {
-  proved require piece < @piece_count
-
-  for offset in reverse 0..min(end, @lead.size) {
-    if not @keeps_to(@lead, piece, offset) { return offset + 1 }
-  }
-
-  0
 }
 
 // Lists the fitting stems, or as many of them as `limit`.
@@ -258,7 +183,7 @@ pub fn Fit.all_starts(self) -> List<Map<Size, Char?>> {
 }
 
 // The offsets at which a piece can start if it ends at `end`, from the latest back.
-fn Fit.starts_of(self, piece: Size, end: Size) -> List<Size> {
+pub fn Fit.starts_of(self, piece: Size, end: Size) -> List<Size> {
   proved require piece < @piece_count and end <= @stem_size and @can_start[piece + 1][end]
   claim result.size > 0
   claim every start in result {
@@ -395,3 +320,13 @@ pub spec fn are_usable(known: [KnownForm], slot_count: Int) -> Bool {
 }
 
 pub spec fn Fit.allows(self, stem: [Letters]) -> Bool { solves(@clues, stem) }
+
+// Whether the pieces from `first` on fit between the cuts, the last of which is the stem's end. The
+// table marks each cut, so the piece before it can start somewhere.
+pub spec fn Fit.is_cut_from(self, first: Int, cuts: [Size]) -> Bool {
+  0 <= first <= @piece_count == cuts.size - 1
+    and cuts[@piece_count] == @stem_size
+    and (every cut in cuts { cut <= @stem_size })
+    and @can_start[first][cuts[first]]
+    and every piece in first..@piece_count { is_piece(@clues, piece, cuts[piece], cuts[piece + 1]) }
+}

@@ -5,7 +5,7 @@ import ./letters { Letters, end_alike, shared_ending, text_of }
 import ./loose_fit { LooseFit, Tangles, loose_fit }
 import ./members { are_spelled }
 import ./pattern { Pattern, Table }
-import ./placing { Aim, aims_for }
+import ./placing { Aim, aims_for, placed_stem }
 import ./stem { Stem, whole_of }
 
 // `model` is the position of the example that the word is most like.
@@ -45,7 +45,7 @@ pub inline fn guess(group: Group, tables: [Table], known: [KnownForm], tangles: 
     else panic("a group has a member")
 
   aims = aims_for(group.habits, model.stem, ends_in(known, tables[model.example]))
-  stem = checked_stem(loose, aims, group.pattern, known) else (try exact).stem_for(aims)
+  stem = checked_stem(loose, aims, group.pattern, known) else placed_stem(try exact, aims)
   table = group.pattern.spell(stem)
   prove group.pattern.spells(stem, table)
   Guess { table, model: model.example, shared_ending: longest_ending(tables[model.example], known) }

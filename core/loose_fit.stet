@@ -359,7 +359,7 @@ data Misses { letters: List<Bool>, places: List<(Int, Size)> }
 
 Misses is Ordered
 
-// Returns the stem that best meets the aims, by the same rules as `Fit.stem_for`.
+// Returns the stem that best meets the aims, by the same rules as `placed_stem`.
 pub fn LooseFit.stem_for(self, aims: [Aim]) -> Stem? {
   var met = aims.map(aim => Aim { ..aim, lead: none })
   for piece, aim in reverse aims {
