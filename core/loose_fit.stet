@@ -11,6 +11,8 @@
 // before any of it, so a first search finds what that copy may be, and it's then read as fixed
 // letters.
 
+part loose_placing
+
 import ./affix { Affix, affix_of }
 import ./fit { KnownForm }
 import ./letters { Letters, letters_of, text_of }
@@ -214,7 +216,7 @@ fn whole_stems(guide: Clue, copier: Clue, pattern: Pattern) -> List<Letters> {
     .filter(finish => parts.get(finish.point) is some(count) and least <= count <= most)
     .filter_map(finish => found.best_way(finish, aims))
 
-  Set.of(stems.map(each => letters_of(text_of(whole_of(each.1))))).keys()
+  Set.of(stems.map(each => letters_of(text_of(whole_of(each.stem))))).keys()
 }
 
 // The fewest and most parts that the stem may have, as `parts_of` counts them.
@@ -352,62 +354,6 @@ fn Unread.past(self, letters: [Char], letter: Char) -> Unread? {
   } else {
     Unread { end: @end, cluster }
   }
-}
-
-// How far a way of reading is from its aims, from the last piece back. The least is the best.
-data Misses { letters: List<Bool>, places: List<(Int, Size)> }
-
-Misses is Ordered
-
-// Returns the stem that best meets the aims, by the same rules as `placed_stem`.
-pub fn LooseFit.stem_for(self, aims: [Aim]) -> Stem? {
-  var met = aims.map(aim => Aim { ..aim, lead: none })
-  for piece, aim in reverse aims {
-    if aim.lead is none { continue }
-    met[piece].lead = aim.lead
-    if @best_stem(met) is none { met[piece].lead = none }
-  }
-
-  @best_stem(met)
-}
-
-// Returns none unless a stem has the lead of every aim.
-fn LooseFit.best_stem(self, aims: [Aim]) -> Stem? {
-  stems = @finishes.filter_map(finish => @best_way(finish, aims))
-  (try stems.min_by(each => each.0)).1
-}
-
-fn LooseFit.best_way(self, finish: Finish, aims: [Aim]) -> (Misses, Stem)? {
-  // For each point, the least misses of a way there, and which step that way ends with.
-  var best = Map<Size, (Misses, Size?)>()
-  best[0] = (Misses { letters: [], places: [] }, none)
-  longest_lead = aims.filter_map(aim => aim.lead).last() else []
-  for at, step in @steps {
-    offset = finish.stem_size - step.letters_read - 1
-    if longest_lead.get(offset) is some(letter) and letter != step.letter { continue }
-    var misses = copy (best.get(step.from) else continue).0
-    if step.is_first {
-      aim = try aims.get(step.piece)
-      if aim.lead is some(lead) and lead.size != offset { continue }
-      misses.letters.push(aim.letter is some(letter) and letter != step.letter)
-      misses.places.push(((offset - aim.offset(finish.stem_size)).abs(), step.letters_read))
-    }
-
-    if best.get(step.to) is some((least, _)) and least <= misses { continue }
-    best[step.to] = (misses, some(at))
-  }
-
-  // Going back over the steps reads the word from its start.
-  var stem = Stem(), point = finish.point
-  for at, step in reverse @steps {
-    if step.to != point or best.get(point)?.1 != at { continue }
-    if step.is_first { stem.push([]) }
-    edit piece = try stem.last()
-    piece.push(step.letter)
-    point = step.from
-  }
-
-  ((try best.get(finish.point)).0, stem)
 }
 
 spec fn is_among(point: Point, clues: [Clue]) -> Bool {
