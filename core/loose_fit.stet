@@ -77,15 +77,24 @@ pub fn loose_fit(pattern: Pattern, known: [KnownForm]) -> LooseFit? {
   var found = LooseFit { steps: [], finishes: [] }
   if clues.first_where(clue => clue.copies_stem()) is some(copier) {
     for guide, clue in clues {
-      for whole in whole_stems(clue, copier, pattern) {
+      // The guide's own copy is preferred, so that a form that's confirmed can't spoil it.
+      wholes = if clue.copies_stem() {
+        wholes_by_own_copy(clue)
+      } else {
+        wholes_by_other_copy(clue, copier, pattern)
+      }
+
+      for whole in wholes {
         filled = with_whole_stem(clues, whole, pattern.piece_count)
         start = start_of(filled, pattern.piece_count) else continue
-        found.explore(filled, guide, start, pattern.min_stem_size)
+        found.explore(Walk.new(filled, guide, pattern.min_stem_size), start)
       }
     }
   } else {
     start = try start_of(clues, pattern.piece_count)
-    for guide in 0..clues.size { found.explore(clues, guide, start, pattern.min_stem_size) }
+    for guide in 0..clues.size {
+      found.explore(Walk.new(clues, guide, pattern.min_stem_size), start)
+    }
   }
 
   if found.finishes.is_empty() { none } else { found }
@@ -106,72 +115,123 @@ fn start_of(clues: [Clue], piece_count: Size) -> Point? {
   }
 }
 
-// Adds the ways in which one guide can lead through the forms.
-fn LooseFit.explore(edit self, clues: [Clue], guide: Size, start: Point, min_stem_size: Size) {
-  proved require guide < clues.size and is_among(start, clues)
+// One guide's way of leading through the forms. `marks` is what `marks_before_pieces` gives for it.
+type Walk { clues: [Clue], guide: Size, marks: List<Letters>, min_stem_size: Size }
+  claim @guide < @clues.size and @marks.size == @clues[@guide].affixes.size
 
-  marks = marks_before_pieces(clues[guide].affixes)
-  var numbers = Map<Point, Size>()
-  numbers[start] = 0
-  for letters_read in 0..=parts_of(clues[guide].letters).size {
-    invariant every point, _ in numbers { is_among(point, clues) }
+fn Walk.new(clues: [Clue], guide: Size, min_stem_size: Size) -> Walk {
+  proved require guide < clues.size
+  claim result.clues == clues
 
-    var next = Map<Point, Size>()
-    for point, from in numbers {
-      invariant every each, _ in next { is_among(each, clues) }
+  Walk { clues, guide, marks: marks_before_pieces(clues[guide].affixes), min_stem_size }
+}
 
-      if point.pieces_left == 0 {
-        if letters_read >= min_stem_size and are_all_read(clues, point.unread) {
-          @finishes.push(Finish { point: from, stem_size: letters_read })
-        }
+// The points that are reached by one number of the stem's letters, each with its own number.
+type Frontier = Map<Point, Size>
 
-        continue
-      }
+// Adds all the ways of one walk, a letter of the stem at a time.
+fn LooseFit.explore(edit self, walk: Walk, start: Point) {
+  proved require is_among(start, walk.clues)
 
-      piece = point.pieces_left - 1
-      for (letter, owed) in stem_letters(point.unread[guide].cluster, marks[piece], point.owed) {
-        inside = Point {
-          pieces_left: piece + 1,
-          unread: past_letter(clues, point, letter) else continue,
-          owed,
-          is_doubled: false,
-          first_letters: if min_stem_size == 0 {
-            []
-          } else {
-            [letter] + point.first_letters.first_items(min_stem_size - 1)
-          },
-        }
+  var frontier = Frontier()
+  frontier[start] = 0
+  for letters_read in 0..=parts_of(walk.clues[walk.guide].letters).size {
+    invariant are_among(frontier, walk.clues)
 
-        step = Step {
-          from,
-          to: next.get_or_insert(inside, @steps.size + 1),
-          letter,
-          piece,
-          is_first: false,
-          letters_read,
-        }
+    var next = Frontier()
+    for point, number in frontier {
+      invariant are_among(next, walk.clues)
 
-        @steps.push(step)
-
-        before = Point {
-          pieces_left: piece,
-          unread: past_affixes(clues, inside.unread, piece, inside.first_letters) else continue,
-          owed: max(owed - clues[guide].affixes[piece].size, 0),
-          is_doubled: clues.any(clue => clue.doubles(piece)),
-          first_letters: inside.first_letters,
-        }
-
-        @steps.push(Step {
-          ..step,
-          to: next.get_or_insert(before, @steps.size + 1),
-          is_first: true,
-        })
+      if point.pieces_left > 0 {
+        @add_steps(walk, point, number, letters_read, edit next)
+      } else if letters_read >= walk.min_stem_size and are_all_read(walk.clues, point.unread) {
+        @finishes.push(Finish { point: number, stem_size: letters_read })
       }
     }
 
     if next.is_empty() { break }
-    numbers = next
+    frontier = next
   }
+}
+
+// Adds the steps from a point. Each letter that may be next is either inside its piece or its
+// first.
+fn LooseFit.add_steps(
+  edit self,
+  walk: Walk,
+  point: Point,
+  from: Size,
+  letters_read: Size,
+  edit next: Frontier,
+) {
+  proved require point.pieces_left > 0 and is_among(point, walk.clues)
+  proved require are_among(next, walk.clues)
+  claim are_among(next, walk.clues)
+
+  piece = point.pieces_left - 1
+  cluster = point.unread[walk.guide].cluster
+  for (letter, owed) in stem_letters(cluster, walk.marks[piece], point.owed) {
+    invariant are_among(next, walk.clues)
+
+    inside = walk.inside_piece(point, letter, owed) else continue
+    step = Step {
+      from,
+      to: @number_of(inside, edit next),
+      letter,
+      piece,
+      is_first: false,
+      letters_read,
+    }
+
+    @steps.push(step)
+
+    before = walk.before_piece(inside) else continue
+    @steps.push(Step { ..step, to: @number_of(before, edit next), is_first: true })
+  }
+}
+
+// A new point is numbered after the step that's about to reach it, so no two have one number.
+fn LooseFit.number_of(self, point: Point, edit frontier: Frontier) -> Size {
+  frontier.get_or_insert(point, @steps.size + 1)
+}
+
+// The point after one more letter of the piece that's being read.
+fn Walk.inside_piece(self, point: Point, letter: Char, owed: Size) -> Point? {
+  proved require is_among(point, @clues)
+  claim if result is some(next) {
+    is_among(next, @clues) and next.pieces_left == point.pieces_left
+  }
+
+  Point {
+    pieces_left: point.pieces_left,
+    unread: try past_letter(@clues, point, letter),
+    owed,
+    is_doubled: false,
+    first_letters: @first_letters_after(point, letter),
+  }
+}
+
+// The point after the affixes before the piece, if the letter that was just read is its first.
+fn Walk.before_piece(self, inside: Point) -> Point? {
+  proved require inside.pieces_left > 0 and is_among(inside, @clues)
+  claim if result is some(next) { is_among(next, @clues) }
+
+  piece = inside.pieces_left - 1
+  Point {
+    pieces_left: piece,
+    unread: try past_affixes(@clues, inside.unread, piece, inside.first_letters),
+    owed: max(inside.owed - @clues[@guide].affixes[piece].size, 0),
+    is_doubled: @clues.any(clue => clue.doubles(piece)),
+    first_letters: inside.first_letters,
+  }
+}
+
+// A stem only has a least size so that it has the first letters which the pattern copies, so that
+// size is also how many of them a prefix may ask for. Remembering more would keep points apart that
+// go on in the same ways.
+fn Walk.first_letters_after(self, point: Point, letter: Char) -> Letters {
+  remembered = @min_stem_size
+  if remembered == 0 { [] } else { [letter] + point.first_letters.first_items(remembered - 1) }
 }
 
 fn are_all_read(clues: [Clue], unread: [Unread]) -> Bool {
@@ -184,39 +244,48 @@ fn are_all_read(clues: [Clue], unread: [Unread]) -> Bool {
   true
 }
 
-// What the stem's pieces may join up to with this guide, judging by the last copy of them in a
-// form. That's the guide's own if it has one, so that a form that's confirmed can't spoil it.
-fn whole_stems(guide: Clue, copier: Clue, pattern: Pattern) -> List<Letters> {
+// What the stem's pieces may join up to, judging by the last copy of them in the guide itself.
+fn wholes_by_own_copy(guide: Clue) -> List<Letters> {
+  proved require guide.copies_stem()
+
+  clues: List<Clue> = [guide.last_copy(1)]
+  wholes_in(clues, piece_count: 1, min_stem_size: 0, copier: guide)
+}
+
+// The same for a guide that has no such copy, and so is read beside the last one in another form.
+fn wholes_by_other_copy(guide: Clue, copier: Clue, pattern: Pattern) -> List<Letters> {
   proved require guide.affixes.size == pattern.piece_count + 1 and copier.copies_stem()
 
-  is_own = guide.copies_stem()
-  piece_count = if is_own { Size(1) } else { pattern.piece_count }
-  clues: List<Clue> = if is_own {
-    [guide.last_copy(1)]
-  } else {
-    [guide, copier.last_copy(piece_count)]
-  }
+  clues: List<Clue> = [guide, copier.last_copy(pattern.piece_count)]
+  wholes_in(clues, pattern.piece_count, pattern.min_stem_size, copier)
+}
+
+// Lists the joined stems to which the first clue leads. The copy could start anywhere, but few
+// sizes leave room for the rest of the copier's form.
+fn wholes_in(clues: [Clue], piece_count: Size, min_stem_size: Size, copier: Clue) -> List<Letters> {
+  proved require clues.size > 0 and have_pieces(clues, piece_count)
 
   var found = LooseFit { steps: [], finishes: [] }
   start = start_of(clues, piece_count) else return []
-  found.explore(clues, 0, start, if is_own { 0 } else { pattern.min_stem_size })
+  found.explore(Walk.new(clues, 0, min_stem_size), start)
 
-  // The copy could start anywhere, but few sizes leave room for the rest of its form.
-  (least, most) = (if is_own { guide } else { copier }).stem_parts()
+  (least, most) = copier.stem_parts()
+  aims = List.filled(piece_count, Aim { place: :from_start(0) })
+  ways = found.finishes_within(least, most).filter_map(finish => found.best_way(finish, aims))
+  Set.of(ways.map(way => letters_of(text_of(whole_of(way.stem))))).keys()
+}
+
+// The finishes whose stems have this many parts, as `parts_of` counts them.
+fn LooseFit.finishes_within(self, least: Int, most: Int) -> List<Finish> {
   var parts = Map<Size, Int>()
   parts[0] = 0
-  for step in found.steps {
+  for step in @steps {
     if parts.get(step.from) is some(before) and before <= most {
       parts[step.to] = before + parts_of([step.letter]).size
     }
   }
 
-  aims = List.filled(piece_count, Aim { place: :from_start(0) })
-  stems = found.finishes
-    .filter(finish => parts.get(finish.point) is some(count) and least <= count <= most)
-    .filter_map(finish => found.best_way(finish, aims))
-
-  Set.of(stems.map(each => letters_of(text_of(whole_of(each.stem))))).keys()
+  @finishes.filter(finish => parts.get(finish.point) is some(count) and least <= count <= most)
 }
 
 // The fewest and most parts that the stem may have, as `parts_of` counts them.
@@ -358,6 +427,10 @@ fn Unread.past(self, letters: [Char], letter: Char) -> Unread? {
 
 spec fn is_among(point: Point, clues: [Clue]) -> Bool {
   point.unread.size == clues.size and every clue in clues { point.pieces_left < clue.affixes.size }
+}
+
+spec fn are_among(frontier: Frontier, clues: [Clue]) -> Bool {
+  every point, _ in frontier { is_among(point, clues) }
 }
 
 spec fn have_pieces(clues: [Clue], piece_count: Int) -> Bool {
