@@ -2,13 +2,16 @@
 //
 // A table has one form for each slot, such as "plural" or "past". An empty form means that the word
 // has no such form, as "scissors" has no singular.
+//
+// This file has the three calls: `learn`, `Model.inflect` and `Model.patterns`. The steps of
+// `inflect` are in inflect/, and the terms that the claims use are defined in proofs/terms.stet.
 
 pub module
 
 // The words come from an app's own users, so none may be able to stop it.
 must not panic
 
-part proofs/analogy
+part inflect/query, inflect/candidates, inflect/capitalized, proofs/terms, proofs/analogy
 
 import unicode
 import ./core/capitals {
@@ -224,272 +227,6 @@ pub fn Model.inflect(self, known: [(Text, Text)], capitals: Bool = false) -> Inf
   Inflection { proposals, question }
 }
 
-// The proposals for the forms just as they were typed.
-fn Model.proposals_for(self, known: [(Text, Text)], forms: [KnownForm]) -> List<Proposal> {
-  proved require @is_consistent(known)
-    and @are_read_from(forms, known)
-    and are_usable(forms, @slots.size)
-  claim every each in result { @is_sound(each, forms) and @has_forms(each.forms, known) }
-  claim is_ranked(result) and has_no_repeats(result) and examples_come_first(result)
-  claim @leaves_none_out(result, forms) and @reproduces_examples(result, known)
-
-  candidates = @typed_candidates(known, forms)
-  spec unranked = candidates
-  proposals = rank(candidates)
-  proof ranking_keeps_all(self, unranked, proposals, forms)
-  proof examples_rank_first(self, unranked, proposals, forms)
-  proposals
-}
-
-// The proposals for a word that was typed with a capital.
-fn Model.capitalized_proposals(self, known: [(Text, Text)], forms: [KnownForm]) -> List<Proposal>
-    fails InflectError {
-  proved require @is_consistent(known)
-    and @are_read_from(forms, known)
-    and are_usable(forms, @slots.size)
-  claim succeeds and every each in result { @has_forms(each.forms, known) }
-  claim succeeds and has_no_repeats(result) and @reproduces_examples(result, known)
-  claim succeeds and is_ranked_after(result, @typed_examples(known, forms))
-  claim succeeds and @has_with_capitals(result, @small_proposals(known), known)
-
-  found = @small_proposals(known) + @other_candidates(forms, @read_known(in_small_letters(known)))
-  capitals = @typed_capitals(known)
-  rank_after(
-    @typed_examples(known, forms),
-    found.map(each => @with_capitals(each, known, capitals)),
-  )
-}
-
-// An example may have a capital of its own, and then it comes back as it was given.
-fn Model.typed_examples(self, known: [(Text, Text)], forms: [KnownForm]) -> List<Proposal> {
-  proved require @is_consistent(known)
-    and @are_read_from(forms, known)
-    and are_usable(forms, @slots.size)
-  claim every each in result {
-    each.is_example and @is_sound(each, forms) and @has_forms(each.forms, known)
-  }
-
-  claim has_no_repeats(result) and is_ranked(result) and @reproduces_examples(result, known)
-
-  @proposals_for(known, forms).filter(each => each.is_example)
-}
-
-// What's proposed for the same word with a small first letter.
-fn Model.small_proposals(self, known: [(Text, Text)]) -> List<Proposal> fails InflectError {
-  claim succeeds
-    == (@is_consistent(in_small_letters(known)) and known.any(pair => not pair.1.is_empty()))
-  claim if succeeds {
-    every each in result { each.forms.size == @slots.size }
-  }
-
-  small = in_small_letters(known)
-  @proposals_for(small, @read_known(small))
-}
-
-// The candidates of the patterns that don't fit the small spelling, but do fit what was typed.
-fn Model.other_candidates(self, typed: [KnownForm], small: [KnownForm]) -> List<Proposal> {
-  proved require are_usable(typed, @slots.size) and are_usable(small, @slots.size)
-  claim every each in result { each.forms.size == @slots.size }
-
-  var others = List<Proposal>()
-  for casing, groups in other_casings(@groups, @tables, typed, small) {
-    for each in @candidates(casing) {
-      // An example may stand for another group's guess. One that was typed gets no capitals.
-      is_wanted = if each.is_example {
-        not agrees(@tables[each.model_index], typed)
-      } else {
-        groups.has(@group_of[each.model_index])
-      }
-
-      if is_wanted { others.push(each) }
-    }
-  }
-
-  others
-}
-
-fn in_small_letters(known: [(Text, Text)]) -> List<(Text, Text)> {
-  known.map(pair => (pair.0, uncapitalized(pair.1)))
-}
-
-// They're in the order of their slots, since the earlier of two for one small letter counts.
-fn Model.typed_capitals(self, known: [(Text, Text)]) -> List<TypedCapital> {
-  capitals_typed_in(@slots.filter_map(name => known.first_where(pair => pair.0 == name)?.1))
-}
-
-// Puts a capital on each form that's filled in, and the caller's own text in the known slots.
-fn Model.with_capitals(
-  self,
-  proposal: Proposal,
-  known: [(Text, Text)],
-  capitals: [TypedCapital],
-) -> Proposal {
-  proved require proposal.forms.size == @slots.size and @is_consistent(known)
-  proved require capitals == @typed_capitals(known)
-  claim @has_forms(result.forms, known) and @shows_capitals(result.forms, proposal.forms, known)
-
-  forms = proposal.forms.map(form => capitalized_as(form, capitals))
-  Proposal { ..proposal, forms: @as_typed(forms, known) }
-}
-
-fn Model.read_known(self, known: [(Text, Text)]) -> List<KnownForm> fails InflectError {
-  claim if succeeds { @are_read_from(result, known) }
-  claim if succeeds { are_usable(result, @slots.size) }
-  claim succeeds == (@is_consistent(known) and known.any(pair => not pair.1.is_empty()))
-  claim if fails error { @is_at_fault(known, error) }
-
-  var forms = List<KnownForm>()
-  for (name, form) in known {
-    slot = @slots.find(name) else fail :unknown_slot(name)
-    if known.any(other => other.0 == name and other.1 != form) { fail :conflicting_forms(name) }
-    forms.push(KnownForm { slot, letters: letters_of(form) })
-  }
-
-  if forms.all(form => form.letters.is_empty()) { fail :no_known_form }
-  forms
-}
-
-// The candidates, with the caller's own text in the known slots.
-fn Model.typed_candidates(self, known: [(Text, Text)], forms: [KnownForm]) -> List<Proposal> {
-  proved require @is_consistent(known)
-    and @are_read_from(forms, known)
-    and are_usable(forms, @slots.size)
-  claim every each in result { @is_sound(each, forms) and @has_forms(each.forms, known) }
-  claim @leaves_none_out(result, forms)
-  claim @reproduces_examples(result, known)
-
-  candidates = @candidates(forms)
-  var typed = List<Proposal>()
-  for each in candidates {
-    invariant every done, proposal in typed {
-      is_typed_from(proposal, candidates[done], forms)
-        and @has_forms(proposal.forms, known)
-        and if @has_forms(candidates[done].forms, known) {
-          proposal.forms == candidates[done].forms
-        }
-    }
-
-    proposal = Proposal { ..each, forms: @as_typed(each.forms, known) }
-    typed.push(proposal)
-  }
-
-  proof typing_keeps_all(self, candidates, typed, forms)
-
-  typed
-}
-
-// Letters ignore how an accent was encoded, but callers get back exactly what they passed.
-fn Model.as_typed(self, forms: [Text], known: [(Text, Text)]) -> List<Text> {
-  proved require forms.size == @slots.size
-  claim result.size == @slots.size
-  claim if @is_consistent(known) { @has_forms(result, known) }
-  claim every slot, form in result {
-    form == forms[slot] or any pair in known { pair.0 == @slots[slot] and pair.1 == form }
-  }
-
-  claim if @has_forms(forms, known) { result == forms }
-
-  List.filled_by(
-    @slots.size,
-    slot => known.first_where(pair => pair.0 == @slots[slot])?.1 else forms[slot],
-  )
-}
-
-fn Model.candidates(self, known: [KnownForm]) -> List<Proposal> {
-  proved require are_usable(known, @slots.size)
-  claim every each in result { @is_candidate(each, known) }
-  claim every at, table in @tables {
-    if has_letters(table, known) {
-      any each in result { each.forms == @examples[at] and each.is_example }
-    }
-  }
-
-  claim @leaves_none_out(result, known)
-
-  matches = @matching_examples(known)
-  guesses = @guesses(known, matches)
-  proof together_cover_all(self, matches, guesses, known)
-  matches + guesses
-}
-
-// Proposes each example that has the known forms, just as it was given.
-fn Model.matching_examples(self, known: [KnownForm]) -> List<Proposal> {
-  proved require are_usable(known, @slots.size)
-  claim @are_matches(result, known, @tables.size)
-
-  var matches = List<Proposal>()
-  for at, table in @tables {
-    invariant @are_matches(matches, known, at)
-
-    if not agrees(table, known) { continue }
-    matches.push(Proposal {
-      forms: @examples[at],
-      model_word: headword(@examples[at]),
-      model_index: at,
-      is_example: true,
-      shared_ending: longest_ending(table, known),
-      example_count: @groups[@group_of[at]].members.size,
-    })
-  }
-
-  matches
-}
-
-// Proposes a table for each pattern that fits, unless one of `matches` already speaks for it.
-fn Model.guesses(self, known: [KnownForm], matches: [Proposal]) -> List<Proposal> {
-  proved require are_usable(known, @slots.size)
-  proved require @are_matches(matches, known, @tables.size)
-  claim every each in result { @is_candidate(each, known) }
-  claim every group in @groups { @is_covered(group, matches, result, known) }
-
-  matched_groups = Set.of(matches.map(each => @group_of[each.model_index]))
-
-  // Letters can differ and still read the same, as when a pattern puts an accent after an "e".
-  matched_tables = Set.of(matches.map(each => texts_of(@tables[each.model_index])))
-  tangles = tangles_in(known)
-  var guesses = List<Proposal>()
-  for at, group in @groups {
-    invariant every each in guesses { @is_candidate(each, known) }
-    invariant every done in @groups[..at] { @is_covered(done, matches, guesses, known) }
-
-    prove every each in matches {
-      if @group_of[each.model_index] == at { @stands_for(each, group, known) }
-    }
-
-    if matched_groups.has(at) { continue }
-    found = guess(group, @tables, known, tangles) else continue
-    forms = texts_of(found.table)
-    prove every each in matches {
-      if is_text_of(forms, @tables[each.model_index]) { @stands_for(each, group, known) }
-    } by {
-      match_stands_in(self, each, group, found.table, forms, known)
-    }
-
-    if matched_tables.has(forms) { continue }
-    proposal = Proposal {
-      forms,
-      model_word: headword(@examples[found.model]),
-      model_index: found.model,
-      is_example: false,
-      shared_ending: found.shared_ending,
-      example_count: group.members.size,
-    }
-
-    proof has_one_group(self, at)
-    prove reads_as(proposal.forms, found.table) and is_made_by(proposal.forms, group, known)
-    prove @is_candidate(proposal, known) and @stands_for(proposal, group, known)
-    guesses.push(proposal)
-  }
-
-  guesses
-}
-
-fn texts_of(table: [Letters]) -> List<Text> {
-  claim is_text_of(result, table)
-
-  table.map(form => text_of(form))
-}
-
 // A way of inflecting, and the example words that follow it.
 pub data Pattern {
   // One for each slot, with numbers for the letters that stay constant, as in "ge{1}u{2}en", and
@@ -528,169 +265,4 @@ fn headword(forms: [Text]) -> Text {
   claim is_headword(result, forms)
 
   forms.first_where(form => not form.is_empty()) else panic("learn refuses a table with no forms")
-}
-
-// The claims above are written in terms of these definitions.
-
-// Whether a table has each of the known forms in its slot, byte for byte.
-pub spec fn Model.has_forms(self, forms: [Text], known: [(Text, Text)]) -> Bool {
-  forms.size == @slots.size and every pair in known {
-    any slot, name in @slots { name == pair.0 and forms[slot] == pair.1 }
-  }
-}
-
-// Whether a proposal is what it says it is. An example's forms are the very text that was given.
-spec fn Model.is_sound(self, proposal: Proposal, known: [KnownForm]) -> Bool {
-  proposal.forms.size == @slots.size
-    and @has_true_evidence(proposal, known)
-    and is_made_by(proposal.forms, @group_for(proposal), known)
-    and if proposal.is_example {
-      is_retyped(proposal.forms, @examples[proposal.model_index], known)
-    }
-}
-
-spec fn Model.leaves_none_out(self, proposals: [Proposal], known: [KnownForm]) -> Bool {
-  every group in @groups {
-    if fits(group, known) {
-      any proposal in proposals { @stands_for(proposal, group, known) }
-    }
-  }
-}
-
-// Whether each example that has the known forms is proposed just as it was given.
-spec fn Model.reproduces_examples(self, proposals: [Proposal], known: [(Text, Text)]) -> Bool {
-  every example in @examples {
-    if @has_forms(example, known) {
-      any proposal in proposals { proposal.forms == example and proposal.is_example }
-    }
-  }
-}
-
-// Whether each of the small spelling's tables is proposed, with capitals.
-spec fn Model.has_with_capitals(
-  self,
-  proposals: [Proposal],
-  small: [Proposal],
-  known: [(Text, Text)],
-) -> Bool {
-  every each in small {
-    any proposal in proposals { @shows_capitals(proposal.forms, each.forms, known) }
-  }
-}
-
-// Whether each form that isn't known reads as the small one does with a capital.
-spec fn Model.shows_capitals(self, forms: [Text], small: [Text], known: [(Text, Text)]) -> Bool {
-  forms.size == @slots.size and small.size == @slots.size and every slot, name in @slots {
-    (any pair in known { pair.0 == name })
-      or unicode.nfc(forms[slot])
-        == unicode.nfc(capitalized_as(small[slot], @typed_capitals(known)))
-  }
-}
-
-// The group of a proposal's model word.
-spec fn Model.group_for(self, proposal: Proposal) -> Group {
-  require proposal.model_index < @examples.size
-
-  @groups[@group_of[proposal.model_index]]
-}
-
-spec fn Model.has_true_evidence(self, proposal: Proposal, known: [KnownForm]) -> Bool {
-  proposal.model_index < @examples.size
-    and is_headword(proposal.model_word, @examples[proposal.model_index])
-    and proposal.is_example == has_letters(@tables[proposal.model_index], known)
-    and proposal.example_count == @group_for(proposal).members.size
-    and shares_ending(@tables[proposal.model_index], known, proposal.shared_ending)
-    and not @has_ending(@group_for(proposal), known, proposal.shared_ending + 1)
-}
-
-// Whether one of the group's examples shares this many final letters with a known form.
-spec fn Model.has_ending(self, group: Group, known: [KnownForm], count: Int) -> Bool {
-  any member in group.members {
-    member.example < @tables.size and shares_ending(@tables[member.example], known, count)
-  }
-}
-
-spec fn fits(group: Group, known: [KnownForm]) -> Bool {
-  any stem: Stem { gives(group.pattern, stem, known) }
-}
-
-// Whether the group's pattern makes all of these forms, and the known ones, from one stem.
-spec fn is_made_by(forms: [Text], group: Group, known: [KnownForm]) -> Bool {
-  any table: Table {
-    group.pattern.can_spell(table) and agrees_in_nfc(table, known) and reads_as(forms, table)
-  }
-}
-
-// Whether the proposal is a table of the group's, with evidence at least as good as the group's.
-spec fn Model.stands_for(self, proposal: Proposal, group: Group, known: [KnownForm]) -> Bool {
-  is_made_by(proposal.forms, group, known)
-    and not @has_ending(group, known, proposal.shared_ending + 1)
-    and (proposal.is_example
-      or proposal.example_count >= group.members.size
-      or not @has_ending(group, known, proposal.shared_ending))
-}
-
-spec fn examples_come_first(proposals: [Proposal]) -> Bool {
-  every j in 0..proposals.size {
-    every i in 0..j { proposals[i].is_example or not proposals[j].is_example }
-  }
-}
-
-// Whether the forms are the table's, however their accents are encoded.
-spec fn reads_as(forms: [Text], table: [Letters]) -> Bool {
-  forms.size == table.size and every slot, form in forms {
-    form == text_of(table[slot]) or text_of(letters_of(form)) == text_of(table[slot])
-  }
-}
-
-// Whether the tables are the same, but for how the known forms are encoded.
-spec fn is_retyped(typed: [Text], forms: [Text], known: [KnownForm]) -> Bool {
-  typed.size == forms.size and every slot, text in typed {
-    text == forms[slot]
-      or any form in known { form.slot == slot and form.letters == letters_of(text) }
-  }
-}
-
-spec fn is_headword(word: Text, forms: [Text]) -> Bool {
-  word.size > 0 and any slot, form in forms {
-    form == word and every earlier in forms[..slot] { earlier.size == 0 }
-  }
-}
-
-spec fn Model.shows(self, pattern: Pattern, group: Group) -> Bool {
-  pattern.indexes.size == group.members.size
-    and pattern.words.size == group.members.size
-    and every at, member in group.members {
-      pattern.indexes[at] == member.example
-        and member.example < @examples.size
-        and is_headword(pattern.words[at], @examples[member.example])
-    }
-}
-
-spec fn spells(table: [Letters], forms: [Text]) -> Bool {
-  table.size == forms.size and every slot, form in forms { table[slot] == letters_of(form) }
-}
-
-// Whether each known form names a slot, and no slot has two different ones.
-pub spec fn Model.is_consistent(self, known: [(Text, Text)]) -> Bool {
-  every a in known {
-    @slots.has(a.0) and every b in known { a.0 != b.0 or a.1 == b.1 }
-  }
-}
-
-// Whether the known forms have the fault that the error names.
-spec fn Model.is_at_fault(self, known: [(Text, Text)], error: InflectError) -> Bool {
-  match error {
-    :no_known_form => every pair in known { pair.1.is_empty() }
-    :unknown_slot(name) => not @slots.has(name) and any pair in known { pair.0 == name }
-    :conflicting_forms(name) => any a in known {
-      any b in known { a.0 == name and b.0 == name and a.1 != b.1 }
-    }
-  }
-}
-
-spec fn are_distinct(names: [Text]) -> Bool {
-  every j in 0..names.size {
-    every i in 0..j { names[i] != names[j] }
-  }
 }
