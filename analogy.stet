@@ -178,11 +178,13 @@ pub fn Model.inflect(self, known: [(Text, Text)], capitals: Bool = false) -> Inf
 
   // Each table follows its model word's pattern, and the evidence that it's ranked by is true.
   claim if succeeds and is_read_as_typed {
-    every proposal in result.proposals { @is_sound(proposal, @read_known(known)) }
+    every proposal in result.proposals { @is_sound(proposal, @query(known).as_letters) }
   }
 
   // No pattern that fits is left out, or ranked lower than its own examples would put it.
-  claim if succeeds and is_read_as_typed { @leaves_none_out(result.proposals, @read_known(known)) }
+  claim if succeeds and is_read_as_typed {
+    @leaves_none_out(result.proposals, @query(known).as_letters)
+  }
 
   // Every example is reproduced from any of its forms, and no guess comes ahead of it.
   claim if succeeds and is_read_as_typed { examples_come_first(result.proposals) }
@@ -190,16 +192,14 @@ pub fn Model.inflect(self, known: [(Text, Text)], capitals: Bool = false) -> Inf
 
   // The option changes nothing unless a form is capitalized. Then the examples that were typed come
   // first, the other tables are in order, and none that the small spelling gets is lost.
-  claim if succeeds and is_read_as_typed {
-    result.proposals == @proposals_for(known, @read_known(known))
+  claim if succeeds and is_read_as_typed { result.proposals == @query(known).proposals() }
+
+  claim if succeeds and not is_read_as_typed {
+    is_ranked_after(result.proposals, @query(known).typed_examples())
   }
 
   claim if succeeds and not is_read_as_typed {
-    is_ranked_after(result.proposals, @typed_examples(known, @read_known(known)))
-  }
-
-  claim if succeeds and not is_read_as_typed {
-    @has_with_capitals(result.proposals, @small_proposals(known), known)
+    @query(known).has_with_capitals(result.proposals, @query(known).in_small_letters().proposals())
   }
 
   // There's a question whenever a reader has a choice, and it's about a form that shows the choice.
@@ -216,11 +216,11 @@ pub fn Model.inflect(self, known: [(Text, Text)], capitals: Bool = false) -> Inf
   claim if fails error { @is_at_fault(known, error) }
   claim terminates
 
-  forms = @read_known(known)
+  query = @query(known)
   proposals = if capitals and known.any(pair => is_capitalized(pair.1)) {
-    @capitalized_proposals(known, forms)
+    query.capitalized_proposals()
   } else {
-    @proposals_for(known, forms)
+    query.proposals()
   }
 
   question = best_question(proposals, @slots.size).map(slot => @slots[slot])

@@ -1,12 +1,16 @@
 // Carries what's known of each candidate through to the proposals that `inflect` returns.
 part of analogy
 
-spec fn Model.are_read_from(self, forms: [KnownForm], known: [(Text, Text)]) -> Bool {
-  forms.size == known.size and every at, form in forms {
+spec fn Model.are_read_from(self, known: [KnownForm], pairs: [(Text, Text)]) -> Bool {
+  known.size == pairs.size and every at, form in known {
     form.slot < @slots.size
-      and @slots[form.slot] == known[at].0
-      and form.letters == letters_of(known[at].1)
+      and @slots[form.slot] == pairs[at].0
+      and form.letters == letters_of(pairs[at].1)
   }
+}
+
+spec fn Query.is_answered_by(self, proposal: Proposal) -> Bool {
+  @model.is_sound(proposal, @as_letters) and @model.has_forms(proposal.forms, @pairs)
 }
 
 spec fn Model.is_candidate(self, proposal: Proposal, known: [KnownForm]) -> Bool {

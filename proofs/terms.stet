@@ -2,8 +2,8 @@
 part of analogy
 
 // Whether a table has each of the known forms in its slot, byte for byte.
-pub spec fn Model.has_forms(self, forms: [Text], known: [(Text, Text)]) -> Bool {
-  forms.size == @slots.size and every pair in known {
+pub spec fn Model.has_forms(self, forms: [Text], pairs: [(Text, Text)]) -> Bool {
+  forms.size == @slots.size and every pair in pairs {
     any slot, name in @slots { name == pair.0 and forms[slot] == pair.1 }
   }
 }
@@ -27,32 +27,26 @@ spec fn Model.leaves_none_out(self, proposals: [Proposal], known: [KnownForm]) -
 }
 
 // Whether each example that has the known forms is proposed just as it was given.
-spec fn Model.reproduces_examples(self, proposals: [Proposal], known: [(Text, Text)]) -> Bool {
+spec fn Model.reproduces_examples(self, proposals: [Proposal], pairs: [(Text, Text)]) -> Bool {
   every example in @examples {
-    if @has_forms(example, known) {
+    if @has_forms(example, pairs) {
       any proposal in proposals { proposal.forms == example and proposal.is_example }
     }
   }
 }
 
 // Whether each of the small spelling's tables is proposed, with capitals.
-spec fn Model.has_with_capitals(
-  self,
-  proposals: [Proposal],
-  small: [Proposal],
-  known: [(Text, Text)],
-) -> Bool {
+spec fn Query.has_with_capitals(self, proposals: [Proposal], small: [Proposal]) -> Bool {
   every each in small {
-    any proposal in proposals { @shows_capitals(proposal.forms, each.forms, known) }
+    any proposal in proposals { @shows_capitals(proposal.forms, each.forms) }
   }
 }
 
 // Whether each form that isn't known reads as the small one does with a capital.
-spec fn Model.shows_capitals(self, forms: [Text], small: [Text], known: [(Text, Text)]) -> Bool {
-  forms.size == @slots.size and small.size == @slots.size and every slot, name in @slots {
-    (any pair in known { pair.0 == name })
-      or unicode.nfc(forms[slot])
-        == unicode.nfc(capitalized_as(small[slot], @typed_capitals(known)))
+spec fn Query.shows_capitals(self, forms: [Text], small: [Text]) -> Bool {
+  forms.size == small.size == @model.slots.size and every slot, name in @model.slots {
+    (any pair in @pairs { pair.0 == name })
+      or unicode.nfc(forms[slot]) == unicode.nfc(capitalized_as(small[slot], @typed_capitals()))
   }
 }
 
@@ -141,19 +135,19 @@ spec fn spells(table: [Letters], forms: [Text]) -> Bool {
 }
 
 // Whether each known form names a slot, and no slot has two different ones.
-pub spec fn Model.is_consistent(self, known: [(Text, Text)]) -> Bool {
-  every a in known {
-    @slots.has(a.0) and every b in known { a.0 != b.0 or a.1 == b.1 }
+pub spec fn Model.is_consistent(self, pairs: [(Text, Text)]) -> Bool {
+  every a in pairs {
+    @slots.has(a.0) and every b in pairs { a.0 != b.0 or a.1 == b.1 }
   }
 }
 
 // Whether the known forms have the fault that the error names.
-spec fn Model.is_at_fault(self, known: [(Text, Text)], error: InflectError) -> Bool {
+spec fn Model.is_at_fault(self, pairs: [(Text, Text)], error: InflectError) -> Bool {
   match error {
-    :no_known_form => every pair in known { pair.1.is_empty() }
-    :unknown_slot(name) => not @slots.has(name) and any pair in known { pair.0 == name }
-    :conflicting_forms(name) => any a in known {
-      any b in known { a.0 == name and b.0 == name and a.1 != b.1 }
+    :no_known_form => every pair in pairs { pair.1.is_empty() }
+    :unknown_slot(name) => not @slots.has(name) and any pair in pairs { pair.0 == name }
+    :conflicting_forms(name) => any a in pairs {
+      any b in pairs { a.0 == name and b.0 == name and a.1 != b.1 }
     }
   }
 }
