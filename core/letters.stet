@@ -37,6 +37,7 @@ pub fn text_of(letters: [Char]) -> Text {
   claim result.is_empty() == letters.is_empty()
 
   var text = ""
+  text.reserve(letters.size)
   for letter in letters { text.push_char(letter) }
   proof keeps_a_letter(text)
   unicode.nfc(text)

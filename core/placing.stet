@@ -58,6 +58,11 @@ pub fn placed_stem(found: Fit, aims: [Aim]) -> Stem {
   proved require aims.size == found.piece_count
   claim found.allows(result)
 
+  // Most patterns have only places to aim for, and needn't pay for a shortlist.
+  if aims.all(aim => aim.lead is none and aim.letter is none) {
+    return found.stem_near(aims.map(aim => aim.offset(found.stem_size)))
+  }
+
   var shortlist = Shortlist { found, lead: [], can_start: found.can_start }
   for piece, aim in reverse aims {
     if aim.lead is some(lead) { shortlist.prefer_lead(piece, lead) }
@@ -101,12 +106,16 @@ fn Shortlist.narrowed(self, lead: [Char], piece: Size, starts: [Bool]) -> List<L
   claim if result is some(rows) { is_table_for(rows, @found) }
 
   var rows = copy @can_start
-  rows[piece] = both(rows[piece], starts)
+  keep_only(edit rows[piece], starts)
   for at in 0..@found.piece_count {
     invariant is_table_for(rows, @found)
 
-    ends = both(@found.ends_of(at, rows[at]), ends_within(@found, lead, at, rows[at]))
-    rows[at + 1] = both(ends, rows[at + 1])
+    var ends = @found.ends_of(at, rows[at])
+    if not lead.is_empty() {
+      keep_only(edit ends, ends_within(@found, lead, at, rows[at]))
+    }
+
+    keep_only(edit rows[at + 1], ends)
   }
 
   if rows[@found.piece_count][@found.stem_size] { rows } else { none }
@@ -167,11 +176,10 @@ fn keeps_to(found: Fit, lead: [Char], piece: Size, offset: Size) -> Bool {
   offset >= lead.size or found.letter_in(piece, offset) == lead[offset]
 }
 
-fn both(a: [Bool], b: [Bool]) -> List<Bool> {
-  proved require a.size == b.size
-  claim result.size == a.size and every at, is_both in result { is_both == (a[at] and b[at]) }
+fn keep_only(edit marks: [Bool], wanted: [Bool]) {
+  proved require marks.size == wanted.size
 
-  List.filled_by(a.size, at => a[at] and b[at])
+  for at, is_wanted in wanted { marks[at] = marks[at] and is_wanted }
 }
 
 // Whether there's a row for each piece and for the word's end, with a mark for each offset.
