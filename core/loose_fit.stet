@@ -260,8 +260,7 @@ fn wholes_by_other_copy(guide: Clue, copier: Clue, pattern: Pattern) -> List<Let
   wholes_in(clues, pattern.piece_count, pattern.min_stem_size, copier)
 }
 
-// Lists the joined stems to which the first clue leads. The copy could start anywhere, but few
-// sizes leave room for the rest of the copier's form.
+// Lists the joined stems to which the first clue leads.
 fn wholes_in(clues: [Clue], piece_count: Size, min_stem_size: Size, copier: Clue) -> List<Letters> {
   proved require clues.size > 0 and have_pieces(clues, piece_count)
 
@@ -269,14 +268,14 @@ fn wholes_in(clues: [Clue], piece_count: Size, min_stem_size: Size, copier: Clue
   start = start_of(clues, piece_count) else return []
   found.explore(Walk.new(clues, 0, min_stem_size), start)
 
-  (least, most) = copier.stem_parts()
   aims = List.filled(piece_count, Aim { place: :from_start(0) })
-  ways = found.finishes_within(least, most).filter_map(finish => found.best_way(finish, aims))
+  ways = found.finishes_for(copier).filter_map(finish => found.best_way(finish, aims))
   Set.of(ways.map(way => letters_of(text_of(whole_of(way.stem))))).keys()
 }
 
-// The finishes whose stems have this many parts, as `parts_of` counts them.
-fn LooseFit.finishes_within(self, least: Int, most: Int) -> List<Finish> {
+// The copy could start anywhere, but only these finishes leave room for the rest of its form.
+fn LooseFit.finishes_for(self, copier: Clue) -> List<Finish> {
+  (least, most) = copier.stem_parts()
   var parts = Map<Size, Int>()
   parts[0] = 0
   for step in @steps {

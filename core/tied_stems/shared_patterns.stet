@@ -46,12 +46,20 @@ pub fn shared_patterns(
   words = batch.map(example => Word { example, bits: letter_bits(tables[example]) })
   var tried = Set<List<Options>>(), found = List<Separation>()
   for member in own {
+    invariant every each in found { is_suggestible(each, batch, tables) }
+
     table = tables[member.example]
     limit = limit_for(table)
     for stem in tied_stems(table, member.stem, limit) {
+      invariant every each in found { is_suggestible(each, batch, tables) }
+
       options = table.map(form => options_for(form, stem, limit))
       if not tried.add(options) { continue }
-      for draft in finished(options, candidates(options, words, tables), tables, suggested, limit) {
+      examples = candidates(options, words, tables)
+      prove every example in examples { batch.has(example) }
+      for draft in finished(options, examples, tables, suggested, limit) {
+        invariant every each in found { is_suggestible(each, batch, tables) }
+
         if suggested.covers(draft.examples) { continue }
         found.push(draft.separation(tables) else continue)
         if draft.examples.size == batch.size { return found }
