@@ -175,7 +175,11 @@ pub fn Fit.all_starts(self) -> List<Map<Size, Char?>> {
   for piece in reverse 0..@piece_count {
     invariant every end in ends { end <= @stem_size and @can_start[piece][end] }
 
-    ends = Set.of(ends.flat_map(end => @starts_of(piece, end))).keys()
+    starts = ends.flat_map(end => @starts_of(piece, end))
+
+    // Stating this keeps the proof quick.
+    prove every start in starts { start <= @stem_size and @can_start[piece][start] }
+    ends = Set.of(starts).keys()
     all[piece] = Map.of(ends, start => (start, @letter_in(piece, start)))
   }
 

@@ -1,7 +1,7 @@
 // An example as a member of a pattern, and the terms in which claims speak of members.
 
 import ./letters { Letters }
-import ./pattern { Pattern, Separation, Table, is_word }
+import ./pattern { Pattern, Separation, Table, is_within_spelling, is_word }
 import ./stem { Stem, total_size }
 
 // `example` is the word's position among the tables.
@@ -18,6 +18,12 @@ pub spec fn lists(members: [Member], example: Int) -> Bool {
 pub proof fn stem_is_short(pattern: Pattern, stem: [Letters], table: Table) {
   require pattern.spells(stem, table) and is_word(table)
   claim is_short_stem(pattern, stem)
+
+  // The stem is no longer than a form that has it.
+  if table.find_where(form => form.size > 0) is some(slot)
+      and pattern.templates[slot] is some(template) {
+    is_within_spelling(template, stem)
+  }
 }
 
 // No table is listed twice.

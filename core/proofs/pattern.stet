@@ -132,6 +132,11 @@ pub proof fn has_form_size(template: Template, stem: [Letters]) {
   ends_with_suffix(template, total_size(stem))
 }
 
+pub proof fn is_within_spelling(template: Template, stem: [Letters]) {
+  require template.affixes.size == stem.size + 1
+  claim total_size(stem) <= spelling(template.affixes, stem).size
+}
+
 pub proof fn spelling_has_piece(form: [Char], template: Template, stem: [Letters], piece: Int) {
   require template.takes(stem)
     and spelling(template.affixes, stem) == form

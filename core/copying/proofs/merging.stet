@@ -99,6 +99,9 @@ proof fn are_merged(
   require any each in found { each is not none }
   claim members.size > 0 and are_spelled(members, pattern, tables)
   claim every member in members { is_short_stem(pattern, member.stem) } by {
+    // Stating this keeps the proof quick.
+    prove member.example < tables.size and pattern.spells(member.stem, tables[member.example])
+    prove is_word(tables[member.example])
     stem_is_short(pattern, member.stem, tables[member.example])
   }
 }
