@@ -120,6 +120,7 @@ pub fn Fit.stem_near(self, wanted: [Int]) -> Stem {
 
   var cuts = List.filled(@piece_count + 1, @stem_size)
   for piece, target in reverse wanted {
+    // Each cut is at a place that the table marks, so the piece before it can start somewhere.
     invariant @is_cut_from(piece, cuts)
 
     cuts[piece] = @starts_of(piece, cuts[piece + 1]).min_by(offset => distance(offset, target))
@@ -325,8 +326,7 @@ pub spec fn are_usable(known: [KnownForm], slot_count: Int) -> Bool {
 
 pub spec fn Fit.allows(self, stem: [Letters]) -> Bool { solves(@clues, stem) }
 
-// Whether the pieces from `first` on fit between the cuts, the last of which is the stem's end. The
-// table marks each cut, so the piece before it can start somewhere.
+// Whether the pieces from `first` on fit between the cuts, and the table marks where they begin.
 pub spec fn Fit.is_cut_from(self, first: Int, cuts: [Size]) -> Bool {
   0 <= first <= @piece_count == cuts.size - 1
     and cuts[@piece_count] == @stem_size

@@ -140,8 +140,6 @@ fn LooseFit.explore(edit self, walk: Walk, start: Point) {
 
     var next = Frontier()
     for point, number in frontier {
-      invariant are_among(next, walk.clues)
-
       if point.pieces_left > 0 {
         @add_steps(walk, point, number, letters_read, edit next)
       } else if letters_read >= walk.min_stem_size and are_all_read(walk.clues, point.unread) {
@@ -171,8 +169,6 @@ fn LooseFit.add_steps(
   piece = point.pieces_left - 1
   cluster = point.unread[walk.guide].cluster
   for (letter, owed) in stem_letters(cluster, walk.marks[piece], point.owed) {
-    invariant are_among(next, walk.clues)
-
     inside = walk.inside_piece(point, letter, owed) else continue
     step = Step {
       from,

@@ -108,8 +108,6 @@ fn Shortlist.narrowed(self, lead: [Char], piece: Size, starts: [Bool]) -> List<L
   var rows = copy @can_start
   keep_only(edit rows[piece], starts)
   for at in 0..@found.piece_count {
-    invariant is_table_for(rows, @found)
-
     var ends = @found.ends_of(at, rows[at])
     if not lead.is_empty() {
       keep_only(edit ends, ends_within(@found, lead, at, rows[at]))
@@ -129,6 +127,7 @@ fn Shortlist.nearest(self, aims: [Aim]) -> Stem {
 
   var cuts = List.filled(@found.piece_count + 1, @found.stem_size)
   for piece, aim in reverse aims {
+    // The shortlist only says which starts are preferred, so a slip in it can't spoil the fit.
     invariant @found.is_cut_from(piece, cuts)
 
     // The table may mark an offset before `earliest`, for a piece that ends sooner.

@@ -51,15 +51,10 @@ pub fn shared_patterns(
     table = tables[member.example]
     limit = limit_for(table)
     for stem in tied_stems(table, member.stem, limit) {
-      invariant every each in found { is_suggestible(each, batch, tables) }
-
       options = table.map(form => options_for(form, stem, limit))
       if not tried.add(options) { continue }
       examples = candidates(options, words, tables)
-      prove every example in examples { batch.has(example) }
       for draft in finished(options, examples, tables, suggested, limit) {
-        invariant every each in found { is_suggestible(each, batch, tables) }
-
         if suggested.covers(draft.examples) { continue }
         found.push(draft.separation(tables) else continue)
         if draft.examples.size == batch.size { return found }

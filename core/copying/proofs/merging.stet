@@ -102,6 +102,8 @@ proof fn are_merged(
     // Stating this keeps the proof quick.
     prove member.example < tables.size and pattern.spells(member.stem, tables[member.example])
     prove is_word(tables[member.example])
+
+    // A stem that spells a word is no longer than that word.
     stem_is_short(pattern, member.stem, tables[member.example])
   }
 }
