@@ -277,11 +277,12 @@ The proofs stop in three places, and tests take over there:
   other, would meet them all, and so would copying that merged nothing.
 
 ## What's only tested
-These are tested on thousands of small generated languages, most of them against a slow version that
-tries every possibility. The same tests also try the proved rules through the public calls.
+These are tested on small generated languages, most of them against a slow version that tries every
+possibility. The same tests also try the proved rules through the public calls.
 - **Accents and scripts.** Accents match in any encoding, a guess never repeats another table in a
   different one, and Korean syllables are split and joined again. A pattern's mark is found where it
-  was joined or moved, and a form to which a pattern adds no mark only fits it letter for letter.
+  was joined or moved, and a form to which a pattern adds no mark, fixed or copied, only fits it
+  letter for letter.
 - **Confirming a guess.** A pattern still fits when you supply any of its table's forms too.
 - **The patterns are good ones.** A short word's stem is the longest. Words that were made by one
   rule share a pattern, in any order, if one of them shows the rule clearly, or if each one's stem
